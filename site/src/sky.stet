@@ -1,0 +1,133 @@
+// The archipelago, and the one way to change it, which is a winch.
+import ./grid { Cell, Heading, are_distinct }
+import ./rigging { Bridge, footprint, occupied }
+
+// Islands and bridges are known by their places in these lists.
+pub type Sky {
+  pub readonly islands: List<Cell>,
+  pub readonly anchors: List<Size>,
+  pub readonly rocks: List<Cell>,
+  pub readonly bridges: List<Bridge>,
+  pub readonly rope: Int,
+}
+  claim every bridge in @bridges { bridge.is_tied(@islands.size) }
+  // The bridges share out all of the rope.
+  claim @bridges.sum(bridge => bridge.length) == @rope
+  // No bridge spans more than its length.
+  claim every bridge in @bridges { bridge.span(@islands) <= bridge.length }
+  // No two things share a square, whether they're islands, rocks or bridges.
+  claim are_distinct(occupied(@islands, @rocks, @bridges))
+  claim are_distinct(@islands) and every island in @islands { not @rocks.has(island) }
+
+// Returns none if the parts would break a rule.
+pub fn Sky.of(islands: [Cell], anchors: [Size], rocks: [Cell], bridges: [Bridge]) -> Sky? {
+  if not bridges.all(bridge => bridge.is_tied(islands.size)) { return none }
+  if not bridges.all(bridge => bridge.span(islands) <= bridge.length) { return none }
+  if grid.first_repeat(footprint(islands, rocks, bridges)) is not none { return none }
+  Sky { islands, anchors, rocks, bridges, rope: bridges.sum(bridge => bridge.length) }
+}
+
+// One move. The winch on `island` takes a length of rope from one bridge, and gives it to another.
+pub data Winch { island: Size, shorten: Size, lengthen: Size }
+
+pub type Refusal = impossible | anchored(island: Size) | collision(at: Cell)
+
+// Whether the winch names two different bridges, and stands at an end of the one to shorten.
+pub fn Sky.can_rig(self, winch: Winch) -> Bool {
+  winch.shorten < @bridges.size
+    and winch.lengthen < @bridges.size
+    and winch.shorten != winch.lengthen
+    and @bridges[winch.shorten].touches(winch.island)
+}
+
+// What a winch would do if nothing stopped it.
+pub data Pull { heading: Heading, moving: List<Bool>, islands: List<Cell>, bridges: List<Bridge> }
+
+pub fn Sky.pull(self, winch: Winch) -> Pull {
+  require @can_rig(winch)
+  claim result.moving.size == @islands.size and result.islands.size == @islands.size
+  claim every i, cell in @islands {
+    result.islands[i] == if result.moving[i] { cell.next(result.heading) } else { cell }
+  }
+
+  claim every bridge in result.bridges {
+    bridge.is_tied(@islands.size) and bridge.span(result.islands) <= bridge.length
+  }
+
+  // Taking up slack moves nothing.
+  claim if @slack(winch.shorten) > 0 { result.islands == @islands }
+
+  // A taut bridge hauls the winch's island one square nearer to its far end, and stays taut.
+  claim if @slack(winch.shorten) == 0 {
+    result.moving[winch.island]
+      and result.bridges[winch.shorten].span(result.islands) == @bridges[winch.shorten].length - 1
+  }
+
+  // An island is towed only when a bridge would otherwise overstretch.
+  claim rigging.is_least(result.moving, winch.island, result.heading, @islands, result.bridges)
+
+  var bridges = @bridges
+  bridges[winch.shorten].length -= 1
+  bridges[winch.lengthen].length += 1
+
+  heading = @bridges[winch.shorten].heading_from(winch.island, @islands)
+  moving = if @slack(winch.shorten) > 0 {
+    List.filled(@islands.size, false)
+  } else {
+    rigging.convoy(winch.island, heading, @islands, bridges)
+  }
+
+  Pull { heading, moving, islands: rigging.stepped(@islands, moving, heading), bridges }
+}
+
+spec fn Sky.allows(self, pull: Pull) -> Bool {
+  (every anchor in @anchors { pull.islands.get(anchor) == @islands.get(anchor) })
+    and are_distinct(occupied(pull.islands, @rocks, pull.bridges))
+}
+
+pub fn Sky.winch(edit self, winch: Winch) fails Refusal {
+  // A winch is refused whole, and only for an anchor or a collision.
+  claim if fails { identical(self, old self) }
+  claim succeeds == ((old self).can_rig(winch) and (old self).allows((old self).pull(winch)))
+  claim if succeeds { @islands == (old self).pull(winch).islands }
+
+  // One length of rope goes from one bridge to the other, and none is made or lost.
+  claim if succeeds {
+    every i, was in old @bridges {
+      change = if i == winch.shorten { -1 } else if i == winch.lengthen { 1 } else { 0 }
+      @bridges[i].length == was.length + change
+        and @bridges[i].first == was.first
+        and @bridges[i].last == was.last
+    }
+  }
+
+  claim @rope == old @rope and @rocks == old @rocks and @anchors == old @anchors
+  claim @islands.size == old @islands.size and @bridges.size == old @bridges.size
+
+  // An anchored island never moves.
+  claim every anchor in @anchors { @islands.get(anchor) == (old @islands).get(anchor) }
+
+  if not @can_rig(winch) { fail Refusal.impossible }
+  pull = @pull(winch)
+  for anchor in @anchors {
+    if pull.moving.get(anchor) == true { fail Refusal.anchored(anchor) }
+  }
+
+  if grid.first_repeat(footprint(pull.islands, @rocks, pull.bridges)) is some(cell) {
+    fail Refusal.collision(cell)
+  }
+
+  @islands = pull.islands
+  @bridges = pull.bridges
+}
+
+// How much more rope a bridge has than it needs. It's taut if that's 0.
+pub fn Sky.slack(self, bridge: Size) -> Int {
+  @bridges[bridge].length - @bridges[bridge].span(@islands)
+}
+
+pub fn Sky.is_straight(self, bridge: Size) -> Bool {
+  grid.are_in_line(@islands[@bridges[bridge].first], @islands[@bridges[bridge].last])
+}
+
+pub fn Sky.is_walkable(self, bridge: Size) -> Bool { @slack(bridge) == 0 and @is_straight(bridge) }
