@@ -1,0 +1,98 @@
+// A mail round: where the carrier is, who's still waiting for a letter, and the winches so far.
+import ./places { Place }
+import ./sky { Refusal, Sky, Winch }
+
+pub type Round {
+  pub readonly sky: Sky,
+  pub readonly places: List<Place>,
+  // The island that the carrier stands on.
+  pub readonly carrier: Size,
+  // The islands that are waiting for a letter.
+  pub readonly waiting: List<Size>,
+  pub readonly winches: Int,
+}
+  claim @places.size == @sky.islands.size and @carrier < @places.size
+
+// The round begins at the Post Office. Returns none without one, or without a place for each
+// island.
+pub fn Round.of(take sky: Sky, take places: List<Place>) -> Round? {
+  if places.size != sky.islands.size { return none }
+  carrier = try places.find(:post_office)
+  var waiting = List<Size>()
+  for island, place in places {
+    if place.gets_mail { waiting.push(island) }
+  }
+
+  Round { sky, places, carrier, waiting, winches: 0 }
+}
+
+pub fn Round.is_finished(self) -> Bool { @waiting.is_empty() and @places[@carrier] == :post_office }
+
+// Walks over a bridge, and delivers any letter at its far end. Returns false if she can't.
+pub fn Round.cross(edit self, bridge: Size) -> Bool {
+  proved require bridge < @sky.bridges.size
+  spec ends = old @sky.bridges[bridge]
+  spec a = old @sky.islands[ends.first]
+  spec b = old @sky.islands[ends.last]
+
+  // Only a taut, straight bridge can be walked, and only from one of its ends.
+  claim result
+    == ((old @carrier == ends.first or old @carrier == ends.last)
+      and (a.x == b.x or a.y == b.y)
+      and (a.x - b.x).abs() + (a.y - b.y).abs() == ends.length)
+  claim if result {
+    @carrier == ends.first + ends.last - old @carrier
+  } else {
+    identical(self, old self)
+  }
+
+  // A letter is only delivered by hand, and walking is free.
+  claim if result {
+    @waiting == (old @waiting).filter(island => island != @carrier)
+  }
+
+  claim identical(@sky, old @sky) and @winches == old @winches
+
+  if not (@sky.bridges[bridge].touches(@carrier) and @sky.is_walkable(bridge)) { return false }
+  arrival = @sky.bridges[bridge].other_end(@carrier)
+  @carrier = arrival
+  @waiting.retain(island => island != arrival)
+  true
+}
+
+// Works the winch on the carrier's island. She rides along if it's hauled.
+pub fn Round.winch(edit self, shorten: Size, lengthen: Size) fails Refusal {
+  claim if fails { identical(self, old self) } else { @winches == old @winches + 1 }
+  claim @carrier == old @carrier and @waiting == old @waiting
+
+  @sky.winch(Winch { island: @carrier, shorten, lengthen })
+  @winches += 1
+}
+
+// For each island, the fewest bridges that lead there from the carrier, or none if she can't walk
+// there.
+pub fn Round.routes(self) -> List<List<Size>?> {
+  var routes = List<List<Size>?>.filled(@places.size, none)
+  routes[@carrier] = some([])
+  var reached: List<Size> = [@carrier], next = 0
+  while next < reached.size {
+    island = reached[next]
+    next += 1
+    for i, bridge in @sky.bridges {
+      far_end = bridge.other_end(island)
+      if bridge.touches(island) and routes[far_end] is none and @sky.is_walkable(i) {
+        routes[far_end] = routes[island].map(route => route + [i])
+        reached.push(far_end)
+      }
+    }
+  }
+
+  routes
+}
+
+// The way to the nearer end of a bridge, or none if she can't walk to either.
+pub fn Round.route_to_bridge(self, bridge: Size) -> List<Size>? {
+  routes = @routes()
+  ends = [@sky.bridges[bridge].first, @sky.bridges[bridge].last]
+  ends.filter_map(island => routes[island]).min_by(route => route.size)
+}
