@@ -1,0 +1,26 @@
+.board { position: absolute; inset: 0; width: 100%; height: 100%; overflow: visible; user-select: none; }
+.lanes { fill: none; stroke-width: 1.2; stroke-dasharray: 2 5; stroke-linecap: round; }
+.lanes, .scenery, .carrier { pointer-events: none; }
+text { text-anchor: middle; font-weight: 700; }
+
+.name {
+  font-size: 11.5px;
+  fill: #fff;
+  stroke: #2b2440;
+  stroke-width: 3px;
+  stroke-linejoin: round;
+  paint-order: stroke;
+}
+
+.deck { fill: none; stroke-linecap: round; stroke-linejoin: round; }
+.cords { stroke: var(--cord); stroke-width: 1; }
+.rails { stroke: var(--hue); stroke-width: 2.4; }
+.posts { stroke: #5b3a29; stroke-width: 3.4; }
+.planks { fill: #ffffff40; stroke: var(--cord); stroke-width: 0.6; transition: fill 0.3s; }
+.walkable .planks { fill: #f0b861; stroke: #7a4d2a; stroke-width: 1; }
+
+.label .card { fill: var(--paper); stroke: var(--hue); stroke-width: 2; }
+.label circle { fill: var(--hue); }
+.initial { fill: #fff; font-size: 13px; }
+.length { fill: var(--ink); font-size: 13px; }
+.slack { font-size: 10.5px; }

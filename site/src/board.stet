@@ -1,0 +1,103 @@
+// The picture of a round.
+import ./buildings { Building }
+import ./figures
+import ./perspective { Lens, Point, Spot, path_through }
+import ./ropework { Ropework }
+import ./round { Round }
+import ./scene { Scene }
+import ./words
+
+// The layers go from back to front, so that nothing hides the carrier or a bridge's label.
+pub view Board(round: Round, scene: Scene) {
+  <svg class="board" viewBox={scene.frame.view_box()} role="group" aria-label="The islands">
+    <Lanes lens={scene.lens} middle={scene.frame.middle()}/>
+    for i, rock in round.sky.rocks key i {
+      <g transform={scene.lens.middle_of(rock).translation()}><figures.Rock/></g>
+    }
+    for i, point in scene.islands key i {
+      <g class="island" transform={point.translation()}>
+        <figures.Ground is_anchored={round.sky.anchors.has(i)}/>
+      </g>
+    }
+    for i, shape in scene.bridges key i {
+      <Deck bridge={i} shape={shape} is_walkable={round.sky.is_walkable(i)}/>
+    }
+    for i, point in scene.islands key i {
+      <g class="scenery" transform={point.translation()}>
+        if round.sky.anchors.has(i) { <figures.Anchor/> }
+        <Building place={round.places[i]}/>
+        <text class="name" y="42">{round.places[i].title}</text>
+        if round.waiting.has(i) { <figures.LetterBubble/> }
+      </g>
+    }
+    for i, shape in scene.bridges key i {
+      <Label
+        bridge={i}
+        at={shape.label_point()}
+        length={round.sky.bridges[i].length}
+        slack={round.sky.slack(i)}
+      />
+    }
+    <g class="carrier" transform={scene.carrier.raised(-15.0).translation()}>
+      <figures.Carrier/>
+    </g>
+  </svg>
+}
+
+// The rows and columns that islands move along, fading toward the edges.
+view Lanes(lens: Lens, middle: Point) {
+  <radialGradient
+    id="fade"
+    gradientUnits="userSpaceOnUse"
+    r="620"
+    gradientTransform="{middle.translation()} scale(1.1 0.75)"
+    cx="0"
+    cy="0"
+  >
+    <stop offset="0.35" stop-color="var(--lane)"/>
+    <stop offset="1" stop-color="var(--lane)" stop-opacity="0"/>
+  </radialGradient>
+  <path class="lanes" d={lane_lines(lens)} stroke="url(#fade)"/>
+}
+
+fn lane_lines(lens: Lens) -> Text {
+  (low, high) = (-12.0, 18.0)
+  var path = ""
+  for line in -12..=18 {
+    at = F64(line)
+    path.add(path_through([
+      lens.point(Spot { x: at, y: low }),
+      lens.point(Spot { x: at, y: high }),
+    ]))
+    path.add(path_through([
+      lens.point(Spot { x: low, y: at }),
+      lens.point(Spot { x: high, y: at }),
+    ]))
+  }
+
+  path
+}
+
+view Deck(bridge: Size, shape: Ropework, is_walkable: Bool) {
+  <g class="deck rope-{bridge}" class.walkable={is_walkable}>
+    <path class="cords" d={shape.cords()}/>
+    <path class="planks" d={shape.planks()}/>
+    <path class="rails" d={shape.rails()}/>
+    <path class="posts" d={shape.posts()}/>
+    if shape.bend() > 0.0 {
+      <g class="corner" transform={shape.corner().translation()} opacity={shape.bend()}>
+        <figures.Balloon/>
+      </g>
+    }
+  </g>
+}
+
+view Label(bridge: Size, at: Point, length: Int, slack: Int) {
+  <g class="label rope-{bridge}" transform={at.raised(3.0).translation()}>
+    <rect class="card" x="-21" y="-11" width="42" height="22" rx="11"/>
+    <circle cx="-10" r="11"/>
+    <text class="initial" x="-10" y="4.6">{words.letter_of(bridge)}</text>
+    <text class="length" x="10" y="4.6">"{length}"</text>
+    if slack > 0 { <text class="name slack" y="24">"{slack} slack"</text> }
+  </g>
+}

@@ -1,0 +1,20 @@
+.ground { --earth: #a5704a; --earth-shade: #7a4d38; --earth-light: #c08c5c; }
+.ground.anchored { --earth: #7b8496; --earth-shade: #565e73; --earth-light: #9aa3b3; }
+.earth { fill: var(--earth); }
+.earth-shade { fill: var(--earth-shade); }
+.earth-light { fill: var(--earth-light); }
+.turf { fill: var(--turf); }
+.turf-edge { fill: var(--turf-edge); }
+.tufts { fill: none; stroke: var(--turf-edge); stroke-width: 1.3; }
+
+.anchor { fill: none; stroke-linecap: round; stroke-linejoin: round; }
+.anchor-edge { stroke: #fff; stroke-width: 7; opacity: 0.85; }
+.anchor-iron { stroke: #2b3147; stroke-width: 4; }
+
+@media (prefers-reduced-motion: no-preference) {
+  .bobbing { animation: bob 1.3s ease-in-out infinite alternate; }
+  .swaying { animation: sway 2.6s ease-in-out infinite alternate; }
+}
+
+@keyframes bob { to { transform: translateY(-4px); } }
+@keyframes sway { from { transform: rotate(-6deg); } to { transform: rotate(6deg); } }

@@ -1,0 +1,58 @@
+// Where everything in a round is drawn.
+import ./grid { Cell }
+import ./perspective { Lens, Point, Spot }
+import ./ropework { Ropework }
+import ./round { Round }
+import ./sky { Sky }
+
+pub data Scene {
+  lens: Lens,
+  islands: List<Point>,
+  bridges: List<Ropework>,
+  carrier: Point,
+  frame: Frame,
+}
+
+// The part of the picture that's in view.
+pub data Frame { left: F64, top: F64, right: F64, bottom: F64 }
+
+// The frame takes in the sky at the start too, so that it doesn't zoom in at every haul.
+pub fn Scene.of(round: Round, start: Sky, lens: Lens) -> Scene {
+  spots = round.sky.islands.map(cell => Spot.of(cell))
+  Scene {
+    lens,
+    islands: spots.map(spot => lens.point(spot)),
+    bridges: round.sky.bridges.map(it => {
+      Ropework { first: spots[it.first], last: spots[it.last], length: F64(it.length), lens }
+    }),
+    carrier: lens.point(spots[round.carrier]),
+    frame: frame_around(
+      (landmarks(start) + landmarks(round.sky)).map(cell => lens.middle_of(cell))
+    ),
+  }
+}
+
+fn landmarks(sky: Sky) -> List<Cell> {
+  corners = sky.bridges.map(it => grid.corner(sky.islands[it.first], sky.islands[it.last]))
+  sky.islands + sky.rocks + corners
+}
+
+fn frame_around(points: [Point]) -> Frame {
+  var frame = Frame { left: points[0].x, top: points[0].y, right: points[0].x, bottom: points[0].y }
+  for point in points {
+    frame.left = min(frame.left, point.x - 58.0)
+    frame.right = max(frame.right, point.x + 58.0)
+    frame.top = min(frame.top, point.y - 92.0)
+    frame.bottom = max(frame.bottom, point.y + 96.0)
+  }
+
+  frame
+}
+
+pub fn Frame.view_box(self) -> Text {
+  [@left, @top, @right - @left, @bottom - @top].map(number => number.to_fixed(1)).join(" ")
+}
+
+pub fn Frame.middle(self) -> Point {
+  Point { x: (@left + @right) / 2.0, y: (@top + @bottom) / 2.0 }
+}
