@@ -5,6 +5,8 @@
 :root {
   --paper: #fffaf0;
   --ink: #27254a;
+  --faded: #6a6584;
+  --glow: #ffe27a;
   --post-red: #d8382f;
   --post-blue: #2850b8;
   --font-heading: "Iowan Old Style", "Palatino Linotype", Palatino, Georgia, "Liberation Serif", serif;
@@ -52,3 +54,24 @@
 }
 
 .stage { position: relative; }
+
+.game > header { z-index: 1; display: flex; justify-content: space-between; gap: 0.5rem; padding: 0.75rem; }
+
+.game > footer {
+  z-index: 1;
+  display: grid;
+  gap: 0.2rem;
+  width: min(58rem, 100% - 1rem);
+  margin: 0.25rem auto 0.6rem;
+  padding: 0.85rem 0.9rem 0.5rem;
+}
+
+.paper { border-radius: 12px; background: var(--paper); box-shadow: 0 4px 16px #1b154026; }
+
+/* The striped edge of an airmail envelope. */
+.airmail {
+  background:
+    repeating-linear-gradient(115deg, var(--post-red) 0 16px, #0000 16px 26px, var(--post-blue) 26px 42px, #0000 42px 52px)
+      top / 100% 6px no-repeat,
+    var(--paper);
+}

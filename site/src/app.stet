@@ -1,11 +1,9 @@
 import ./board { Board }
 import ./levels { levels }
+import ./panels
 import ./perspective { Lens }
+import ./play
 import ./scene { Scene }
-
-var number = 0
-live level = levels[@number]
-live round = @level.start()
 
 var lens = Lens.wide
 
@@ -18,11 +16,15 @@ task follow_window {
 }
 
 view Page() {
-  <main class="game light shift-{@level.shift.name}">
-    <header>
-      <h1>"Winch the Islands"</h1>
-      <button on.click={@number = (@number + 1) % levels.size}>"Next round"</button>
-    </header>
-    <div class="stage"><Board round={@round} scene={Scene.of(@round, @round.sky, @lens)}/></div>
+  <main class="game light shift-{play.level.shift.name}">
+    <header><panels.Heading/><panels.Tally/></header>
+    <div class="stage">
+      <Board round={play.round} scene={Scene.of(play.round, play.level.start().sky, @lens)}/>
+    </div>
+    <footer class="paper airmail">
+      <panels.Status/>
+      <panels.RopeBar/>
+      <button on.click={play.open_level((play.level_index + 1) % levels.size)}>"Next round"</button>
+    </footer>
   </main>
 }

@@ -12,6 +12,17 @@ text { text-anchor: middle; font-weight: 700; }
   paint-order: stroke;
 }
 
+.island, .deck, .label { cursor: pointer; outline: none; -webkit-tap-highlight-color: transparent; }
+.target { fill: transparent; }
+.ring { fill: none; stroke: transparent; stroke-width: 3; }
+.island:hover .ring { stroke: #fff; }
+.island:focus-visible .ring { stroke: var(--glow); stroke-width: 6; }
+
+.halo { stroke: transparent; stroke-width: 38; transition: stroke 0.15s; }
+.deck:hover .halo { stroke: #ffffff55; }
+.deck.held .halo { stroke: color-mix(in srgb, var(--hue) 45%, #fff); opacity: 0.75; }
+.label.held .card { fill: var(--glow); }
+
 .deck { fill: none; stroke-linecap: round; stroke-linejoin: round; }
 .cords { stroke: var(--cord); stroke-width: 1; }
 .rails { stroke: var(--hue); stroke-width: 2.4; }

@@ -2,6 +2,7 @@
 import ./buildings { Building }
 import ./figures
 import ./perspective { Lens, Point, Spot, path_through }
+import ./play
 import ./ropework { Ropework }
 import ./round { Round }
 import ./scene { Scene }
@@ -15,15 +16,13 @@ pub view Board(round: Round, scene: Scene) {
       <g transform={scene.lens.middle_of(rock).translation()}><figures.Rock/></g>
     }
     for i, point in scene.islands key i {
-      <g class="island" transform={point.translation()}>
-        <figures.Ground is_anchored={round.sky.anchors.has(i)}/>
-      </g>
+      <Island round={round} island={i} at={point}/>
     }
     for i, shape in scene.bridges key i {
       <Deck bridge={i} shape={shape} is_walkable={round.sky.is_walkable(i)}/>
     }
     for i, point in scene.islands key i {
-      <g class="scenery" transform={point.translation()}>
+      <g class="scenery" aria-hidden="true" transform={point.translation()}>
         if round.sky.anchors.has(i) { <figures.Anchor/> }
         <Building place={round.places[i]}/>
         <text class="name" y="42">{round.places[i].title}</text>
@@ -78,8 +77,34 @@ fn lane_lines(lens: Lens) -> Text {
   path
 }
 
+view Island(round: Round, island: Size, at: Point) {
+  <g
+    class="island"
+    transform={at.translation()}
+    role="button"
+    tabindex="0"
+    aria-label="Walk to {words.island_name(round, island)}"
+    aria-description={words.island_summary(round, island)}
+    on.click={play.visit(island)}
+    on.keydown.enter={play.visit(island)}
+    on.keydown.space.prevent={play.visit(island)}
+  >
+    // This takes the clicks on the island's building too.
+    <rect class="target" x="-40" y="-74" width="80" height="130" rx="30"/>
+    <figures.Ground is_anchored={round.sky.anchors.has(island)}/>
+    <ellipse class="ring" cy="2" rx="52" ry="32"/>
+  </g>
+}
+
 view Deck(bridge: Size, shape: Ropework, is_walkable: Bool) {
-  <g class="deck rope-{bridge}" class.walkable={is_walkable}>
+  <g
+    class="deck rope-{bridge}"
+    class.walkable={is_walkable}
+    class.held={play.held == some(bridge)}
+    role="presentation"
+    on.click={play.choose(bridge)}
+  >
+    <path class="halo" d={shape.middle_line()}/>
     <path class="cords" d={shape.cords()}/>
     <path class="planks" d={shape.planks()}/>
     <path class="rails" d={shape.rails()}/>
@@ -93,7 +118,14 @@ view Deck(bridge: Size, shape: Ropework, is_walkable: Bool) {
 }
 
 view Label(bridge: Size, at: Point, length: Int, slack: Int) {
-  <g class="label rope-{bridge}" transform={at.raised(3.0).translation()}>
+  <g
+    class="label rope-{bridge}"
+    class.held={play.held == some(bridge)}
+    role="presentation"
+    aria-hidden="true"
+    on.click={play.choose(bridge)}
+    transform={at.raised(3.0).translation()}
+  >
     <rect class="card" x="-21" y="-11" width="42" height="22" rx="11"/>
     <circle cx="-10" r="11"/>
     <text class="initial" x="-10" y="4.6">{words.letter_of(bridge)}</text>

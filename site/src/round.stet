@@ -96,3 +96,11 @@ pub fn Round.route_to_bridge(self, bridge: Size) -> List<Size>? {
   ends = [@sky.bridges[bridge].first, @sky.bridges[bridge].last]
   ends.filter_map(island => routes[island]).min_by(route => route.size)
 }
+
+// The nearest island that she can walk to and has business at: one that's waiting for a letter, or
+// the Post Office once none is.
+pub fn Round.next_stop(self) -> Size? {
+  routes = @routes()
+  stops: List<Size> = if @waiting.is_empty() { [try @places.find(:post_office)] } else { @waiting }
+  stops.filter(island => routes[island] is not none).min_by(island => routes[island]?.size else 0)
+}

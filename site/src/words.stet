@@ -1,3 +1,80 @@
-// What the page calls things.
+// What the page says about a round.
+import ./grid { Cell }
+import ./round { Round }
+import ./sky { Pull, Refusal, Winch }
 
 pub fn letter_of(bridge: Size) -> Text { "ABCDEFGH"[bridge..bridge + 1] }
+
+pub fn island_name(round: Round, island: Size) -> Text { "the {round.places[island].title}" }
+
+pub fn island_summary(round: Round, island: Size) -> Text {
+  cell = round.sky.islands[island]
+  var facts: List<Text> = ["Column {cell.x + 1}, row {cell.y + 1}"]
+  if round.sky.anchors.has(island) { facts.push("anchored") }
+  if round.waiting.has(island) { facts.push("waiting for a letter") }
+  if round.carrier == island { facts.push("the carrier is here") }
+  facts.join(", ")
+}
+
+pub fn bridge_summary(round: Round, bridge: Size) -> Text {
+  it = round.sky.bridges[bridge]
+  slack = round.sky.slack(bridge)
+  tension = if slack == 0 { "taut" } else { "{slack} slack" }
+  shape = if round.sky.is_straight(bridge) { "straight" } else { "bent" }
+  "{round.places[it.first].title} to {round.places[it.last].title}: {it.length} long, {tension} and {shape}"
+}
+
+pub fn no_way_to_island(round: Round, island: Size) -> Text {
+  "She can't get to {island_name(round, island)}. Only taut, straight bridges can be walked."
+}
+
+pub fn no_way_to_bridge(bridge: Size) -> Text {
+  "She has to stand at one end of {letter_of(bridge)} to winch it in, and can't get to either."
+}
+
+pub fn holding(round: Round, bridge: Size) -> Text {
+  "Winching in {letter_of(bridge)} from {island_name(round, round.carrier)}. Now choose a bridge to take the rope."
+}
+
+pub fn refusal(round: Round, winch: Winch, reason: Refusal) -> Text {
+  match reason {
+    :impossible => "Refused: the rope has to go from one bridge to another."
+    :anchored(island) if island == winch.island =>
+      "Refused: {island_name(round, island)} is anchored, so it can't be hauled."
+    :anchored(island) => "Refused: it would tow {island_name(round, island)}, which is anchored."
+    :collision(cell) => {
+      things = things_at(cell, round, round.sky.pull(winch))
+      "Refused: {things[0]} would hit {things[1]}."
+    }
+  }
+}
+
+// Whatever would be on a square after a pull, beginning with any island that had moved there.
+fn things_at(cell: Cell, round: Round, pull: Pull) -> List<Text> {
+  var moved = List<Text>(), bridges = List<Text>(), still = List<Text>()
+  for island, there in pull.islands {
+    if there != cell { continue }
+    edit things = if pull.moving[island] { moved } else { still }
+    things.push(island_name(round, island))
+  }
+
+  for i, it in pull.bridges {
+    if grid.between(pull.islands[it.first], pull.islands[it.last]).has(cell) {
+      bridges.push("bridge {letter_of(i)}")
+    }
+  }
+
+  if round.sky.rocks.has(cell) { still.push("a rock") }
+  moved + bridges + still
+}
+
+// Where the carrier could usefully walk right now, if anywhere.
+pub fn errand(round: Round) -> Text? {
+  island = try round.next_stop()
+  name = island_name(round, island)
+  if round.waiting.is_empty() {
+    return "Every letter is delivered. Choose {name} to walk home."
+  }
+
+  "The way to {name} is open. Choose it to deliver its letter."
+}

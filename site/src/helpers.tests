@@ -1,0 +1,34 @@
+// Steps and questions that the page tests share.
+import test_tabs { BrowserTab, css, open_tab, role, wait }
+
+// Opens the page at a round, counting from 1.
+pub fn open_round(number: Int) -> BrowserTab {
+  tab = open_tab("/")
+  for _ in 1..number { tab.click("Next round") }
+  tab
+}
+
+pub fn move_rope(tab: BrowserTab, shorten: Str, lengthen: Str) {
+  tab.click("Bridge {shorten}")
+  tab.click("Bridge {lengthen}")
+  wait(2s)
+}
+
+pub fn walk_to(tab: BrowserTab, place: Str) {
+  tab.click("Walk to the {place}")
+  wait(2s)
+}
+
+pub fn status(tab: BrowserTab) -> Text { tab.texts(css(".advice p")).join("") }
+
+// The letters delivered, the winches and the par.
+pub fn tally(tab: BrowserTab) -> Text { tab.texts(css(".tally dd")).join(" ") }
+
+// The length on each bridge's label.
+pub fn lengths(tab: BrowserTab) -> Text { tab.texts(css(".label .length")).join(" ") }
+
+pub fn position_of(tab: BrowserTab, place: Str) -> Text? {
+  tab.attribute("Walk to the {place}", "transform")
+}
+
+pub fn carrier_position(tab: BrowserTab) -> Text? { tab.attribute(css(".carrier"), "transform") }

@@ -1,0 +1,75 @@
+hgroup { display: grid; align-content: center; gap: 0; padding: 0.5rem 1rem; }
+
+h1 {
+  font: 700 0.68rem/1.3 var(--font-sans);
+  letter-spacing: 0.12em;
+  text-transform: uppercase;
+  color: var(--post-red);
+}
+
+h2 { margin: 0; font: 700 1.4rem/1.2 var(--font-heading); white-space: nowrap; }
+
+.tally { display: flex; gap: 1.25rem; padding: 0.5rem 1.1rem; text-align: center; }
+.tally div { display: block; }
+dt { font-size: 0.68rem; font-weight: 700; letter-spacing: 0.08em; text-transform: uppercase; color: var(--faded); }
+dd { margin: 0; font: 700 1.4rem/1.2 var(--font-heading); }
+dd.over { color: var(--post-red); }
+
+.advice { display: flex; align-items: center; justify-content: center; gap: 0.75rem; min-height: 2rem; }
+.advice p { margin: 0; font-size: 1rem; line-height: 1.3; text-align: center; text-wrap: balance; }
+.advice button { flex: none; }
+.complaint { color: #b3241c; font-weight: 600; }
+
+.rope { display: flex; align-items: center; gap: 4px; }
+.total { margin-inline-end: 0.5rem; color: var(--faded); white-space: nowrap; }
+.total b { font: 700 1.25rem var(--font-heading); color: var(--ink); }
+
+.piece {
+  position: relative;
+  display: flex;
+  flex-basis: 0;
+  align-items: center;
+  gap: 2px;
+  min-width: 2.1rem;
+  height: 2.6rem;
+  padding: 0;
+  border-radius: 8px;
+  transition: flex-grow 0.5s;
+}
+
+.piece:hover { background: color-mix(in srgb, var(--hue) 12%, transparent); }
+.piece[aria-pressed="true"] { background: var(--glow); }
+
+/* One length of rope, which is pale if it's slack. */
+.piece i {
+  flex: 1;
+  height: 12px;
+  border-radius: 6px;
+  background: repeating-linear-gradient(120deg, #0000 0 5px, #0004 5px 7px), var(--hue);
+}
+
+.piece i.spare { opacity: 0.3; }
+
+.piece b {
+  position: absolute;
+  inset: 0;
+  width: 1.7rem;
+  height: 1.7rem;
+  margin: auto;
+  border: 2px solid var(--paper);
+  border-radius: 50%;
+  background: var(--hue);
+  color: #fff;
+  line-height: calc(1.7rem - 4px);
+  text-align: center;
+}
+
+@media (max-width: 640px) {
+  hgroup { padding: 0.4rem 0.7rem; }
+  h1, dt { font-size: 0.58rem; letter-spacing: 0.04em; }
+  h2, dd { font-size: 1.05rem; }
+  .tally { gap: 0.6rem; padding: 0.4rem 0.7rem; }
+  .advice { min-height: 3.5rem; }
+  .advice p { font-size: 0.88rem; }
+  .total { margin-inline-end: 0.1rem; font-size: 0.75rem; }
+}

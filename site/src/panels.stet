@@ -1,0 +1,63 @@
+// The cards above and below the picture.
+import ./play
+import ./words
+
+pub view Heading() {
+  <hgroup class="paper">
+    <h1>"Winch the Islands"</h1>
+    <h2>"{play.level_index + 1}. {play.level.title}"</h2>
+  </hgroup>
+}
+
+pub view Tally() {
+  letters = play.round.places.count(place => place.gets_mail)
+
+  <dl class="paper tally">
+    <div><dt>"Letters"</dt><dd>"{letters - play.round.waiting.size}/{letters}"</dd></div>
+    <div>
+      <dt>"Winches"</dt>
+      <dd class.over={play.round.winches > play.level.par}>"{play.round.winches}"</dd>
+    </div>
+    <div><dt>"Par"</dt><dd>"{play.level.par}"</dd></div>
+  </dl>
+}
+
+live message = advice()
+
+fn advice() -> Text {
+  if play.complaint is some(complaint) { return complaint }
+  if play.held is some(bridge) { return words.holding(play.round, bridge) }
+  if play.round.is_finished() { return "The round is done." }
+  words.errand(play.round) else play.level.tip
+}
+
+pub view Status() {
+  <div class="advice">
+    <p role="status" class.complaint={play.complaint is not none}>{@message}</p>
+    if play.held is not none {
+      <button class="small" on.click={play.let_go()}>"Let go"</button>
+    }
+  </div>
+}
+
+// All of the rope, laid end to end. Its pieces change size, and it never does.
+pub view RopeBar() {
+  sky = play.round.sky
+
+  <div class="rope" role="group" aria-label="Bridges">
+    <span class="total"><b>"{sky.rope}"</b>" rope"</span>
+    for i, bridge in sky.bridges key i {
+      <button
+        class="plain piece rope-{i}"
+        style.flex-grow="{bridge.length}"
+        aria-label="Bridge {words.letter_of(i)}"
+        aria-description={words.bridge_summary(play.round, i)}
+        aria-pressed={play.held == some(i)}
+        on.click={play.choose(i)}
+      >
+        for unit in 0..bridge.length { <i class.spare={unit >= bridge.length - sky.slack(i)}></i> }
+        <b>{words.letter_of(i)}</b>
+      </button>
+    }
+  </div>
+}
