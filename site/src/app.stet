@@ -1,26 +1,12 @@
-import ./board { Board }
 import ./levels { levels }
 import ./panels
-import ./perspective { Lens }
 import ./play
-import ./scene { Scene }
-
-var lens = Lens.wide
-
-task follow_window {
-  loop {
-    (width, height) = Window.size()
-    @lens = if width < height { :tall } else { :wide }
-    await Window.wait_for(["resize"])
-  }
-}
+import ./stage { Stage }
 
 view Page() {
   <main class="game light shift-{play.level.shift.name}">
     <header><panels.Heading/><panels.Tally/></header>
-    <div class="stage">
-      <Board round={play.round} scene={Scene.of(play.round, play.level.start().sky, @lens)}/>
-    </div>
+    <Stage/>
     <footer class="paper airmail">
       <panels.Status/>
       <panels.RopeBar/>

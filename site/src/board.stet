@@ -1,6 +1,7 @@
 // The picture of a round.
 import ./buildings { Building }
 import ./figures
+import ./motion
 import ./perspective { Lens, Point, Spot, path_through }
 import ./play
 import ./ropework { Ropework }
@@ -9,7 +10,7 @@ import ./scene { Scene }
 import ./words
 
 // The layers go from back to front, so that nothing hides the carrier or a bridge's label.
-pub view Board(round: Round, scene: Scene) {
+pub view Board(round: Round, scene: Scene, faces_left: Bool) {
   <svg class="board" viewBox={scene.frame.view_box()} role="group" aria-label="The islands">
     <Lanes lens={scene.lens} middle={scene.frame.middle()}/>
     for i, rock in round.sky.rocks key i {
@@ -26,7 +27,11 @@ pub view Board(round: Round, scene: Scene) {
         if round.sky.anchors.has(i) { <figures.Anchor/> }
         <Building place={round.places[i]}/>
         <text class="name" y="42">{round.places[i].title}</text>
-        if round.waiting.has(i) { <figures.LetterBubble/> }
+        if round.waiting.has(i) {
+          <figures.LetterBubble/>
+        } else if round.places[i].gets_mail {
+          <figures.Thanks/>
+        }
       </g>
     }
     for i, shape in scene.bridges key i {
@@ -37,10 +42,20 @@ pub view Board(round: Round, scene: Scene) {
         slack={round.sky.slack(i)}
       />
     }
-    <g class="carrier" transform={scene.carrier.raised(-15.0).translation()}>
-      <figures.Carrier/>
-    </g>
+    <Carrier at={scene.carrier} faces_left={faces_left}/>
   </svg>
+}
+
+// She stands in front of the door, and steps back onto the middle of a bridge to cross it.
+view Carrier(at: Point, faces_left: Bool) {
+  from_middle = if motion.is_walking { (2.0 * motion.progress - 1.0).powi(4) } else { 1.0 }
+
+  <g class="carrier" transform={at.raised(-15.0 * from_middle).translation()}>
+    if motion.is_winching or (play.held is not none and motion.is_still) {
+      <figures.Crank is_turning={motion.is_winching}/>
+    }
+    <figures.Carrier is_walking={motion.is_walking} faces_left={faces_left}/>
+  </g>
 }
 
 // The rows and columns that islands move along, fading toward the edges.

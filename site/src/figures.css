@@ -11,10 +11,19 @@
 .anchor-edge { stroke: #fff; stroke-width: 7; opacity: 0.85; }
 .anchor-iron { stroke: #2b3147; stroke-width: 4; }
 
+.carrier-body { scale: 1.15; }
+.carrier-body.facing-left { scale: -1.15 1.15; }
+
 @media (prefers-reduced-motion: no-preference) {
   .bobbing { animation: bob 1.3s ease-in-out infinite alternate; }
+  .walking { animation: trot 0.11s ease-out infinite alternate; }
+  .turning { animation: crank 0.5s linear infinite; }
+  .popping { animation: pop 0.6s ease-out; }
   .swaying { animation: sway 2.6s ease-in-out infinite alternate; }
 }
 
+@keyframes trot { to { transform: translateY(-3px) rotate(4deg); } }
+@keyframes crank { to { transform: rotate(180deg); } }
+@keyframes pop { from { transform: scale(0); } 45% { transform: translateY(-14px) scale(2); } }
 @keyframes bob { to { transform: translateY(-4px); } }
 @keyframes sway { from { transform: rotate(-6deg); } to { transform: rotate(6deg); } }

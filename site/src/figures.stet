@@ -36,9 +36,9 @@ pub view Rock() {
   </g>
 }
 
-pub view Carrier() {
+pub view Carrier(is_walking: Bool, faces_left: Bool) {
   <ellipse rx="8" ry="3.2" fill="#1d2b1d" opacity="0.3"/>
-  <g class="carrier-body">
+  <g class="carrier-body" class.walking={is_walking} class.facing-left={faces_left}>
     <path d="M-2.6 0V-8M2.6 0V-8" stroke="#232a4a" stroke-width="3.4" stroke-linecap="round"/>
     <path
       d="M-7 -6Q-7 -21 0 -21Q7 -21 7 -6Z"
@@ -94,4 +94,33 @@ pub view Balloon() {
     />
   </g>
   <circle r="3.6" fill="#f2c14e" stroke="#6d4c1d" stroke-width="1.4"/>
+}
+
+// It's left over a house that has had its letter.
+pub view Thanks() {
+  <g class="thanks" transform="translate(25 -60)">
+    <path
+      class="popping"
+      d="M0 8Q-10 1 -10 -4A5.2 5.2 0 0 1 0 -6A5.2 5.2 0 0 1 10 -4Q10 1 0 8Z"
+      fill="#ff7fa8"
+      stroke="#fff"
+      stroke-width="1.5"
+    />
+  </g>
+}
+
+pub view Crank(is_turning: Bool) {
+  <g transform="translate(19 -11)">
+    <path d="M-7 10L0 0L7 10" fill="none" stroke="#5b3a29" stroke-width="3" stroke-linecap="round"/>
+    <g
+      class.turning={is_turning}
+      fill="none"
+      stroke="#2b3147"
+      stroke-width="2"
+      stroke-linecap="round"
+    >
+      <circle r="7" fill="#f2c14e"/>
+      <path d="M-10 0H10M0 -10V10M-7 -7L7 7M-7 7L7 -7" stroke-width="1.5"/>
+    </g>
+  </g>
 }

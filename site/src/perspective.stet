@@ -29,3 +29,13 @@ pub fn Point.pair(self) -> Text { "{@x.to_fixed(1)} {@y.to_fixed(1)}" }
 pub fn Point.translation(self) -> Text { "translate({@pair()})" }
 
 pub fn path_through(points: [Point]) -> Text { "M" + points.map(point => point.pair()).join("L") }
+
+pub fn mix(from: F64, to: F64, share: F64) -> F64 { from + (to - from) * share }
+
+pub fn Point.toward(self, to: Point, share: F64) -> Point {
+  Point { x: mix(@x, to.x, share), y: mix(@y, to.y, share) }
+}
+
+pub fn Spot.toward(self, to: Spot, share: F64) -> Spot {
+  Spot { x: mix(@x, to.x, share), y: mix(@y, to.y, share) }
+}

@@ -1,5 +1,6 @@
 // The round that's being played, and what the player can do in it.
 import ./levels { levels }
+import ./motion
 import ./sky { Winch }
 import ./words
 
@@ -16,6 +17,7 @@ pub var complaint: Text? = none
 pub fn open_level(index: Size) {
   @level_index = index
   @round = levels[index].start()
+  motion.cut_to(@round)
   let_go()
 }
 
@@ -59,6 +61,7 @@ fn walk(route: [Size]) {
   @complaint = none
   for bridge in route {
     if @round.is_finished() or not @round.cross(bridge) { break }
+    motion.move_to(@round)
   }
 
   in_hand = @held else return
@@ -71,5 +74,6 @@ fn winch(shorten: Size, lengthen: Size) {
     return
   }
 
+  motion.move_to(@round)
   let_go()
 }

@@ -1,5 +1,5 @@
 // The shape of a bridge in the picture. A position on one is given in squares from its first end.
-import ./perspective { Lens, Point, Spot, path_through }
+import ./perspective { Lens, Point, Spot, mix, path_through }
 
 // A bridge is tied to the rim of an island, this far from its middle.
 const inset = 0.25
@@ -8,6 +8,15 @@ const plank_pitch = 0.08
 const rail_height = 13.0
 
 pub data Ropework { first: Spot, last: Spot, length: F64, lens: Lens }
+
+pub fn Ropework.toward(self, to: Ropework, share: F64) -> Ropework {
+  Ropework {
+    first: @first.toward(to.first, share),
+    last: @last.toward(to.last, share),
+    length: mix(@length, to.length, share),
+    lens: @lens,
+  }
+}
 
 // The length of the first leg, and so the position of the corner.
 fn Ropework.across(self) -> F64 { (@last.x - @first.x).abs() }

@@ -1,6 +1,6 @@
 // Where everything in a round is drawn.
 import ./grid { Cell }
-import ./perspective { Lens, Point, Spot }
+import ./perspective { Lens, Point, Spot, mix }
 import ./ropework { Ropework }
 import ./round { Round }
 import ./sky { Sky }
@@ -55,4 +55,20 @@ pub fn Frame.view_box(self) -> Text {
 
 pub fn Frame.middle(self) -> Point {
   Point { x: (@left + @right) / 2.0, y: (@top + @bottom) / 2.0 }
+}
+
+// The scene partway to another of the same level. `share` goes from 0 to 1.
+pub fn Scene.toward(self, next: Scene, share: F64) -> Scene {
+  Scene {
+    lens: @lens,
+    islands: List.filled_by(@islands.size, i => @islands[i].toward(next.islands[i], share)),
+    bridges: List.filled_by(@bridges.size, i => @bridges[i].toward(next.bridges[i], share)),
+    carrier: @carrier.toward(next.carrier, share),
+    frame: Frame {
+      left: mix(@frame.left, next.frame.left, share),
+      top: mix(@frame.top, next.frame.top, share),
+      right: mix(@frame.right, next.frame.right, share),
+      bottom: mix(@frame.bottom, next.frame.bottom, share),
+    },
+  }
 }
