@@ -32,6 +32,8 @@ text { text-anchor: middle; font-weight: 700; }
 
 .label .card { fill: var(--paper); stroke: var(--hue); stroke-width: 2; }
 .label circle { fill: var(--hue); }
+.label.barred { --hue: #77737f; }
+.label.barred .initial { text-decoration: line-through; }
 .initial { fill: #fff; font-size: 13px; }
 .length { fill: var(--ink); font-size: 13px; }
 .slack { font-size: 10.5px; }

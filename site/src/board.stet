@@ -1,6 +1,7 @@
 // The picture of a round.
 import ./buildings { Building }
 import ./figures
+import ./ghosts { Ghosts }
 import ./motion
 import ./perspective { Lens, Point, Spot, path_through }
 import ./play
@@ -34,6 +35,7 @@ pub view Board(round: Round, scene: Scene, faces_left: Bool) {
         }
       </g>
     }
+    if motion.is_still { <Ghosts lens={scene.lens}/> }
     for i, shape in scene.bridges key i {
       <Label
         bridge={i}
@@ -112,13 +114,7 @@ view Island(round: Round, island: Size, at: Point) {
 }
 
 view Deck(bridge: Size, shape: Ropework, is_walkable: Bool) {
-  <g
-    class="deck rope-{bridge}"
-    class.walkable={is_walkable}
-    class.held={play.held == some(bridge)}
-    role="presentation"
-    on.click={play.choose(bridge)}
-  >
+  <Handle bridge={bridge} class="deck" class.walkable={is_walkable}>
     <path class="halo" d={shape.middle_line()}/>
     <path class="cords" d={shape.cords()}/>
     <path class="planks" d={shape.planks()}/>
@@ -129,22 +125,33 @@ view Deck(bridge: Size, shape: Ropework, is_walkable: Bool) {
         <figures.Balloon/>
       </g>
     }
-  </g>
+  </Handle>
 }
 
 view Label(bridge: Size, at: Point, length: Int, slack: Int) {
-  <g
-    class="label rope-{bridge}"
-    class.held={play.held == some(bridge)}
-    role="presentation"
-    aria-hidden="true"
-    on.click={play.choose(bridge)}
-    transform={at.raised(3.0).translation()}
-  >
+  <Handle bridge={bridge} class="label" transform={at.raised(3.0).translation()}>
     <rect class="card" x="-21" y="-11" width="42" height="22" rx="11"/>
     <circle cx="-10" r="11"/>
     <text class="initial" x="-10" y="4.6">{words.letter_of(bridge)}</text>
     <text class="length" x="10" y="4.6">"{length}"</text>
     if slack > 0 { <text class="name slack" y="24">"{slack} slack"</text> }
+  </Handle>
+}
+
+// A part of a bridge that the pointer can choose. The rope bar has a button for each bridge, which
+// serves the keyboard and screen readers.
+view Handle(bridge: Size, children: view(), ...g) {
+  <g
+    class="rope-{bridge}"
+    class.held={play.held == some(bridge)}
+    class.barred={play.is_barred(bridge)}
+    role="presentation"
+    aria-hidden="true"
+    on.click={play.choose(bridge)}
+    on.pointerenter={play.aim(bridge)}
+    on.pointerleave={play.aim(none)}
+    ...
+  >
+    children()
   </g>
 }

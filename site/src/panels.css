@@ -37,6 +37,8 @@ dd.over { color: var(--post-red); }
   transition: flex-grow 0.5s;
 }
 
+.piece.barred > * { filter: grayscale(1); }
+.piece.barred b { text-decoration: line-through; }
 .piece:hover { background: color-mix(in srgb, var(--hue) 12%, transparent); }
 .piece[aria-pressed="true"] { background: var(--glow); }
 

@@ -26,6 +26,7 @@ live message = advice()
 
 fn advice() -> Text {
   if play.complaint is some(complaint) { return complaint }
+  if play.forecast is some(forecast) { return words.outlook(play.round, forecast) }
   if play.held is some(bridge) { return words.holding(play.round, bridge) }
   if play.round.is_finished() { return "The round is done." }
   words.errand(play.round) else play.level.tip
@@ -33,7 +34,12 @@ fn advice() -> Text {
 
 pub view Status() {
   <div class="advice">
-    <p role="status" class.complaint={play.complaint is not none}>{@message}</p>
+    <p
+      role="status"
+      class.complaint={play.complaint is not none or play.forecast?.refusal is not none}
+    >
+      {@message}
+    </p>
     if play.held is not none {
       <button class="small" on.click={play.let_go()}>"Let go"</button>
     }
@@ -53,7 +59,12 @@ pub view RopeBar() {
         aria-label="Bridge {words.letter_of(i)}"
         aria-description={words.bridge_summary(play.round, i)}
         aria-pressed={play.held == some(i)}
+        class.barred={play.is_barred(i)}
         on.click={play.choose(i)}
+        on.pointerenter={play.aim(i)}
+        on.pointerleave={play.aim(none)}
+        on.focus={play.aim(i)}
+        on.blur={play.aim(none)}
       >
         for unit in 0..bridge.length { <i class.spare={unit >= bridge.length - sky.slack(i)}></i> }
         <b>{words.letter_of(i)}</b>

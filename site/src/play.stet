@@ -1,7 +1,7 @@
 // The round that's being played, and what the player can do in it.
+import ./forecast { Forecast }
 import ./levels { levels }
 import ./motion
-import ./sky { Winch }
 import ./words
 
 pub var level_index: Size = 0
@@ -11,8 +11,37 @@ pub var round = levels[0].start()
 // The bridge that's on the winch, until the player chooses another to take its rope.
 pub var held: Size? = none
 
-// Why the last thing that the player tried didn't work.
+// Why the carrier couldn't go where she was last sent.
 pub var complaint: Text? = none
+
+// The bridge that the pointer or the focus is on.
+var aimed: Size? = none
+
+// The bridge that has just failed to take the rope. A finger can't hover, so this keeps the reason
+// in the picture.
+var refused: Size? = none
+
+pub live forecast = aimed_forecast()
+
+fn aimed_forecast() -> Forecast? {
+  if @aimed is some(bridge) and @aimed != @held { return forecast_for(bridge) }
+  forecast_for(try @refused)
+}
+
+// What would happen if this bridge took the held one's rope.
+fn forecast_for(bridge: Size) -> Forecast? { Forecast.of(@round, try @held, bridge) }
+
+pub fn is_barred(bridge: Size) -> Bool { forecast_for(bridge)?.refusal is not none }
+
+pub fn aim(bridge: Size?) {
+  @aimed = bridge
+  if bridge is not none and bridge != @refused and @held is not none { clear_complaint() }
+}
+
+fn clear_complaint() {
+  @complaint = none
+  @refused = none
+}
 
 pub fn open_level(index: Size) {
   @level_index = index
@@ -23,7 +52,7 @@ pub fn open_level(index: Size) {
 
 pub fn let_go() {
   @held = none
-  @complaint = none
+  clear_complaint()
 }
 
 pub fn visit(island: Size) {
@@ -58,7 +87,7 @@ fn hold(bridge: Size) {
 
 // She keeps hold of a bridge if she stops at an end of it, so she can winch it from either.
 fn walk(route: [Size]) {
-  @complaint = none
+  clear_complaint()
   for bridge in route {
     if @round.is_finished() or not @round.cross(bridge) { break }
     motion.move_to(@round)
@@ -69,8 +98,10 @@ fn walk(route: [Size]) {
 }
 
 fn winch(shorten: Size, lengthen: Size) {
-  @round.winch(shorten, lengthen) catch reason {
-    @complaint = words.refusal(@round, Winch { island: @round.carrier, shorten, lengthen }, reason)
+  @round.winch(shorten, lengthen) catch _ {
+    clear_complaint()
+    @refused = lengthen
+    @aimed = none
     return
   }
 

@@ -1,5 +1,7 @@
 // The shape of a bridge in the picture. A position on one is given in squares from its first end.
+import ./grid { Cell }
 import ./perspective { Lens, Point, Spot, mix, path_through }
+import ./rigging { Bridge }
 
 // A bridge is tied to the rim of an island, this far from its middle.
 const inset = 0.25
@@ -8,6 +10,15 @@ const plank_pitch = 0.08
 const rail_height = 13.0
 
 pub data Ropework { first: Spot, last: Spot, length: F64, lens: Lens }
+
+pub fn Ropework.of(bridge: Bridge, islands: [Cell], lens: Lens) -> Ropework {
+  Ropework {
+    first: Spot.of(islands[bridge.first]),
+    last: Spot.of(islands[bridge.last]),
+    length: F64(bridge.length),
+    lens,
+  }
+}
 
 pub fn Ropework.toward(self, to: Ropework, share: F64) -> Ropework {
   Ropework {

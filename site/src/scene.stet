@@ -1,6 +1,6 @@
 // Where everything in a round is drawn.
 import ./grid { Cell }
-import ./perspective { Lens, Point, Spot, mix }
+import ./perspective { Lens, Point, mix }
 import ./ropework { Ropework }
 import ./round { Round }
 import ./sky { Sky }
@@ -18,14 +18,12 @@ pub data Frame { left: F64, top: F64, right: F64, bottom: F64 }
 
 // The frame takes in the sky at the start too, so that it doesn't zoom in at every haul.
 pub fn Scene.of(round: Round, start: Sky, lens: Lens) -> Scene {
-  spots = round.sky.islands.map(cell => Spot.of(cell))
+  cells = round.sky.islands
   Scene {
     lens,
-    islands: spots.map(spot => lens.point(spot)),
-    bridges: round.sky.bridges.map(it => {
-      Ropework { first: spots[it.first], last: spots[it.last], length: F64(it.length), lens }
-    }),
-    carrier: lens.point(spots[round.carrier]),
+    islands: cells.map(cell => lens.middle_of(cell)),
+    bridges: round.sky.bridges.map(bridge => Ropework.of(bridge, cells, lens)),
+    carrier: lens.middle_of(cells[round.carrier]),
     frame: frame_around(
       (landmarks(start) + landmarks(round.sky)).map(cell => lens.middle_of(cell))
     ),

@@ -1,7 +1,8 @@
 // What the page says about a round.
+import ./forecast { Forecast }
 import ./grid { Cell }
 import ./round { Round }
-import ./sky { Pull, Refusal, Winch }
+import ./sky { Pull, Refusal }
 
 pub fn letter_of(bridge: Size) -> Text { "ABCDEFGH"[bridge..bridge + 1] }
 
@@ -36,15 +37,40 @@ pub fn holding(round: Round, bridge: Size) -> Text {
   "Winching in {letter_of(bridge)} from {island_name(round, round.carrier)}. Now choose a bridge to take the rope."
 }
 
-pub fn refusal(round: Round, winch: Winch, reason: Refusal) -> Text {
+pub fn outlook(round: Round, forecast: Forecast) -> Text {
+  Forecast { winch, pull, .. } = forecast
+  if forecast.refusal is some(reason) { return "Refused: {objection(round, forecast, reason)}." }
+
+  var towed = List<Text>()
+  for island, is_moving in pull.moving {
+    if is_moving and island != winch.island { towed.push(island_name(round, island)) }
+  }
+
+  effect = if not pull.moving[winch.island] {
+    "takes up slack, and moves nothing"
+  } else if towed.is_empty() {
+    "hauls {island_name(round, winch.island)}, and tows nothing"
+  } else {
+    "hauls {island_name(round, winch.island)}, and tows {listed(towed)}"
+  }
+
+  "From {letter_of(winch.shorten)} to {letter_of(winch.lengthen)}: {effect}."
+}
+
+fn listed(names: [Text]) -> Text {
+  last = names.size - 1
+  if last == 0 { names[0] } else { "{names[..last].join(", ")} and {names[last]}" }
+}
+
+fn objection(round: Round, forecast: Forecast, reason: Refusal) -> Text {
   match reason {
-    :impossible => "Refused: the rope has to go from one bridge to another."
-    :anchored(island) if island == winch.island =>
-      "Refused: {island_name(round, island)} is anchored, so it can't be hauled."
-    :anchored(island) => "Refused: it would tow {island_name(round, island)}, which is anchored."
+    :impossible => "the rope has to go from one bridge to another"
+    :anchored(island) if island == round.carrier =>
+      "{island_name(round, island)} is anchored, so it can't be hauled"
+    :anchored(island) => "it would tow {island_name(round, island)}, which is anchored"
     :collision(cell) => {
-      things = things_at(cell, round, round.sky.pull(winch))
-      "Refused: {things[0]} would hit {things[1]}."
+      things = things_at(cell, round, forecast.pull)
+      "{things[0]} would hit {things[1]}"
     }
   }
 }

@@ -5,30 +5,34 @@ fn start(drawing: Str, bridges: Str) -> Round {
 }
 
 // What's said when the carrier winches in A from the Post Office, and pays out to C.
-fn objection(drawing: Str, bridges: Str) -> Text {
-  var round = start(drawing, bridges)
-  round.winch(0, 2) catch reason {
-    return refusal(round, Winch { island: round.carrier, shorten: 0, lengthen: 2 }, reason)
-  }
+fn verdict(drawing: Str, bridges: Str) -> Text {
+  round = start(drawing, bridges)
+  outlook(round, Forecast.of(round, 0, 2) else panic("she can't try that"))
+}
 
-  "none"
+test "a forecast names each island that would move" {
+  expect verdict("p . w g c", "pw2 gc1 wg1")
+    == "From A to C: hauls the Post Office, and tows nothing."
+  expect verdict("b l c p . w g", "pw2 pc1 wg1 cl1 lb1")
+    == "From A to C: hauls the Post Office, and tows the Bakery, the Lighthouse and the Cottage."
 }
 
 test "a refusal names the anchored island" {
-  expect objection("c . p . w g", "pw2 pc2 wg1") == "none"
-  expect objection("c . P . w g", "pw2 pc2 wg1")
+  expect verdict("c . p . w g", "pw2 pc2 wg1")
+    == "From A to C: hauls the Post Office, and tows the Cottage."
+  expect verdict("c . P . w g", "pw2 pc2 wg1")
     == "Refused: the Post Office is anchored, so it can't be hauled."
-  expect objection("C . p . w g", "pw2 pc2 wg1")
+  expect verdict("C . p . w g", "pw2 pc2 wg1")
     == "Refused: it would tow the Cottage, which is anchored."
 }
 
 test "a refusal names the two things that would collide" {
-  expect objection("c . p w g", "pw1 pc2 wg1") == "Refused: the Post Office would hit the Windmill."
-  expect objection("p . w g\n. . . .\nc # . .", "pw2 pc2 wg1")
+  expect verdict("c . p w g", "pw1 pc2 wg1") == "Refused: the Post Office would hit the Windmill."
+  expect verdict("p . w g\n. . . .\nc # . .", "pw2 pc2 wg1")
     == "Refused: the Cottage would hit a rock."
-  expect objection("p . w g\n. # . .\nc . . .", "pw2 pc2 wg1")
+  expect verdict("p . w g\n. # . .\nc . . .", "pw2 pc2 wg1")
     == "Refused: bridge B would hit a rock."
-  expect objection("p . w\n. g .\nc . .", "pw2 pc2 gw2") == "Refused: bridge B would hit the Grove."
+  expect verdict("p . w\n. g .\nc . .", "pw2 pc2 gw2") == "Refused: bridge B would hit the Grove."
 }
 
 test "a bridge's summary gives its ends, its length and its state" {
