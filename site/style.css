@@ -42,31 +42,49 @@
 .rope-4 { --hue: #bf6a00; }
 .rope-5 { --hue: #d53a8c; }
 .rope-6 { --hue: #0c8799; }
-.rope-7 { --hue: #6f7a1a; }
 
 .game {
   display: grid;
-  grid-template: auto minmax(0, 1fr) auto / minmax(0, 1fr);
+  grid-template:
+    "heading tools tally" auto
+    "stage stage stage" minmax(0, 1fr)
+    "rope rope rope" auto
+    / 1fr auto 1fr;
+  gap: 0.4rem;
+  padding: 0.7rem;
   height: 100dvh;
   overflow: hidden;
   background: var(--sky);
   color: var(--ink);
 }
 
-.stage { position: relative; }
-
-.game > header { z-index: 1; display: flex; justify-content: space-between; gap: 0.5rem; padding: 0.75rem; }
+.game > hgroup { grid-area: heading; justify-self: start; }
+.tools { grid-area: tools; }
+.tally { grid-area: tally; justify-self: end; }
+.stage { grid-area: stage; position: relative; }
 
 .game > footer {
-  z-index: 1;
   display: grid;
+  grid-area: rope;
   gap: 0.2rem;
-  width: min(58rem, 100% - 1rem);
-  margin: 0.25rem auto 0.6rem;
-  padding: 0.85rem 0.9rem 0.5rem;
+  justify-self: center;
+  width: min(58rem, 100%);
+  padding: 0.85rem 0.9rem 0.4rem;
 }
 
-.paper { border-radius: 12px; background: var(--paper); box-shadow: 0 4px 16px #1b154026; }
+@media (max-width: 860px) {
+  .game {
+    grid-template:
+      "heading tally" auto
+      "stage stage" minmax(0, 1fr)
+      "rope rope" auto
+      "tools tools" auto
+      / minmax(0, 1fr) auto;
+    padding: 0.5rem;
+  }
+}
+
+.paper { z-index: 1; border-radius: 12px; background: var(--paper); box-shadow: 0 4px 16px #1b154026; }
 
 /* The striped edge of an airmail envelope. */
 .airmail {

@@ -1,16 +1,17 @@
-import ./levels { levels }
+import ./commands
 import ./panels
 import ./play
 import ./stage { Stage }
 
 view Page() {
-  <main class="game light shift-{play.level.shift.name}">
-    <header><panels.Heading/><panels.Tally/></header>
+  <main class="game light shift-{play.level.shift.name}" on.keydown={commands.press(event)}>
+    <panels.Heading/>
+    <commands.Toolbar/>
+    <panels.Tally/>
     <Stage/>
     <footer class="paper airmail">
       <panels.Status/>
       <panels.RopeBar/>
-      <button on.click={play.open_level((play.level_index + 1) % levels.size)}>"Next round"</button>
     </footer>
   </main>
 }

@@ -1,12 +1,21 @@
 // The round that's being played, and what the player can do in it.
+import extra/undo { History }
 import ./forecast { Forecast }
+import ./grid { Heading }
 import ./levels { levels }
 import ./motion
+import ./round { Round }
 import ./words
 
 pub var level_index: Size = 0
 pub live level = levels[@level_index]
 pub var round = levels[0].start()
+pub live is_untouched = @round == @level.start()
+
+// Each winch is a step, and so is starting over. Walks are free, so they aren't steps of their own.
+var history = History<Round>.new()
+pub live can_undo = @history.can_undo()
+pub live can_redo = @history.can_redo()
 
 // The bridge that's on the winch, until the player chooses another to take its rope.
 pub var held: Size? = none
@@ -46,7 +55,28 @@ fn clear_complaint() {
 pub fn open_level(index: Size) {
   @level_index = index
   @round = levels[index].start()
+  @history.clear()
   motion.cut_to(@round)
+  let_go()
+}
+
+pub fn undo() {
+  if @history.undo(edit @round) { show_change() }
+}
+
+pub fn redo() {
+  if @history.redo(edit @round) { show_change() }
+}
+
+pub fn restart() {
+  if @is_untouched { return }
+  @history.record(@round)
+  @round = @level.start()
+  show_change()
+}
+
+fn show_change() {
+  motion.move_to(@round)
   let_go()
 }
 
@@ -63,6 +93,16 @@ pub fn visit(island: Size) {
   }
 
   walk(route)
+}
+
+pub fn step(heading: Heading) {
+  if @round.is_finished() { return }
+  bridge = @round.bridge_toward(heading) else return
+  if @round.sky.is_walkable(bridge) {
+    walk([bridge])
+  } else {
+    @complaint = words.unwalkable(@round, bridge)
+  }
 }
 
 // The first bridge that's chosen goes on the winch, and the second takes its rope.
@@ -98,6 +138,7 @@ fn walk(route: [Size]) {
 }
 
 fn winch(shorten: Size, lengthen: Size) {
+  before = copy @round
   @round.winch(shorten, lengthen) catch _ {
     clear_complaint()
     @refused = lengthen
@@ -105,6 +146,6 @@ fn winch(shorten: Size, lengthen: Size) {
     return
   }
 
-  motion.move_to(@round)
-  let_go()
+  @history.record(before)
+  show_change()
 }

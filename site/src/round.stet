@@ -1,4 +1,5 @@
 // A mail round: where the carrier is, who's still waiting for a letter, and the winches so far.
+import ./grid { Heading }
 import ./places { Place }
 import ./sky { Refusal, Sky, Winch }
 
@@ -103,4 +104,11 @@ pub fn Round.next_stop(self) -> Size? {
   routes = @routes()
   stops: List<Size> = if @waiting.is_empty() { [try @places.find(:post_office)] } else { @waiting }
   stops.filter(island => routes[island] is not none).min_by(island => routes[island]?.size else 0)
+}
+
+// The bridge that sets out this way from the carrier's island, if any does.
+pub fn Round.bridge_toward(self, heading: Heading) -> Size? {
+  @sky.bridges.find_where(
+    it => it.touches(@carrier) and it.heading_from(@carrier, @sky.islands) == heading
+  )
 }

@@ -4,7 +4,7 @@ import ./grid { Cell }
 import ./round { Round }
 import ./sky { Pull, Refusal }
 
-pub fn letter_of(bridge: Size) -> Text { "ABCDEFGH"[bridge..bridge + 1] }
+pub fn letter_of(bridge: Size) -> Text { "ABCDEFG"[bridge..bridge + 1] }
 
 pub fn island_name(round: Round, island: Size) -> Text { "the {round.places[island].title}" }
 
@@ -27,6 +27,11 @@ pub fn bridge_summary(round: Round, bridge: Size) -> Text {
 
 pub fn no_way_to_island(round: Round, island: Size) -> Text {
   "She can't get to {island_name(round, island)}. Only taut, straight bridges can be walked."
+}
+
+pub fn unwalkable(round: Round, bridge: Size) -> Text {
+  fault = if round.sky.is_straight(bridge) { "slack" } else { "bent" }
+  "Bridge {letter_of(bridge)} is {fault}. Only taut, straight bridges can be walked."
 }
 
 pub fn no_way_to_bridge(bridge: Size) -> Text {

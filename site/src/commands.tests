@@ -1,0 +1,68 @@
+import test_tabs { wait }
+import ./helpers {
+  carrier_position, lengths, move_rope, open_round, position_of, status, tally, walk_to,
+}
+
+with test_tabs
+
+test "Undo takes back a winch and the walks after it, and Redo brings them back" {
+  tab = open_round(3)
+  expect tab.is_disabled("Undo") and tab.is_disabled("Redo") and tab.is_disabled("Start over")
+  move_rope(tab, "B", "A")
+  walk_to(tab, "Cottage")
+  tab.click("Undo")
+  wait(1s)
+  expect tally(tab) == "0/2 0 1" and lengths(tab) == "2 3"
+  expect position_of(tab, "Post Office") == "translate(232.0 132.0)"
+  tab.click("Redo")
+  wait(1s)
+  expect tally(tab) == "1/2 1 1" and lengths(tab) == "3 2" and tab.is_disabled("Redo")
+}
+
+test "starting over can be undone" {
+  tab = open_round(2)
+  move_rope(tab, "B", "A")
+  tab.click("Start over")
+  expect tally(tab) == "0/2 0 2"
+  tab.press("r")
+  tab.press("ctrl+z")
+  expect tally(tab) == "1/2 1 2"
+}
+
+test "Undo lets go of a bridge, and never reaches into another round" {
+  tab = open_round(2)
+  move_rope(tab, "B", "A")
+  tab.click("Bridge A")
+  tab.press("z")
+  expect tab.attribute("Bridge A", "aria-pressed") == "false"
+  tab.press("y")
+  tab.click("Next round")
+  expect tab.is_disabled("Undo") and tab.is_disabled("Redo")
+}
+
+test "a refused winch isn't a step to undo" {
+  tab = open_round(6)
+  move_rope(tab, "C", "B")
+  expect tab.is_disabled("Undo")
+}
+
+test "a round can be played by keys alone" {
+  tab = open_round(2)
+  tab.press("right")
+  tab.press("down")
+  expect status(tab) == "Bridge B is slack. Only taut, straight bridges can be walked."
+  for key in ["a", "escape", "g", "b", "a", "down"] { tab.press(key) }
+  wait(2s)
+  expect carrier_position(tab) == "translate(0.0 279.0)"
+  for key in ["up", "a", "b", "left"] { tab.press(key) }
+  wait(2s)
+  expect tally(tab) == "2/2 2 2" and carrier_position(tab) == "translate(0.0 15.0)"
+}
+
+test "holding a bridge's key down keeps it on the winch" {
+  tab = open_round(1)
+  tab.key_down("b")
+  tab.key_repeat("b")
+  tab.key_up("b")
+  expect tab.attribute("Bridge B", "aria-pressed") == "true"
+}
