@@ -86,6 +86,8 @@
 
 .paper { z-index: 1; border-radius: 12px; background: var(--paper); box-shadow: 0 4px 16px #1b154026; }
 
+dialog::backdrop { background: #1b154047; }
+
 /* The striped edge of an airmail envelope. */
 .airmail {
   background:

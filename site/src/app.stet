@@ -1,4 +1,7 @@
+import ./album
 import ./commands
+import ./finish { Finish }
+import ./motion
 import ./panels
 import ./play
 import ./stage { Stage }
@@ -13,5 +16,7 @@ view Page() {
       <panels.Status/>
       <panels.RopeBar/>
     </footer>
+    if play.round.is_finished() and motion.is_still { <Finish/> }
+    if album.is_open { <album.Album/> }
   </main>
 }

@@ -1,12 +1,12 @@
 // The toolbar's buttons and the keys, which run the same commands.
 import icons { Icon }
 import widgets/shortcuts { Command }
+import ./album
 import ./grid { Heading }
-import ./levels { levels }
 import ./play
 import ./words
 
-type Order = undo | redo | restart | let_go | next_level | step(Heading) | choose(Size)
+type Order = undo | redo | restart | let_go | album | step(Heading) | choose(Size)
 
 pub live general = [
   Command { id: Order.step(:north), label: "Walk up and right", keys: "up" },
@@ -17,6 +17,7 @@ pub live general = [
   Command { id: Order.undo, label: "Undo", keys: "z" },
   Command { id: Order.redo, label: "Redo", keys: "y" },
   Command { id: Order.restart, label: "Start over", keys: "r" },
+  Command { id: Order.album, label: "Choose a round", keys: "l" },
 ]
 
 // The help doesn't list these one by one.
@@ -47,7 +48,7 @@ fn run(order: Order) {
     :redo => play.redo()
     :restart => play.restart()
     :let_go => play.let_go()
-    :next_level => play.open_level((play.level_index + 1) % levels.size)
+    :album => album.open()
     :step(heading) => play.step(heading)
     :choose(bridge) => play.choose(bridge)
   }
@@ -60,7 +61,7 @@ pub view Toolbar() {
     <Tool order={:restart} label="Start over" disabled={play.is_untouched}>
       <Icon name={icons.rotate_ccw}/>
     </Tool>
-    <Tool order={:next_level} label="Next round"><Icon name={icons.mails}/></Tool>
+    <Tool order={:album} label="Rounds"><Icon name={icons.stamp}/></Tool>
   </div>
 }
 

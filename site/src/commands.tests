@@ -1,6 +1,7 @@
 import test_tabs { wait }
 import ./helpers {
-  carrier_position, lengths, move_rope, open_round, position_of, status, tally, walk_to,
+  carrier_position, go_to_round, lengths, move_rope, open_round, position_of, status, tally,
+  walk_to,
 }
 
 with test_tabs
@@ -36,7 +37,7 @@ test "Undo lets go of a bridge, and never reaches into another round" {
   tab.press("z")
   expect tab.attribute("Bridge A", "aria-pressed") == "false"
   tab.press("y")
-  tab.click("Next round")
+  go_to_round(tab, 3)
   expect tab.is_disabled("Undo") and tab.is_disabled("Redo")
 }
 

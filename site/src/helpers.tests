@@ -1,11 +1,17 @@
 // Steps and questions that the page tests share.
 import test_tabs { BrowserTab, css, open_tab, role, wait }
+import ./levels { levels }
 
 // Opens the page at a round, counting from 1.
 pub fn open_round(number: Int) -> BrowserTab {
   tab = open_tab("/")
-  for _ in 1..number { tab.click("Next round") }
+  go_to_round(tab, number)
   tab
+}
+
+pub fn go_to_round(tab: BrowserTab, number: Int) {
+  tab.click("Rounds")
+  tab.click(levels[number - 1].title)
 }
 
 pub fn move_rope(tab: BrowserTab, shorten: Str, lengthen: Str) {

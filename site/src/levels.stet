@@ -1,5 +1,6 @@
 // The rounds, in the order that they're played. chart.stet says how to read the drawings.
 import ./chart
+import ./places { Place }
 import ./round { Round }
 
 // The time of day, which sets the colors of the sky.
@@ -17,6 +18,7 @@ pub data Level {
   title: Text,
   shift: Shift,
   par: Int,
+  stamp: Place,
   tip: Text,
   drawing: Text,
   bridges: Text,
@@ -32,7 +34,8 @@ pub const levels: List<Level> = [
     title: "First Post",
     shift: :dawn,
     par: 1,
-    tip: "Bridge B sags, so it can't be walked. Choose B to winch it in, and then A to take the rope.",
+    stamp: :post_office,
+    tip: "Deliver the letter and come home. Bridge B sags, so choose B to winch it in, then A to take its rope.",
     bridges: "gp2 pc3",
     drawing: """
       g . p . c
@@ -43,6 +46,7 @@ pub const levels: List<Level> = [
     title: "There and Back",
     shift: :dawn,
     par: 2,
+    stamp: :cottage,
     tip: "Every length that you winch in has to go somewhere, and you still have to get home.",
     bridges: "pc2 cw3",
     drawing: """
@@ -56,6 +60,7 @@ pub const levels: List<Level> = [
     title: "Round the Bend",
     shift: :dawn,
     par: 1,
+    stamp: :windmill,
     tip: "A bent bridge can't be walked either. Winch a taut one, and your island is hauled along it.",
     bridges: "wp2 pc3",
     drawing: """
@@ -69,6 +74,7 @@ pub const levels: List<Level> = [
     title: "In Tow",
     shift: :dawn,
     par: 2,
+    stamp: :tent,
     tip: "A hauled island tows every island on a taut bridge behind it. Two can line up at once.",
     bridges: "pb3 po3 ot2",
     drawing: """
@@ -86,6 +92,7 @@ pub const levels: List<Level> = [
     title: "Anchors Down",
     shift: :dawn,
     par: 2,
+    stamp: :lighthouse,
     tip: "An anchored island never moves. Pay rope out to a bridge, and what's beyond it stays put.",
     bridges: "wc3 pc3 cl3",
     drawing: """
@@ -98,6 +105,7 @@ pub const levels: List<Level> = [
     title: "Mind the Rock",
     shift: :noon,
     par: 3,
+    stamp: :observatory,
     tip: "No island or bridge may run into a rock, or into another island or bridge.",
     bridges: "op3 tp3 cp3",
     drawing: """
@@ -111,6 +119,7 @@ pub const levels: List<Level> = [
     title: "Market Day",
     shift: :noon,
     par: 3,
+    stamp: :bakery,
     tip: "A letter stays delivered, so a bridge only has to be right for a moment.",
     bridges: "pw2 pl2 pb3 ow2",
     drawing: """
@@ -126,6 +135,7 @@ pub const levels: List<Level> = [
     title: "Ring Road",
     shift: :noon,
     par: 3,
+    stamp: :windmill,
     tip: "A ring has two ways home, and you only need one of them.",
     bridges: "wp4 lw2 wb2 pl2",
     drawing: """
@@ -139,6 +149,7 @@ pub const levels: List<Level> = [
     title: "The Ferry",
     shift: :noon,
     par: 4,
+    stamp: :cottage,
     tip: "An island hauled one way can be hauled back by another bridge.",
     bridges: "cp4 wp4 lc2 lp2",
     drawing: """
@@ -153,6 +164,7 @@ pub const levels: List<Level> = [
     title: "Crosswinds",
     shift: :noon,
     par: 4,
+    stamp: :tent,
     tip: "Which end you winch from decides which island moves.",
     bridges: "po2 tp4 cp3 wc2",
     drawing: """
@@ -168,6 +180,7 @@ pub const levels: List<Level> = [
     title: "The Long Way",
     shift: :dusk,
     par: 4,
+    stamp: :grove,
     tip: "Nobody lives in the Grove, but its bridge is still something to pull on.",
     bridges: "pb3 bo3 bg4 tp2",
     drawing: """
@@ -184,6 +197,7 @@ pub const levels: List<Level> = [
     title: "The Narrows",
     shift: :dusk,
     par: 5,
+    stamp: :observatory,
     tip: "Nothing is anchored here. It's the rocks that hold you back.",
     bridges: "pl4 pb2 bo2 pt2",
     drawing: """
@@ -198,6 +212,7 @@ pub const levels: List<Level> = [
     title: "Wagon Train",
     shift: :dusk,
     par: 5,
+    stamp: :windmill,
     tip: "One good haul can move half of the village.",
     bridges: "pb1 bo2 tp2 oc3 wt3 ow3",
     drawing: """
@@ -212,6 +227,7 @@ pub const levels: List<Level> = [
     title: "Close Quarters",
     shift: :dusk,
     par: 6,
+    stamp: :spring,
     tip: "Few winches are allowed here. Look for the ones that are.",
     bridges: "pt3 ts4 cp3 sw2 pw1",
     drawing: """
@@ -228,6 +244,7 @@ pub const levels: List<Level> = [
     title: "Lamplighter",
     shift: :dusk,
     par: 6,
+    stamp: :lighthouse,
     tip: "Slack that you leave now is room to move later.",
     bridges: "pl2 pb3 po3 bt3 lc2",
     drawing: """
@@ -244,6 +261,7 @@ pub const levels: List<Level> = [
     title: "Night Mail",
     shift: :night,
     par: 7,
+    stamp: :post_office,
     tip: "There's just one way to do this in seven.",
     bridges: "pc2 cw2 cg4 wl4 pb2",
     drawing: """
@@ -260,6 +278,7 @@ pub const levels: List<Level> = [
     title: "Two Moorings",
     shift: :night,
     par: 7,
+    stamp: :meadow,
     tip: "Spare rope has to be kept somewhere. Find a bridge that you'll never walk.",
     bridges: "wp3 lp4 om4 bl2 ow3",
     drawing: """
@@ -276,6 +295,7 @@ pub const levels: List<Level> = [
     title: "Cat's Cradle",
     shift: :night,
     par: 8,
+    stamp: :spring,
     tip: "There are only three letters. How hard can it be?",
     bridges: "wp2 pm2 lm3 ls2 pb1 bl3",
     drawing: """
@@ -291,6 +311,7 @@ pub const levels: List<Level> = [
     title: "Graveyard Shift",
     shift: :night,
     par: 8,
+    stamp: :observatory,
     tip: "Everyone is waiting up for a letter tonight.",
     bridges: "wp1 lp3 bl2 ob2 tw1 cb4",
     drawing: """
@@ -306,6 +327,7 @@ pub const levels: List<Level> = [
     title: "Last Collection",
     shift: :night,
     par: 9,
+    stamp: :lighthouse,
     tip: "This one takes all that you know. Safe home.",
     bridges: "po1 pt2 co1 ow4 lc1 bo2 tc2",
     drawing: """

@@ -1,5 +1,5 @@
 import test_tabs { wait }
-import ./helpers { carrier_position, lengths, open_round, position_of }
+import ./helpers { carrier_position, go_to_round, lengths, open_round, position_of }
 
 with test_tabs
 
@@ -35,7 +35,7 @@ test "changing the round in the middle of a haul leaves nothing of it" {
   tab.click("Bridge B")
   tab.click("Bridge A")
   wait(300ms)
-  tab.click("Next round")
+  go_to_round(tab, 4)
   wait(2s)
   expect lengths(tab) == "3 3 2" and position_of(tab, "Post Office") == "translate(-232.0 264.0)"
 }

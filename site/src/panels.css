@@ -9,7 +9,7 @@ h1 {
 
 h2 { margin: 0; font: 700 1.4rem/1.2 var(--font-heading); white-space: nowrap; }
 
-.tally { display: flex; gap: 1.25rem; padding: 0.5rem 1.1rem; text-align: center; }
+.tally { display: flex; align-items: center; margin: 0; gap: 1.25rem; padding: 0.5rem 1.1rem; text-align: center; }
 .tally div { display: block; }
 dt { font-size: 0.68rem; font-weight: 700; letter-spacing: 0.08em; text-transform: uppercase; color: var(--faded); }
 dd { margin: 0; font: 700 1.4rem/1.2 var(--font-heading); }

@@ -1,4 +1,5 @@
 // The cards above and below the picture.
+import ./finish
 import ./play
 import ./words
 
@@ -29,6 +30,7 @@ fn advice() -> Text {
   if play.forecast is some(forecast) { return words.outlook(play.round, forecast) }
   if play.held is some(bridge) { return words.holding(play.round, bridge) }
   if play.round.is_finished() { return "The round is done." }
+  if play.round.winches == 0 { return play.level.tip }
   words.errand(play.round) else play.level.tip
 }
 
@@ -43,6 +45,7 @@ pub view Status() {
     if play.held is not none {
       <button class="small" on.click={play.let_go()}>"Let go"</button>
     }
+    if play.round.is_finished() { <finish.Onward class="small"/> }
   </div>
 }
 

@@ -5,6 +5,7 @@ import ./grid { Heading }
 import ./levels { levels }
 import ./motion
 import ./round { Round }
+import ./saved
 import ./words
 
 pub var level_index: Size = 0
@@ -133,6 +134,7 @@ fn walk(route: [Size]) {
     motion.move_to(@round)
   }
 
+  if @round.is_finished() { saved.record_finish(@level, @round.winches) }
   in_hand = @held else return
   if @round.is_finished() or not @round.sky.bridges[in_hand].touches(@round.carrier) { let_go() }
 }

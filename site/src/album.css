@@ -1,0 +1,21 @@
+.album { width: min(46rem, 100% - 1rem); max-width: none; gap: 0.3rem; }
+header { display: flex; align-items: center; justify-content: space-between; }
+h2 { font: 700 1.5rem/1.2 var(--font-heading); }
+hgroup p { margin: 0; color: var(--faded); }
+
+.shelf { display: grid; grid-template-columns: 3.4rem repeat(5, minmax(0, 1fr)); align-items: start; margin: 0; }
+h3 { margin-top: 2.6rem; font: italic 1.05rem var(--font-heading); color: var(--faded); }
+
+.slot { display: grid; justify-items: center; gap: 0.2rem; padding: 0.4rem 0.1rem; border-radius: 10px; font-size: 0.9rem; text-align: center; }
+.slot:hover { background: #2850b812; }
+.slot[aria-current] { background: #2850b81f; }
+.caption { font-size: 0.8rem; font-weight: 600; line-height: 1.2; }
+small { display: block; color: var(--faded); font-size: 0.72rem; font-weight: 400; }
+
+@media (max-width: 640px) {
+  .album { padding-inline: 0.6rem; }
+  .shelf { grid-template-columns: repeat(5, minmax(0, 1fr)); }
+  h3 { grid-column: 1 / -1; margin: 0.3rem 0.3rem 0; }
+  .slot { font-size: 0.7rem; }
+  .caption, small { font-size: 0.62rem; }
+}

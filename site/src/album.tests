@@ -1,0 +1,77 @@
+import test_tabs { BrowserTab, css, open_tab, role }
+import ./helpers { go_to_round, move_rope, open_round, tally, walk_to }
+
+with test_tabs
+
+// Finishes the first round, after wasting pairs of winches.
+fn finish_first(tab: BrowserTab, wasted_pairs: Int) {
+  for _ in 0..wasted_pairs {
+    move_rope(tab, "B", "A")
+    move_rope(tab, "A", "B")
+  }
+
+  move_rope(tab, "B", "A")
+  walk_to(tab, "Cottage")
+  expect not tab.is_visible(role(:dialog))
+  walk_to(tab, "Post Office")
+}
+
+fn verdict(tab: BrowserTab) -> Text {
+  (tab.texts(css(".finish h2")) + tab.texts(css(".finish p"))).join(": ")
+}
+
+fn summary(tab: BrowserTab) -> Text { tab.texts(css(".album hgroup p")).join("") }
+
+test "finishing at par earns a gold stamp, and leads on to the next round" {
+  tab = open_tab("/")
+  finish_first(tab, 0)
+  expect verdict(tab) == "Gold stamp: Every letter delivered in 1 winch. It can't be done in fewer."
+  tab.press("enter")
+  expect tab.texts(css("h2")) == ["2. There and Back"] and tally(tab) == "0/2 0 2"
+}
+
+test "the album keeps the best result, through a worse one and a reload" {
+  tab = open_tab("/")
+  finish_first(tab, 1)
+  expect verdict(tab) == "Silver stamp: Every letter delivered in 3 winches. It can be done in 1."
+  tab.click("Play it again")
+  finish_first(tab, 2)
+  expect verdict(tab)
+    == "Bronze stamp: Every letter delivered in 5 winches. It can be done in 1. Your best is 3."
+
+  tab.click("Play it again")
+  tab.reload()
+  tab.click("Rounds")
+  expect summary(tab) == "1 of 20 stamps, 0 gold"
+  expect tab.texts(css(".slot small"))[..2] == ["Best 3, par 1", "Par 2"]
+  expect tab.count(css(".medal-silver")) == 1 and tab.count(css(".medal-none")) == 19
+}
+
+test "a finished round stays finished behind its card, until it's undone" {
+  tab = open_tab("/")
+  finish_first(tab, 0)
+  tab.press("escape")
+  move_rope(tab, "A", "B")
+  walk_to(tab, "Cottage")
+  expect tally(tab) == "1/1 1 1"
+    and tab.is_visible("Next round")
+    and not tab.is_visible(role(:dialog))
+  tab.click("Undo")
+  finish_first(tab, 0)
+  expect tab.is_visible(role(:dialog))
+}
+
+test "choosing the round that's under way doesn't start it over" {
+  tab = open_round(2)
+  move_rope(tab, "B", "A")
+  go_to_round(tab, 2)
+  expect tally(tab) == "1/2 1 2"
+}
+
+test "a stamp that's earned in one tab shows in another" {
+  (first, second) = (open_tab("/"), open_tab("/"))
+  second.click("Rounds")
+  expect summary(second) == "0 of 20 stamps, 0 gold"
+  finish_first(first, 0)
+  expect summary(second) == "1 of 20 stamps, 1 gold"
+}
