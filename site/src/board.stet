@@ -25,10 +25,10 @@ pub view Board(round: Round, scene: Scene, faces_left: Bool) {
     }
     for i, point in scene.islands key i {
       <g class="scenery" aria-hidden="true" transform={point.translation()}>
-        if round.sky.anchors.has(i) { <figures.Anchor/> }
+        if round.sky.anchors.has(Size(i)) { <figures.Anchor/> }
         <Building place={round.places[i]}/>
         <text class="name" y="42">{round.places[i].title}</text>
-        if round.waiting.has(i) {
+        if round.waiting.has(Size(i)) {
           <figures.LetterBubble/>
         } else if round.places[i].gets_mail {
           <figures.Thanks/>

@@ -2,19 +2,20 @@
 import extra/undo { History }
 import ./forecast { Forecast }
 import ./grid { Heading }
+import ./journal { Journal, Move }
 import ./levels { levels }
 import ./motion
-import ./round { Round }
 import ./saved
 import ./words
 
 pub var level_index: Size = 0
 pub live level = levels[@level_index]
-pub var round = levels[0].start()
-pub live is_untouched = @round == @level.start()
+var journal = Journal(levels[0].start())
+pub live round = @journal.round
+pub live is_untouched = @journal.moves.is_empty()
 
 // Each winch is a step, and so is starting over. Walks are free, so they aren't steps of their own.
-var history = History<Round>.new()
+var history = History<Journal>.new()
 pub live can_undo = @history.can_undo()
 pub live can_redo = @history.can_redo()
 
@@ -53,31 +54,52 @@ fn clear_complaint() {
   @refused = none
 }
 
+// Moves that the rules don't allow, as when a level has been redrawn, are left out from there on.
+task resume {
+  bookmark = saved.last_place()
+  @level_index = levels.find_where(level => level.id == bookmark.level) else return
+  @journal = Journal(@level.start())
+  for move in bookmark.moves {
+    if not make(move) { break }
+  }
+
+  motion.cut_to(@round)
+}
+
 pub fn open_level(index: Size) {
   @level_index = index
-  @round = levels[index].start()
+  @journal = Journal(@level.start())
   @history.clear()
   motion.cut_to(@round)
+  saved.keep_place(@level, [])
   let_go()
 }
 
+fn make(move: Move) -> Bool {
+  before = copy @journal
+  if not @journal.make(move) { return false }
+  if move is :winch(_, _) { @history.record(before) }
+  true
+}
+
 pub fn undo() {
-  if @history.undo(edit @round) { show_change() }
+  if @history.undo(edit @journal) { show_change() }
 }
 
 pub fn redo() {
-  if @history.redo(edit @round) { show_change() }
+  if @history.redo(edit @journal) { show_change() }
 }
 
 pub fn restart() {
   if @is_untouched { return }
-  @history.record(@round)
-  @round = @level.start()
+  @history.record(@journal)
+  @journal = Journal(@level.start())
   show_change()
 }
 
 fn show_change() {
   motion.move_to(@round)
+  saved.keep_place(@level, @journal.moves)
   let_go()
 }
 
@@ -130,24 +152,19 @@ fn hold(bridge: Size) {
 fn walk(route: [Size]) {
   clear_complaint()
   for bridge in route {
-    if @round.is_finished() or not @round.cross(bridge) { break }
+    if not make(:cross(bridge)) { break }
     motion.move_to(@round)
   }
 
+  saved.keep_place(@level, @journal.moves)
   if @round.is_finished() { saved.record_finish(@level, @round.winches) }
   in_hand = @held else return
   if @round.is_finished() or not @round.sky.bridges[in_hand].touches(@round.carrier) { let_go() }
 }
 
 fn winch(shorten: Size, lengthen: Size) {
-  before = copy @round
-  @round.winch(shorten, lengthen) catch _ {
-    clear_complaint()
-    @refused = lengthen
-    @aimed = none
-    return
-  }
-
-  @history.record(before)
-  show_change()
+  if make(:winch(shorten, lengthen)) { return show_change() }
+  clear_complaint()
+  @refused = lengthen
+  @aimed = none
 }

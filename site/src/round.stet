@@ -64,7 +64,7 @@ pub fn Round.cross(edit self, bridge: Size) -> Bool {
 // Works the winch on the carrier's island. She rides along if it's hauled.
 pub fn Round.winch(edit self, shorten: Size, lengthen: Size) fails Refusal {
   claim if fails { identical(self, old self) } else { @winches == old @winches + 1 }
-  claim @carrier == old @carrier and @waiting == old @waiting
+  claim @carrier == old @carrier and @waiting == old @waiting and @sky.rope == old @sky.rope
 
   @sky.winch(Winch { island: @carrier, shorten, lengthen })
   @winches += 1

@@ -1,12 +1,25 @@
 // What the browser keeps between visits.
+import json { Json }
 import storage
+import ./journal { Move }
 import ./levels { Level }
 import ./scores { Scores }
 
+// The level that was last played, by its id, and the moves so far.
+pub data Bookmark { level: Text = "", moves: List<Move> = [] }
+Bookmark is Json
+
 live scores = storage.slot("winch-scores", Scores {})
+live bookmark = storage.slot("winch-bookmark", Bookmark {})
 
 pub fn best_at(level: Level) -> Int? { @scores.value.best.get(level.id) }
 
 pub fn record_finish(level: Level, winches: Int) {
   @scores.change(it => it.record(level.id, winches))
+}
+
+pub fn last_place() -> Bookmark { @bookmark.value }
+
+pub fn keep_place(level: Level, moves: [Move]) {
+  @bookmark.set(Bookmark { level: level.id, moves })
 }

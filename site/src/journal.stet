@@ -1,0 +1,29 @@
+// A round together with the moves that led to it. Only the moves are saved, so a round that's taken
+// up again has been through the same rules as one that's played.
+import json { Json }
+import ./round { Round }
+
+pub type Move = cross(Size) | winch(shorten: Size, lengthen: Size)
+pub Move is Json
+
+pub type Journal { pub readonly round: Round, pub readonly moves: List<Move> }
+
+pub fn Journal.new(take start: Round) -> Journal { Journal { round: start, moves: [] } }
+
+// Returns false if the round is over, or if its rules don't allow the move.
+pub fn Journal.make(edit self, move: Move) -> Bool {
+  claim if result { @moves == old @moves + [move] } else { identical(self, old self) }
+  claim if (old @round).is_finished() { not result }
+  claim @round.sky.rope == old @round.sky.rope
+
+  if @round.is_finished() { return false }
+  match move {
+    :cross(bridge) => if bridge >= @round.sky.bridges.size or not @round.cross(bridge) {
+      return false
+    }
+    :winch(shorten, lengthen) => @round.winch(shorten, lengthen) catch _ { return false }
+  }
+
+  @moves.push(move)
+  true
+}

@@ -1,0 +1,45 @@
+import test_tabs { BrowserTab, css, open_blank_tab, role, wait }
+import ./helpers { carrier_position, lengths, move_rope, open_round, tally, walk_to }
+
+with test_tabs
+
+test "a reload keeps the round as it stands, and its winches can still be undone" {
+  tab = open_round(2)
+  move_rope(tab, "B", "A")
+  walk_to(tab, "Windmill")
+  tab.reload()
+  expect tab.texts(css("h2")) == ["2. There and Back"] and tally(tab) == "2/2 1 2"
+  expect lengths(tab) == "3 2" and carrier_position(tab) == "translate(0.0 279.0)"
+  tab.click("Undo")
+  tab.reload()
+  expect tally(tab) == "1/2 0 2" and lengths(tab) == "2 3"
+}
+
+fn open_with(bookmark: Str) -> BrowserTab {
+  tab = open_blank_tab()
+  tab.store(:local, "winch-bookmark", bookmark)
+  tab.visit("/")
+  tab
+}
+
+test "saved moves stop at the first that the rules don't allow" {
+  bad = each(`{"cross":9}`, `{"cross":0}`, `{"winch":[1,1]}`, `{"winch":[7,0]}`)
+  tab = open_with(`{"level":"first-post","moves":[{"winch":[1,0]},` + bad + `,{"cross":1}]}`)
+  expect tally(tab) == "0/1 1 1" and lengths(tab) == "3 2"
+}
+
+test "a bookmark that makes no sense opens the first round" {
+  tab = open_with(each("nonsense", `{"level":"gone","moves":[{"winch":[1,0]}]}`))
+  expect tab.texts(css("h2")) == ["1. First Post"] and tally(tab) == "0/1 0 1"
+}
+
+test "a round can be finished when nothing can be saved" {
+  tab = open_round(1)
+  tab.set_storage_full(true)
+  for target in ["Bridge B", "Bridge A", "Walk to the Cottage", "Walk to the Post Office"] {
+    tab.click(target)
+  }
+
+  wait(3s)
+  expect tab.is_visible(role(:dialog, "Round finished"))
+}
