@@ -1,6 +1,6 @@
 .board { position: absolute; inset: 0; width: 100%; height: 100%; overflow: visible; user-select: none; }
 .lanes { fill: none; stroke-width: 1.2; stroke-dasharray: 2 5; stroke-linecap: round; }
-.lanes, .scenery, .carrier { pointer-events: none; }
+.lanes, .scenery, .carrier, .pointer { pointer-events: none; }
 text { text-anchor: middle; font-weight: 700; }
 
 .name {

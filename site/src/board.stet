@@ -2,6 +2,7 @@
 import ./buildings { Building }
 import ./figures
 import ./ghosts { Ghosts }
+import ./hints
 import ./motion
 import ./perspective { Lens, Point, Spot, path_through }
 import ./play
@@ -44,8 +45,20 @@ pub view Board(round: Round, scene: Scene, faces_left: Bool) {
         slack={round.sky.slack(i)}
       />
     }
+    if motion.is_still and hints.pointer() is some(target) {
+      <Pointer target={target} scene={scene}/>
+    }
     <Carrier at={scene.carrier} faces_left={faces_left}/>
   </svg>
+}
+
+view Pointer(target: hints.Target, scene: Scene) {
+  at = match target {
+    :island(island) => scene.islands[island].raised(58.0)
+    :bridge(bridge) => scene.bridges[bridge].label_point().raised(20.0)
+  }
+
+  <g class="pointer" transform={at.translation()}><figures.Signpost/></g>
 }
 
 // She stands in front of the door, and steps back onto the middle of a bridge to cross it.

@@ -3,10 +3,11 @@ import icons { Icon }
 import widgets/shortcuts { Command }
 import ./album
 import ./grid { Heading }
+import ./hints
 import ./play
 import ./words
 
-type Order = undo | redo | restart | let_go | album | step(Heading) | choose(Size)
+type Order = undo | redo | restart | let_go | hint | album | step(Heading) | choose(Size)
 
 pub live general = [
   Command { id: Order.step(:north), label: "Walk up and right", keys: "up" },
@@ -17,6 +18,7 @@ pub live general = [
   Command { id: Order.undo, label: "Undo", keys: "z" },
   Command { id: Order.redo, label: "Redo", keys: "y" },
   Command { id: Order.restart, label: "Start over", keys: "r" },
+  Command { id: Order.hint, label: "Hint", keys: "h" },
   Command { id: Order.album, label: "Choose a round", keys: "l" },
 ]
 
@@ -48,6 +50,7 @@ fn run(order: Order) {
     :redo => play.redo()
     :restart => play.restart()
     :let_go => play.let_go()
+    :hint => hints.ask()
     :album => album.open()
     :step(heading) => play.step(heading)
     :choose(bridge) => play.choose(bridge)
@@ -60,6 +63,9 @@ pub view Toolbar() {
     <Tool order={:redo} label="Redo" disabled={not play.can_redo}><Icon name={icons.redo_2}/></Tool>
     <Tool order={:restart} label="Start over" disabled={play.is_untouched}>
       <Icon name={icons.rotate_ccw}/>
+    </Tool>
+    <Tool order={:hint} label="Hint" disabled={play.round.is_finished()}>
+      <Icon name={icons.lightbulb}/>
     </Tool>
     <Tool order={:album} label="Rounds"><Icon name={icons.stamp}/></Tool>
   </div>

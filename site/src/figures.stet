@@ -124,3 +124,15 @@ pub view Crank(is_turning: Bool) {
     </g>
   </g>
 }
+
+// It points down at whatever a hint says to choose.
+pub view Signpost() {
+  <path
+    class="bobbing"
+    d="M0 0L-15 -17H-7V-32H7V-17H15Z"
+    fill="#ffd93b"
+    stroke="#27254a"
+    stroke-width="2.2"
+    stroke-linejoin="round"
+  />
+}

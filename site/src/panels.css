@@ -39,6 +39,7 @@ dd.over { color: var(--post-red); }
 
 .piece.barred > * { filter: grayscale(1); }
 .piece.barred b { text-decoration: line-through; }
+.piece.hinted { box-shadow: inset 0 0 0 2px var(--hue); }
 .piece:hover { background: color-mix(in srgb, var(--hue) 12%, transparent); }
 .piece[aria-pressed="true"] { background: var(--glow); }
 

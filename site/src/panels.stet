@@ -1,5 +1,6 @@
 // The cards above and below the picture.
 import ./finish
+import ./hints
 import ./play
 import ./words
 
@@ -28,8 +29,9 @@ live message = advice()
 fn advice() -> Text {
   if play.complaint is some(complaint) { return complaint }
   if play.forecast is some(forecast) { return words.outlook(play.round, forecast) }
-  if play.held is some(bridge) { return words.holding(play.round, bridge) }
   if play.round.is_finished() { return "The round is done." }
+  if hints.message() is some(hint) { return hint }
+  if play.held is some(bridge) { return words.holding(play.round, bridge) }
   if play.round.winches == 0 { return play.level.tip }
   words.errand(play.round) else play.level.tip
 }
@@ -62,6 +64,7 @@ pub view RopeBar() {
         aria-label="Bridge {words.letter_of(i)}"
         aria-description={words.bridge_summary(play.round, i)}
         aria-pressed={play.held == some(i)}
+        class.hinted={hints.pointer() == some(:bridge(i))}
         class.barred={play.is_barred(i)}
         on.click={play.choose(i)}
         on.pointerenter={play.aim(i)}

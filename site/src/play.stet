@@ -19,6 +19,9 @@ var history = History<Journal>.new()
 pub live can_undo = @history.can_undo()
 pub live can_redo = @history.can_redo()
 
+// This goes up whenever the round changes by more than a walk.
+pub var turn = 0
+
 // The bridge that's on the winch, until the player chooses another to take its rope.
 pub var held: Size? = none
 
@@ -70,6 +73,7 @@ pub fn open_level(index: Size) {
   @level_index = index
   @journal = Journal(@level.start())
   @history.clear()
+  @turn += 1
   motion.cut_to(@round)
   saved.keep_place(@level, [])
   let_go()
@@ -98,6 +102,7 @@ pub fn restart() {
 }
 
 fn show_change() {
+  @turn += 1
   motion.move_to(@round)
   saved.keep_place(@level, @journal.moves)
   let_go()

@@ -32,6 +32,13 @@ pub fn Search.new(round: Round) -> Search {
   search
 }
 
+// Whether walking won't finish the round, and every winch would be refused.
+pub fn is_jammed(round: Round) -> Bool {
+  var search = Search(round)
+  search.advance(1)
+  search.outcome is none and search.positions.size == 1
+}
+
 // Tries every winch from up to `count` more positions.
 pub fn Search.advance(edit self, count: Size) {
   for _ in 0..count {

@@ -2,7 +2,7 @@
 import ./forecast { Forecast }
 import ./grid { Cell }
 import ./round { Round }
-import ./sky { Pull, Refusal }
+import ./sky { Pull, Refusal, Winch }
 
 pub fn letter_of(bridge: Size) -> Text { "ABCDEFG"[bridge..bridge + 1] }
 
@@ -108,4 +108,19 @@ pub fn errand(round: Round) -> Text? {
   }
 
   "The way to {name} is open. Choose it to deliver its letter."
+}
+
+// How to begin on `winches`, which finish the round if every open letter is delivered first.
+pub fn plan(round: Round, winches: [Winch]) -> Text? {
+  if errand(round) is some(errand) { return errand }
+  winch = try winches.first()
+  place = island_name(round, winch.island)
+  opening = if winch.island == round.carrier { "From {place}," } else { "Walk to {place}. There," }
+  ending = if winches.size == 1 {
+    "That's the last winch."
+  } else {
+    "That leaves {winches.size - 1} more."
+  }
+
+  "{opening} winch in {letter_of(winch.shorten)} and give its rope to {letter_of(winch.lengthen)}. {ending}"
 }

@@ -1,0 +1,64 @@
+// Hints, which come from a search that starts wherever the player has got to.
+import ./play
+import ./solver { Outcome, Search }
+import ./words
+
+// A search gives up after this many positions, so as not to keep the player waiting.
+const patience = 30_000
+const positions_a_frame = 150
+
+type Hint = thinking | found(Outcome) | gave_up
+
+// A hint is about one turn, and is no use at another.
+var latest: (Int, Hint)? = none
+live hint = if @latest is some((turn, hint)) and turn == play.turn { some(hint) } else { none }
+
+pub action ask() {
+  restart if running
+
+  play.let_go()
+  turn = play.turn
+  @latest = (turn, :thinking)
+  var search = Search(play.round)
+  while search.outcome is none and search.explored < patience {
+    _ = await Window.next_frame()
+    if turn != play.turn { return }
+    search.advance(positions_a_frame)
+  }
+
+  @latest = (turn, if search.outcome is some(outcome) { :found(outcome) } else { :gave_up })
+}
+
+// If no winch at all is allowed, the player is told without having to ask.
+live is_jammed = solver.is_jammed(play.round)
+
+const dead_end = "The round can't be finished from here. Undo, or start over."
+
+pub fn message() -> Text? {
+  if @is_jammed { return dead_end }
+  match try @hint {
+    :thinking => "She's looking at her map…"
+    :gave_up => "She can't see a short way to finish from here. Try undoing a winch or two."
+    :found(:impossible) => dead_end
+    :found(:solved(winches)) => if pointer() is none {
+      none
+    } else {
+      words.plan(play.round, winches)
+    }
+  }
+}
+
+pub type Target = island(Size) | bridge(Size)
+
+// The next thing to choose, by the hint.
+pub fn pointer() -> Target? {
+  some(:found(:solved(winches))) = @hint else return none
+  if play.round.next_stop() is some(island) { return :island(island) }
+  winch = try winches.first()
+  if play.round.carrier != winch.island { return :island(winch.island) }
+  match play.held {
+    none => :bridge(winch.shorten)
+    some(held) if held == winch.shorten => :bridge(winch.lengthen)
+    some(_) => none
+  }
+}

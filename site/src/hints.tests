@@ -1,0 +1,103 @@
+import test_tabs { BrowserTab, becomes_true, css, role, wait }
+import ./helpers { go_to_round, move_rope, open_round, status, tally, walk_to }
+import ./levels { levels }
+
+with test_tabs
+
+const thinking = "She's looking at her map…"
+
+fn ask_for_hint(tab: BrowserTab) -> Text {
+  tab.click("Hint")
+  expect becomes_true(60s, () => status(tab) != thinking)
+  status(tab)
+}
+
+// The text between two others.
+fn part(text: Str, before: Str, after: Str) -> Text? {
+  rest = try text.cut_text(before).1
+  (found, some(_)) = rest.cut_text(after) else return none
+  found
+}
+
+// Does just what the words of a hint say.
+fn obey(tab: BrowserTab, hint: Str) {
+  place = part(hint, "Walk to the ", ".")
+    else part(hint, "way to the ", " is")
+    else part(hint, "Choose the ", " to")
+  if place is some(name) { tab.click("Walk to the {name}") }
+  if part(hint, "winch in ", " ") is some(shorten) {
+    tab.click("Bridge {shorten}")
+    tab.click("Bridge {part(hint, "rope to ", ".") else "?"}")
+  }
+}
+
+test "following the hints finishes each round at par" {
+  set_time_limit(5m)
+  number = each(1..=levels.size)
+  tab = open_round(number)
+  tab.set_frame_rate(5)
+  for _ in 0..30 {
+    if not tab.is_disabled("Hint") { obey(tab, ask_for_hint(tab)) }
+  }
+
+  expect becomes_true(10s, () => tab.is_visible("Gold stamp"))
+  par = levels[number - 1].par
+  expect tally(tab).ends_with(" {par} {par}")
+}
+
+test "a hint has the open letters delivered first, and then points at each bridge in turn" {
+  tab = open_round(2)
+  expect ask_for_hint(tab) == "The way to the Cottage is open. Choose it to deliver its letter."
+  expect tab.attribute(css(".pointer"), "transform") == "translate(232.0 74.0)"
+  walk_to(tab, "Cottage")
+  expect status(tab) == "From the Cottage, winch in B and give its rope to A. That leaves 1 more."
+  expect tab.texts(css(".hinted b")) == ["B"]
+  tab.press("b")
+  expect tab.texts(css(".hinted b")) == ["A"]
+  tab.press("a")
+  wait(1s)
+  expect tab.count(css(".hinted")) == 0 and tab.count(css(".pointer")) == 0
+}
+
+test "a hint starts from where the player has got to" {
+  tab = open_round(1)
+  move_rope(tab, "B", "A")
+  walk_to(tab, "Cottage")
+  move_rope(tab, "B", "A")
+  expect ask_for_hint(tab) == "Every letter is delivered. Choose the Post Office to walk home."
+}
+
+const hopeless = "The round can't be finished from here. Undo, or start over."
+
+test "the page says so at once if no winch is allowed" {
+  tab = open_round(7)
+  move_rope(tab, "C", "A")
+  expect status(tab) != hopeless
+  move_rope(tab, "C", "B")
+  expect status(tab) == hopeless
+  tab.click("Undo")
+  expect status(tab) != hopeless
+}
+
+test "a hint says so if winches are allowed, but none of them will do" {
+  tab = open_round(12)
+  for (place, shorten, lengthen) in [
+    ("Post Office", "B", "A"), ("Bakery", "C", "A"), ("Post Office", "D", "B"),
+    ("Post Office", "B", "A"),
+  ] {
+    walk_to(tab, place)
+    move_rope(tab, shorten, lengthen)
+  }
+
+  expect tally(tab).ends_with(" 4 5") and status(tab) != hopeless
+  expect ask_for_hint(tab) == hopeless
+}
+
+test "a hint that's still being worked out is dropped when the round changes" {
+  tab = open_round(20)
+  tab.click("Hint")
+  expect status(tab) == thinking
+  go_to_round(tab, 1)
+  wait(5s)
+  expect status(tab) == levels[0].tip and tab.count(css(".pointer")) == 0
+}
