@@ -1,6 +1,7 @@
 import ./album
 import ./commands
 import ./finish { Finish }
+import ./help
 import ./motion
 import ./panels
 import ./play
@@ -18,5 +19,6 @@ view Page() {
     </footer>
     if play.round.is_finished() and motion.is_still { <Finish/> }
     if album.is_open { <album.Album/> }
+    if help.is_open { <help.Help/> }
   </main>
 }

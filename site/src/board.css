@@ -12,23 +12,16 @@ text { text-anchor: middle; font-weight: 700; }
   paint-order: stroke;
 }
 
-.island, .deck, .label { cursor: pointer; outline: none; -webkit-tap-highlight-color: transparent; }
+.island, .bridge, .label { cursor: pointer; outline: none; -webkit-tap-highlight-color: transparent; }
 .target { fill: transparent; }
 .ring { fill: none; stroke: transparent; stroke-width: 3; }
 .island:hover .ring { stroke: #fff; }
 .island:focus-visible .ring { stroke: var(--glow); stroke-width: 6; }
 
-.halo { stroke: transparent; stroke-width: 38; transition: stroke 0.15s; }
-.deck:hover .halo { stroke: #ffffff55; }
-.deck.held .halo { stroke: color-mix(in srgb, var(--hue) 45%, #fff); opacity: 0.75; }
+.halo { fill: none; stroke: transparent; stroke-linejoin: round; stroke-width: 38; transition: stroke 0.15s; }
+.bridge:hover .halo { stroke: #ffffff55; }
+.bridge.held .halo { stroke: color-mix(in srgb, var(--hue) 45%, #fff); opacity: 0.75; }
 .label.held .card { fill: var(--glow); }
-
-.deck { fill: none; stroke-linecap: round; stroke-linejoin: round; }
-.cords { stroke: var(--cord); stroke-width: 1; }
-.rails { stroke: var(--hue); stroke-width: 2.4; }
-.posts { stroke: #5b3a29; stroke-width: 3.4; }
-.planks { fill: #ffffff40; stroke: var(--cord); stroke-width: 0.6; transition: fill 0.3s; }
-.walkable .planks { fill: #f0b861; stroke: #7a4d2a; stroke-width: 1; }
 
 .label .card { fill: var(--paper); stroke: var(--hue); stroke-width: 2; }
 .label circle { fill: var(--hue); }

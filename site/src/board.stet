@@ -1,12 +1,12 @@
 // The picture of a round.
 import ./buildings { Building }
+import ./deck { Deck }
 import ./figures
 import ./ghosts { Ghosts }
 import ./hints
 import ./motion
 import ./perspective { Lens, Point, Spot, path_through }
 import ./play
-import ./ropework { Ropework }
 import ./round { Round }
 import ./scene { Scene }
 import ./words
@@ -22,7 +22,10 @@ pub view Board(round: Round, scene: Scene, faces_left: Bool) {
       <Island round={round} island={i} at={point}/>
     }
     for i, shape in scene.bridges key i {
-      <Deck bridge={i} shape={shape} is_walkable={round.sky.is_walkable(i)}/>
+      <Handle bridge={i} class="bridge">
+        <path class="halo" d={shape.middle_line()}/>
+        <Deck shape={shape} is_walkable={round.sky.is_walkable(i)}/>
+      </Handle>
     }
     for i, point in scene.islands key i {
       <g class="scenery" aria-hidden="true" transform={point.translation()}>
@@ -124,21 +127,6 @@ view Island(round: Round, island: Size, at: Point) {
     <figures.Ground is_anchored={round.sky.anchors.has(island)}/>
     <ellipse class="ring" cy="2" rx="52" ry="32"/>
   </g>
-}
-
-view Deck(bridge: Size, shape: Ropework, is_walkable: Bool) {
-  <Handle bridge={bridge} class="deck" class.walkable={is_walkable}>
-    <path class="halo" d={shape.middle_line()}/>
-    <path class="cords" d={shape.cords()}/>
-    <path class="planks" d={shape.planks()}/>
-    <path class="rails" d={shape.rails()}/>
-    <path class="posts" d={shape.posts()}/>
-    if shape.bend() > 0.0 {
-      <g class="corner" transform={shape.corner().translation()} opacity={shape.bend()}>
-        <figures.Balloon/>
-      </g>
-    }
-  </Handle>
 }
 
 view Label(bridge: Size, at: Point, length: Int, slack: Int) {

@@ -3,11 +3,12 @@ import icons { Icon }
 import widgets/shortcuts { Command }
 import ./album
 import ./grid { Heading }
+import ./help
 import ./hints
 import ./play
 import ./words
 
-type Order = undo | redo | restart | let_go | hint | album | step(Heading) | choose(Size)
+type Order = undo | redo | restart | let_go | hint | album | help | step(Heading) | choose(Size)
 
 pub live general = [
   Command { id: Order.step(:north), label: "Walk up and right", keys: "up" },
@@ -20,6 +21,7 @@ pub live general = [
   Command { id: Order.restart, label: "Start over", keys: "r" },
   Command { id: Order.hint, label: "Hint", keys: "h" },
   Command { id: Order.album, label: "Choose a round", keys: "l" },
+  Command { id: Order.help, label: "How to play", keys: "?" },
 ]
 
 // The help doesn't list these one by one.
@@ -51,6 +53,7 @@ fn run(order: Order) {
     :restart => play.restart()
     :let_go => play.let_go()
     :hint => hints.ask()
+    :help => help.open()
     :album => album.open()
     :step(heading) => play.step(heading)
     :choose(bridge) => play.choose(bridge)
@@ -68,6 +71,7 @@ pub view Toolbar() {
       <Icon name={icons.lightbulb}/>
     </Tool>
     <Tool order={:album} label="Rounds"><Icon name={icons.stamp}/></Tool>
+    <Tool order={:help} label="Help"><Icon name={icons.circle_question_mark}/></Tool>
   </div>
 }
 

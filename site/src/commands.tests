@@ -1,4 +1,4 @@
-import test_tabs { wait }
+import test_tabs { role, wait }
 import ./helpers {
   carrier_position, go_to_round, lengths, move_rope, open_round, position_of, status, tally,
   walk_to,
@@ -66,4 +66,12 @@ test "holding a bridge's key down keeps it on the winch" {
   tab.key_repeat("b")
   tab.key_up("b")
   expect tab.attribute("Bridge B", "aria-pressed") == "true"
+}
+
+test "the game's keys do nothing while the help is open" {
+  tab = open_round(1)
+  tab.press("?")
+  expect tab.is_visible(role(:dialog, "How to play"))
+  for key in ["b", "a", "escape"] { tab.press(key) }
+  expect not tab.is_visible(role(:dialog)) and tally(tab) == "0/1 0 1"
 }
