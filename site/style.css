@@ -17,21 +17,25 @@
   --sky: linear-gradient(#9fc0ee, #e9cfe4 55%, #ffdcb8);
   --lane: #5b4f8f99; --cord: #5a4638; --window: #8fb4dd;
   --turf: #9bd373; --turf-edge: #63a653;
+  --cloud: #ffffff70; --sun: #fff3cf; --sun-place: 62% auto auto 7%; --starlight: 0;
 }
 .shift-noon {
   --sky: linear-gradient(#68b8f2, #a9def8 60%, #e2f6fb);
   --lane: #1f558f99; --cord: #54432f; --window: #7fb8e6;
   --turf: #93d666; --turf-edge: #57a648;
+  --cloud: #ffffff88; --sun: #fffbe0; --sun-place: 14% 9% auto auto; --starlight: 0;
 }
 .shift-dusk {
   --sky: linear-gradient(#8c7fd0, #eba0b0 55%, #ffc58a);
   --lane: #54307099; --cord: #4d3040; --window: #ffd866;
   --turf: #a9c766; --turf-edge: #6f9449;
+  --cloud: #ffe3d655; --sun: #ffdf9e; --sun-place: 68% 6% auto auto; --starlight: 0.3;
 }
 .shift-night {
   --sky: linear-gradient(#10153a, #252c68 60%, #46468c);
   --lane: #b9c3ff88; --cord: #cfc8e6; --window: #ffd866;
   --turf: #62a878; --turf-edge: #3a7560;
+  --cloud: #aab0ff18; --sun: #d5d9f5; --sun-place: 15% auto auto 6%; --starlight: 0.8;
 }
 
 /* A bridge has the same color wherever it's shown. */
@@ -44,6 +48,7 @@
 .rope-6 { --hue: #0c8799; }
 
 .game {
+  position: relative;
   display: grid;
   grid-template:
     "heading tools tally" auto

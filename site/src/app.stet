@@ -6,9 +6,11 @@ import ./motion
 import ./panels
 import ./play
 import ./stage { Stage }
+import ./weather { Weather }
 
 view Page() {
   <main class="game light shift-{play.level.shift.name}" on.keydown={commands.press(event)}>
+    <Weather/>
     <panels.Heading/>
     <commands.Toolbar/>
     <panels.Tally/>
