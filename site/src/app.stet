@@ -5,11 +5,16 @@ import ./help
 import ./motion
 import ./panels
 import ./play
+import ./sound
 import ./stage { Stage }
 import ./weather { Weather }
 
 view Page() {
-  <main class="game light shift-{play.level.shift.name}" on.keydown={commands.press(event)}>
+  <main
+    class="game light shift-{play.level.shift.name}"
+    on.pointerup={sound.wake()}
+    on.keydown={commands.press(event)}
+  >
     <Weather/>
     <panels.Heading/>
     <commands.Toolbar/>

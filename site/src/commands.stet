@@ -6,9 +6,20 @@ import ./grid { Heading }
 import ./help
 import ./hints
 import ./play
+import ./sound
 import ./words
 
-type Order = undo | redo | restart | let_go | hint | album | help | step(Heading) | choose(Size)
+type Order =
+  | undo
+  | redo
+  | restart
+  | let_go
+  | hint
+  | sound
+  | album
+  | help
+  | step(Heading)
+  | choose(Size)
 
 pub live general = [
   Command { id: Order.step(:north), label: "Walk up and right", keys: "up" },
@@ -21,6 +32,7 @@ pub live general = [
   Command { id: Order.restart, label: "Start over", keys: "r" },
   Command { id: Order.hint, label: "Hint", keys: "h" },
   Command { id: Order.album, label: "Choose a round", keys: "l" },
+  Command { id: Order.sound, label: "Sound on or off", keys: "m" },
   Command { id: Order.help, label: "How to play", keys: "?" },
 ]
 
@@ -40,6 +52,7 @@ fn bridge_commands() -> List<Command<Order>> {
 var listener = shortcuts.Listener()
 
 pub fn press(key: KeyEvent) {
+  sound.wake()
   order = @listener.press(key, @general + @unlisted) else return
 
   // A bridge's key that's held down would take it on and off the winch.
@@ -54,6 +67,7 @@ fn run(order: Order) {
     :let_go => play.let_go()
     :hint => hints.ask()
     :help => help.open()
+    :sound => sound.toggle()
     :album => album.open()
     :step(heading) => play.step(heading)
     :choose(bridge) => play.choose(bridge)
@@ -71,6 +85,9 @@ pub view Toolbar() {
       <Icon name={icons.lightbulb}/>
     </Tool>
     <Tool order={:album} label="Rounds"><Icon name={icons.stamp}/></Tool>
+    <Tool order={:sound} label="Sound" aria-pressed={sound.is_on}>
+      <Icon name={if sound.is_on { icons.volume_2 } else { icons.volume_x }}/>
+    </Tool>
     <Tool order={:help} label="Help"><Icon name={icons.circle_question_mark}/></Tool>
   </div>
 }

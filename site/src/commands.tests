@@ -1,4 +1,4 @@
-import test_tabs { role, wait }
+import test_tabs { open_tab, role, wait }
 import ./helpers {
   carrier_position, go_to_round, lengths, move_rope, open_round, position_of, status, tally,
   walk_to,
@@ -74,4 +74,15 @@ test "the game's keys do nothing while the help is open" {
   expect tab.is_visible(role(:dialog, "How to play"))
   for key in ["b", "a", "escape"] { tab.press(key) }
   expect not tab.is_visible(role(:dialog)) and tally(tab) == "0/1 0 1"
+}
+
+test "the sound is off at first, and stays on once it's asked for" {
+  set_time_limit(2m)
+  tab = open_tab("/")
+  expect tab.attribute("Sound", "aria-pressed") == "false"
+  tab.click("Sound")
+  tab.reload()
+  expect tab.attribute("Sound", "aria-pressed") == "true"
+  tab.press("m")
+  expect tab.attribute("Sound", "aria-pressed") == "false"
 }

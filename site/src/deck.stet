@@ -10,6 +10,8 @@ pub view Deck(shape: Ropework, is_walkable: Bool) {
     <path class="posts" d={shape.posts()}/>
   </g>
   if shape.bend() > 0.0 {
-    <g class="corner" transform={shape.corner().translation()} opacity={shape.bend()}><figures.Balloon/></g>
+    <g class="corner" transform={shape.corner().translation()} opacity={shape.bend()}>
+      <figures.Balloon/>
+    </g>
   }
 }

@@ -22,9 +22,15 @@ pub view Help() {
       "Choose an island to walk there. Walking is free, but every winch counts."
     </p>
     <div class="samples shift-noon">
-      <Sample last={Spot { x: 2.0, y: 0.0 }} length={2.0} is_walkable={true}><b>"Taut and straight"</b>" can be walked"</Sample>
-      <Sample last={Spot { x: 2.0, y: 0.0 }} length={3.0} is_walkable={false}><b>"Slack"</b>" can't"</Sample>
-      <Sample last={Spot { x: 1.0, y: -1.0 }} length={2.0} is_walkable={false}><b>"Bent"</b>" can't"</Sample>
+      <Sample last={Spot { x: 2.0, y: 0.0 }} length={2.0} is_walkable={true}>
+        <b>"Taut and straight"</b>" can be walked"
+      </Sample>
+      <Sample last={Spot { x: 2.0, y: 0.0 }} length={3.0} is_walkable={false}>
+        <b>"Slack"</b>" can't"
+      </Sample>
+      <Sample last={Spot { x: 1.0, y: -1.0 }} length={2.0} is_walkable={false}>
+        <b>"Bent"</b>" can't"
+      </Sample>
     </div>
     <ul>
       <li>
@@ -45,7 +51,9 @@ pub view Help() {
         "if it would move an anchored island, or make any islands, bridges or rocks collide."
       </li>
     </ul>
-    <p>"Par is the fewest winches that will do. It earns a gold stamp, and up to two more earn silver."</p>
+    <p>
+      "Par is the fewest winches that will do. It earns a gold stamp, and up to two more earn silver."
+    </p>
     <details>
       <summary>"Keys"</summary>
       <p>"Press a bridge's letter to choose it."</p>
@@ -56,8 +64,13 @@ pub view Help() {
 
 view Sample(last: Spot, length: F64, is_walkable: Bool, children: view()) {
   shape = Ropework { first: Spot { x: 0.0, y: 0.0 }, last, length, lens: :wide }
+
   <figure>
-    <svg class="rope-0" viewBox="-60 {if last.y < 0.0 { -70 } else { -40 }} 352 248" aria-hidden="true">
+    <svg
+      class="rope-0"
+      viewBox="-60 {if last.y < 0.0 { -70 } else { -40 }} 352 248"
+      aria-hidden="true"
+    >
       <figures.Ground is_anchored={false}/>
       <g transform={Lens.wide.point(last).translation()}><figures.Ground is_anchored={false}/></g>
       <Deck shape={shape} is_walkable={is_walkable}/>

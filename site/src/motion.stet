@@ -2,6 +2,7 @@
 // never has to wait for the picture.
 import ./levels { levels }
 import ./round { Round }
+import ./sound
 
 // The picture is `progress` of the way from `shown` to the first of `upcoming`.
 pub var shown = levels[0].start()
@@ -35,11 +36,22 @@ task play_back {
 fn advance(milliseconds: F64) {
   if @upcoming.is_empty() { return }
 
+  if @progress == 0.0 and milliseconds > 0.0 and @is_winching { sound.ratchet() }
+
   // The further behind the picture is, the faster it goes.
   haste = 0.6 + 0.4 * F64(@upcoming.size)
   @progress += milliseconds * haste / (if @is_winching { 650.0 } else { 450.0 })
   if @progress >= 1.0 or Window.matches_media("(prefers-reduced-motion: reduce)") {
+    announce_arrival()
     @shown = @upcoming.remove(0)
     @progress = 0.0
+  }
+}
+
+fn announce_arrival() {
+  if @target.is_finished() {
+    sound.fanfare()
+  } else if @target.waiting.size < @shown.waiting.size {
+    sound.doorbell()
   }
 }

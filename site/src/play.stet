@@ -6,6 +6,7 @@ import ./journal { Journal, Move }
 import ./levels { levels }
 import ./motion
 import ./saved
+import ./sound
 import ./words
 
 pub var level_index: Size = 0
@@ -169,6 +170,7 @@ fn walk(route: [Size]) {
 
 fn winch(shorten: Size, lengthen: Size) {
   if make(:winch(shorten, lengthen)) { return show_change() }
+  sound.thud()
   clear_complaint()
   @refused = lengthen
   @aimed = none

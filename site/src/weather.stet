@@ -2,13 +2,22 @@
 
 // Each cloud has its height on the screen and its width, in percent, and the seconds that it takes
 // to cross.
-const clouds = [(12, 15, 190), (30, 10, 260), (48, 19, 150), (66, 13, 220), (74, 34, 130), (82, 44, 170), (20, 8, 300)]
+const clouds = [
+  (12, 15, 190), (30, 10, 260), (48, 19, 150), (66, 13, 220), (74, 34, 130), (82, 44, 170),
+  (20, 8, 300),
+]
 
 pub view Weather() {
   <div class="weather" aria-hidden="true">
     <svg class="stars">
       // Multiples of primes scatter the stars without any pattern that the eye can find.
-      for star in 0..70 { <circle cx="{star * star * 37 % 101}%" cy="{star * 53 % 71}%" r={0.6 + F64(star % 3) * 0.4}/> }
+      for star in 0..70 {
+        <circle
+          cx="{star * star * 37 % 101}%"
+          cy="{star * 53 % 71}%"
+          r={0.6 + F64(star % 3) * 0.4}
+        />
+      }
     </svg>
     <div class="sun"></div>
     for i, (top, width, seconds) in clouds key i {
