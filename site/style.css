@@ -89,6 +89,20 @@
   }
 }
 
+/* A phone on its side has no height to spare, so the cards go beside the picture. */
+@media (max-height: 520px) and (orientation: landscape) {
+  .game {
+    grid-template:
+      "heading tally stage" auto
+      "rope rope stage" minmax(0, 1fr)
+      "tools tools stage" auto
+      / 12rem 10rem minmax(0, 1fr);
+    padding: 0.5rem;
+  }
+
+  .game > footer { align-self: end; }
+}
+
 .paper { z-index: 1; border-radius: 12px; background: var(--paper); box-shadow: 0 4px 16px #1b154026; }
 
 dialog::backdrop { background: #1b154047; }

@@ -1,5 +1,7 @@
 .board { position: absolute; inset: 0; width: 100%; height: 100%; overflow: visible; user-select: none; }
-.lanes { fill: none; stroke-width: 1.2; stroke-dasharray: 2 5; stroke-linecap: round; }
+
+/* These are solid, since so many dashes made each frame slow to paint. */
+.lanes { fill: none; stroke-width: 1; stroke-opacity: 0.4; vector-effect: non-scaling-stroke; }
 .lanes, .scenery, .carrier, .pointer { pointer-events: none; }
 text { text-anchor: middle; font-weight: 700; }
 
@@ -26,7 +28,15 @@ text { text-anchor: middle; font-weight: 700; }
 .label .card { fill: var(--paper); stroke: var(--hue); stroke-width: 2; }
 .label circle { fill: var(--hue); }
 .label.barred { --hue: #77737f; }
-.label.barred .initial { text-decoration: line-through; }
 .initial { fill: #fff; font-size: 13px; }
 .length { fill: var(--ink); font-size: 13px; }
 .slack { font-size: 10.5px; }
+
+/* The picture shrinks on a phone, but its words still have to be read. */
+@media (max-width: 640px), (max-height: 520px) {
+  .label .card, .length { display: none; }
+  .label circle, .initial { transform: scale(1.45) translateX(10px); }
+  .label circle { stroke: var(--paper); stroke-width: 1.5; }
+  .slack { transform: scale(1.25); }
+  .scenery .name { font-size: 14px; }
+}

@@ -13,6 +13,6 @@ button {
 
 button :global(svg) { width: 1.25rem; height: 1.25rem; }
 
-@media (max-width: 860px) {
+@media (max-width: 860px), (max-height: 520px) {
   button { flex: 1 1 auto; min-width: 0; padding-inline: 0.15rem; font-size: 0.68rem; }
 }

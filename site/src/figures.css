@@ -14,6 +14,11 @@
 .carrier-body { scale: 1.15; }
 .carrier-body.facing-left { scale: -1.15 1.15; }
 
+/* In a tall window the bridges rise steeply, and their labels would cover these. */
+@media (orientation: portrait) {
+  .letter, .thanks { transform: translate(6px, -80px); }
+}
+
 @media (prefers-reduced-motion: no-preference) {
   .bobbing { animation: bob 1.3s ease-in-out infinite alternate; }
   .walking { animation: trot 0.11s ease-out infinite alternate; }

@@ -32,6 +32,8 @@ test "the bridges that can't take the rope are marked" {
   tab = open_round(6)
   tab.click("Bridge C")
   expect tab.texts(css(".piece.barred b")) == ["A", "B"]
+  expect status(tab)
+    == "C can't be winched in from the Post Office. Choose another bridge to see why, or let go."
   tab.click("Let go")
   tab.click("Bridge A")
   expect tab.count(css(".barred")) == 0

@@ -38,7 +38,7 @@ dd.over { color: var(--post-red); }
 }
 
 .piece.barred > * { filter: grayscale(1); }
-.piece.barred b { text-decoration: line-through; }
+.piece.barred { opacity: 0.5; }
 .piece.hinted { box-shadow: inset 0 0 0 2px var(--hue); }
 .piece:hover { background: color-mix(in srgb, var(--hue) 12%, transparent); }
 .piece[aria-pressed="true"] { background: var(--glow); }
@@ -67,7 +67,7 @@ dd.over { color: var(--post-red); }
   text-align: center;
 }
 
-@media (max-width: 640px) {
+@media (max-width: 640px), (max-height: 520px) {
   hgroup { padding: 0.4rem 0.7rem; }
   h1, dt { font-size: 0.58rem; letter-spacing: 0.04em; }
   h2, dd { font-size: 1.05rem; }

@@ -31,7 +31,14 @@ fn advice() -> Text {
   if play.forecast is some(forecast) { return words.outlook(play.round, forecast) }
   if play.round.is_finished() { return "The round is done." }
   if hints.message() is some(hint) { return hint }
-  if play.held is some(bridge) { return words.holding(play.round, bridge) }
+  if play.held is some(bridge) {
+    return if play.is_held_fast() {
+      words.held_fast(play.round, bridge)
+    } else {
+      words.holding(play.round, bridge)
+    }
+  }
+
   if play.round.winches == 0 { return play.level.tip }
   words.errand(play.round) else play.level.tip
 }

@@ -48,6 +48,15 @@ fn forecast_for(bridge: Size) -> Forecast? { Forecast.of(@round, try @held, brid
 
 pub fn is_barred(bridge: Size) -> Bool { forecast_for(bridge)?.refusal is not none }
 
+// Whether no bridge at all can take the held one's rope.
+pub fn is_held_fast() -> Bool {
+  for bridge in 0..@round.sky.bridges.size {
+    if @held != some(bridge) and not is_barred(bridge) { return false }
+  }
+
+  true
+}
+
 pub fn aim(bridge: Size?) {
   @aimed = bridge
   if bridge is not none and bridge != @refused and @held is not none { clear_complaint() }

@@ -40,7 +40,7 @@ fn frame_around(points: [Point]) -> Frame {
   for point in points {
     frame.left = min(frame.left, point.x - 58.0)
     frame.right = max(frame.right, point.x + 58.0)
-    frame.top = min(frame.top, point.y - 92.0)
+    frame.top = min(frame.top, point.y - 96.0)
     frame.bottom = max(frame.bottom, point.y + 96.0)
   }
 

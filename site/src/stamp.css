@@ -20,6 +20,7 @@
 
 .face { position: relative; overflow: hidden; background: var(--sky); }
 .face svg { display: block; width: 100%; height: 100%; }
+.face :global(*) { animation: none; }
 .face b { position: absolute; top: 0; left: 0; padding: 0.15em 0.25em; background: var(--paper); color: var(--ink); font: 700 0.85em/1 var(--font-heading); }
 .medal-none .face { background: var(--paper); }
 .medal-none svg { filter: grayscale(1); opacity: 0.25; }

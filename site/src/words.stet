@@ -42,6 +42,10 @@ pub fn holding(round: Round, bridge: Size) -> Text {
   "Winching in {letter_of(bridge)} from {island_name(round, round.carrier)}. Now choose a bridge to take the rope."
 }
 
+pub fn held_fast(round: Round, bridge: Size) -> Text {
+  "{letter_of(bridge)} can't be winched in from {island_name(round, round.carrier)}. Choose another bridge to see why, or let go."
+}
+
 pub fn outlook(round: Round, forecast: Forecast) -> Text {
   Forecast { winch, pull, .. } = forecast
   if forecast.refusal is some(reason) { return "Refused: {objection(round, forecast, reason)}." }
