@@ -1,0 +1,98 @@
+// Makes up a level for each date, which is the same for everyone. It draws charts at random, and
+// takes the first that the search finds to be worth playing.
+import random { Rng }
+import time { Date }
+import ./chart
+import ./grid { Cell }
+import ./levels { Level, Shift }
+import ./places { Place }
+import ./round { Round }
+import ./sky { Sky, Winch }
+import ./solver { Search }
+
+const side = 5
+
+// The page waits for this search, so a chart that needs a longer one is passed over.
+const patience = 250
+
+const id_prefix = "daily-"
+
+pub fn id_for(date: Date) -> Text { "{id_prefix}{date}" }
+
+pub fn date_in(id: Str) -> Date? { Date.parse(try id.strip_prefix(id_prefix)) }
+
+pub fn level_for(date: Date) -> Level {
+  var rng = random.new(date.year * 10_000 + date.month * 100 + date.day)
+  loop {
+    places = draw_places(edit rng)
+    (drawing, bridges) = draw_chart(edit rng, places)
+    round = chart.read(drawing, bridges) else continue
+    par = par_if_worthy(round) else continue
+    return Level {
+      id: id_for(date),
+      title: "Daily Round",
+      shift: Shift.all[rng.below(Shift.all.size)],
+      par,
+      stamp: places[1],
+      tip: "This is the round for {date}. It's the same for everyone, and there's a new one each day.",
+      drawing,
+      bridges,
+    }
+  }
+}
+
+fn draw_places(edit rng: Rng) -> List<Place> {
+  [Place.post_office] + rng.sample(Place.all.filter(place => place.gets_mail), 4)
+}
+
+// Each island is tied to an earlier one. Many of these charts are tangled, and won't be read.
+fn draw_chart(edit rng: Rng, places: [Place]) -> (Text, Text) {
+  var squares = List.filled_by(side * side, i => Cell { x: i % side, y: i / side })
+  squares.retain(is_in_view)
+  cells = rng.sample(squares, places.size + 1)
+  anchor = rng.below(places.size)
+
+  var marks = Map<Cell, Text>(), bridges = List<Text>()
+  marks[cells[places.size]] = "#"
+  for i, place in places {
+    marks[cells[i]] = if i == anchor { place.symbol.upper_ascii() } else { place.symbol }
+    if i == 0 { continue }
+    other = rng.below(i)
+    length = grid.distance(cells[i], cells[other]) + (if rng.chance(0.2) { 1 } else { 0 })
+    (first, last) = if rng.chance(0.5) { (i, other) } else { (other, i) }
+    bridges.push("{places[first].symbol}{places[last].symbol}{length}")
+  }
+
+  rows = List.filled_by(
+    side,
+    y => List.filled_by(side, x => marks.get(Cell { x, y }) else ".").join(" "),
+  )
+  (rows.join("\n"), bridges.join(" "))
+}
+
+// Islands in the corners would make the picture small.
+fn is_in_view(cell: Cell) -> Bool { grid.distance(cell, Cell { x: side / 2, y: side / 2 }) <= 3 }
+
+// A round is worth playing if it takes a few winches, of several bridges, and some of them tow.
+fn par_if_worthy(round: Round) -> Int? {
+  if round.sky.bridges.any(bridge => bridge.length > 4) { return none }
+  var search = Search(round)
+  search.advance(patience)
+  some(:solved(winches)) = search.outcome else return none
+  variety = Set.of(winches.map(winch => winch.shorten)).size
+  if 4 <= winches.size <= 7 and variety >= 3 and tows_in(round.sky, winches) >= 2 {
+    winches.size
+  } else {
+    none
+  }
+}
+
+fn tows_in(start: Sky, winches: [Winch]) -> Int {
+  var sky = copy start, tows = 0
+  for winch in winches {
+    if sky.pull(winch).moving.count(is_moving => is_moving) > 1 { tows += 1 }
+    sky.winch(winch) catch _ { panic("the search gave a winch that's refused") }
+  }
+
+  tows
+}
