@@ -12,6 +12,9 @@ h3 { margin-top: 2.6rem; font: italic 1.05rem var(--font-heading); color: var(--
 .caption { font-size: 0.8rem; font-weight: 600; line-height: 1.2; }
 small { display: block; color: var(--faded); font-size: 0.72rem; font-weight: 400; }
 
+.daily { display: flex; align-items: center; justify-content: center; gap: 0.8rem; margin-top: 0.3rem; }
+.daily p { margin: 0; color: var(--faded); }
+
 @media (max-width: 640px) {
   .album { padding-inline: 0.6rem; }
   .shelf { grid-template-columns: repeat(5, minmax(0, 1fr)); }

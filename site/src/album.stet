@@ -1,6 +1,8 @@
 // The album of stamps, which is also where a round is chosen.
+import time
 import widgets/dialog { Dialog }
-import ./levels { Shift, levels }
+import ./daily
+import ./levels { Level, Shift, levels }
 import ./play
 import ./saved
 import ./scores { Medal, medal_for }
@@ -10,15 +12,11 @@ pub var is_open = false
 
 pub fn open() { @is_open = true }
 
-fn medal_at(index: Size) -> Medal? {
-  medal_for(try saved.best_at(levels[index]), levels[index].par)
-}
-
-live medals = List.filled_by(levels.size, index => medal_at(index))
+fn medal_at(level: Level) -> Medal? { medal_for(try saved.best_at(level.id), level.par) }
 
 pub view Album() {
-  earned = @medals.count(medal => medal is not none)
-  gold = @medals.count(medal => medal == some(:gold))
+  earned = levels.count(level => medal_at(level) is not none)
+  gold = levels.count(level => medal_at(level) == some(:gold))
 
   <Dialog class="album airmail" aria-label="Rounds" on.close={@is_open = false}>
     <header>
@@ -31,18 +29,18 @@ pub view Album() {
     for shift in Shift.all {
       <div class="shelf" role="group" aria-label={shift.title}>
         <h3>{shift.title}</h3>
-        for index, level in levels key index {
-          if level.shift == shift { <Slot index={index}/> }
+        for level in levels {
+          if level.shift == shift { <Slot level={level}/> }
         }
       </div>
     }
+    <Daily/>
   </Dialog>
 }
 
-view Slot(index: Size) {
-  level = levels[index]
-  is_current = index == play.level_index
-  result = if saved.best_at(level) is some(best) {
+view Slot(level: Level) {
+  is_current = level.id == play.level.id
+  result = if saved.best_at(level.id) is some(best) {
     "Best {best}, par {level.par}"
   } else {
     "Par {level.par}"
@@ -54,15 +52,32 @@ view Slot(index: Size) {
     aria-description={result}
     aria-current={if is_current { "true" }}
     autofocus={is_current}
-    on.click={pick(index)}
+    on.click={pick(level)}
   >
-    <Stamp index={index} medal={@medals[index]}/>
+    <Stamp level={level} medal={medal_at(level)}/>
     <span class="caption">{level.title} <small>{result}</small></span>
   </button>
 }
 
+view Daily() {
+  var today = local_date()
+
+  <div class="daily">
+    <button class="primary" on.click={pick(daily.level_for(@today))}>"Play today's round"</button>
+    <p>
+      if saved.best_at(daily.id_for(@today)) is some(best) {
+        "Your best today is {best.with_noun("winch", "winches")}."
+      } else {
+        "There's a new one each day."
+      }
+    </p>
+  </div>
+}
+
+fn local_date() -> time.Date { time.date(Clock.now() + 1m * Window.utc_offset_minutes()) }
+
 // Choosing the round that's under way goes back to it as it stands.
-fn pick(index: Size) {
-  if index != play.level_index or play.round.is_finished() { play.open_level(index) }
+fn pick(level: Level) {
+  if level.id != play.level.id or play.round.is_finished() { play.open_level(level) }
   @is_open = false
 }

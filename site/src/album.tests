@@ -1,5 +1,5 @@
-import test_tabs { BrowserTab, css, open_tab, role }
-import ./helpers { go_to_round, move_rope, open_round, tally, walk_to }
+import test_tabs { BrowserTab, css, open_blank_tab, open_tab, role }
+import ./helpers { go_to_round, move_rope, open_round, status, tally, walk_to }
 
 with test_tabs
 
@@ -74,4 +74,13 @@ test "a stamp that's earned in one tab shows in another" {
   expect summary(second) == "0 of 20 stamps, 0 gold"
   finish_first(first, 0)
   expect summary(second) == "1 of 20 stamps, 1 gold"
+}
+
+test "today's round goes by the player's own date" {
+  tab = open_blank_tab()
+  tab.set_time_zone("Pacific/Honolulu")
+  tab.visit("/")
+  tab.click("Rounds")
+  tab.click("Play today's round")
+  expect status(tab).starts_with("This is the round for 2027-02-28.")
 }

@@ -1,7 +1,7 @@
 .board { position: absolute; inset: 0; width: 100%; height: 100%; overflow: visible; user-select: none; }
 
 /* These are solid, since so many dashes made each frame slow to paint. */
-.lanes { fill: none; stroke-width: 1; stroke-opacity: 0.4; vector-effect: non-scaling-stroke; }
+.lanes { fill: none; stroke-width: 1; stroke-opacity: 0.6; vector-effect: non-scaling-stroke; }
 .lanes, .scenery, .carrier, .pointer { pointer-events: none; }
 text { text-anchor: middle; font-weight: 700; }
 

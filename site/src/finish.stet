@@ -1,7 +1,6 @@
 // The card that ends a round.
 import widgets/dialog { Dialog }
 import ./album
-import ./levels { levels }
 import ./play
 import ./saved
 import ./scores { medal_for }
@@ -15,10 +14,10 @@ pub view Finish() {
 
   (winches, par) = (play.round.winches, play.level.par)
   medal = medal_for(winches, par)
-  best = saved.best_at(play.level) else winches
+  best = saved.best_at(play.level.id) else winches
 
   <Dialog class="finish airmail" aria-label="Round finished" on.close={@is_dismissed = true}>
-    <div class="award"><Stamp index={play.level_index} medal={medal}/></div>
+    <div class="award"><Stamp level={play.level} medal={medal}/></div>
     <h2>"{medal.title} stamp"</h2>
     <p>
       "Every letter delivered in {winches.with_noun("winch", "winches")}. "
@@ -34,9 +33,12 @@ pub view Finish() {
 }
 
 pub view Onward(...button) {
-  next = play.level_index + 1
-  is_last = next == levels.size
-  <button class="primary" on.click={if is_last { album.open() } else { play.open_level(next) }} ...>
-    if is_last { "See your stamps" } else { "Next round" }
+  next = play.level.next()
+  <button
+    class="primary"
+    on.click={if next is some(level) { play.open_level(level) } else { album.open() }}
+    ...
+  >
+    if next is none { "See your stamps" } else { "Next round" }
   </button>
 }

@@ -1,4 +1,4 @@
-import test_tabs { BrowserTab, becomes_true, css, role, wait }
+import test_tabs { BrowserTab, becomes_true, css, open_tab, wait }
 import ./helpers { go_to_round, move_rope, open_round, status, tally, walk_to }
 import ./levels { levels }
 
@@ -31,18 +31,41 @@ fn obey(tab: BrowserTab, hint: Str) {
   }
 }
 
-test "following the hints finishes each round at par" {
-  set_time_limit(5m)
-  number = each(1..=levels.size)
-  tab = open_round(number)
-  tab.set_frame_rate(5)
+fn follow_hints(tab: BrowserTab) {
   for _ in 0..30 {
     if not tab.is_disabled("Hint") { obey(tab, ask_for_hint(tab)) }
   }
 
   expect becomes_true(10s, () => tab.is_visible("Gold stamp"))
+}
+
+test "following the hints finishes each round at par" {
+  set_time_limit(5m)
+  number = each(1..=levels.size)
+  tab = open_round(number)
+  tab.set_frame_rate(5)
+  follow_hints(tab)
   par = levels[number - 1].par
   expect tally(tab).ends_with(" {par} {par}")
+}
+
+test "today's round can be finished at par, and is still there after a reload" {
+  set_time_limit(2m)
+  tab = open_tab("/")
+  tab.set_frame_rate(5)
+  tab.click("Rounds")
+  tab.click("Play today's round")
+  expect status(tab).starts_with("This is the round for 2027-03-01.")
+  obey(tab, ask_for_hint(tab))
+  before = tally(tab)
+  tab.reload()
+  expect tab.texts(css("h2")) == ["Daily Round"] and tally(tab) == before
+
+  follow_hints(tab)
+  par = tab.texts(css(".tally dd"))[2]
+  tab.press("enter")
+  expect tab.texts(css(".daily p")) == ["Your best today is {par} winches."]
+  expect tab.texts(css(".album hgroup p")) == ["0 of 20 stamps, 0 gold"]
 }
 
 test "a hint has the open letters delivered first, and then points at each bridge in turn" {

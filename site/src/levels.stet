@@ -28,6 +28,13 @@ pub fn Level.start(self) -> Round {
   chart.read(@drawing, @bridges) else panic("a level's chart has a mistake")
 }
 
+// Counting from 1. It's none for a daily round.
+pub fn Level.number(self) -> Size? {
+  levels.find_where(level => level.id == @id).map(index => index + 1)
+}
+
+pub fn Level.next(self) -> Level? { levels.get(try @number()) }
+
 pub const levels: List<Level> = [
   Level {
     id: "first-post",

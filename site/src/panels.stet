@@ -7,7 +7,10 @@ import ./words
 pub view Heading() {
   <hgroup class="paper">
     <h1>"Winch the Islands"</h1>
-    <h2>"{play.level_index + 1}. {play.level.title}"</h2>
+    <h2>
+      if play.level.number() is some(number) { "{number}. " }
+      {play.level.title}
+    </h2>
   </hgroup>
 }
 

@@ -1,16 +1,16 @@
 // The round that's being played, and what the player can do in it.
 import extra/undo { History }
+import ./daily
 import ./forecast { Forecast }
 import ./grid { Heading }
 import ./journal { Journal, Move }
-import ./levels { levels }
+import ./levels { Level, levels }
 import ./motion
 import ./saved
 import ./sound
 import ./words
 
-pub var level_index: Size = 0
-pub live level = levels[@level_index]
+pub var level = levels[0]
 var journal = Journal(levels[0].start())
 pub live round = @journal.round
 pub live is_untouched = @journal.moves.is_empty()
@@ -70,7 +70,7 @@ fn clear_complaint() {
 // Moves that the rules don't allow, as when a level has been redrawn, are left out from there on.
 task resume {
   bookmark = saved.last_place()
-  @level_index = levels.find_where(level => level.id == bookmark.level) else return
+  @level = level_with(bookmark.level) else return
   @journal = Journal(@level.start())
   for move in bookmark.moves {
     if not make(move) { break }
@@ -79,8 +79,13 @@ task resume {
   motion.cut_to(@round)
 }
 
-pub fn open_level(index: Size) {
-  @level_index = index
+fn level_with(id: Str) -> Level? {
+  if daily.date_in(id) is some(date) { return daily.level_for(date) }
+  levels.first_where(it => it.id == id)
+}
+
+pub fn open_level(chosen: Level) {
+  @level = chosen
   @journal = Journal(@level.start())
   @history.clear()
   @turn += 1

@@ -12,7 +12,7 @@ Bookmark is Json
 live scores = storage.slot("winch-scores", Scores {})
 live bookmark = storage.slot("winch-bookmark", Bookmark {})
 
-pub fn best_at(level: Level) -> Int? { @scores.value.best.get(level.id) }
+pub fn best_at(id: Str) -> Int? { @scores.value.best.get(id) }
 
 pub fn record_finish(level: Level, winches: Int) {
   @scores.change(it => it.record(level.id, winches))
