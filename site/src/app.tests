@@ -1,4 +1,5 @@
-import test_tabs { css, open_tab }
+import random
+import test_tabs { BrowserTab, css, open_tab, wait }
 import ./helpers { open_round }
 
 with test_tabs
@@ -25,4 +26,32 @@ test "the page fits a phone either way up, and leaves room for the islands" {
   expect not tab.overflows_horizontally(css("hgroup"))
     and not tab.overflows_horizontally(css(".rope"))
   expect tab.bounding_box(css(".stage")).height > 300.0
+}
+
+// The rope that's drawn in the picture, in the bar, and in the total.
+fn rope_shown(tab: BrowserTab) -> (Int, Int, Int?) {
+  in_picture = tab.texts(css(".label .length")).sum(length => length.to_int() else 0)
+  (in_picture, tab.count(css(".piece i")), tab.texts(css(".total b")).join("").to_int())
+}
+
+test "whatever is pressed, the page keeps going and shows the same amount of rope everywhere" {
+  set_time_limit(2m)
+  tab = open_round(each(1, 13))
+  tab.set_frame_rate(5)
+  tab.run_random_steps(60)
+  wait(10s)
+  (in_picture, in_bar, total) = rope_shown(tab)
+  expect in_picture == in_bar and total == in_bar
+}
+
+test "the rope that's shown stays the same through any keys, however fast they come" {
+  set_time_limit(2m)
+  keys = ["a", "b", "c", "d", "e", "f", "up", "down", "left", "right", "z", "y", "h", "escape"]
+  tab = open_round(13)
+  tab.set_frame_rate(5)
+  var rng = random.new(each(0..6))
+  for _ in 0..60 {
+    tab.press(keys[rng.below(keys.size)])
+    expect rope_shown(tab) == (14, 14, some(14))
+  }
 }

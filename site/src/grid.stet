@@ -37,6 +37,11 @@ pub fn heading_to(from: Cell, to: Cell) -> Heading {
 
 // The square that a bridge has reached after this many steps from its first end.
 pub fn along(first: Cell, last: Cell, steps: Int) -> Cell {
+  claim if 0 <= steps <= distance(first, last) {
+    distance(first, result) == steps and distance(result, last) == distance(first, last) - steps
+      and (result.y == first.y or result.x == last.x)
+  }
+
   across = min(steps, (last.x - first.x).abs())
   down = steps - across
   Cell {

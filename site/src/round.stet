@@ -65,6 +65,8 @@ pub fn Round.cross(edit self, bridge: Size) -> Bool {
 pub fn Round.winch(edit self, shorten: Size, lengthen: Size) fails Refusal {
   claim if fails { identical(self, old self) } else { @winches == old @winches + 1 }
   claim @carrier == old @carrier and @waiting == old @waiting and @sky.rope == old @sky.rope
+  spec asked = Winch { island: old @carrier, shorten, lengthen }
+  claim if succeeds { @sky.islands == (old @sky).pull(asked).islands }
 
   @sky.winch(Winch { island: @carrier, shorten, lengthen })
   @winches += 1

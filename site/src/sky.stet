@@ -63,6 +63,8 @@ pub fn Sky.pull(self, winch: Winch) -> Pull {
       and result.bridges[winch.shorten].span(result.islands) == @bridges[winch.shorten].length - 1
   }
 
+  // Nothing that's ahead of the hauled island moves.
+  claim rigging.are_behind(result.moving, winch.island, result.heading, @islands)
   // An island is towed only when a bridge would otherwise overstretch.
   claim rigging.is_least(result.moving, winch.island, result.heading, @islands, result.bridges)
 
