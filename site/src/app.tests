@@ -13,6 +13,16 @@ test "the first round is drawn as its chart has it" {
   expect tab.count(css(".letter")) == 1
 }
 
+test "anchors, rocks and corners are drawn on their own squares" {
+  tab = open_round(6)
+  expect tab.count(css(".anchor")) == 1
+  expect tab.count(css(`[transform="translate(696.0 396.0)"] > .anchor`)) == 1
+  expect tab.count(css(`[transform="translate(116.0 198.0)"] > .rock`)) == 1
+  expect tab.attribute(css(".rope-2 .corner"), "transform") == "translate(116.0 330.0)"
+  expect tab.attribute("Walk to the Observatory", "aria-description")
+    == "Column 7, row 1, anchored, waiting for a letter"
+}
+
 test "the page fits a phone either way up, and leaves room for the islands" {
   set_time_limit(2m)
   (width, height) = each((360, 640), (740, 360))

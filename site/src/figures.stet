@@ -18,7 +18,7 @@ const anchor_outline =
   "M0 0V34M-8 13H8M-15 23Q-12 34 0 34Q12 34 15 23M-17 27L-15 22L-10 25M17 27L15 22L10 25"
 
 pub view Anchor() {
-  <g class="anchor" transform="translate(0 54)">
+  <g class="anchor" transform="translate(0 49) scale(0.8)">
     <path class="anchor-edge" d={anchor_outline}/>
     <path class="anchor-iron" d={anchor_outline}/>
   </g>

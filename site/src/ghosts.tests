@@ -8,6 +8,7 @@ test "pointing at a second bridge shows where the islands would go, and they the
   tab.click("Bridge A")
   wait(1s)
   expect tab.count(css(".arrow")) == 1 and tab.count(css(".ghost-island")) == 0
+  expect tab.count(css(`[transform="translate(232.0 264.0) rotate(150.4)"] > .arrow`)) == 1
   tab.hover("Bridge B")
   expect status(tab) == "From A to B: hauls the Cottage, and tows the Lighthouse."
   expect tab.count(css(".ghost-island")) == 2 and tab.count(css(".trouble")) == 0
