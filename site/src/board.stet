@@ -122,8 +122,8 @@ view Island(round: Round, island: Size, at: Point) {
     on.keydown.enter={play.visit(island)}
     on.keydown.space.prevent={play.visit(island)}
   >
-    // This takes the clicks on the island's building too.
-    <rect class="target" x="-40" y="-74" width="80" height="130" rx="30"/>
+    // This takes the clicks on the island's building and its letter too.
+    <rect class="target" x="-40" y="-92" width="80" height="148" rx="30"/>
     <figures.Ground is_anchored={round.sky.anchors.has(island)}/>
     <ellipse class="ring" cy="2" rx="52" ry="32"/>
   </g>

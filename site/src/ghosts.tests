@@ -14,11 +14,13 @@ test "pointing at a second bridge shows where the islands would go, and they the
   expect tab.count(css(".ghost-island")) == 2 and tab.count(css(".trouble")) == 0
   expect tab.count(css(`.ghost-island[transform="translate(580.0 462.0)"]`)) == 1
   expect lengths(tab) == "3 3 3"
+  outline = tab.attribute(css(".ghost-bridge.rope-2"), "d")
 
   tab.click("Bridge B")
   wait(1s)
   expect position_of(tab, "Lighthouse") == "translate(580.0 462.0)"
   expect tab.count(css(".ghost-island")) == 0
+  expect outline is not none and outline == tab.attribute(css(".rope-2 .halo"), "d")
 }
 
 test "taking up slack is forecast to move nothing" {

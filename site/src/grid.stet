@@ -38,7 +38,8 @@ pub fn heading_to(from: Cell, to: Cell) -> Heading {
 // The square that a bridge has reached after this many steps from its first end.
 pub fn along(first: Cell, last: Cell, steps: Int) -> Cell {
   claim if 0 <= steps <= distance(first, last) {
-    distance(first, result) == steps and distance(result, last) == distance(first, last) - steps
+    distance(first, result) == steps
+      and distance(result, last) == distance(first, last) - steps
       and (result.y == first.y or result.x == last.x)
   }
 

@@ -65,6 +65,7 @@ pub fn Sky.pull(self, winch: Winch) -> Pull {
 
   // Nothing that's ahead of the hauled island moves.
   claim rigging.are_behind(result.moving, winch.island, result.heading, @islands)
+
   // An island is towed only when a bridge would otherwise overstretch.
   claim rigging.is_least(result.moving, winch.island, result.heading, @islands, result.bridges)
 
