@@ -18,6 +18,7 @@ test "anchors, rocks and corners are drawn on their own squares" {
   expect tab.count(css(".anchor")) == 1
   expect tab.count(css(`[transform="translate(696.0 396.0)"] > .anchor`)) == 1
   expect tab.count(css(`[transform="translate(116.0 198.0)"] > .rock`)) == 1
+  expect tab.count(css(".walkable")) == 2 and tab.count(css(".rope-2 .walkable")) == 0
   expect tab.attribute(css(".rope-2 .corner"), "transform") == "translate(116.0 330.0)"
   expect tab.attribute("Walk to the Observatory", "aria-description")
     == "Column 7, row 1, anchored, waiting for a letter"
