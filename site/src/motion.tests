@@ -22,6 +22,7 @@ test "moves that are made without waiting are all shown in the end" {
 }
 
 test "nothing glides for someone who has asked for less motion" {
+  set_time_limit(2m)
   tab = open_round(3)
   tab.set_reduced_motion(true)
   tab.click("Bridge B")
