@@ -10,8 +10,26 @@ pub type Journal { pub readonly round: Round, pub readonly moves: List<Move> }
 
 pub fn Journal.new(take start: Round) -> Journal { Journal { round: start, moves: [] } }
 
+// Whether the rules allow a move. Nothing counts but the round as it stands.
+pub spec fn is_lawful(round: Round, move: Move) -> Bool {
+  not round.is_over() and match move {
+    :cross(bridge) => round.allows_crossing(bridge)
+    :winch(shorten, lengthen) => round.allows_winch(shorten, lengthen)
+  }
+}
+
+// Whether a move is lawful, and `after` is the round that it gives.
+pub spec fn leads_to(before: Round, move: Move, after: Round) -> Bool {
+  not before.is_over() and match move {
+    :cross(bridge) => before.crosses_to(bridge, after)
+    :winch(shorten, lengthen) => before.winches_to(shorten, lengthen, after)
+  }
+}
+
 // Returns false if the round is over, or if its rules don't allow the move.
 pub fn Journal.make(edit self, move: Move) -> Bool {
+  claim result == is_lawful(old @round, move)
+  claim if result { leads_to(old @round, move, @round) }
   claim if result { @moves == old @moves + [move] } else { identical(self, old self) }
   claim if (old @round).is_finished() { not result }
   claim @round.sky.rope == old @round.sky.rope

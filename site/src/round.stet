@@ -27,32 +27,37 @@ pub fn Round.of(take sky: Sky, take places: List<Place>) -> Round? {
   Round { sky, places, carrier, waiting, winches: 0 }
 }
 
-pub fn Round.is_finished(self) -> Bool { @waiting.is_empty() and @places[@carrier] == :post_office }
+// A round is over once no letter is left, and she's back at the Post Office.
+pub spec fn Round.is_over(self) -> Bool { @waiting.size == 0 and @places[@carrier] is :post_office }
+
+pub fn Round.is_finished(self) -> Bool {
+  claim result == @is_over()
+
+  @waiting.is_empty() and @places[@carrier] == :post_office
+}
+
+// Only a taut, straight bridge can be walked, and only from one of its ends.
+pub spec fn Round.allows_crossing(self, bridge: Size) -> Bool {
+  ends = @sky.bridges.get(bridge) else return false
+  (@carrier == ends.first or @carrier == ends.last) and @sky.is_taut_and_straight(ends)
+}
+
+// Whether a crossing that's allowed leaves the round as `after` has it, in every part. A letter is
+// only delivered by hand, and walking is free.
+pub spec fn Round.crosses_to(self, bridge: Size, after: Round) -> Bool {
+  @allows_crossing(bridge)
+    and after.carrier == @sky.bridges[bridge].first + @sky.bridges[bridge].last - @carrier
+    and after.waiting == @waiting.filter(island => island != after.carrier)
+    and after.winches == @winches
+    and identical(after.sky, @sky)
+    and after.places == @places
+}
 
 // Walks over a bridge, and delivers any letter at its far end. Returns false if she can't.
 pub fn Round.cross(edit self, bridge: Size) -> Bool {
   proved require bridge < @sky.bridges.size
-  spec ends = old @sky.bridges[bridge]
-  spec a = old @sky.islands[ends.first]
-  spec b = old @sky.islands[ends.last]
-
-  // Only a taut, straight bridge can be walked, and only from one of its ends.
-  claim result
-    == ((old @carrier == ends.first or old @carrier == ends.last)
-      and (a.x == b.x or a.y == b.y)
-      and (a.x - b.x).abs() + (a.y - b.y).abs() == ends.length)
-  claim if result {
-    @carrier == ends.first + ends.last - old @carrier
-  } else {
-    identical(self, old self)
-  }
-
-  // A letter is only delivered by hand, and walking is free.
-  claim if result {
-    @waiting == (old @waiting).filter(island => island != @carrier)
-  }
-
-  claim identical(@sky, old @sky) and @winches == old @winches
+  claim result == (old self).allows_crossing(bridge)
+  claim if result { (old self).crosses_to(bridge, self) } else { identical(self, old self) }
 
   if not (@sky.bridges[bridge].touches(@carrier) and @sky.is_walkable(bridge)) { return false }
   arrival = @sky.bridges[bridge].other_end(@carrier)
@@ -61,12 +66,28 @@ pub fn Round.cross(edit self, bridge: Size) -> Bool {
   true
 }
 
+// She may make any winch that the sky allows from her island, however many she has made.
+pub spec fn Round.allows_winch(self, shorten: Size, lengthen: Size) -> Bool {
+  @sky.allows(Winch { island: @carrier, shorten, lengthen })
+}
+
+// Whether a winch that's allowed leaves the round as `after` has it, in every part.
+pub spec fn Round.winches_to(self, shorten: Size, lengthen: Size, after: Round) -> Bool {
+  @sky.winches_to(Winch { island: @carrier, shorten, lengthen }, after.sky)
+    and after.winches == @winches + 1
+    and after.carrier == @carrier
+    and after.waiting == @waiting
+    and after.places == @places
+}
+
 // Works the winch on the carrier's island. She rides along if it's hauled.
 pub fn Round.winch(edit self, shorten: Size, lengthen: Size) fails Refusal {
-  claim if fails { identical(self, old self) } else { @winches == old @winches + 1 }
-  claim @carrier == old @carrier and @waiting == old @waiting and @sky.rope == old @sky.rope
-  spec asked = Winch { island: old @carrier, shorten, lengthen }
-  claim if succeeds { @sky.islands == (old @sky).pull(asked).islands }
+  claim succeeds == (old self).allows_winch(shorten, lengthen)
+  claim if fails {
+    identical(self, old self)
+  } else {
+    (old self).winches_to(shorten, lengthen, self)
+  }
 
   @sky.winch(Winch { island: @carrier, shorten, lengthen })
   @winches += 1

@@ -43,3 +43,22 @@ test "a round can be finished when nothing can be saved" {
   wait(3s)
   expect tab.is_visible(role(:dialog, "Round finished"))
 }
+
+test "a round takes hundreds of moves, and a reload keeps them all" {
+  set_time_limit(2m)
+  tab = open_round(1)
+  tab.set_frame_rate(5)
+
+  // Each lap is to the Grove and back, and then a length of rope from B to A and back.
+  for _ in 0..75 {
+    for key in ["left", "right", "b", "a", "a", "b"] { tab.press(key) }
+  }
+
+  expect tally(tab) == "0/1 150 1" and lengths(tab) == "2 3"
+  tab.reload()
+  expect tally(tab) == "0/1 150 1"
+  move_rope(tab, "B", "A")
+  walk_to(tab, "Cottage")
+  walk_to(tab, "Post Office")
+  expect tab.has_text(css(".finish p"), "Every letter delivered in 151 winches.")
+}

@@ -54,6 +54,8 @@ pub fn Sky.pull(self, winch: Winch) -> Pull {
     bridge.is_tied(@islands.size) and bridge.span(result.islands) <= bridge.length
   }
 
+  claim moves_one_length(winch, @bridges, result.bridges)
+
   // Taking up slack moves nothing.
   claim if @slack(winch.shorten) > 0 { result.islands == @islands }
 
@@ -83,26 +85,41 @@ pub fn Sky.pull(self, winch: Winch) -> Pull {
   Pull { heading, moving, islands: rigging.stepped(@islands, moving, heading), bridges }
 }
 
-spec fn Sky.allows(self, pull: Pull) -> Bool {
+// Whether the rules allow a winch. It has to go from an end of one bridge to another bridge, and
+// then only an anchor or a collision stops it.
+pub spec fn Sky.allows(self, winch: Winch) -> Bool {
+  hauling = @bridges.get(winch.shorten) else return false
+  if winch.lengthen >= @bridges.size or winch.lengthen == winch.shorten { return false }
+  if winch.island != hauling.first and winch.island != hauling.last { return false }
+  pull = @pull(winch)
   (every anchor in @anchors { pull.islands.get(anchor) == @islands.get(anchor) })
     and are_distinct(occupied(pull.islands, @rocks, pull.bridges))
 }
 
-pub fn Sky.winch(edit self, winch: Winch) fails Refusal {
-  // A winch is refused whole, and only for an anchor or a collision.
-  claim if fails { identical(self, old self) }
-  claim succeeds == ((old self).can_rig(winch) and (old self).allows((old self).pull(winch)))
-  claim if succeeds { @islands == (old self).pull(winch).islands }
+// Whether a winch that's allowed leaves the sky as `after` has it, in every part.
+pub spec fn Sky.winches_to(self, winch: Winch, after: Sky) -> Bool {
+  @allows(winch)
+    and after.islands == @pull(winch).islands
+    and moves_one_length(winch, @bridges, after.bridges)
+    and after.rope == @rope
+    and after.rocks == @rocks
+    and after.anchors == @anchors
+}
 
-  // One length of rope goes from one bridge to the other, and none is made or lost.
-  claim if succeeds {
-    every i, was in old @bridges {
-      change = if i == winch.shorten { -1 } else if i == winch.lengthen { 1 } else { 0 }
-      @bridges[i].length == was.length + change
-        and @bridges[i].first == was.first
-        and @bridges[i].last == was.last
-    }
+// One length of rope goes from one bridge to the other, and none is made or lost.
+pub spec fn moves_one_length(winch: Winch, before: [Bridge], after: [Bridge]) -> Bool {
+  after.size == before.size and every i, was in before {
+    change = if i == winch.shorten { -1 } else if i == winch.lengthen { 1 } else { 0 }
+    after[i].length == was.length + change
+      and after[i].first == was.first
+      and after[i].last == was.last
   }
+}
+
+pub fn Sky.winch(edit self, winch: Winch) fails Refusal {
+  // A winch is refused whole, and only if the rules don't allow it.
+  claim succeeds == (old self).allows(winch)
+  claim if fails { identical(self, old self) } else { (old self).winches_to(winch, self) }
 
   claim @rope == old @rope and @rocks == old @rocks and @anchors == old @anchors
   claim @islands.size == old @islands.size and @bridges.size == old @bridges.size
@@ -133,4 +150,13 @@ pub fn Sky.is_straight(self, bridge: Size) -> Bool {
   grid.are_in_line(@islands[@bridges[bridge].first], @islands[@bridges[bridge].last])
 }
 
-pub fn Sky.is_walkable(self, bridge: Size) -> Bool { @slack(bridge) == 0 and @is_straight(bridge) }
+pub spec fn Sky.is_taut_and_straight(self, bridge: Bridge) -> Bool {
+  (a, b) = (@islands[bridge.first], @islands[bridge.last])
+  (a.x == b.x or a.y == b.y) and (a.x - b.x).abs() + (a.y - b.y).abs() == bridge.length
+}
+
+pub fn Sky.is_walkable(self, bridge: Size) -> Bool {
+  claim result == @is_taut_and_straight(@bridges[bridge])
+
+  @slack(bridge) == 0 and @is_straight(bridge)
+}
