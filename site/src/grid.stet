@@ -9,7 +9,12 @@ pub table Heading | dx: Int | dy: Int {
   west            | -1      | 0
 }
 
-pub fn Cell.next(self, heading: Heading) -> Cell { Cell { x: @x + heading.dx, y: @y + heading.dy } }
+pub fn Cell.next(self, heading: Heading) -> Cell {
+  claim (result.x - @x).abs() + (result.y - @y).abs() == 1
+  claim progress(result, heading) == progress(self, heading) + 1
+
+  Cell { x: @x + heading.dx, y: @y + heading.dy }
+}
 
 pub fn distance(a: Cell, b: Cell) -> Int { (a.x - b.x).abs() + (a.y - b.y).abs() }
 

@@ -13,10 +13,26 @@ pub type Round {
   pub readonly winches: Int,
 }
   claim @places.size == @sky.islands.size and @carrier < @places.size
+  // A letter only waits at a house, and never at the one where she stands.
+  claim every island in @waiting {
+    island < @places.size and @places[island].gets_mail and island != @carrier
+  }
 
 // The round begins at the Post Office. Returns none without one, or without a place for each
 // island.
 pub fn Round.of(take sky: Sky, take places: List<Place>) -> Round? {
+  claim if result is some(round) {
+    identical(round.sky, old sky)
+      and round.places == old places
+      and round.places[round.carrier] is :post_office
+      and round.winches == 0
+  }
+
+  // Every house starts with a letter to wait for.
+  claim if result is some(round) {
+    every island, place in round.places { round.waiting.has(island) == place.gets_mail }
+  }
+
   if places.size != sky.islands.size { return none }
   carrier = try places.find(:post_office)
   var waiting = List<Size>()

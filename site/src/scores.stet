@@ -20,6 +20,8 @@ pub table Medal | title: Str | stars: Size {
 }
 
 pub fn medal_for(winches: Int, par: Int) -> Medal {
+  claim (result is :gold) == (winches <= par)
+
   if winches <= par { :gold } else if winches <= par + 2 { :silver } else { :bronze }
 }
 

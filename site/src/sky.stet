@@ -21,6 +21,13 @@ pub type Sky {
 
 // Returns none if the parts would break a rule.
 pub fn Sky.of(islands: [Cell], anchors: [Size], rocks: [Cell], bridges: [Bridge]) -> Sky? {
+  claim if result is some(sky) {
+    sky.islands == islands
+      and sky.anchors == anchors
+      and sky.rocks == rocks
+      and sky.bridges == bridges
+  }
+
   if not bridges.all(bridge => bridge.is_tied(islands.size)) { return none }
   if not bridges.all(bridge => bridge.span(islands) <= bridge.length) { return none }
   if grid.first_repeat(footprint(islands, rocks, bridges)) is not none { return none }
@@ -63,6 +70,13 @@ pub fn Sky.pull(self, winch: Winch) -> Pull {
   claim if @slack(winch.shorten) == 0 {
     result.moving[winch.island]
       and result.bridges[winch.shorten].span(result.islands) == @bridges[winch.shorten].length - 1
+  }
+
+  // It's hauled along its own leg of a bent bridge, onto the bridge's next square.
+  claim if @slack(winch.shorten) == 0 {
+    Bridge { first, last, length } = @bridges[winch.shorten]
+    steps = if winch.island == first { 1 } else { length - 1 }
+    result.islands[winch.island] == grid.along(@islands[first], @islands[last], steps)
   }
 
   // Nothing that's ahead of the hauled island moves.
@@ -143,6 +157,10 @@ pub fn Sky.winch(edit self, winch: Winch) fails Refusal {
 
 // How much more rope a bridge has than it needs. It's taut if that's 0.
 pub fn Sky.slack(self, bridge: Size) -> Int {
+  spec a = @islands[@bridges[bridge].first]
+  spec b = @islands[@bridges[bridge].last]
+  claim result == @bridges[bridge].length - (a.x - b.x).abs() - (a.y - b.y).abs() and result >= 0
+
   @bridges[bridge].length - @bridges[bridge].span(@islands)
 }
 

@@ -40,3 +40,9 @@ test "a bridge's summary gives its ends, its length and its state" {
   expect bridge_summary(round, 0) == "Post Office to Cottage: 4 long, 2 slack and straight"
   expect bridge_summary(round, 1) == "Windmill to Post Office: 3 long, taut and bent"
 }
+
+test "a refusal is marked on the square where it would go wrong" {
+  (drawing, x, y) = each(("p . w g\n. # . .\nc . . .", 1, 1), ("p . w g\n. . . .\nC . . .", 0, 2))
+  round = start(drawing, "pw2 pc2 wg1")
+  expect Forecast.of(round, 0, 2)?.trouble(round) == Cell { x, y }
+}
