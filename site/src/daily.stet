@@ -1,5 +1,8 @@
 // Makes up a level for each date, which is the same for everyone. It draws charts at random, and
 // takes the first that the search finds to be worth playing.
+//
+// Scores and moves are saved by date, so a date's chart mustn't change. It depends on every draw
+// here, and on the order in which the search tries winches. daily.tests pins it.
 import random { Rng }
 import time { Date }
 import ./chart

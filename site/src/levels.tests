@@ -20,3 +20,12 @@ test "no two levels share an id or a title" {
   expect Set.of(levels.map(level => level.id)).size == levels.size
   expect Set.of(levels.map(level => level.title)).size == levels.size
 }
+
+test "the ids that scores are saved by stay as they are" {
+  expect levels.map(level => level.id) == [
+    "first-post", "there-and-back", "round-the-bend", "in-tow", "anchors-down", "mind-the-rock",
+    "market-day", "ring-road", "the-ferry", "crosswinds", "the-long-way", "the-narrows",
+    "wagon-train", "close-quarters", "lamplighter", "night-mail", "two-moorings", "cats-cradle",
+    "graveyard-shift", "last-collection",
+  ]
+}

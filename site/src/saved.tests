@@ -62,3 +62,12 @@ test "a round takes hundreds of moves, and a reload keeps them all" {
   walk_to(tab, "Post Office")
   expect tab.has_text(css(".finish p"), "Every letter delivered in 151 winches.")
 }
+
+// The page runs as JavaScript, and has to draw the same chart as daily.tests does natively.
+test "a daily round that was saved on another day comes back on its own chart" {
+  tab = open_with(`{"level":"daily-2027-01-09","moves":[{"winch":[0,1]}]}`)
+  expect tab.texts(css("h2")) == ["Daily Round"] and tally(tab) == "0/4 1 6"
+  expect lengths(tab) == "3 2 4 2"
+  expect tab.attribute("Walk to the Windmill", "aria-description")
+    == "Column 4, row 5, waiting for a letter"
+}
