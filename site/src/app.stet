@@ -2,12 +2,15 @@ import ./album
 import ./commands
 import ./finish { Finish }
 import ./help
+import ./hints { Patience, UsualPatience }
 import ./motion
 import ./panels
 import ./play
 import ./sound
 import ./stage { Stage }
 import ./weather { Weather }
+
+with Patience = UsualPatience {}
 
 view Page() {
   <main

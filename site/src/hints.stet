@@ -3,8 +3,18 @@ import ./play
 import ./solver { Outcome, Search }
 import ./words
 
-// A search gives up after this many positions, so as not to keep the player waiting.
-const patience = 30_000
+// A search gives up after this many positions, so as not to keep the player waiting. No known
+// position in any round needs as many, so this is a port, for a test to make it fewer.
+pub port Patience {
+  positions() -> Size
+}
+
+pub data UsualPatience {}
+
+pub UsualPatience is Patience {
+  fn positions(self) -> Size { 30_000 }
+}
+
 const positions_a_frame = 150
 
 type Hint = thinking | found(Outcome) | gave_up
@@ -20,7 +30,7 @@ pub action ask() {
   turn = play.turn
   @latest = (turn, :thinking)
   var search = Search(play.round)
-  while search.outcome is none and search.explored < patience {
+  while search.outcome is none and search.explored < Patience.positions() {
     _ = await Window.next_frame()
     if turn != play.turn { return }
     search.advance(positions_a_frame)

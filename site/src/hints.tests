@@ -124,3 +124,39 @@ test "a hint that's still being worked out is dropped when the round changes" {
   wait(5s)
   expect status(tab) == levels[0].tip and tab.count(css(".pointer")) == 0
 }
+
+type LittlePatience {}
+
+LittlePatience is Patience {
+  fn positions(self) -> Size { 300 }
+}
+
+test "a hint that gives up says so, and not that the round can't be finished"
+    with Patience = LittlePatience {} {
+  tab = open_round(20)
+  expect ask_for_hint(tab)
+    == "She can't see a short way to finish from here. Try undoing a winch or two."
+  expect tab.count(css(".pointer")) == 0 and tab.count(css(".hinted")) == 0
+
+  go_to_round(tab, 1)
+  expect ask_for_hint(tab)
+    == "From the Post Office, winch in B and give its rope to A. That's the last winch."
+}
+
+// This is the longest search that random play has turned up, at about 25,000 positions.
+test "the usual patience is enough for the hardest position that's known" {
+  set_time_limit(3m)
+  tab = open_round(19)
+  tab.set_frame_rate(5)
+  for (place, shorten, lengthen) in [
+    ("Post Office", "B", "F"), ("Post Office", "B", "A"), ("Post Office", "A", "D"),
+    ("Lighthouse", "C", "B"), ("Bakery", "F", "B"), ("Bakery", "F", "E"), ("Lighthouse", "B", "C"),
+  ] {
+    walk_to(tab, place)
+    move_rope(tab, shorten, lengthen)
+  }
+
+  expect tally(tab).ends_with(" 7 8")
+  expect ask_for_hint(tab)
+    == "From the Lighthouse, winch in B and give its rope to A. That leaves 9 more."
+}
