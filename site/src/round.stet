@@ -13,12 +13,16 @@ pub type Round {
   pub readonly winches: Int,
 }
   claim @places.size == @sky.islands.size and @carrier < @places.size
+  // There's only one Post Office to come home to.
+  claim every island, place in @places {
+    if place is :post_office { @places.find(:post_office) == island }
+  }
   // A letter only waits at a house, and never at the one where she stands.
   claim every island in @waiting {
     island < @places.size and @places[island].gets_mail and island != @carrier
   }
 
-// The round begins at the Post Office. Returns none without one, or without a place for each
+// The round begins at the Post Office. Returns none unless there's just one, and a place for each
 // island.
 pub fn Round.of(take sky: Sky, take places: List<Place>) -> Round? {
   claim if result is some(round) {
@@ -35,6 +39,7 @@ pub fn Round.of(take sky: Sky, take places: List<Place>) -> Round? {
 
   if places.size != sky.islands.size { return none }
   carrier = try places.find(:post_office)
+  if places[carrier + 1..].has(:post_office) { return none }
   var waiting = List<Size>()
   for island, place in places {
     if place.gets_mail { waiting.push(island) }

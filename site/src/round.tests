@@ -39,3 +39,10 @@ test "the round is finished when every letter is delivered and she's home" {
   round.winch(0, 1)
   expect round.cross(0) and round.is_finished() and round.winches == 2
 }
+
+test "a round needs just one Post Office" {
+  sky = village().sky
+  expect Round.of(sky, [:cottage, :grove, :post_office, :tent, :grove])?.carrier == 2
+  expect Round.of(sky, [:cottage, :grove, :meadow, :tent, :grove]) is none
+  expect Round.of(sky, [:cottage, :post_office, :post_office, :tent, :grove]) is none
+}
