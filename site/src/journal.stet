@@ -45,3 +45,29 @@ pub fn Journal.make(edit self, move: Move) -> Bool {
   @moves.push(move)
   true
 }
+
+// Whether the moves are all lawful from `start`, and `rounds` has it and each round that they give.
+pub spec fn is_play(start: Round, moves: [Move], rounds: [Round]) -> Bool {
+  rounds.size == moves.size + 1
+    and rounds[0] == start
+    and every i, move in moves { leads_to(rounds[i], move, rounds[i + 1]) }
+}
+
+pub spec fn cannot_be_finished(start: Round) -> Bool {
+  every moves: List<Move> {
+    every rounds: List<Round> {
+      if is_play(start, moves, rounds) { not rounds[moves.size].is_over() }
+    }
+  }
+}
+
+// Whether every way to finish the round takes this many more winches, or more.
+pub spec fn needs_at_least(start: Round, winches: Int) -> Bool {
+  every moves: List<Move> {
+    every rounds: List<Round> {
+      if is_play(start, moves, rounds) and rounds[moves.size].is_over() {
+        rounds[moves.size].winches - start.winches >= winches
+      }
+    }
+  }
+}

@@ -105,9 +105,9 @@ pub spec fn Sky.allows(self, winch: Winch) -> Bool {
   hauling = @bridges.get(winch.shorten) else return false
   if winch.lengthen >= @bridges.size or winch.lengthen == winch.shorten { return false }
   if winch.island != hauling.first and winch.island != hauling.last { return false }
-  pull = @pull(winch)
-  (every anchor in @anchors { pull.islands.get(anchor) == @islands.get(anchor) })
-    and are_distinct(occupied(pull.islands, @rocks, pull.bridges))
+  @pull(winch) returns _
+    and (every anchor in @anchors { @pull(winch).islands.get(anchor) == @islands.get(anchor) })
+    and are_distinct(occupied(@pull(winch).islands, @rocks, @pull(winch).bridges))
 }
 
 // Whether a winch that's allowed leaves the sky as `after` has it, in every part.
