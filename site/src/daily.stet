@@ -7,6 +7,7 @@ import random { Rng }
 import time { Date }
 import ./chart
 import ./grid { Cell }
+import ./journal { needs_at_least }
 import ./levels { Level, Shift }
 import ./places { Place }
 import ./round { Round }
@@ -25,6 +26,10 @@ pub fn id_for(date: Date) -> Text { "{id_prefix}{date}" }
 pub fn date_in(id: Str) -> Date? { Date.parse(try id.strip_prefix(id_prefix)) }
 
 pub fn level_for(date: Date) -> Level {
+  // Nobody can beat the par, on any date.
+  claim needs_at_least(result.start(), result.par)
+  claim 4 <= result.par <= 7
+
   var rng = random.new(date.year * 10_000 + date.month * 100 + date.day)
   loop {
     places = draw_places(edit rng)
@@ -78,6 +83,8 @@ fn is_in_view(cell: Cell) -> Bool { grid.distance(cell, Cell { x: side / 2, y: s
 
 // A round is worth playing if it takes a few winches, of several bridges, and some of them tow.
 fn par_if_worthy(round: Round) -> Int? {
+  claim if result is some(par) { needs_at_least(round, par) and 4 <= par <= 7 }
+
   if round.sky.bridges.any(bridge => bridge.length > 4) { return none }
   var search = Search(round)
   search.advance(patience)

@@ -33,6 +33,7 @@ pub fn Journal.make(edit self, move: Move) -> Bool {
   claim if result { @moves == old @moves + [move] } else { identical(self, old self) }
   claim if (old @round).is_finished() { not result }
   claim @round.sky.rope == old @round.sky.rope
+  claim terminates
 
   if @round.is_finished() { return false }
   match move {

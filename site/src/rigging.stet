@@ -106,6 +106,8 @@ pub fn convoy(hauled: Size, heading: Heading, cells: [Cell], bridges: [Bridge]) 
   var moving = List.filled(cells.size, false)
   moving[hauled] = true
   while next_towed(moving, heading, cells, bridges) is some(island) {
+    decreases moving.count(is_moving => not is_moving)
+
     // Only what's behind gets towed, so the far end of the winched bridge never is.
     invariant are_behind(moving, hauled, heading, cells)
     invariant is_least(moving, hauled, heading, cells, bridges)

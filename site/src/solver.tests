@@ -1,4 +1,6 @@
+import random
 import ./chart
+import ./levels { levels }
 
 pub fn solve(round: Round) -> Outcome? {
   var search = Search(round)
@@ -82,4 +84,45 @@ test "the winches that it finds finish the round, and no fewer would" {
   some(:solved(winches)) = solve(round) else panic("it wasn't solved")
   expect winches.size == 4 and played(round, winches).is_finished()
   expect not can_finish_in(round, 3)
+}
+
+// Each winch that the round's own rules allow, from any island that she can walk to.
+fn open_winches(round: Round) -> List<Winch> {
+  var winches = List<Winch>()
+  for island, route in round.routes() {
+    if route is none { continue }
+    for shorten in 0..round.sky.bridges.size {
+      for lengthen in 0..round.sky.bridges.size {
+        var trial = copy round
+        walk_to(edit trial, island)
+        trial.winch(shorten, lengthen) catch _ { continue }
+        winches.push(Winch { island, shorten, lengthen })
+      }
+    }
+  }
+
+  winches
+}
+
+// The proof says that no answer is too long. This checks that an answer is real, and that a jam is
+// always noticed, at positions such as a lost player would ask from.
+test "after any winches, what the search finds can be played" {
+  set_time_limit(2m)
+  index = each(0..levels.size)
+  var rng = random.new(index)
+  for _ in 0..4 {
+    var round = levels[index].start()
+    for _ in 0..8 {
+      choices = open_winches(round)
+      expect is_jammed(round) == (choices.is_empty() and not played(round, []).is_finished())
+      winch = rng.choice(choices) else break
+      walk_to(edit round, winch.island)
+      round.winch(winch.shorten, winch.lengthen)
+    }
+
+    match solve(round) else panic("it gave up") {
+      :solved(winches) => expect played(round, winches).is_finished()
+      :impossible => expect not can_finish_in(round, 3)
+    }
+  }
 }
