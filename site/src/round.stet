@@ -3,6 +3,8 @@ import ./grid { Heading }
 import ./places { Place }
 import ./sky { Refusal, Sky, Winch }
 
+part proofs/round
+
 pub type Round {
   pub readonly sky: Sky,
   pub readonly places: List<Place>,
@@ -114,16 +116,44 @@ pub fn Round.winch(edit self, shorten: Size, lengthen: Size) fails Refusal {
   @winches += 1
 }
 
+// Where she ends up by crossing these bridges in turn, or none if she can't.
+pub spec fn Round.end_of(self, route: [Size]) -> Size? {
+  last = route.last() else return @carrier
+  from = try @end_of(route[..route.size - 1])
+  bridge = try @sky.bridges.get(last)
+  if not @sky.is_taut_and_straight(bridge) { return none }
+  if from == bridge.first { bridge.last } else if from == bridge.last { bridge.first } else { none }
+}
+
 // For each island, the fewest bridges that lead there from the carrier, or none if she can't walk
 // there.
 pub fn Round.routes(self) -> List<List<Size>?> {
+  // Each route can be walked, and leads to its island.
+  claim result.size == @places.size
+  claim every island, route in result {
+    if route is some(bridges) { @end_of(bridges) == island }
+  }
+
+  // She's never told that there's no way to an island that she could walk to.
+  claim every route: List<Size> {
+    if @end_of(route) is some(island) { result.get(island) is some(some(_)) }
+  }
+
   var routes = List<List<Size>?>.filled(@places.size, none)
   routes[@carrier] = some([])
   var reached: List<Size> = [@carrier], next = 0
   while next < reached.size {
+    invariant routes[@carrier] is not none and @are_routes(routes, reached)
+    invariant every done in reached[..next] { @leads_on(done, routes, @sky.bridges.size) }
+
     island = reached[next]
     next += 1
     for i, bridge in @sky.bridges {
+      invariant routes[@carrier] is not none and @are_routes(routes, reached)
+      invariant next <= reached.size and reached[next - 1] == island
+      invariant every done in reached[..next - 1] { @leads_on(done, routes, @sky.bridges.size) }
+      invariant @leads_on(island, routes, i)
+
       far_end = bridge.other_end(island)
       if bridge.touches(island) and routes[far_end] is none and @sky.is_walkable(i) {
         routes[far_end] = routes[island].map(route => route + [i])
@@ -132,11 +162,23 @@ pub fn Round.routes(self) -> List<List<Size>?> {
     }
   }
 
+  prove every route: List<Size> {
+    if @end_of(route) is some(island) { routes.get(island) is some(some(_)) }
+  } by {
+    no_walk_is_missed(self, routes, route)
+  }
+
   routes
 }
 
 // The way to the nearer end of a bridge, or none if she can't walk to either.
 pub fn Round.route_to_bridge(self, bridge: Size) -> List<Size>? {
+  spec tied = @sky.bridges[bridge]
+  claim if result is some(route) { @end_of(route) == tied.first or @end_of(route) == tied.last }
+  claim every route: List<Size> {
+    if @end_of(route) == tied.first or @end_of(route) == tied.last { result is not none }
+  }
+
   routes = @routes()
   ends = [@sky.bridges[bridge].first, @sky.bridges[bridge].last]
   ends.filter_map(island => routes[island]).min_by(route => route.size)
