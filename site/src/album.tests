@@ -84,3 +84,21 @@ test "today's round goes by the player's own date" {
   tab.click("Play today's round")
   expect status(tab).starts_with("This is the round for 2027-02-28.")
 }
+
+test "tabs that are played side by side keep each other's stamps, and the better result" {
+  (quick, slow, other) = (open_tab("/"), open_tab("/"), open_round(2))
+  move_rope(slow, "B", "A")
+  move_rope(slow, "A", "B")
+  move_rope(other, "B", "A")
+  finish_first(quick, 0)
+  walk_to(other, "Windmill")
+  finish_first(slow, 0)
+  walk_to(other, "Cottage")
+  move_rope(other, "A", "B")
+  walk_to(other, "Post Office")
+  expect verdict(slow).ends_with("in 3 winches. It can be done in 1. Your best is 1.")
+
+  quick.press("escape")
+  quick.click("Rounds")
+  expect quick.texts(css(".slot small"))[..3] == ["Best 1, par 1", "Best 2, par 2", "Par 1"]
+}

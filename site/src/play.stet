@@ -15,6 +15,9 @@ var journal = Journal(levels[0].start())
 pub live round = @journal.round
 pub live is_untouched = @journal.moves.is_empty()
 
+// Whatever Undo, Redo or the album did, the moves that get saved lead to the round that's shown.
+tested claim replayed(@level, @journal.moves) == @journal
+
 // Each winch is a step, and so is starting over. Walks are free, so they aren't steps of their own.
 var history = History<Journal>.new()
 pub live can_undo = @history.can_undo()
@@ -77,6 +80,12 @@ task resume {
   }
 
   motion.cut_to(@round)
+}
+
+fn replayed(chosen: Level, moves: [Move]) -> Journal {
+  var replay = Journal(chosen.start())
+  for move in moves { _ = replay.make(move) }
+  replay
 }
 
 fn level_with(id: Str) -> Level? {
@@ -177,7 +186,7 @@ fn walk(route: [Size]) {
   }
 
   saved.keep_place(@level, @journal.moves)
-  if @round.is_finished() { saved.record_finish(@level, @round.winches) }
+  if @round.is_finished() { saved.record_finish(@level, @round) }
   in_hand = @held else return
   if @round.is_finished() or not @round.sky.bridges[in_hand].touches(@round.carrier) { let_go() }
 }

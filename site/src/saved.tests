@@ -1,3 +1,4 @@
+import random
 import test_tabs { BrowserTab, css, open_blank_tab, role, wait }
 import ./helpers { carrier_position, lengths, move_rope, open_round, tally, walk_to }
 
@@ -70,4 +71,27 @@ test "a daily round that was saved on another day comes back on its own chart" {
   expect lengths(tab) == "3 2 4 2"
   expect tab.attribute("Walk to the Windmill", "aria-description")
     == "Column 4, row 5, waiting for a letter"
+}
+
+// Where each island is and who's there, the rope on each bridge, and the counts.
+fn round_shown(tab: BrowserTab) -> List<Text> {
+  wait(5s)
+  places = ["Post Office", "Cottage", "Windmill", "Lighthouse"]
+  places.map(
+    place => tab.attribute("Walk to the {place}", "aria-description") else panic("it's missing")
+  ) + [lengths(tab), tally(tab)]
+}
+
+test "after any keys, a reload shows the round just as it was" {
+  set_time_limit(2m)
+  keys = ["a", "b", "c", "a", "b", "c", "up", "down", "left", "right", "z", "y", "r"]
+  tab = open_round(5)
+  tab.set_frame_rate(5)
+  var rng = random.new(each(0..4))
+  for _ in 0..15 {
+    for _ in 0..1 + rng.below(8) { tab.press(keys[rng.below(keys.size)]) }
+    before = round_shown(tab)
+    tab.reload()
+    expect round_shown(tab) == before
+  }
 }
