@@ -21,7 +21,7 @@ pub fn empty() -> Islands {
 }
 
 pub fn is_empty(set: Islands) -> Bool {
-  claim if every island: Size { not has(set, island) } { result }
+  claim result == every island: Size { not has(set, island) }
 
   set == 0
 }

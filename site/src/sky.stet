@@ -41,6 +41,13 @@ pub type Refusal = impossible | anchored(island: Size) | collision(at: Cell)
 
 // Whether the winch names two different bridges, and stands at an end of the one to shorten.
 pub fn Sky.can_rig(self, winch: Winch) -> Bool {
+  // `pull` requires this, so a slip here would change what `allows` means as well.
+  claim result
+    == (@bridges.get(winch.shorten) is some(hauling)
+      and (winch.island == hauling.first or winch.island == hauling.last)
+      and @bridges.get(winch.lengthen) is not none
+      and winch.lengthen != winch.shorten)
+
   winch.shorten < @bridges.size
     and winch.lengthen < @bridges.size
     and winch.shorten != winch.lengthen

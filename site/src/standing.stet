@@ -40,7 +40,7 @@ pub spec fn Standing.is_done(self, home: Size) -> Bool {
 }
 
 pub fn Standing.is_finished(self, home: Size) -> Bool {
-  claim if @is_done(home) { result }
+  claim result == @is_done(home)
 
   islands.is_empty(@waiting) and islands.includes(@reach, home)
 }
