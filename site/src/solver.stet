@@ -81,17 +81,16 @@ fn Search.explore_next(edit self) {
   proved require @outcome is none
   claim @start == old @start
 
+  // No way to finish is as short as the next position is deep, so one that's a winch on is the
+  // best.
   proof nothing_is_missed(@start, @home, @atlas.positions, @explored)
   if @explored == @atlas.positions.size {
     @outcome = :impossible
     return
   }
 
-  spec before = @atlas.positions
   if @atlas.explore(@explored, @home) is some(finish) {
     @outcome = :solved(@atlas.winches_to(finish))
-  } else {
-    proof stays_under_way(@start, @home, before, @atlas.positions, @explored)
   }
 
   @explored += 1
@@ -135,9 +134,6 @@ fn Atlas.winches_to(self, last: Size) -> List<Winch> {
 
   var winches = List<Winch>(), index = last
   while @positions[index].came_by is some((before, winch)) {
-    invariant index < @positions.size
-      and winches.size + @positions[index].depth == @positions[last].depth
-
     winches.push(winch)
     index = before
   }

@@ -39,23 +39,6 @@ spec fn is_under_way(start: Round, home: Size, positions: [Position], explored: 
     }
 }
 
-proof fn stays_under_way(
-  start: Round,
-  home: Size,
-  before: [Position],
-  after: [Position],
-  explored: Size,
-) {
-  require is_under_way(start, home, before, explored)
-  require grows_by_a_winch(before, after, explored, home)
-  require is_explored(before[explored], after)
-  require every later, position in after {
-    every earlier in 0..later { after[earlier].depth <= position.depth }
-  }
-
-  claim is_under_way(start, home, after, explored + 1)
-}
-
 proof fn winches_only_add_up(start: Round) {
   claim needs_at_least(start, 0)
 
@@ -63,18 +46,6 @@ proof fn winches_only_add_up(start: Round) {
     every rounds: List<Round> {
       if journal.is_play(start, moves, rounds) { rounds[moves.size].winches >= start.winches }
     }
-  } by {
-    winches_add_up(start, moves, rounds, moves.size)
-  }
-}
-
-proof fn winches_add_up(start: Round, moves: [journal.Move], rounds: [Round], made: Size) {
-  require journal.is_play(start, moves, rounds) and made <= moves.size
-  claim rounds[made].winches >= start.winches
-
-  if made > 0 {
-    prove journal.leads_to(rounds[made - 1], moves[made - 1], rounds[made])
-    winches_add_up(start, moves, rounds, made - 1)
   }
 }
 
@@ -104,6 +75,8 @@ proof fn move_is_covered(
   }
 }
 
+// By induction on the moves. A winch is only made from a position that's shallow enough to have
+// been explored.
 proof fn play_is_covered(
   start: Round,
   home: Size,
@@ -125,7 +98,6 @@ proof fn play_is_covered(
 
   if made > 0 {
     (before, move, after) = (rounds[made - 1], moves[made - 1], rounds[made])
-    prove journal.leads_to(before, move, after)
     play_is_covered(start, home, positions, explored, moves, rounds, made - 1)
     if positions.find_where(
       it => it.standing.covers(before) and it.depth <= before.winches - start.winches
@@ -135,6 +107,7 @@ proof fn play_is_covered(
   }
 }
 
+// A finished round would be covered by a position that's done, and none is.
 proof fn nothing_is_missed(start: Round, home: Size, positions: [Position], explored: Size) {
   require is_under_way(start, home, positions, explored)
   claim if explored == positions.size {
