@@ -26,25 +26,44 @@ SPEC.md leaves the geometry open, and these are the choices that were made.
 
 ## What's proved
 
-These hold for every archipelago and every move. They say nothing about a call that panics, as one would with coordinates too large for an Int.
+These hold for every archipelago, after any number of moves. They say nothing about a call that panics, as one would with coordinates too large for an Int.
+
+**Moves.** These are proved up to `Journal.make`, which the page calls for each move. Turning a click or a key into that call is only tested.
 
 - The bridges' lengths always add up to the same whole number. A winch takes one length from the chosen bridge, gives one to the other, and changes no other length.
 - No bridge ever spans more than its length.
-- Taking up slack moves nothing. Winching a taut bridge brings the carrier's island one square nearer to the far end, and nothing ahead of her moves.
+- Taking up slack moves nothing. Winching a taut bridge hauls the carrier's island onto that bridge's next square, and nothing ahead of her moves.
 - An island is towed only when it has to be: any set of islands that could take that step with hers, and leave no bridge overstretched, includes it.
 - An anchored island never moves, and no two things ever share a square.
-- A refused winch changes nothing. A winch from an end of one bridge to another bridge is refused only if it would move an anchored island or cause a collision.
-- The carrier can cross a bridge just when she's at one end and it's taut and straight. That delivers the letter at the far end and no other. A winch that's made counts as one, and nothing else counts.
-- No move can be made once a round is finished, and recording a result never makes a best score worse.
+- Until the round is finished, a winch from her end of one bridge to another bridge is refused only if it would move an anchored island or cause a collision.
+- Until then, she can cross a bridge just when she's at one end and it's taut and straight. That delivers the letter at the far end and no other.
+- A refused move changes nothing, and one that's made changes only what's said here. A winch counts as one, and nothing else counts.
+- A round starts at the Post Office, with a letter for every house. It's finished just when none is left and she's back there, and then no move can be made.
+
+**Routes and previews.** What the page draws and says of them is only tested.
+
+- A route to an island, or to an end of a bridge, is found just when she could walk there, and it does lead there.
+- A preview has no refusal just when the winch is allowed, and has the islands where the winch would put them.
+
+**The search** behind pars and hints, from any position. That the winches it gives really do finish the round is only tested, and so is which message the page then shows.
+
+- If it calls a round impossible or jammed, no lawful moves finish it.
+- If it finds some number of winches, no lawful moves finish the round in fewer.
+- So no date's round can be finished under its par, which is from 4 to 7. The twenty rounds' pars are written by hand, and a test compares each with this search.
+
+**Stamps.** Which round a result is saved under, and the browser's storage, are only tested.
+
+- A result is only recorded for a finished round, and never makes a best score worse. A result is gold just when it's no more than par.
 
 ## What's only tested
 
-- Which leg of a bent bridge an island is hauled along. Whole winches are compared with a slow model that tries every set of islands.
-- Finding a route, the nearer end of a bridge, and when a round is finished.
-- That each par is the fewest winches. A breadth-first search finds it, and its answer is played back through the real rules. Pars of up to 5 in the twenty rounds are also checked by trying every shorter sequence. The daily rounds are tried for each day of 2027.
-- All that the page draws and says, with Undo, saving, hints and the keys. One test finishes every round at par just by doing what the hints say.
+- That each par can be reached. The search's answer is played back through the real rules, for the twenty rounds, for each day of 2027, and from positions that random winches lead to.
+- That each date keeps its chart, since scores and moves are saved by date. Every day of 2027 and 2028 is pinned, and so are the twenty rounds' ids. That a chart is found at all is only tested too.
+- Reading a chart, that a route is the shortest, which end of a bridge is nearer, and the reason that's given for a refusal.
+- All that the page draws and says, with Undo, saving, hints and the keys. One test finishes every round at par just by doing what the hints say, and another plays 300 moves. After each event of a page test, a `tested claim` checks that the moves so far lead to the round that's being played.
+- That a hint gives up after 30,000 positions, and says so without calling the round impossible. No known position needs that many, so one test lowers the limit, and another asks at a position that needs about 25,000.
 
-No test listens to the sounds. A hint gives up after 30,000 positions and says so, and no test reaches that.
+Two slow models check the proved code as well. One tries every set of islands for a winch, and the other every sequence of winches that would beat a par of up to 5. No rule rests on a check at run time. No test listens to the sounds.
 
 ## The code
 
@@ -53,7 +72,9 @@ It's all in site/src.
 | Files | What they have |
 |-|-|
 | grid, rigging, sky, round, journal, scores | The rules and their claims |
-| places, chart, levels, daily, solver, forecast | The rounds, and the search behind pars and hints |
+| places, chart, levels, daily, forecast | The rounds, and the preview of a winch |
+| islands, standing, solver | The search behind pars and hints |
+| proofs/ | The lemmas for routes and the search |
 | play, hints, motion, saved, sound, commands | The state, and what the player can do |
 | perspective, scene, ropework, words | Where things are drawn, and what's said |
 | app, stage, board and the rest | The views, most with a style sheet of the same name |
