@@ -1,5 +1,7 @@
-import test_tabs { BrowserTab, css }
-import ./helpers { move_rope, open_round, status }
+import test_tabs { BrowserTab, css, wait }
+import ./helpers { move_rope, open_at, open_round, position_of, status }
+import ./journal { Journal }
+import ./levels { Level, levels }
 
 with test_tabs
 
@@ -17,4 +19,36 @@ test "a click on a letter chooses its island, though a bridge sags behind it" {
   move_rope(tab, "B", "A")
   click_over(tab, css(`.scenery[transform="translate(-116.0 330.0)"] .letter`))
   expect status(tab).starts_with("She can't get to the Lighthouse.")
+}
+
+// Gives a bridge as much rope as the Post Office can winch in, so that it hangs as low as it will.
+fn sagging(level: Level, bridge: Size) -> Journal {
+  var journal = Journal(level.start())
+  for _ in 0..3 {
+    for shorten in 0..journal.round.sky.bridges.size { _ = journal.make(:winch(shorten, bridge)) }
+  }
+
+  journal
+}
+
+test "a click on a letter or a name chooses its island, whichever bridge sags" {
+  set_time_limit(3m)
+  level = levels[each(12, 17) - 1]
+  bridge: Size = each(0..3)
+  journal = sagging(level, bridge)
+  tab = open_at(level.id, journal.moves)
+  tab.set_frame_rate(5)
+  for place in journal.round.places {
+    spot = position_of(tab, place.title) else panic("it isn't drawn")
+    for part in [".letter", ".name"] {
+      target = css(".scenery[transform='{spot}'] {part}")
+      if tab.count(target) == 0 { continue }
+      click_over(tab, target)
+      wait(2s)
+      summary = tab.attribute("Walk to the {place.title}", "aria-description") else ""
+      expect summary.ends_with("the carrier is here")
+        or status(tab).starts_with("She can't get to the {place.title}.")
+      expect tab.count(css(".held")) == 0
+    }
+  }
 }

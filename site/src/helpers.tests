@@ -1,11 +1,22 @@
 // Steps and questions that the page tests share.
-import test_tabs { BrowserTab, css, open_tab, role, wait }
+import json
+import test_tabs { BrowserTab, css, open_blank_tab, open_tab, role, wait }
+import ./journal { Move }
 import ./levels { levels }
+import ./saved { Bookmark }
 
 // Opens the page at a round, counting from 1.
 pub fn open_round(number: Int) -> BrowserTab {
   tab = open_tab("/")
   go_to_round(tab, number)
+  tab
+}
+
+// Opens the page as if these moves had been made on an earlier visit.
+pub fn open_at(level: Str, moves: [Move]) -> BrowserTab {
+  tab = open_blank_tab()
+  tab.store(:local, "winch-bookmark", json.encode(Bookmark { level, moves }))
+  tab.visit("/")
   tab
 }
 
