@@ -2,7 +2,7 @@
 
 /* These are solid, since so many dashes made each frame slow to paint. */
 .lanes { fill: none; stroke-width: 1; stroke-opacity: 0.6; vector-effect: non-scaling-stroke; }
-.lanes, .scenery, .carrier, .pointer { pointer-events: none; }
+.lanes, .ring, .carrier, .pointer { pointer-events: none; }
 text { text-anchor: middle; font-weight: 700; }
 
 .name {
@@ -14,11 +14,11 @@ text { text-anchor: middle; font-weight: 700; }
   paint-order: stroke;
 }
 
-.island, .bridge, .label { cursor: pointer; outline: none; -webkit-tap-highlight-color: transparent; }
+.island, .scenery, .bridge, .label { cursor: pointer; outline: none; -webkit-tap-highlight-color: transparent; }
 .target { fill: transparent; }
 .ring { fill: none; stroke: transparent; stroke-width: 3; }
-.island:hover .ring { stroke: #fff; }
-.island:focus-visible .ring { stroke: var(--glow); stroke-width: 6; }
+.island:hover .ring, .scenery:hover .ring { stroke: #fff; }
+.scenery:focus-visible .ring { stroke: var(--glow); stroke-width: 6; }
 
 .halo { fill: none; stroke: transparent; stroke-linejoin: round; stroke-width: 38; transition: stroke 0.15s; }
 .bridge:hover .halo { stroke: #ffffff55; }

@@ -19,7 +19,7 @@ pub view Board(round: Round, scene: Scene, faces_left: Bool) {
       <g transform={scene.lens.middle_of(rock).translation()}><figures.Rock/></g>
     }
     for i, point in scene.islands key i {
-      <Island round={round} island={i} at={point}/>
+      <Ground round={round} island={i} at={point}/>
     }
     for i, shape in scene.bridges key i {
       <Handle bridge={i} class="bridge">
@@ -28,16 +28,7 @@ pub view Board(round: Round, scene: Scene, faces_left: Bool) {
       </Handle>
     }
     for i, point in scene.islands key i {
-      <g class="scenery" aria-hidden="true" transform={point.translation()}>
-        if round.sky.anchors.has(Size(i)) { <figures.Anchor/> }
-        <Building place={round.places[i]}/>
-        <text class="name" y="42">{round.places[i].title}</text>
-        if round.waiting.has(Size(i)) {
-          <figures.LetterBubble/>
-        } else if round.places[i].gets_mail {
-          <figures.Thanks/>
-        }
-      </g>
+      <Scenery round={round} island={i} at={point}/>
     }
     if motion.is_still { <Ghosts lens={scene.lens}/> }
     for i, shape in scene.bridges key i {
@@ -110,9 +101,28 @@ fn lane_lines(lens: Lens) -> Text {
   path
 }
 
-view Island(round: Round, island: Size, at: Point) {
+// The part of an island that lies under the bridges.
+view Ground(round: Round, island: Size, at: Point) {
   <g
     class="island"
+    transform={at.translation()}
+    role="presentation"
+    aria-hidden="true"
+    on.click={play.visit(island)}
+  >
+    // This takes the clicks that just miss the island's building or its letter.
+    <rect class="target" x="-40" y="-92" width="80" height="148" rx="30"/>
+    <figures.Ground is_anchored={round.sky.anchors.has(island)}/>
+    <Ring/>
+  </g>
+}
+
+// The part that's drawn over them. It takes its own clicks, or they'd go to a bridge behind it.
+view Scenery(round: Round, island: Size, at: Point) {
+  place = round.places[island]
+
+  <g
+    class="scenery"
     transform={at.translation()}
     role="button"
     tabindex="0"
@@ -122,11 +132,23 @@ view Island(round: Round, island: Size, at: Point) {
     on.keydown.enter={play.visit(island)}
     on.keydown.space.prevent={play.visit(island)}
   >
-    // This takes the clicks on the island's building and its letter too.
-    <rect class="target" x="-40" y="-92" width="80" height="148" rx="30"/>
-    <figures.Ground is_anchored={round.sky.anchors.has(island)}/>
-    <ellipse class="ring" cy="2" rx="52" ry="32"/>
+    // This fills the gaps in the middle of a drawing, and stops short of where bridges are tied.
+    <circle class="target" r="26"/>
+    <Ring/>
+    if round.sky.anchors.has(island) { <figures.Anchor/> }
+    <Building place={place}/>
+    <text class="name" y="42">{place.title}</text>
+    if round.waiting.has(island) {
+      <figures.LetterBubble/>
+    } else if place.gets_mail {
+      <figures.Thanks/>
+    }
   </g>
+}
+
+// It shows while the pointer or the focus is on an island.
+view Ring() {
+  <ellipse class="ring" cy="2" rx="52" ry="32"/>
 }
 
 view Label(bridge: Size, at: Point, length: Int, slack: Int) {

@@ -1,16 +1,27 @@
-import test_tabs { BrowserTab, css, wait }
+import test_tabs { BoundingBox, BrowserTab, css, wait }
 import ./helpers { move_rope, open_at, open_round, position_of, status }
 import ./journal { Journal }
 import ./levels { Level, levels }
 
 with test_tabs
 
+fn middle_of(tab: BrowserTab, target: Str) -> BoundingBox {
+  box = tab.bounding_box(target)
+  BoundingBox { x: box.x + box.width / 2.0, y: box.y + box.height / 2.0, width: 1.0, height: 1.0 }
+}
+
 // Clicks whatever is uppermost at the middle of a target, as a mouse does.
 fn click_over(tab: BrowserTab, target: Str) {
-  (box, stage) = (tab.bounding_box(target), tab.bounding_box(css(".stage")))
-  tab.point_at(css(".stage"), box.x + box.width / 2.0 - stage.x, box.y + box.height / 2.0 - stage.y)
+  (middle, stage) = (middle_of(tab, target), tab.bounding_box(css(".stage")))
+  tab.point_at(css(".stage"), middle.x - stage.x, middle.y - stage.y)
   tab.pointer_down()
   tab.pointer_up()
+}
+
+// Labels are drawn over all the scenery, and a click on one is meant for its bridge.
+fn is_under_label(tab: BrowserTab, target: Str) -> Bool {
+  middle = middle_of(tab, target)
+  tab.bounding_boxes(css(".label .card")).any(card => card.overlaps(middle))
 }
 
 test "a click on a letter chooses its island, though a bridge sags behind it" {
@@ -42,7 +53,7 @@ test "a click on a letter or a name chooses its island, whichever bridge sags" {
     spot = position_of(tab, place.title) else panic("it isn't drawn")
     for part in [".letter", ".name"] {
       target = css(".scenery[transform='{spot}'] {part}")
-      if tab.count(target) == 0 { continue }
+      if tab.count(target) == 0 or is_under_label(tab, target) { continue }
       click_over(tab, target)
       wait(2s)
       summary = tab.attribute("Walk to the {place.title}", "aria-description") else ""
