@@ -86,3 +86,13 @@ test "the sound is off at first, and stays on once it's asked for" {
   tab.press("m")
   expect tab.attribute("Sound", "aria-pressed") == "false"
 }
+
+test "Redo doesn't take back letters that were delivered after Undo" {
+  tab = open_round(5)
+  move_rope(tab, "B", "A")
+  tab.click("Undo")
+  walk_to(tab, "Lighthouse")
+  expect tally(tab) == "2/3 0 2"
+  tab.press("y")
+  expect tally(tab) == "2/3 0 2" and tab.is_disabled("Redo")
+}
