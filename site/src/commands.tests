@@ -1,4 +1,5 @@
-import test_tabs { open_tab, role, wait }
+import random
+import test_tabs { BrowserTab, open_tab, role, wait }
 import ./helpers {
   carrier_position, go_to_round, lengths, move_rope, open_round, position_of, status, tally,
   walk_to,
@@ -95,4 +96,21 @@ test "Redo doesn't take back letters that were delivered after Undo" {
   expect tally(tab) == "2/3 0 2"
   tab.press("y")
   expect tally(tab) == "2/3 0 2" and tab.is_disabled("Redo")
+}
+
+fn letters_delivered(tab: BrowserTab) -> Int {
+  tally(tab).cut('/').0.to_int() else panic("there's no count of letters")
+}
+
+test "a letter stays delivered, through any winches and walks and Redo" {
+  set_time_limit(2m)
+  steps = ["a b", "b a", "b c", "right", "right", "left", "down", "z", "z", "z", "y", "y"]
+  tab = open_round(each(2, 5))
+  tab.set_frame_rate(5)
+  var rng = random.new(each(0..10))
+  for _ in 0..25 {
+    (step, before) = (steps[rng.below(steps.size)], letters_delivered(tab))
+    for key in step.words() { tab.press(key) }
+    expect step == "z" or letters_delivered(tab) >= before
+  }
 }
