@@ -114,3 +114,18 @@ test "a letter stays delivered, through any winches and walks and Redo" {
     expect step == "z" or letters_delivered(tab) >= before
   }
 }
+
+test "a delivery ends Redo and leaves Undo as it was, and other walks end neither" {
+  tab = open_round(5)
+  move_rope(tab, "B", "A")
+  move_rope(tab, "A", "B")
+  tab.click("Undo")
+  walk_to(tab, "Post Office")
+  expect tab.is_enabled("Redo")
+  walk_to(tab, "Lighthouse")
+  expect tally(tab) == "2/3 1 2" and tab.is_disabled("Redo")
+  tab.click("Undo")
+  expect tally(tab) == "0/3 0 2" and tab.is_disabled("Undo")
+  tab.click("Redo")
+  expect tally(tab) == "2/3 1 2"
+}

@@ -107,7 +107,16 @@ fn make(move: Move) -> Bool {
   before = copy @journal
   if not @journal.make(move) { return false }
   if move is :winch(_, _) { @history.record(before) }
+
+  // What could be redone was played without this letter, and would take it back.
+  if @round.waiting != before.round.waiting { forget_redo() }
   true
+}
+
+// A History forgets that when a step is recorded, so this takes the last one off and records it.
+fn forget_redo() {
+  var earlier = copy @journal
+  if @history.undo(edit earlier) { @history.record(earlier) } else { @history.clear() }
 }
 
 pub fn undo() {
