@@ -160,3 +160,19 @@ test "the usual patience is enough for the hardest position that's known" {
   expect ask_for_hint(tab)
     == "From the Lighthouse, winch in B and give its rope to A. That leaves 9 more."
 }
+
+test "a hint points at nothing once the round is finished" {
+  tab = open_round(1)
+  move_rope(tab, "B", "A")
+  walk_to(tab, "Cottage")
+  _ = ask_for_hint(tab)
+  expect tab.count(css(".pointer")) == 1
+  walk_to(tab, "Post Office")
+  tab.press("escape")
+  expect tab.count(css(".pointer")) == 0
+
+  // The Hint button is disabled by now, but its key isn't.
+  tab.press("h")
+  wait(1s)
+  expect tab.count(css(".pointer")) == 0
+}
