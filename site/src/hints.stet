@@ -60,6 +60,13 @@ pub fn message() -> Text? {
 
 pub type Target = island(Size) | bridge(Size)
 
+// A hint only points at something that would get her further if it were chosen.
+tested claim match pointer() {
+  some(:island(island)) => play.round.routes()[island] is some(route) and route.size > 0
+  some(:bridge(bridge)) => not play.round.is_finished() and not play.is_barred(bridge)
+  none => true
+}
+
 // The next thing to choose, by the hint.
 pub fn pointer() -> Target? {
   some(:found(:solved(winches))) = @hint else return none
