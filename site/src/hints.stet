@@ -19,9 +19,14 @@ const positions_a_frame = 150
 
 type Hint = thinking | found(Outcome) | gave_up
 
-// A hint is about one turn, and is no use at another.
 var latest: (Int, Hint)? = none
-live hint = if @latest is some((turn, hint)) and turn == play.turn { some(hint) } else { none }
+live hint = current_hint()
+
+// A hint is about one turn, and is no use at another, or once she has walked home.
+fn current_hint() -> Hint? {
+  (turn, given) = try @latest
+  if turn == play.turn and not play.round.is_finished() { given } else { none }
+}
 
 pub action ask() {
   restart if running
