@@ -1,4 +1,4 @@
-import test_tabs { BrowserTab, css, open_blank_tab, open_tab, role }
+import test_tabs { BrowserTab, css, open_blank_tab, open_tab, role, wait }
 import ./helpers { go_to_round, move_rope, open_round, status, tally, walk_to }
 
 with test_tabs
@@ -101,4 +101,12 @@ test "tabs that are played side by side keep each other's stamps, and the better
   quick.press("escape")
   quick.click("Rounds")
   expect quick.texts(css(".slot small"))[..3] == ["Best 1, par 1", "Best 2, par 2", "Par 1"]
+}
+
+test "an album that was left open overnight starts the new day's round" {
+  tab = open_tab("/")
+  tab.click("Rounds")
+  wait(24h)
+  tab.click("Play today's round")
+  expect status(tab).starts_with("This is the round for 2027-03-02.")
 }
