@@ -110,3 +110,21 @@ test "an album that was left open overnight starts the new day's round" {
   tab.click("Play today's round")
   expect status(tab).starts_with("This is the round for 2027-03-02.")
 }
+
+test "the album's day changes at the player's own midnight, while it's open" {
+  (zone, until_midnight, eve, morrow) = each(
+    ("Pacific/Honolulu", 1h, "2027-02-28", "2027-03-01"),
+    ("Pacific/Kiritimati", 1h, "2027-03-01", "2027-03-02"),
+    ("Asia/Kolkata", 9h + 30m, "2027-03-01", "2027-03-02"),
+  )
+  (later, date, best) = each((-2m, eve, 7), (2m, morrow, 9))
+  tab = open_blank_tab()
+  tab.set_time_zone(zone)
+  tab.store(:local, "winch-scores", `{"best":{"daily-` + eve + `":7,"daily-` + morrow + `":9}}`)
+  tab.visit("/")
+  tab.click("Rounds")
+  wait(until_midnight + later)
+  expect tab.texts(css(".daily p")) == ["Your best today is {best} winches."]
+  tab.click("Play today's round")
+  expect status(tab).starts_with("This is the round for {date}.")
+}
