@@ -62,8 +62,19 @@ view Slot(level: Level) {
 view Daily() {
   var today = local_date()
 
+  // The album may be left open overnight. Timers stop while a device sleeps, so this doesn't just
+  // wait for midnight, and the button reads the clock itself.
+  task follow_date {
+    loop {
+      await sleep(10s)
+      @today = local_date()
+    }
+  }
+
   <div class="daily">
-    <button class="primary" on.click={pick(daily.level_for(@today))}>"Play today's round"</button>
+    <button class="primary" on.click={pick(daily.level_for(local_date()))}>
+      "Play today's round"
+    </button>
     <p>
       if saved.best_at(daily.id_for(@today)) is some(best) {
         "Your best today is {best.with_noun("winch", "winches")}."
