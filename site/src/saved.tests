@@ -95,3 +95,16 @@ test "after any keys, a reload shows the round just as it was" {
     expect round_shown(tab) == before
   }
 }
+
+test "a stamp that couldn't be saved at the finish is given when the finished round comes back" {
+  tab = open_round(1)
+  tab.set_storage_full(true)
+  for key in ["b", "a", "right", "left"] { tab.press(key) }
+  tab.set_storage_full(false)
+  for key in ["z", "y"] { tab.press(key) }
+  tab.reload()
+  expect tab.texts(css(".finish h2")) == ["Gold stamp"]
+  tab.press("escape")
+  tab.click("Rounds")
+  expect tab.texts(css(".album hgroup p")) == ["1 of 20 stamps, 1 gold"]
+}
