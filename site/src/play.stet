@@ -18,6 +18,11 @@ pub live is_untouched = @journal.moves.is_empty()
 // Whatever Undo, Redo or the album did, the moves that get saved lead to the round that's shown.
 tested claim replayed(@level, @journal.moves) == @journal
 
+// However a round came to be finished, the album has that result or a better one.
+tested claim if @round.is_finished() {
+  saved.best_at(@level.id) is some(best) and best <= @round.winches
+}
+
 // Each winch is a step, and so is starting over. Walks are free, so they aren't steps of their own.
 var history = History<Journal>.new()
 pub live can_undo = @history.can_undo()
