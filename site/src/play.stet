@@ -85,6 +85,7 @@ task resume {
   }
 
   motion.cut_to(@round)
+  award_any_stamp()
 }
 
 fn replayed(chosen: Level, moves: [Move]) -> Journal {
@@ -142,8 +143,18 @@ pub fn restart() {
 fn show_change() {
   @turn += 1
   motion.move_to(@round)
-  saved.keep_place(@level, @journal.moves)
+  save()
   let_go()
+}
+
+fn save() {
+  saved.keep_place(@level, @journal.moves)
+  award_any_stamp()
+}
+
+// A round that comes back finished is recorded again, since the first save may have failed.
+fn award_any_stamp() {
+  if @round.is_finished() { saved.record_finish(@level, @round) }
 }
 
 pub fn let_go() {
@@ -199,8 +210,7 @@ fn walk(route: [Size]) {
     motion.move_to(@round)
   }
 
-  saved.keep_place(@level, @journal.moves)
-  if @round.is_finished() { saved.record_finish(@level, @round) }
+  save()
   in_hand = @held else return
   if @round.is_finished() or not @round.sky.bridges[in_hand].touches(@round.carrier) { let_go() }
 }
