@@ -1,6 +1,6 @@
 import random
-import test_tabs { BrowserTab, css, open_blank_tab, role, wait }
-import ./helpers { carrier_position, lengths, move_rope, open_round, tally, walk_to }
+import test_tabs { BrowserTab, css, open_blank_tab, open_tab, role, wait }
+import ./helpers { carrier_position, go_to_round, lengths, move_rope, open_round, tally, walk_to }
 
 with test_tabs
 
@@ -107,4 +107,30 @@ test "a stamp that couldn't be saved at the finish is given when the finished ro
   tab.press("escape")
   tab.click("Rounds")
   expect tab.texts(css(".album hgroup p")) == ["1 of 20 stamps, 1 gold"]
+}
+
+test "a look at another round doesn't lose the one that's under way" {
+  tab = open_round(2)
+  move_rope(tab, "B", "A")
+  go_to_round(tab, 3)
+  go_to_round(tab, 2)
+  expect tally(tab) == "1/2 1 2" and lengths(tab) == "3 2"
+}
+
+test "nor does playing another round in a second tab" {
+  (first, second) = (open_round(2), open_round(3))
+  move_rope(first, "B", "A")
+  move_rope(second, "B", "A")
+  first.reload()
+  go_to_round(first, 2)
+  expect tally(first) == "1/2 1 2" and lengths(first) == "3 2"
+}
+
+test "a tab that was left on the same round doesn't wipe out another tab's moves" {
+  (forgotten, played) = (open_round(2), open_tab("/"))
+  move_rope(played, "B", "A")
+  played.close()
+  walk_to(forgotten, "Cottage")
+  forgotten.reload()
+  expect tally(forgotten) == "1/2 1 2" and lengths(forgotten) == "3 2"
 }
