@@ -134,3 +134,30 @@ test "a tab that was left on the same round doesn't wipe out another tab's moves
   forgotten.reload()
   expect tally(forgotten) == "1/2 1 2" and lengths(forgotten) == "3 2"
 }
+
+fn title_and_state(tab: BrowserTab) -> (Text, Text) {
+  wait(3s)
+  carrier = carrier_position(tab) else panic("she's missing")
+  (tab.texts(css("h2")).join(""), "{tally(tab)}, {lengths(tab)}, {carrier}")
+}
+
+test "every round is as it was last left, whichever tab is used and whatever came between" {
+  set_time_limit(2m)
+  keys = ["a", "b", "c", "d", "a", "b", "c", "d", "up", "down", "left", "right", "z", "y", "r"]
+  tabs = [open_round(13), open_tab("/")]
+  for tab in tabs { tab.set_frame_rate(5) }
+  var rng = random.new(each(0..4)), last_left = Map<Text, Text>()
+  for _ in 0..25 {
+    tab = tabs[rng.below(2)]
+    match rng.below(4) {
+      0 => tab.reload()
+      1 => go_to_round(tab, 13 + rng.below(3))
+      else => {}
+    }
+
+    (title, found) = title_and_state(tab)
+    expect found == (last_left.get(title) else found)
+    for _ in 0..4 { tab.press(keys[rng.below(keys.size)]) }
+    last_left[title] = title_and_state(tab).1
+  }
+}
