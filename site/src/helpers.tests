@@ -1,9 +1,9 @@
 // Steps and questions that the page tests share.
 import json
 import test_tabs { BrowserTab, css, open_blank_tab, open_tab, role, wait }
+import ./bookmark { Bookmark }
 import ./journal { Move }
 import ./levels { levels }
-import ./saved { Bookmark }
 
 // Opens the page at a round, counting from 1.
 pub fn open_round(number: Int) -> BrowserTab {

@@ -75,16 +75,20 @@ fn clear_complaint() {
   @refused = none
 }
 
+task resume { take_up(level_with(saved.last_level()) else return) }
+
 // Moves that the rules don't allow, as when a level has been redrawn, are left out from there on.
-task resume {
-  bookmark = saved.last_place()
-  @level = level_with(bookmark.level) else return
+fn take_up(chosen: Level) {
+  @level = chosen
   @journal = Journal(@level.start())
-  for move in bookmark.moves {
+  @history.clear()
+  for move in saved.moves_in(@level) {
     if not make(move) { break }
   }
 
+  @turn += 1
   motion.cut_to(@round)
+  let_go()
   award_any_stamp()
 }
 
@@ -99,14 +103,11 @@ fn level_with(id: Str) -> Level? {
   levels.first_where(it => it.id == id)
 }
 
+// A round that was left under way goes on from there, and one that was finished starts afresh.
 pub fn open_level(chosen: Level) {
-  @level = chosen
-  @journal = Journal(@level.start())
-  @history.clear()
-  @turn += 1
-  motion.cut_to(@round)
-  saved.keep_place(@level, [])
-  let_go()
+  if @round.is_finished() { saved.keep_place(@level, []) }
+  take_up(chosen)
+  saved.keep_place(@level, @journal.moves)
 }
 
 fn make(move: Move) -> Bool {

@@ -1,17 +1,13 @@
 // What the browser keeps between visits.
-import json { Json }
 import storage
+import ./bookmark { Bookmark }
 import ./journal { Move }
 import ./levels { Level }
 import ./round { Round }
 import ./scores { Scores }
 
-// The level that was last played, by its id, and the moves so far.
-pub data Bookmark { level: Text = "", moves: List<Move> = [] }
-Bookmark is Json
-
 live scores = storage.slot("winch-scores", Scores {})
-live bookmark = storage.slot("winch-bookmark", Bookmark {})
+live place = storage.slot("winch-bookmark", Bookmark {})
 
 pub fn best_at(id: Str) -> Int? { @scores.value.best.get(id) }
 
@@ -22,8 +18,8 @@ pub fn record_finish(level: Level, round: Round) {
   @scores.change(it => it.record(level.id, round.winches))
 }
 
-pub fn last_place() -> Bookmark { @bookmark.value }
+pub fn last_level() -> Text { @place.value.level }
 
-pub fn keep_place(level: Level, moves: [Move]) {
-  @bookmark.set(Bookmark { level: level.id, moves })
-}
+pub fn moves_in(level: Level) -> List<Move> { @place.value.moves_in(level.id) }
+
+pub fn keep_place(level: Level, moves: [Move]) { @place.change(it => it.keep(level.id, moves)) }
