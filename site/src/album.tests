@@ -87,12 +87,11 @@ test "today's round goes by the player's own date" {
 
 test "tabs that are played side by side keep each other's stamps, and the better result" {
   (quick, slow, other) = (open_tab("/"), open_tab("/"), open_round(2))
-  move_rope(slow, "B", "A")
-  move_rope(slow, "A", "B")
   move_rope(other, "B", "A")
   finish_first(quick, 0)
   walk_to(other, "Windmill")
-  finish_first(slow, 0)
+  slow.click("Play it again")
+  finish_first(slow, 1)
   walk_to(other, "Cottage")
   move_rope(other, "A", "B")
   walk_to(other, "Post Office")

@@ -19,7 +19,9 @@ pub fn Bookmark.keep(edit self, level: Str, moves: [Move]) {
   claim @level == level and @moves_in(level) == moves
 
   // Playing one level never loses the moves of another.
-  claim every other: Text { other == level or @moves_in(other) == (old self).moves_in(other) }
+  claim every other: Text {
+    other == level or @moves_in(other) == (old self).moves_in(other)
+  }
 
   @set_aside[@level] = @moves
   @set_aside.retain((other, kept) => other != level and not kept.is_empty())

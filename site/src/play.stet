@@ -77,6 +77,15 @@ fn clear_complaint() {
 
 task resume { take_up(level_with(saved.last_level()) else return) }
 
+live saved_moves = saved.moves_in(@level)
+
+// Tabs that are on the same round share its moves, or one would save over the other's.
+task follow_other_tabs {
+  restart on @saved_moves
+
+  if @saved_moves != @journal.moves { take_up(@level) }
+}
+
 // Moves that the rules don't allow, as when a level has been redrawn, are left out from there on.
 fn take_up(chosen: Level) {
   @level = chosen

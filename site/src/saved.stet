@@ -9,6 +9,14 @@ import ./scores { Scores }
 live scores = storage.slot("winch-scores", Scores {})
 live place = storage.slot("winch-bookmark", Bookmark {})
 
+// A tab that the browser has put to sleep doesn't hear what the others save.
+task catch_up {
+  loop {
+    await Window.wait_for(["visibilitychange"])
+    @place.read_again()
+  }
+}
+
 pub fn best_at(id: Str) -> Int? { @scores.value.best.get(id) }
 
 pub fn record_finish(level: Level, round: Round) {

@@ -161,3 +161,43 @@ test "every round is as it was last left, whichever tab is used and whatever cam
     last_left[title] = title_and_state(tab).1
   }
 }
+
+test "a tab that slept through another's moves catches up when it's shown" {
+  tab = open_round(2)
+  tab.hide()
+  bookmark = `{"level":"there-and-back","moves":[{"cross":0},{"winch":[1,0]}]}`
+  tab.store(:local, "winch-bookmark", bookmark, is_heard: false)
+  tab.show()
+  expect tally(tab) == "1/2 1 2"
+}
+
+test "moves that couldn't be saved aren't taken for another tab's undoing" {
+  tab = open_round(2)
+  tab.set_storage_full(true)
+  move_rope(tab, "B", "A")
+  tab.hide()
+  tab.show()
+  expect tally(tab) == "1/2 1 2"
+  go_to_round(tab, 3)
+  go_to_round(tab, 2)
+  expect tally(tab) == "1/2 1 2"
+}
+
+test "another tab's round leaves this one's Undo, Redo and held bridge alone" {
+  (tab, other) = (open_round(2), open_tab("/"))
+  move_rope(tab, "B", "A")
+  tab.click("Undo")
+  tab.click("Bridge B")
+  go_to_round(other, 3)
+  move_rope(other, "B", "A")
+  expect tab.is_enabled("Redo") and tab.attribute("Bridge B", "aria-pressed") == "true"
+}
+
+test "a round that was left finished starts afresh" {
+  tab = open_round(1)
+  for key in ["b", "a", "right", "left"] { tab.press(key) }
+  wait(3s)
+  tab.press("enter")
+  go_to_round(tab, 1)
+  expect tally(tab) == "0/1 0 1"
+}
