@@ -2,7 +2,8 @@
 // takes the first that the search finds to be worth playing.
 //
 // Scores and moves are saved by date, so a date's chart mustn't change. It depends on every draw
-// here, and on the order in which the search tries winches. daily.tests pins it.
+// here, and on the order in which the search tries winches. daily.tests pins it. Of an Rng's calls,
+// use only those that Stet keeps the same between releases, which `chance` isn't among.
 import random { Rng }
 import time { Date }
 import ./chart
@@ -66,8 +67,8 @@ fn draw_chart(edit rng: Rng, places: [Place]) -> (Text, Text) {
     marks[cells[i]] = if i == anchor { place.symbol.upper_ascii() } else { place.symbol }
     if i == 0 { continue }
     other = rng.below(i)
-    length = grid.distance(cells[i], cells[other]) + (if rng.chance(0.2) { 1 } else { 0 })
-    (first, last) = if rng.chance(0.5) { (i, other) } else { (other, i) }
+    length = grid.distance(cells[i], cells[other]) + (if rng.float() < 0.2 { 1 } else { 0 })
+    (first, last) = if rng.float() < 0.5 { (i, other) } else { (other, i) }
     bridges.push("{places[first].symbol}{places[last].symbol}{length}")
   }
 
