@@ -1,5 +1,5 @@
 import test_tabs { BrowserTab, becomes_true, css, open_tab, wait }
-import ./helpers { go_to_round, move_rope, open_round, status, tally, walk_to }
+import ./helpers { go_to_round, move_rope, open_at, open_round, status, tally, walk_to }
 import ./levels { levels }
 
 with test_tabs
@@ -143,22 +143,17 @@ test "a hint that gives up says so, and not that the round can't be finished"
     == "From the Post Office, winch in B and give its rope to A. That's the last winch."
 }
 
-// This is the longest search that random play has turned up, at about 25,000 positions.
+// Of all the positions in the twenty rounds, none takes a longer search than this, at about 29,100.
 test "the usual patience is enough for the hardest position that's known" {
   set_time_limit(3m)
-  tab = open_round(19)
+  tab = open_at("graveyard-shift", [
+    :winch(1, 0), :winch(1, 3), :winch(0, 3), :cross(1), :winch(2, 1), :winch(1, 2), :cross(2),
+    :winch(3, 1), :winch(3, 2), :winch(5, 2), :winch(5, 2),
+  ])
   tab.set_frame_rate(5)
-  for (place, shorten, lengthen) in [
-    ("Post Office", "B", "F"), ("Post Office", "B", "A"), ("Post Office", "A", "D"),
-    ("Lighthouse", "C", "B"), ("Bakery", "F", "B"), ("Bakery", "F", "E"), ("Lighthouse", "B", "C"),
-  ] {
-    walk_to(tab, place)
-    move_rope(tab, shorten, lengthen)
-  }
-
-  expect tally(tab).ends_with(" 7 8")
+  expect tally(tab).ends_with(" 9 8")
   expect ask_for_hint(tab)
-    == "From the Lighthouse, winch in B and give its rope to A. That leaves 9 more."
+    == "From the Bakery, winch in C and give its rope to A. That leaves 11 more."
 }
 
 test "a hint points at nothing once the round is finished" {
