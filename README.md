@@ -4,9 +4,9 @@ A puzzle for the browser. A mail carrier lives among floating islands that are t
 
 - **To walk,** choose an island. Walking is free, but only taut, straight bridges can be walked.
 - **To winch,** choose a bridge to shorten, and then another to take its rope. Point at the second one first to see what would move.
-- Finishing at par earns a gold stamp. Undo and Hint cost nothing, and Help lists the keys.
+- Finishing at par earns a gold stamp. Undo and Hint cost nothing, and Help lists the keys. Redo lasts until you make a winch, deliver a letter or start over.
 
-Your stamps and the round that's under way are kept in the browser.
+Your stamps are kept in the browser, and so is every round that's under way. One that you left goes on from there when you open it, and one that you finished starts afresh. Tabs that are on the same round share its moves.
 
 It's written in Stet, whose pages are experimental, and has only been tried in Chromium. It needs Node 22.15 or later.
 
@@ -14,6 +14,11 @@ It's written in Stet, whose pages are experimental, and has only been tried in C
     stet test           # runs the tests, some of them in Chromium
     stet prove          # proves the claims
     stet release        # writes the site to site/dist
+
+## Questions for the owner
+
+- Should an earlier day's round be offered? The album only has today's, so an unfinished one can't be opened again once you've left it and its day has passed.
+- Is it enough to test that a par can be reached? The proofs would allow a par that's too low, or a daily round that can't be finished. Ruling that out means proving that the search's winches can be played.
 
 ## The rules
 
@@ -51,17 +56,18 @@ These hold for every archipelago, after any number of moves. They say nothing ab
 - If it finds some number of winches, no lawful moves finish the round in fewer.
 - So no date's round can be finished under its par, which is from 4 to 7. The twenty rounds' pars are written by hand, and a test compares each with this search.
 
-**Stamps.** Which round a result is saved under, and the browser's storage, are only tested.
+**Stamps and saved moves.** What the page hands over to be saved, under which round, and the browser's storage, are only tested.
 
 - A result is only recorded for a finished round, and never makes a best score worse. A result is gold just when it's no more than par.
+- Saving one round's moves keeps just those moves for it, and changes no other round's.
 
 ## What's only tested
 
 - That each par can be reached. The search's answer is played back through the real rules, for the twenty rounds, for each day of 2027, and from positions that random winches lead to.
 - That each date keeps its chart, since scores and moves are saved by date. Every day of 2027 and 2028 is pinned, and so are the twenty rounds' ids. That a chart is found at all is only tested too.
 - Reading a chart, that a route is the shortest, which end of a bridge is nearer, and the reason that's given for a refusal.
-- All that the page draws and says, with Undo, saving, hints and the keys. One test finishes every round at par just by doing what the hints say, and another plays 300 moves. After each event of a page test, a `tested claim` checks that the moves so far lead to the round that's being played.
-- That a hint gives up after 30,000 positions, and says so without calling the round impossible. No known position needs that many, so one test lowers the limit, and another asks at a position that needs about 25,000.
+- All that the page draws and says, with Undo, saving, hints and the keys. One test finishes every round at par just by doing what the hints say, and another plays 300 moves. Another plays at random in two tabs, and finds each round as it was left. After each event of a page test, three `tested claim`s check that the moves so far lead to the round that's being played, that a finished round has its result in the album, and that a hint only points at something worth choosing.
+- That a hint gives up after 30,000 positions, and says so without calling the round impossible. No position in the twenty rounds or in those of 2027 needs that many, by a count that was made once and isn't among the tests. So one test lowers the limit, and another asks at the hardest position, which needs about 29,100.
 
 Two slow models check the proved code as well. One tries every set of islands for a winch, and the other every sequence of winches that would beat a par of up to 5. No rule rests on a check at run time. No test listens to the sounds.
 
@@ -71,7 +77,7 @@ It's all in site/src.
 
 | Files | What they have |
 |-|-|
-| grid, rigging, sky, round, journal, scores | The rules and their claims |
+| grid, rigging, sky, round, journal, scores, bookmark | The rules and their claims |
 | places, chart, levels, daily, forecast | The rounds, and the preview of a winch |
 | islands, standing, solver | The search behind pars and hints |
 | proofs/ | The lemmas for routes and the search |
