@@ -114,9 +114,17 @@ fn level_with(id: Str) -> Level? {
 
 // A round that was left under way goes on from there, and one that was finished starts afresh.
 pub fn open_level(chosen: Level) {
-  if @round.is_finished() { saved.keep_place(@level, []) }
+  forget_if_finished()
   take_up(chosen)
+  forget_if_finished()
   saved.keep_place(@level, @journal.moves)
+}
+
+// The album has its result, and the moves of finished rounds would only pile up.
+fn forget_if_finished() {
+  if not @round.is_finished() { return }
+  saved.keep_place(@level, [])
+  take_up(@level)
 }
 
 fn make(move: Move) -> Bool {

@@ -201,3 +201,11 @@ test "a round that was left finished starts afresh" {
   go_to_round(tab, 1)
   expect tally(tab) == "0/1 0 1"
 }
+
+test "so does one that was finished in another tab" {
+  (tab, other) = (open_round(1), open_round(2))
+  for key in ["b", "a", "right", "left"] { tab.press(key) }
+  tab.close()
+  go_to_round(other, 1)
+  expect tally(other) == "0/1 0 1"
+}
