@@ -1,5 +1,5 @@
 import test_tabs { BoundingBox, BrowserTab, css, wait }
-import ./helpers { move_rope, open_at, open_round, position_of, status }
+import ./helpers { carrier_position, move_rope, open_at, open_round, position_of, status, tally }
 import ./journal { Journal }
 import ./levels { Level, levels }
 
@@ -30,6 +30,33 @@ test "a click on a letter chooses its island, though a bridge sags behind it" {
   move_rope(tab, "B", "A")
   click_over(tab, css(`.scenery[transform="translate(-116.0 330.0)"] .letter`))
   expect status(tab).starts_with("She can't get to the Lighthouse.")
+}
+
+fn is_clear_of_badges(tab: BrowserTab, target: Str) -> Bool {
+  box = tab.bounding_box(target)
+  not tab.bounding_boxes(css(".label")).any(badge => badge.overlaps(box))
+}
+
+test "a very slack bridge's badge leaves the letter beside it whole, and its click alone" {
+  set_time_limit(2m)
+  tab = open_round(17)
+  tab.set_frame_rate(5)
+  for _ in 0..3 { move_rope(tab, "B", "A") }
+  expect status(tab) == "The way to the Lighthouse is open. Choose it to deliver its letter."
+  letter = css(`.scenery[transform="translate(-116.0 330.0)"] .letter`)
+  was_clear = is_clear_of_badges(tab, letter)
+  click_over(tab, letter)
+  wait(2s)
+  expect tally(tab) == "1/4 3 7" and tab.count(css(".held")) == 0
+  expect carrier_position(tab) == "translate(-116.0 345.0)"
+  expect was_clear and tab.texts(css(".label.rope-0 .length")) == ["6"]
+}
+
+test "on a phone, no badge covers the names in the middle of the last round" {
+  set_time_limit(2m)
+  tab = open_round(20)
+  tab.resize(360, 640)
+  expect is_clear_of_badges(tab, css(".name", text: each("Post Office", "Observatory")))
 }
 
 // Gives a bridge as much rope as the Post Office can winch in, so that it hangs as low as it will.
