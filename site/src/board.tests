@@ -1,9 +1,14 @@
+import json
 import test_tabs { BoundingBox, BrowserTab, css, wait }
+import ./bookmark { Bookmark }
 import ./helpers { carrier_position, move_rope, open_at, open_round, position_of, status, tally }
 import ./journal { Journal }
 import ./levels { Level, levels }
+import ./solver
 
 with test_tabs
+
+const windows = [(1280, 800), (360, 640), (740, 360)]
 
 fn middle_of(tab: BrowserTab, target: Str) -> BoundingBox {
   box = tab.bounding_box(target)
@@ -16,12 +21,6 @@ fn click_over(tab: BrowserTab, target: Str) {
   tab.point_at(css(".stage"), middle.x - stage.x, middle.y - stage.y)
   tab.pointer_down()
   tab.pointer_up()
-}
-
-// Labels are drawn over all the scenery, and a click on one is meant for its bridge.
-fn is_under_label(tab: BrowserTab, target: Str) -> Bool {
-  middle = middle_of(tab, target)
-  tab.bounding_boxes(css(".label .card")).any(card => card.overlaps(middle))
 }
 
 test "a click on a letter chooses its island, though a bridge sags behind it" {
@@ -73,20 +72,69 @@ test "a click on a letter or a name chooses its island, whichever bridge sags" {
   set_time_limit(3m)
   level = levels[each(12, 17) - 1]
   bridge: Size = each(0..3)
+  (width, height) = windows[each(0..windows.size)]
   journal = sagging(level, bridge)
   tab = open_at(level.id, journal.moves)
-  tab.set_frame_rate(5)
+  tab.set_frame_rate(2)
+  tab.resize(width, height)
   for place in journal.round.places {
     spot = position_of(tab, place.title) else panic("it isn't drawn")
     for part in [".letter", ".name"] {
       target = css(".scenery[transform='{spot}'] {part}")
-      if tab.count(target) == 0 or is_under_label(tab, target) { continue }
+      if tab.count(target) == 0 { continue }
       click_over(tab, target)
       wait(2s)
       summary = tab.attribute("Walk to the {place.title}", "aria-description") else ""
       expect summary.ends_with("the carrier is here")
         or status(tab).starts_with("She can't get to the {place.title}.")
       expect tab.count(css(".held")) == 0
+    }
+  }
+}
+
+// The start, and the position after each winch of a way to finish at par. She only walks to where
+// she winches, so that as many letters as possible are waiting.
+fn on_the_way_to_par(level: Level) -> List<Journal> {
+  some(:solved(winches)) = solver.solve(level.start()) else panic("{level.id} wasn't solved")
+  var journal = Journal(level.start())
+  var positions: List<Journal> = [journal]
+  for winch in winches {
+    route = journal.round.routes()[winch.island] else panic("she can't get there")
+    for bridge in route { expect journal.make(:cross(bridge)) }
+    expect journal.make(:winch(winch.shorten, winch.lengthen))
+    positions.push(journal)
+  }
+
+  positions
+}
+
+// The page cuts straight to it, as if another tab had played those moves.
+fn show(tab: BrowserTab, level: Level, journal: Journal) {
+  tab.store(:local, "winch-bookmark", json.encode(Bookmark {
+    level: level.id,
+    moves: journal.moves,
+  }))
+
+  expect tally(tab).ends_with(" {journal.round.winches} {level.par}")
+}
+
+fn are_apart(boxes: [BoundingBox]) -> Bool {
+  boxes.all(box => boxes.count(other => other.overlaps(box)) == 1)
+}
+
+test "no badge, letter or name runs into another, all the way to par in any round or window" {
+  set_time_limit(3m)
+  level = levels[each(0..levels.size)]
+  positions = on_the_way_to_par(level)
+  tab = open_at(level.id, [])
+  for (width, height) in windows {
+    tab.resize(width, height)
+    for journal in positions {
+      show(tab, level, journal)
+      round = journal.round
+      boxes = tab.bounding_boxes(css(".label, .letter, .scenery .name"))
+      expect boxes.size == round.sky.bridges.size + round.waiting.size + round.places.size
+      expect are_apart(boxes)
     }
   }
 }
