@@ -11,7 +11,8 @@ import ./round { Round }
 import ./scene { Scene }
 import ./words
 
-// The layers go from back to front, so that nothing hides the carrier or a bridge's label.
+// The layers go from back to front. No drawing hides a bridge's label, and nothing of a bridge can
+// hide a name or a letter, or take its click.
 pub view Board(round: Round, scene: Scene, faces_left: Bool) {
   <svg class="board" viewBox={scene.frame.view_box()} role="group" aria-label="The islands">
     <Lanes lens={scene.lens} middle={scene.frame.middle()}/>
@@ -38,6 +39,9 @@ pub view Board(round: Round, scene: Scene, faces_left: Bool) {
         length={round.sky.bridges[i].length}
         slack={round.sky.slack(i)}
       />
+    }
+    for i, point in scene.islands key i {
+      <Signs round={round} island={i} at={point}/>
     }
     if motion.is_still and hints.pointer() is some(target) {
       <Pointer target={target} scene={scene}/>
@@ -137,12 +141,22 @@ view Scenery(round: Round, island: Size, at: Point) {
     <Ring/>
     if round.sky.anchors.has(island) { <figures.Anchor/> }
     <Building place={place}/>
-    <text class="name" y="42">{place.title}</text>
-    if round.waiting.has(island) {
-      <figures.LetterBubble/>
-    } else if place.gets_mail {
-      <figures.Thanks/>
-    }
+    if place.gets_mail and not round.waiting.has(island) { <figures.Thanks/> }
+  </g>
+}
+
+// Its name, and any letter that it's waiting for.
+view Signs(round: Round, island: Size, at: Point) {
+  <g
+    class="scenery"
+    transform={at.translation()}
+    role="presentation"
+    aria-hidden="true"
+    on.click={play.visit(island)}
+  >
+    <Ring/>
+    <text class="name" y="42">{round.places[island].title}</text>
+    if round.waiting.has(island) { <figures.LetterBubble/> }
   </g>
 }
 
