@@ -29,6 +29,11 @@ SPEC.md leaves the geometry open, and these are the choices that were made.
 - If the bridge was taut, her island is hauled one square along it, and any towed islands take the same step. The rope that's paid out counts at once, so it can spare an island from being towed.
 - A collision is any two things on one square, whether they're islands, rocks or bridges.
 
+## The picture
+
+- A bridge's badge, which the code calls its label, sits in the middle of the bridge. If it would run into a waiting letter, an island's name or another badge there, it slides along the bridge or to the edge of the deck.
+- Letters and names are drawn over the bridges and their badges, so a click on one always chooses its island.
+
 ## What's proved
 
 These hold for every archipelago, after any number of moves. They say nothing about a call that panics, as one would with coordinates too large for an Int.
@@ -82,7 +87,7 @@ It's all in site/src.
 | islands, standing, solver | The search behind pars and hints |
 | proofs/ | The lemmas for routes and the search |
 | play, hints, motion, saved, sound, commands | The state, and what the player can do |
-| perspective, scene, ropework, words | Where things are drawn, and what's said |
+| perspective, scene, ropework, signage, words | Where things are drawn, and what's said |
 | app, stage, board and the rest | The views, most with a style sheet of the same name |
 
 The page uses Stet's look, icons, dialogs, shortcuts and undo. It leaves out these parts:

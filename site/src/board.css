@@ -6,7 +6,6 @@
 text { text-anchor: middle; font-weight: 700; }
 
 .name {
-  font-size: 11.5px;
   fill: #fff;
   stroke: #2b2440;
   stroke-width: 3px;
@@ -32,11 +31,9 @@ text { text-anchor: middle; font-weight: 700; }
 .length { fill: var(--ink); font-size: 13px; }
 .slack { font-size: 10.5px; }
 
-/* The picture shrinks on a phone, but its words still have to be read. */
-@media (max-width: 640px), (max-height: 520px) {
-  .label .card, .length { display: none; }
-  .label circle, .initial { transform: scale(1.45) translateX(10px); }
-  .label circle { stroke: var(--paper); stroke-width: 1.5; }
-  .slack { transform: scale(1.25); }
-  .scenery .name { font-size: 14px; }
-}
+/* The picture shrinks on a phone, but its words still have to be read. signage.stet has the room
+   that a label takes up. */
+.compact .label .card, .compact .length { display: none; }
+.compact .label circle, .compact .initial { transform: scale(1.45) translateX(10px); }
+.compact .label circle { stroke: var(--paper); stroke-width: 1.5; }
+.compact .slack { transform: scale(1.25); }

@@ -9,12 +9,19 @@ import ./perspective { Lens, Point, Spot, path_through }
 import ./play
 import ./round { Round }
 import ./scene { Scene }
+import ./signage { Name }
 import ./words
 
 // The layers go from back to front. No drawing hides a bridge's label, and nothing of a bridge can
 // hide a name or a letter, or take its click.
 pub view Board(round: Round, scene: Scene, faces_left: Bool) {
-  <svg class="board" viewBox={scene.frame.view_box()} role="group" aria-label="The islands">
+  <svg
+    class="board"
+    class.compact={scene.is_compact}
+    viewBox={scene.frame.view_box()}
+    role="group"
+    aria-label="The islands"
+  >
     <Lanes lens={scene.lens} middle={scene.frame.middle()}/>
     for i, rock in round.sky.rocks key i {
       <g transform={scene.lens.middle_of(rock).translation()}><figures.Rock/></g>
@@ -32,16 +39,16 @@ pub view Board(round: Round, scene: Scene, faces_left: Bool) {
       <Scenery round={round} island={i} at={point}/>
     }
     if motion.is_still { <Ghosts lens={scene.lens}/> }
-    for i, shape in scene.bridges key i {
+    for i in 0..scene.bridges.size {
       <Label
         bridge={i}
-        at={shape.label_point()}
+        at={scene.label_point(i)}
         length={round.sky.bridges[i].length}
         slack={round.sky.slack(i)}
       />
     }
     for i, point in scene.islands key i {
-      <Signs round={round} island={i} at={point}/>
+      <Signs round={round} island={i} at={point} name={scene.signage.names[i]} lens={scene.lens}/>
     }
     if motion.is_still and hints.pointer() is some(target) {
       <Pointer target={target} scene={scene}/>
@@ -53,7 +60,7 @@ pub view Board(round: Round, scene: Scene, faces_left: Bool) {
 view Pointer(target: hints.Target, scene: Scene) {
   at = match target {
     :island(island) => scene.islands[island].raised(58.0)
-    :bridge(bridge) => scene.bridges[bridge].label_point().raised(20.0)
+    :bridge(bridge) => scene.label_point(bridge).raised(20.0)
   }
 
   <g class="pointer" transform={at.translation()}><figures.Signpost/></g>
@@ -146,7 +153,7 @@ view Scenery(round: Round, island: Size, at: Point) {
 }
 
 // Its name, and any letter that it's waiting for.
-view Signs(round: Round, island: Size, at: Point) {
+view Signs(round: Round, island: Size, at: Point, name: Name, lens: Lens) {
   <g
     class="scenery"
     transform={at.translation()}
@@ -155,8 +162,16 @@ view Signs(round: Round, island: Size, at: Point) {
     on.click={play.visit(island)}
   >
     <Ring/>
-    <text class="name" y="42">{round.places[island].title}</text>
-    if round.waiting.has(island) { <figures.LetterBubble/> }
+    <text
+      class="name"
+      y={name.baseline()}
+      font-size={name.size}
+      textLength={name.width()}
+      lengthAdjust="spacingAndGlyphs"
+    >
+      {name.place.title}
+    </text>
+    if round.waiting.has(island) { <figures.LetterBubble at={signage.letter_point(lens)}/> }
   </g>
 }
 

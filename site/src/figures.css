@@ -14,9 +14,9 @@
 .carrier-body { scale: 1.15; }
 .carrier-body.facing-left { scale: -1.15 1.15; }
 
-/* In a tall window the bridges rise steeply, and their labels would cover these. */
+/* It takes the place of the letter, which floats higher in a tall window. */
 @media (orientation: portrait) {
-  .letter, .thanks { transform: translate(6px, -80px); }
+  .thanks { transform: translate(6px, -80px); }
 }
 
 @media (prefers-reduced-motion: no-preference) {

@@ -1,4 +1,5 @@
 // The drawings that aren't buildings or bridges. Each has the middle of its square at 0, 0.
+import ./perspective { Point }
 
 pub view Ground(is_anchored: Bool) {
   <g class="ground" class.anchored={is_anchored}>
@@ -64,8 +65,8 @@ pub view Carrier(is_walking: Bool, faces_left: Bool) {
 }
 
 // The speech bubble over a house that's waiting for a letter.
-pub view LetterBubble() {
-  <g class="letter" transform="translate(25 -66)">
+pub view LetterBubble(at: Point) {
+  <g class="letter" transform={at.translation()}>
     <g class="bobbing">
       <path
         d="M-9 -13H9Q16 -13 16 -6V5Q16 12 9 12H-4L-14 19L-12 11Q-16 9 -16 5V-6Q-16 -13 -9 -13Z"

@@ -7,6 +7,16 @@ pub table Lens | across: F64 | down: F64 {
   tall         | 84.0        | 104.0
 }
 
+// The size of the window, in pixels.
+pub data Screen { width: Int, height: Int }
+
+pub fn Screen.lens(self) -> Lens {
+  if @width < @height { :tall } else { :wide }
+}
+
+// Whether it's as small as a phone's. The style sheets draw the same line.
+pub fn Screen.is_compact(self) -> Bool { @width <= 640 or @height <= 520 }
+
 // A position in the picture.
 pub data Point { x: F64, y: F64 }
 

@@ -121,11 +121,26 @@ pub fn Ropework.planks(self) -> Text {
 
 pub fn Ropework.corner(self) -> Point { @point(@across()) }
 
-// The label goes in the middle of the longer leg.
-pub fn Ropework.label_point(self) -> Point {
+// A place for a bridge's label. `side` is 0 on the middle of the deck, and 1 or -1 at an edge.
+pub data Perch { at: F64, side: F64 }
+
+pub fn Perch.toward(self, to: Perch, share: F64) -> Perch {
+  Perch { at: mix(@at, to.at, share), side: mix(@side, to.side, share) }
+}
+
+// Everywhere that the label may go, from the best place, which is the middle of the longer leg.
+pub fn Ropework.perches(self) -> List<Perch> {
   // A leg that ends at a corner has more room at that end.
   shift = 0.12 * @bend()
-  @point(
-    if @across() >= @down() { @across() / 2.0 + shift } else { @across() + @down() / 2.0 - shift }
-  )
+  best = if @across() >= @down() {
+    @across() / 2.0 + shift
+  } else {
+    @across() + @down() / 2.0 - shift
+  }
+
+  var stations = [best] + @stations(plank_pitch / 2.0)
+  stations.sort_with((a, b) => (a - best).abs() < (b - best).abs())
+  [0.0, 0.7, -0.7, 1.4, -1.4].flat_map(side => stations.map(at => Perch { at, side }))
 }
+
+pub fn Ropework.label_point(self, perch: Perch) -> Point { @point(perch.at, side: perch.side) }

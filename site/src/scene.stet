@@ -1,14 +1,17 @@
 // Where everything in a round is drawn.
 import ./grid { Cell }
-import ./perspective { Lens, Point, mix }
+import ./perspective { Lens, Point, Screen, mix }
 import ./ropework { Ropework }
 import ./round { Round }
+import ./signage { Signage }
 import ./sky { Sky }
 
 pub data Scene {
   lens: Lens,
+  is_compact: Bool,
   islands: List<Point>,
   bridges: List<Ropework>,
+  signage: Signage,
   carrier: Point,
   frame: Frame,
 }
@@ -17,17 +20,23 @@ pub data Scene {
 pub data Frame { left: F64, top: F64, right: F64, bottom: F64 }
 
 // The frame takes in the sky at the start too, so that it doesn't zoom in at every haul.
-pub fn Scene.of(round: Round, start: Sky, lens: Lens) -> Scene {
-  cells = round.sky.islands
+pub fn Scene.of(round: Round, start: Sky, screen: Screen) -> Scene {
+  (cells, lens) = (round.sky.islands, screen.lens())
   Scene {
     lens,
+    is_compact: screen.is_compact(),
     islands: cells.map(cell => lens.middle_of(cell)),
     bridges: round.sky.bridges.map(bridge => Ropework.of(bridge, cells, lens)),
+    signage: Signage.of(round, lens, screen.is_compact()),
     carrier: lens.middle_of(cells[round.carrier]),
     frame: frame_around(
       (landmarks(start) + landmarks(round.sky)).map(cell => lens.middle_of(cell))
     ),
   }
+}
+
+pub fn Scene.label_point(self, bridge: Size) -> Point {
+  @bridges[bridge].label_point(@signage.perches[bridge])
 }
 
 fn landmarks(sky: Sky) -> List<Cell> {
@@ -59,8 +68,10 @@ pub fn Frame.middle(self) -> Point {
 pub fn Scene.toward(self, next: Scene, share: F64) -> Scene {
   Scene {
     lens: @lens,
+    is_compact: @is_compact,
     islands: List.filled_by(@islands.size, i => @islands[i].toward(next.islands[i], share)),
     bridges: List.filled_by(@bridges.size, i => @bridges[i].toward(next.bridges[i], share)),
+    signage: @signage.toward(next.signage, share),
     carrier: @carrier.toward(next.carrier, share),
     frame: Frame {
       left: mix(@frame.left, next.frame.left, share),

@@ -1,23 +1,27 @@
 // Fits the picture to the window, and keeps it moving.
 import ./board { Board }
 import ./motion
-import ./perspective { Lens }
+import ./perspective { Screen }
 import ./play
 import ./scene { Scene }
 
-var lens = Lens.wide
+var screen = window_now()
+
+fn window_now() -> Screen {
+  (width, height) = Window.size()
+  Screen { width, height }
+}
 
 task follow_window {
   loop {
-    (width, height) = Window.size()
-    @lens = if width < height { :tall } else { :wide }
+    @screen = window_now()
     await Window.wait_for(["resize"])
   }
 }
 
 live start = play.level.start().sky
-live from = Scene.of(motion.shown, @start, @lens)
-live to = Scene.of(motion.target, @start, @lens)
+live from = Scene.of(motion.shown, @start, @screen)
+live to = Scene.of(motion.target, @start, @screen)
 
 // An island starts and stops gently.
 live eased = motion.progress * motion.progress * (3.0 - 2.0 * motion.progress)
