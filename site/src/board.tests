@@ -1,7 +1,9 @@
 import json
 import test_tabs { BoundingBox, BrowserTab, css, wait }
 import ./bookmark { Bookmark }
-import ./helpers { carrier_position, move_rope, open_at, open_round, position_of, status, tally }
+import ./helpers {
+  carrier_position, move_rope, open_at, open_round, position_of, status, tally, walk_to,
+}
 import ./journal { Journal }
 import ./levels { Level, levels }
 import ./solver
@@ -137,4 +139,23 @@ test "no badge, letter or name runs into another, all the way to par in any roun
       expect are_apart(boxes)
     }
   }
+}
+
+// Whether the red cross is in the window, and clear of the cards and of all that's drawn after it.
+fn is_cross_whole(tab: BrowserTab) -> Bool {
+  (cross, window) = (tab.bounding_box(css(".trouble")), tab.bounding_box(css(".game")))
+  covers = tab.bounding_boxes(css(".paper, .board :is(.trouble, :has(.trouble)) ~ *"))
+  not covers.any(cover => cover.overlaps(cross))
+    and 0.0 <= cross.x <= window.width - cross.width
+    and 0.0 <= cross.y <= window.height - cross.height
+}
+
+test "the red cross can be seen where one bridge would hit the middle of another" {
+  set_time_limit(2m)
+  tab = open_round(13)
+  tab.set_frame_rate(5)
+  walk_to(tab, "Bakery")
+  move_rope(tab, "B", "A")
+  expect status(tab) == "Refused: bridge A would hit bridge C."
+  expect is_cross_whole(tab)
 }
