@@ -1,12 +1,16 @@
 import json
 import test_tabs { BoundingBox, BrowserTab, css, wait }
 import ./bookmark { Bookmark }
+import ./forecast { Forecast }
+import ./grid { Cell }
 import ./helpers {
   carrier_position, move_rope, open_at, open_round, position_of, status, tally, walk_to,
 }
 import ./journal { Journal }
 import ./levels { Level, levels }
+import ./round { Round }
 import ./solver
+import ./words
 
 with test_tabs
 
@@ -158,4 +162,34 @@ test "the red cross can be seen where one bridge would hit the middle of another
   move_rope(tab, "B", "A")
   expect status(tab) == "Refused: bridge A would hit bridge C."
   expect is_cross_whole(tab)
+}
+
+// For each square where a winch from her island would go wrong, the keys that try one.
+fn ways_to_go_wrong(round: Round) -> Map<Cell, List<Text>> {
+  var ways = Map<Cell, List<Text>>()
+  for shorten in 0..round.sky.bridges.size {
+    for lengthen in 0..round.sky.bridges.size {
+      cell = Forecast.of(round, shorten, lengthen)?.trouble(round) else continue
+      ways[cell] = [shorten, lengthen].map(bridge => words.letter_of(bridge).lower_ascii())
+    }
+  }
+
+  ways
+}
+
+test "whatever is refused on the way to par, its cross is whole, and hides no badge" {
+  set_time_limit(3m)
+  number = each(6..=levels.size)
+  level = levels[number - 1]
+  tab = open_at(level.id, [])
+  (width, height) = windows[number % windows.size]
+  tab.resize(width, height)
+  for journal in on_the_way_to_par(level) {
+    show(tab, level, journal)
+    for _, keys in ways_to_go_wrong(journal.round) {
+      for key in keys { tab.press(key) }
+      expect is_cross_whole(tab) and is_clear_of_badges(tab, css(".trouble"))
+      tab.press("escape")
+    }
+  }
 }
