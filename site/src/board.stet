@@ -2,7 +2,7 @@
 import ./buildings { Building }
 import ./deck { Deck }
 import ./figures
-import ./ghosts { Ghosts }
+import ./ghosts { Cross, Ghosts }
 import ./hints
 import ./motion
 import ./perspective { Lens, Point, Spot, path_through }
@@ -12,8 +12,8 @@ import ./scene { Scene }
 import ./signage { Name }
 import ./words
 
-// The layers go from back to front. No drawing hides a bridge's label, and nothing of a bridge can
-// hide a name or a letter, or take its click.
+// The layers go from back to front. No building hides a bridge's label, nothing of a bridge can
+// hide a name or a letter or take its click, and nothing at all hides the red cross.
 pub view Board(round: Round, scene: Scene, faces_left: Bool) {
   <svg
     class="board"
@@ -54,6 +54,7 @@ pub view Board(round: Round, scene: Scene, faces_left: Bool) {
       <Pointer target={target} scene={scene}/>
     }
     <Carrier at={scene.carrier} faces_left={faces_left}/>
+    if motion.is_still { <Cross lens={scene.lens}/> }
   </svg>
 }
 

@@ -16,14 +16,13 @@ with test_tabs
 
 const windows = [(1280, 800), (360, 640), (740, 360)]
 
-fn middle_of(tab: BrowserTab, target: Str) -> BoundingBox {
-  box = tab.bounding_box(target)
+fn middle_of(box: BoundingBox) -> BoundingBox {
   BoundingBox { x: box.x + box.width / 2.0, y: box.y + box.height / 2.0, width: 1.0, height: 1.0 }
 }
 
 // Clicks whatever is uppermost at the middle of a target, as a mouse does.
 fn click_over(tab: BrowserTab, target: Str) {
-  (middle, stage) = (middle_of(tab, target), tab.bounding_box(css(".stage")))
+  (middle, stage) = (middle_of(tab.bounding_box(target)), tab.bounding_box(css(".stage")))
   tab.point_at(css(".stage"), middle.x - stage.x, middle.y - stage.y)
   tab.pointer_down()
   tab.pointer_up()
@@ -161,7 +160,7 @@ test "the red cross can be seen where one bridge would hit the middle of another
   walk_to(tab, "Bakery")
   move_rope(tab, "B", "A")
   expect status(tab) == "Refused: bridge A would hit bridge C."
-  expect is_cross_whole(tab)
+  expect is_cross_whole(tab) and is_clear_of_badges(tab, css(".trouble"))
 }
 
 // For each square where a winch from her island would go wrong, the keys that try one.
@@ -188,7 +187,11 @@ test "whatever is refused on the way to par, its cross is whole, and hides no ba
     show(tab, level, journal)
     for _, keys in ways_to_go_wrong(journal.round) {
       for key in keys { tab.press(key) }
-      expect is_cross_whole(tab) and is_clear_of_badges(tab, css(".trouble"))
+      expect is_cross_whole(tab)
+
+      // A crowded badge may touch it. signage.tests checks that such a one had no other room.
+      cross = tab.bounding_box(css(".trouble"))
+      expect not tab.bounding_boxes(css(".label circle")).any(it => middle_of(it).overlaps(cross))
       tab.press("escape")
     }
   }

@@ -32,3 +32,22 @@ pub fn Forecast.trouble(self, round: Round) -> Cell? {
     :impossible => none
   }
 }
+
+// Every square where a winch would cause a collision, from any island that she can walk to.
+pub fn collisions(round: Round) -> List<Cell> {
+  (sky, routes) = (round.sky, round.routes())
+  var cells = List<Cell>()
+  for shorten, bridge in sky.bridges {
+    for island in [bridge.first, bridge.last] {
+      if routes[island] is none { continue }
+      for lengthen in 0..sky.bridges.size {
+        var trial = copy sky
+        trial.winch(Winch { island, shorten, lengthen }) catch reason {
+          if reason is :collision(cell) and not cells.has(cell) { cells.push(cell) }
+        }
+      }
+    }
+  }
+
+  cells
+}

@@ -37,12 +37,20 @@ view Outlook(outlook: Forecast, lens: Lens) {
       <ellipse class="ghost-island" rx="48" ry="27" transform={lens.middle_of(cell).translation()}/>
       <Arrow from={play.round.sky.islands[i]} heading={pull.heading} lens={lens}/>
     }
-    if outlook.trouble(play.round) is some(cell) {
-      <g class="trouble" transform={lens.middle_of(cell).translation()}>
-        <circle r="17"/>
-        <path d="M-7 -7L7 7M-7 7L7 -7"/>
-      </g>
-    }
+  </g>
+}
+
+// It marks where a refused winch goes wrong.
+pub view Cross(lens: Lens) {
+  cell = play.forecast?.trouble(play.round) else return
+
+  <g
+    class="ghosts refused trouble"
+    transform={lens.middle_of(cell).translation()}
+    aria-hidden="true"
+  >
+    <circle r="17"/>
+    <path d="M-7 -7L7 7M-7 7L7 -7"/>
   </g>
 }
 

@@ -1,5 +1,6 @@
 // Finds room in the picture for the things that have to be read: the letters, the islands' names
 // and the bridges' labels.
+import ./forecast
 import ./perspective { Lens, Point }
 import ./places { Place }
 import ./ropework { Perch, Ropework }
@@ -29,8 +30,10 @@ fn Patch.overlap(self, others: [Patch]) -> F64 {
   area
 }
 
-// A building, with the carrier at its door.
-const house = Patch { left: -26.0, top: -50.0, right: 26.0, bottom: 18.0 }
+// A building, with the carrier at its door, or a red cross if it's anchored.
+const house = Patch { left: -26.0, top: -50.0, right: 26.0, bottom: 19.0 }
+
+const cross = Patch { left: -19.0, top: -19.0, right: 19.0, bottom: 19.0 }
 
 // In a tall window the bridges rise steeply, so a letter floats higher to be out of their way.
 pub fn letter_point(lens: Lens) -> Point {
@@ -87,14 +90,20 @@ fn Label.of(sky: Sky, bridge: Size, lens: Lens, is_compact: Bool) -> Label {
 
 fn Label.patch(self, perch: Perch) -> Patch { @outline.at(@shape.label_point(perch)) }
 
-// The first of those that overlap the least of what's `taken`, and then of what's best `spared`.
-fn Label.best_perch(self, taken: [Patch], spared: [Patch]) -> Perch {
+// What a label keeps off, the most important first. A cross is drawn over it, and only for a while.
+data Obstacles { signs: List<Patch>, crosses: List<Patch>, scenery: List<Patch> }
+
+fn Obstacles.cost(self, patch: Patch) -> (F64, F64, F64) {
+  (patch.overlap(@signs), patch.overlap(@crosses), patch.overlap(@scenery))
+}
+
+// The first of those that cost the least.
+fn Label.best_perch(self, obstacles: Obstacles) -> Perch {
   perches = @shape.perches()
-  var best = perches[0], least = (F64.infinity(), 0.0)
+  var best = perches[0], least = (F64.infinity(), 0.0, 0.0)
   for perch in perches {
-    patch = @patch(perch)
-    cost = (patch.overlap(taken), patch.overlap(spared))
-    if cost == (0.0, 0.0) { return perch }
+    cost = obstacles.cost(@patch(perch))
+    if cost == (0.0, 0.0, 0.0) { return perch }
     if cost < least { (best, least) = (perch, cost) }
   }
 
@@ -102,21 +111,22 @@ fn Label.best_perch(self, taken: [Patch], spared: [Patch]) -> Perch {
 }
 
 // The labels choose in turn. If one is left with no room, they choose again with that one first.
-fn perch_all(labels: [Label], signs: [Patch], spared: [Patch]) -> List<Perch> {
+fn perch_all(labels: [Label], fixed: Obstacles) -> List<Perch> {
   var order = List.filled_by(labels.size, i => i)
-  var best = List<Perch>(), least = F64.infinity()
+  var best = List<Perch>(), least = (F64.infinity(), 0.0)
   for _ in labels {
     var perches = List.filled(labels.size, Perch { at: 0.0, side: 0.0 })
-    var taken: List<Patch> = signs, overlap = 0.0, crowded: Size? = none
+    var obstacles = copy fixed, total = (0.0, 0.0), crowded: Size? = none
     for turn, i in order {
-      perches[i] = labels[i].best_perch(taken, spared)
+      perches[i] = labels[i].best_perch(obstacles)
       patch = labels[i].patch(perches[i])
-      if turn > 0 and patch.overlap(taken) > 0.0 { crowded = turn }
-      overlap += patch.overlap(taken)
-      taken.push(patch)
+      (on_signs, on_crosses, _) = obstacles.cost(patch)
+      if turn > 0 and on_signs + on_crosses > 0.0 { crowded = turn }
+      total = (total.0 + on_signs, total.1 + on_crosses)
+      obstacles.signs.push(patch)
     }
 
-    if overlap < least { (best, least) = (perches, overlap) }
+    if total < least { (best, least) = (perches, total) }
     first = order.remove(crowded else break)
     order.insert(0, first)
   }
@@ -133,8 +143,12 @@ pub fn Signage.of(round: Round, lens: Lens, is_compact: Bool) -> Signage {
 
   var signs = round.waiting.map(island => letter_patch(lens).at(islands[island]))
   for i, name in names { signs.push(name.patch().at(islands[i])) }
+
+  // A label keeps off wherever a cross might appear, so it never moves from under the pointer.
+  crosses = forecast.collisions(round).map(cell => cross.at(lens.middle_of(cell)))
+  scenery = islands.map(point => house.at(point))
   labels = List.filled_by(sky.bridges.size, i => Label.of(sky, i, lens, is_compact))
-  Signage { names, perches: perch_all(labels, signs, islands.map(point => house.at(point))) }
+  Signage { names, perches: perch_all(labels, Obstacles { signs, crosses, scenery }) }
 }
 
 pub fn Signage.toward(self, next: Signage, share: F64) -> Signage {

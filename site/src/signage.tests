@@ -84,6 +84,22 @@ test "wherever the islands are winched to, each label finds room on its own brid
   }
 }
 
+test "a label only touches a cross if it has no room anywhere else" {
+  set_time_limit(2m)
+  lens = each(Lens.wide, Lens.tall)
+  for round in rounds_near(start_of(each(0..27)), 300) {
+    signage = Signage.of(round, lens, true)
+    crosses = forecast.collisions(round).map(cell => cross.at(lens.middle_of(cell)))
+    all = patches(round, signage, lens, true)
+    for i, perch in signage.perches {
+      label = Label.of(round.sky, i, lens, true)
+      if label.patch(perch).overlap(crosses) == 0.0 { continue }
+      others = all.filter(patch => patch != label.patch(perch)) + crosses
+      expect label.shape.perches().all(other => label.patch(other).overlap(others) > 0.0)
+    }
+  }
+}
+
 test "a label that's in nobody's way stays in the middle of its bridge" {
   signage = Signage.of(levels[0].start(), each(Lens.wide, Lens.tall), each(false, true))
   expect signage.perches == [Perch { at: 1.0, side: 0.0 }, Perch { at: 1.0, side: 0.0 }]
