@@ -1,0 +1,32 @@
+import test_tabs { BrowserTab, css }
+import ./helpers { open_round }
+
+with test_tabs
+
+// Each bridge's length, on its badge or in the rope bar, or "?" unless it's in the window, clear of
+// the bridges' letters, and in type of 11 pixels, whose digits are 6.1 wide and 12 high.
+fn legible_lengths(tab: BrowserTab) -> Text {
+  (window, covers) = (tab.bounding_box(css(".game")), tab.bounding_boxes(css(".piece b")))
+  List
+    .filled_by(covers.size, bridge => {
+      target = css(".rope-{bridge} .length")
+      numbers = tab.texts(target)
+      for i, box in tab.bounding_boxes(target) {
+        is_large = box.height >= 12.0 and box.width >= 6.1 * F64(numbers[i].size)
+        is_in_view = box.x + box.width <= window.width and box.y + box.height <= window.height
+        if is_large and is_in_view and not covers.any(it => it.overlaps(box)) { return numbers[i] }
+      }
+
+      "?"
+    })
+    .join(" ")
+}
+
+test "on a phone, every bridge's length can be read" {
+  set_time_limit(2m)
+  (width, height, number, lengths) =
+    each((360, 640, 20, "1 2 1 4 1 2 2"), (740, 360, 13, "1 2 2 3 3 3"))
+  tab = open_round(number)
+  tab.resize(width, height)
+  expect legible_lengths(tab) == lengths
+}
