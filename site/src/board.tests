@@ -4,7 +4,7 @@ import ./bookmark { Bookmark }
 import ./forecast { Forecast }
 import ./grid { Cell }
 import ./helpers {
-  carrier_position, move_rope, open_at, open_round, position_of, status, tally, walk_to,
+  carrier_position, move_rope, open_at, open_round, position_of, sagging, status, tally, walk_to,
 }
 import ./journal { Journal }
 import ./levels { Level, levels }
@@ -61,16 +61,6 @@ test "on a phone, no badge covers the names in the middle of the last round" {
   tab = open_round(20)
   tab.resize(360, 640)
   expect is_clear_of_badges(tab, css(".name", text: each("Post Office", "Observatory")))
-}
-
-// Gives a bridge as much rope as the Post Office can winch in, so that it hangs as low as it will.
-fn sagging(level: Level, bridge: Size) -> Journal {
-  var journal = Journal(level.start())
-  for _ in 0..3 {
-    for shorten in 0..journal.round.sky.bridges.size { _ = journal.make(:winch(shorten, bridge)) }
-  }
-
-  journal
 }
 
 test "a click on a letter or a name chooses its island, whichever bridge sags" {

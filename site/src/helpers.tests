@@ -2,8 +2,8 @@
 import json
 import test_tabs { BrowserTab, css, open_blank_tab, open_tab, role, wait }
 import ./bookmark { Bookmark }
-import ./journal { Move }
-import ./levels { levels }
+import ./journal { Journal, Move }
+import ./levels { Level, levels }
 
 // Opens the page at a round, counting from 1.
 pub fn open_round(number: Int) -> BrowserTab {
@@ -18,6 +18,16 @@ pub fn open_at(level: Str, moves: [Move]) -> BrowserTab {
   tab.store(:local, "winch-bookmark", json.encode(Bookmark { level, moves }))
   tab.visit("/")
   tab
+}
+
+// Gives a bridge as much rope as the Post Office can winch in, so that it hangs as low as it will.
+pub fn sagging(level: Level, bridge: Size) -> Journal {
+  var journal = Journal(level.start())
+  for _ in 0..3 {
+    for shorten in 0..journal.round.sky.bridges.size { _ = journal.make(:winch(shorten, bridge)) }
+  }
+
+  journal
 }
 
 pub fn go_to_round(tab: BrowserTab, number: Int) {

@@ -1,5 +1,6 @@
 import test_tabs { BrowserTab, css }
-import ./helpers { open_round }
+import ./helpers { open_at, open_round, sagging }
+import ./levels { levels }
 
 with test_tabs
 
@@ -29,4 +30,17 @@ test "on a phone, every bridge's length can be read" {
   tab = open_round(number)
   tab.resize(width, height)
   expect legible_lengths(tab) == lengths
+}
+
+test "in any window, each length can be read, however much of the rope one bridge has" {
+  set_time_limit(2m)
+  level = levels[each(1, 17, 20) - 1]
+  journal = sagging(level, each(0, 1))
+  tab = open_at(level.id, journal.moves)
+  for (width, height) in [
+    (320, 568), (360, 640), (740, 360), (660, 540), (768, 1024), (1280, 800),
+  ] {
+    tab.resize(width, height)
+    expect legible_lengths(tab) == journal.round.sky.bridges.map(it => "{it.length}").join(" ")
+  }
 }
