@@ -34,6 +34,7 @@ SPEC.md leaves the geometry open, and these are the choices that were made.
 - A bridge's badge, which the code calls its label, sits in the middle of the bridge. If it would run into a waiting letter, an island's name or another badge there, it slides along the bridge or to the edge of the deck.
 - Letters and names are drawn over the bridges and their badges, so a click on one always chooses its island.
 - The red cross of a refused winch is drawn over everything. Where there's room, a badge also keeps off the buildings, and off any square where her next winch could put a cross.
+- The rope bar gives each bridge's length as a number, at every size. On a phone the badges have just their letters.
 
 ## What's proved
 

@@ -21,7 +21,7 @@ dd.over { color: var(--post-red); }
 .complaint { color: #b3241c; font-weight: 600; }
 
 .rope { display: flex; align-items: center; gap: 4px; }
-.total { margin-inline-end: 0.5rem; color: var(--faded); white-space: nowrap; }
+.total { margin-inline-end: 0.5rem; padding-bottom: 0.9rem; color: var(--faded); white-space: nowrap; }
 .total b { font: 700 1.25rem var(--font-heading); color: var(--ink); }
 
 .piece {
@@ -32,7 +32,7 @@ dd.over { color: var(--post-red); }
   gap: 2px;
   min-width: 2.1rem;
   height: 2.6rem;
-  padding: 0;
+  padding: 0 0 0.9rem;
   border-radius: 8px;
   transition: flex-grow 0.5s;
 }
@@ -55,7 +55,7 @@ dd.over { color: var(--post-red); }
 
 .piece b {
   position: absolute;
-  inset: 0;
+  inset: 0 0 auto;
   width: 1.7rem;
   height: 1.7rem;
   margin: auto;
@@ -67,6 +67,16 @@ dd.over { color: var(--post-red); }
   text-align: center;
 }
 
+/* The picture's own numbers shrink with it, and a phone leaves them out. */
+.length {
+  position: absolute;
+  bottom: 0;
+  left: 50%;
+  translate: -50%;
+  color: var(--ink);
+  font: 700 0.82rem/0.85rem var(--font-sans);
+}
+
 @media (max-width: 640px), (max-height: 520px) {
   hgroup { padding: 0.4rem 0.7rem; }
   h1, dt { font-size: 0.58rem; letter-spacing: 0.04em; }
@@ -75,4 +85,8 @@ dd.over { color: var(--post-red); }
   .advice { min-height: 3.5rem; }
   .advice p { font-size: 0.88rem; }
   .total { margin-inline-end: 0.1rem; font-size: 0.75rem; }
+}
+
+@media (max-width: 359px) {
+  .piece { min-width: 1.7rem; }
 }

@@ -84,6 +84,7 @@ pub view RopeBar() {
       >
         for unit in 0..bridge.length { <i class.spare={unit >= bridge.length - sky.slack(i)}></i> }
         <b>{words.letter_of(i)}</b>
+        <span class="length">"{bridge.length}"</span>
       </button>
     }
   </div>
