@@ -63,6 +63,14 @@ test "on a phone, no badge covers the names in the middle of the last round" {
   expect is_clear_of_badges(tab, css(".name", text: each("Post Office", "Observatory")))
 }
 
+test "on a phone that's on its side, the names are large enough to read" {
+  set_time_limit(2m)
+  tab = open_round(13)
+  tab.resize(740, 360)
+  names = tab.bounding_boxes(css(".scenery .name"))
+  expect names.size == 6 and names.all(name => name.height >= 12.0) and are_apart(names)
+}
+
 test "a click on a letter or a name chooses its island, whichever bridge sags" {
   set_time_limit(3m)
   level = levels[each(12, 17) - 1]
