@@ -125,7 +125,7 @@ fn are_apart(boxes: [BoundingBox]) -> Bool {
   boxes.all(box => boxes.count(other => other.overlaps(box)) == 1)
 }
 
-test "no badge, letter or name runs into another, all the way to par in any round or window" {
+test "names can be read, and no badge, letter or name runs into another, on each way to par" {
   set_time_limit(3m)
   level = levels[each(0..levels.size)]
   positions = on_the_way_to_par(level)
@@ -138,6 +138,12 @@ test "no badge, letter or name runs into another, all the way to par in any roun
       boxes = tab.bounding_boxes(css(".label, .letter, .scenery .name"))
       expect boxes.size == round.sky.bridges.size + round.waiting.size + round.places.size
       expect are_apart(boxes)
+
+      // Even a crowded name is at least 9 pixels high, and none runs off the stage.
+      stage = tab.bounding_box(css(".stage"))
+      for name in tab.bounding_boxes(css(".scenery .name")) {
+        expect name.height >= 9.0 and stage.x <= name.x <= stage.x + stage.width - name.width
+      }
     }
   }
 }
