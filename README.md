@@ -35,6 +35,7 @@ SPEC.md leaves the geometry open, and these are the choices that were made.
 - Letters and names are drawn over the bridges and their badges, so a click on one always chooses its island.
 - The red cross of a refused winch is drawn over everything. Where there's room, a badge also keeps off the buildings, and off any square where her next winch could put a cross.
 - The rope bar gives each bridge's length as a number, at every size. On a phone the badges have just their letters.
+- On a phone, each name grows until it would run into another name, a letter, a badge or the edge of the picture, and may move a little to one side. It stops at about 14 pixels, or sooner if it would cover the building.
 
 ## What's proved
 

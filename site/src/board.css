@@ -8,7 +8,7 @@ text { text-anchor: middle; font-weight: 700; }
 .name {
   fill: #fff;
   stroke: #2b2440;
-  stroke-width: 3px;
+  stroke-width: max(3px, 0.2em);
   stroke-linejoin: round;
   paint-order: stroke;
 }

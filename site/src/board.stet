@@ -165,6 +165,7 @@ view Signs(round: Round, island: Size, at: Point, name: Name, lens: Lens) {
     <Ring/>
     <text
       class="name"
+      x={name.shift}
       y={name.baseline()}
       font-size={name.size}
       textLength={name.width()}

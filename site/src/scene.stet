@@ -22,16 +22,15 @@ pub data Frame { left: F64, top: F64, right: F64, bottom: F64 }
 // The frame takes in the sky at the start too, so that it doesn't zoom in at every haul.
 pub fn Scene.of(round: Round, start: Sky, screen: Screen) -> Scene {
   (cells, lens) = (round.sky.islands, screen.lens())
+  frame = frame_around((landmarks(start) + landmarks(round.sky)).map(cell => lens.middle_of(cell)))
   Scene {
     lens,
     is_compact: screen.is_compact(),
     islands: cells.map(cell => lens.middle_of(cell)),
     bridges: round.sky.bridges.map(bridge => Ropework.of(bridge, cells, lens)),
-    signage: Signage.of(round, lens, screen.is_compact()),
+    signage: Signage.of(round, screen, frame),
     carrier: lens.middle_of(cells[round.carrier]),
-    frame: frame_around(
-      (landmarks(start) + landmarks(round.sky)).map(cell => lens.middle_of(cell))
-    ),
+    frame,
   }
 }
 

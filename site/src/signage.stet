@@ -1,10 +1,11 @@
 // Finds room in the picture for the things that have to be read: the letters, the islands' names
 // and the bridges' labels.
 import ./forecast
-import ./perspective { Lens, Point }
+import ./perspective { Lens, Point, Screen, mix }
 import ./places { Place }
 import ./ropework { Perch, Ropework }
 import ./round { Round }
+import ./scene { Frame }
 import ./sky { Sky }
 
 // The part of the picture that something takes up.
@@ -31,7 +32,7 @@ fn Patch.overlap(self, others: [Patch]) -> F64 {
 }
 
 // A building, with the carrier at its door, or a red cross if it's anchored.
-const house = Patch { left: -26.0, top: -50.0, right: 26.0, bottom: 19.0 }
+const house = Patch { left: -20.0, top: -50.0, right: 20.0, bottom: 19.0 }
 
 const cross = Patch { left: -19.0, top: -19.0, right: 19.0, bottom: 19.0 }
 
@@ -59,23 +60,65 @@ table breadth(place: Place) -> F64 {
   :spring      => 3.2
 }
 
-// How an island's name is set. It's measured from the middle of the island.
-pub data Name { place: Place, size: F64 }
+// How an island's name is set. `shift` moves it sideways from the middle of the island.
+pub data Name { place: Place, size: F64, shift: F64 = 0.0 }
 
 pub fn Name.width(self) -> F64 { breadth(@place) * @size }
 
-pub fn Name.baseline(self) -> F64 { 42.0 }
+// A large name grows upward, since the letter of the island in front is just below it.
+pub fn Name.baseline(self) -> F64 { min(42.0, 47.0 - 0.34 * @size) }
 
+// A large name has a wide margin, or two that are side by side would read as one.
 fn Name.patch(self) -> Patch {
-  half = @width() / 2.0 + 2.0
-  Patch { left: -half, top: @baseline() - @size - 2.0, right: half, bottom: 48.0 }
+  (half, top) = (@width() / 2.0 + max(2.0, 0.35 * @size - 3.0), @baseline() - @size - 2.0)
+  Patch { left: @shift - half, top, right: @shift + half, bottom: 48.0 }
+}
+
+fn Name.toward(self, to: Name, share: F64) -> Name {
+  Name { place: @place, size: mix(@size, to.size, share), shift: mix(@shift, to.shift, share) }
+}
+
+// The least and the greatest size of a name. On a phone the greatest comes to about 14 pixels, as
+// the other words do, if that stays below the building's door. The stage there is about as wide and
+// as high as the window's shorter side.
+fn name_sizes(screen: Screen, frame: Frame) -> (F64, F64) {
+  if not screen.is_compact() { return (11.5, 11.5) }
+  extent = max(frame.right - frame.left, frame.bottom - frame.top)
+  (14.0, (14.0 * extent / F64(min(screen.width, screen.height))).round().clamp(14.0, 32.0))
+}
+
+// The ways to set a name at one size that leave it over its island, from the best.
+fn settings(place: Place, size: F64) -> List<Name> {
+  shifts = [0.0, 10.0, -10.0, 20.0, -20.0, 30.0, -30.0, 40.0, -40.0]
+  shifts.map(shift => Name { place, size, shift }).filter(it => it.shift.abs() <= it.width() / 3.0)
+}
+
+// The names take turns to grow, for as long as each can stay in the frame, and keep off the others
+// and what's `taken`.
+fn grow(edit names: [Name], greatest: F64, islands: [Point], taken: [Patch], frame: Frame) {
+  var patches = List.filled_by(names.size, i => names[i].patch().at(islands[i])) + taken
+  var size = names[0].size + 1.0
+  while size <= greatest {
+    for i in 0..names.size {
+      others = patches[..i] + patches[i + 1..]
+      for name in settings(names[i].place, size) {
+        patch = name.patch().at(islands[i])
+        if patch.left < frame.left or patch.right > frame.right { continue }
+        if patch.overlap(others) > 0.0 { continue }
+        (names[i], patches[i]) = (name, patch)
+        break
+      }
+    }
+
+    size += 1.0
+  }
 }
 
 // A bridge's label, as board.stet and board.css draw it, with any note of slack below it.
 data Label { shape: Ropework, outline: Patch }
 
-fn Label.of(sky: Sky, bridge: Size, lens: Lens, is_compact: Bool) -> Label {
-  (half, top, bottom) = match (is_compact, sky.slack(bridge) > 0) {
+fn Label.of(sky: Sky, bridge: Size, screen: Screen) -> Label {
+  (half, top, bottom) = match (screen.is_compact(), sky.slack(bridge) > 0) {
     (false, false) => (23.0, -16.0, 10.0)
     (false, true) => (23.0, -16.0, 26.0)
     (true, false) => (17.0, -20.0, 14.0)
@@ -83,7 +126,7 @@ fn Label.of(sky: Sky, bridge: Size, lens: Lens, is_compact: Bool) -> Label {
   }
 
   Label {
-    shape: Ropework.of(sky.bridges[bridge], sky.islands, lens),
+    shape: Ropework.of(sky.bridges[bridge], sky.islands, screen.lens()),
     outline: Patch { left: -half, top, right: half, bottom },
   }
 }
@@ -136,24 +179,37 @@ fn perch_all(labels: [Label], fixed: Obstacles) -> List<Perch> {
 
 pub data Signage { names: List<Name>, perches: List<Perch> }
 
-pub fn Signage.of(round: Round, lens: Lens, is_compact: Bool) -> Signage {
-  sky = round.sky
+// The labels find room beside the smallest names, and then the names grow into what's left.
+pub fn Signage.of(round: Round, screen: Screen, frame: Frame) -> Signage {
+  (sky, lens) = (round.sky, screen.lens())
   islands = sky.islands.map(cell => lens.middle_of(cell))
-  names = round.places.map(place => Name { place, size: if is_compact { 14.0 } else { 11.5 } })
-
-  var signs = round.waiting.map(island => letter_patch(lens).at(islands[island]))
-  for i, name in names { signs.push(name.patch().at(islands[i])) }
+  letters = round.waiting.map(island => letter_patch(lens).at(islands[island]))
+  (least, greatest) = name_sizes(screen, frame)
 
   // A label keeps off wherever a cross might appear, so it never moves from under the pointer.
   crosses = forecast.collisions(round).map(cell => cross.at(lens.middle_of(cell)))
-  scenery = islands.map(point => house.at(point))
-  labels = List.filled_by(sky.bridges.size, i => Label.of(sky, i, lens, is_compact))
-  Signage { names, perches: perch_all(labels, Obstacles { signs, crosses, scenery }) }
+  var obstacles = Obstacles { signs: letters, crosses, scenery: [] }
+  for i, place in round.places {
+    obstacles.signs.push(Name { place, size: least }.patch().at(islands[i]))
+    obstacles.scenery.push(house.at(islands[i]))
+
+    // The room that a name needs to grow halfway counts twice.
+    for size in [(least + greatest) / 2.0, greatest] {
+      obstacles.scenery.push(Name { place, size }.patch().at(islands[i]))
+    }
+  }
+
+  labels = List.filled_by(sky.bridges.size, i => Label.of(sky, i, screen))
+  perches = perch_all(labels, obstacles)
+  taken = letters + List.filled_by(labels.size, i => labels[i].patch(perches[i]))
+  var names = round.places.map(place => Name { place, size: least })
+  grow(edit names, greatest, islands, taken, frame)
+  Signage { names, perches }
 }
 
 pub fn Signage.toward(self, next: Signage, share: F64) -> Signage {
   Signage {
-    names: @names,
+    names: List.filled_by(@names.size, i => @names[i].toward(next.names[i], share)),
     perches: List.filled_by(@perches.size, i => @perches[i].toward(next.perches[i], share)),
   }
 }

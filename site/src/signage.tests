@@ -1,6 +1,7 @@
 import time
 import ./daily
 import ./levels { levels }
+import ./scene { Scene }
 import ./sky { Winch }
 
 // The nearest `count` skies that winches lead to from a round's start, with every letter waiting.
@@ -25,14 +26,19 @@ fn rounds_near(start: Round, count: Size) -> List<Round> {
   skies.map(sky => Round.of(sky, start.places) else panic("it's not a round"))
 }
 
-fn patches(round: Round, signage: Signage, lens: Lens, is_compact: Bool) -> List<Patch> {
-  sky = round.sky
-  islands = sky.islands.map(cell => lens.middle_of(cell))
-  var all = round.waiting.map(island => letter_patch(lens).at(islands[island]))
-  for i, name in signage.names { all.push(name.patch().at(islands[i])) }
-  for i, perch in signage.perches { all.push(Label.of(sky, i, lens, is_compact).patch(perch)) }
+const screens = [
+  Screen { width: 1280, height: 800 },
+  Screen { width: 800, height: 1280 },
+  Screen { width: 360, height: 640 },
+  Screen { width: 740, height: 360 },
+]
 
-  all
+// The names come first, then the labels, and then the letters.
+fn patches(round: Round, scene: Scene, screen: Screen) -> List<Patch> {
+  var all = List<Patch>()
+  for i, name in scene.signage.names { all.push(name.patch().at(scene.islands[i])) }
+  for i, perch in scene.signage.perches { all.push(Label.of(round.sky, i, screen).patch(perch)) }
+  all + round.waiting.map(island => letter_patch(scene.lens).at(scene.islands[island]))
 }
 
 fn are_apart(all: [Patch]) -> Bool {
@@ -70,37 +76,50 @@ fn is_on(shape: Ropework, point: Point) -> Bool {
 
 test "wherever the islands are winched to, each label finds room on its own bridge" {
   set_time_limit(2m)
-  for round in rounds_near(start_of(each(0..27)), 1000) {
-    for lens in Lens.all {
-      for is_compact in [false, true] {
-        signage = Signage.of(round, lens, is_compact)
-        expect are_apart(patches(round, signage, lens, is_compact))
-        for i, perch in signage.perches {
-          shape = Ropework.of(round.sky.bridges[i], round.sky.islands, lens)
-          expect is_on(shape, shape.label_point(perch))
-        }
-      }
+  start = start_of(each(0..27))
+  for round in rounds_near(start, 1000) {
+    for screen in screens {
+      scene = Scene.of(round, start.sky, screen)
+      expect are_apart(patches(round, scene, screen))
+      for i, shape in scene.bridges { expect is_on(shape, scene.label_point(i)) }
     }
   }
 }
 
 test "a label only touches a cross if it has no room anywhere else" {
   set_time_limit(2m)
-  lens = each(Lens.wide, Lens.tall)
-  for round in rounds_near(start_of(each(0..27)), 300) {
-    signage = Signage.of(round, lens, true)
-    crosses = forecast.collisions(round).map(cell => cross.at(lens.middle_of(cell)))
-    all = patches(round, signage, lens, true)
-    for i, perch in signage.perches {
-      label = Label.of(round.sky, i, lens, true)
-      if label.patch(perch).overlap(crosses) == 0.0 { continue }
-      others = all.filter(patch => patch != label.patch(perch)) + crosses
-      expect label.shape.perches().all(other => label.patch(other).overlap(others) > 0.0)
+  (start, screen) = (start_of(each(0..27)), screens[each(2, 3)])
+  for round in rounds_near(start, 300) {
+    scene = Scene.of(round, start.sky, screen)
+    crosses = forecast.collisions(round).map(cell => cross.at(scene.lens.middle_of(cell)))
+    for i, perch in scene.signage.perches {
+      label = Label.of(round.sky, i, screen)
+      others = patches(round, scene, screen).filter(it => it != label.patch(perch)) + crosses
+      expect label.patch(perch).overlap(crosses) == 0.0
+        or label.shape.perches().all(other => label.patch(other).overlap(others) > 0.0)
+    }
+  }
+}
+
+test "on a phone, a name is in the frame, and only stops growing when it's large or out of room" {
+  set_time_limit(2m)
+  (start, screen) = (start_of(each(0..27)), screens[each(2, 3)])
+  for round in rounds_near(start, 300) {
+    scene = Scene.of(round, start.sky, screen)
+    all = patches(round, scene, screen)
+    for i, name in scene.signage.names {
+      expect scene.frame.left <= all[i].left and all[i].right <= scene.frame.right
+      larger = Name { place: name.place, size: name.size + 1.0 }.patch().at(scene.islands[i])
+      expect name.size == name_sizes(screen, scene.frame).1
+        or larger.overlap(all[..i] + all[i + 1..]) > 0.0
+        or larger.left < scene.frame.left
+        or larger.right > scene.frame.right
     }
   }
 }
 
 test "a label that's in nobody's way stays in the middle of its bridge" {
-  signage = Signage.of(levels[0].start(), each(Lens.wide, Lens.tall), each(false, true))
-  expect signage.perches == [Perch { at: 1.0, side: 0.0 }, Perch { at: 1.0, side: 0.0 }]
+  start = levels[0].start()
+  expect Scene.of(start, start.sky, screens[each(0..screens.size)]).signage.perches
+    == [Perch { at: 1.0, side: 0.0 }, Perch { at: 1.0, side: 0.0 }]
 }
