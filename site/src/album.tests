@@ -1,5 +1,5 @@
 import test_tabs { BrowserTab, css, open_blank_tab, open_tab, role, wait }
-import ./helpers { go_to_round, move_rope, open_round, status, tally, walk_to }
+import ./helpers { go_to_round, lengths, move_rope, open_round, status, tally, walk_to }
 
 with test_tabs
 
@@ -126,4 +126,40 @@ test "the album's day changes at the player's own midnight, while it's open" {
   expect tab.texts(css(".daily p")) == ["Your best today is {best} winches."]
   tab.click("Play today's round")
   expect status(tab).starts_with("This is the round for {date}.")
+}
+
+fn open_today(tab: BrowserTab) {
+  tab.click("Rounds")
+  tab.click("Play today's round")
+}
+
+// The buttons for other days' rounds, in an album that's open.
+fn other_days(tab: BrowserTab) -> List<Text> {
+  tab.texts(css(".album button")).filter(label => label.starts_with("Go on with"))
+}
+
+test "a daily round that's left at midnight can be finished the next day, under its own date" {
+  tab = open_tab("/")
+  open_today(tab)
+  move_rope(tab, "D", "A")
+  go_to_round(tab, 2)
+  tab.click("Rounds")
+  expect other_days(tab) == []
+  wait(16h)
+  expect other_days(tab) == ["Go on with 2027-03-01"]
+  tab.click("Go on with 2027-03-01")
+  expect tally(tab).ends_with(" 1 4") and lengths(tab) == "2 3 3 1"
+
+  walk_to(tab, "Lighthouse")
+  walk_to(tab, "Observatory")
+  move_rope(tab, "A", "D")
+  move_rope(tab, "B", "D")
+  walk_to(tab, "Big Top")
+  move_rope(tab, "C", "B")
+  walk_to(tab, "Bakery")
+  walk_to(tab, "Post Office")
+  expect verdict(tab).starts_with("Gold stamp: Every letter delivered in 4 winches.")
+  expect tab.stored(:local, "winch-scores") == `{"best":{"daily-2027-03-01":4}}`
+  tab.press("enter")
+  expect other_days(tab) == [] and tab.texts(css(".daily p")) == ["There's a new one each day."]
 }
