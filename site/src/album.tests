@@ -1,5 +1,13 @@
+import random
 import test_tabs { BrowserTab, css, open_blank_tab, open_tab, role, wait }
-import ./helpers { go_to_round, lengths, move_rope, open_round, status, tally, walk_to }
+import time { Date }
+import ./daily
+import ./helpers {
+  go_to_round, lengths, move_rope, open_round, play_move, random_move, status, tally, walk_to,
+  way_to_finish,
+}
+import ./journal { Journal }
+import ./words
 
 with test_tabs
 
@@ -162,4 +170,54 @@ test "a daily round that's left at midnight can be finished the next day, under 
   expect tab.stored(:local, "winch-scores") == `{"best":{"daily-2027-03-01":4}}`
   tab.press("enter")
   expect other_days(tab) == [] and tab.texts(css(".daily p")) == ["There's a new one each day."]
+}
+
+fn march(day: Int) -> Date { Date.of(2027, 3, day) else panic("no such day") }
+
+fn expect_to_show(tab: BrowserTab, date: Date, journal: Journal) {
+  round = journal.round
+  expect tally(tab) == "{4 - round.waiting.size}/4 {round.winches} {daily.level_for(date).par}"
+  expect lengths(tab) == round.sky.bridges.map(bridge => "{bridge.length}").join(" ")
+  for island, place in round.places {
+    expect tab.attribute("Walk to the {place.title}", "aria-description")
+      == words.island_summary(round, island)
+  }
+}
+
+test "as days pass, the album offers just the daily rounds that are under way, each as it was left" {
+  set_time_limit(3m)
+  tabs = [open_tab("/"), open_tab("/")]
+  for tab in tabs { tab.set_frame_rate(2) }
+  var rng = random.new(each(0..3)), today = 1, under_way = Map<Int, Journal>()
+  for _ in 0..25 {
+    if rng.below(2) == 0 {
+      wait(24h)
+      today += 1
+    }
+
+    tab = tabs[rng.below(2)]
+    if rng.below(4) == 0 { tab.reload() }
+    wait(10s)
+    tab.press("escape")
+    tab.click("Rounds")
+    days = under_way.keys().filter(day => day != today).sorted().reversed()
+    expect other_days(tab) == days.map(day => "Go on with {march(day)}")
+
+    day = days.get(rng.below(2 * days.size + 1)) else today
+    tab.click(if day == today { "Play today's round" } else { "Go on with {march(day)}" })
+    var journal = under_way.swap_remove(day) else Journal(daily.level_for(march(day)).start())
+    expect_to_show(tab, march(day), journal)
+    match rng.below(6) {
+      0 => for move in way_to_finish(journal.round) { play_move(tab, edit journal, move) }
+      1 => {
+        tab.press("r")
+        continue
+      }
+      else => for _ in 0..rng.below(4) {
+        play_move(tab, edit journal, random_move(journal, edit rng) else break)
+      }
+    }
+
+    if not (journal.moves.is_empty() or journal.round.is_finished()) { under_way[day] = journal }
+  }
 }

@@ -1,9 +1,13 @@
 // Steps and questions that the page tests share.
 import json
+import random { Rng }
 import test_tabs { BrowserTab, css, open_blank_tab, open_tab, role, wait }
 import ./bookmark { Bookmark }
 import ./journal { Journal, Move }
 import ./levels { Level, levels }
+import ./round { Round }
+import ./solver
+import ./words
 
 // Opens the page at a round, counting from 1.
 pub fn open_round(number: Int) -> BrowserTab {
@@ -44,6 +48,58 @@ pub fn move_rope(tab: BrowserTab, shorten: Str, lengthen: Str) {
 pub fn walk_to(tab: BrowserTab, place: Str) {
   tab.click("Walk to the {place}")
   wait(2s)
+}
+
+// Makes a lawful move by the keys, and in the journal that follows what the page should have.
+pub fn play_move(tab: BrowserTab, edit journal: Journal, move: Move) {
+  (sky, carrier) = (copy journal.round.sky, journal.round.carrier)
+  expect journal.make(move)
+  match move {
+    :cross(bridge) => tab.press(match sky.bridges[bridge].heading_from(carrier, sky.islands) {
+      :north => "up"
+      :east => "right"
+      :south => "down"
+      :west => "left"
+    })
+    :winch(shorten, lengthen) => for bridge in [shorten, lengthen] {
+      tab.press(words.letter_of(bridge).lower_ascii())
+    }
+  }
+}
+
+// Any lawful move, if there is one.
+pub fn random_move(journal: Journal, edit rng: Rng) -> Move? {
+  var moves = List<Move>()
+  for bridge in 0..journal.round.sky.bridges.size {
+    moves.push(:cross(bridge))
+    for other in 0..journal.round.sky.bridges.size { moves.push(:winch(bridge, other)) }
+  }
+
+  rng.shuffle(edit moves)
+  moves.first_where(move => {
+    var trial = copy journal
+    trial.make(move)
+  })
+}
+
+// The moves that finish a round in the fewest winches, or none at all if it can't be finished.
+pub fn way_to_finish(round: Round) -> List<Move> {
+  some(:solved(winches)) = solver.solve(round) else return []
+  var journal = Journal(round)
+  for winch in winches {
+    roam_to(edit journal, winch.island)
+    expect journal.make(:winch(winch.shorten, winch.lengthen))
+  }
+
+  roam_to(edit journal, round.places.find(:post_office) else panic("there's no Post Office"))
+  journal.moves
+}
+
+// Delivers every letter that she can on the way.
+fn roam_to(edit journal: Journal, island: Size) {
+  for stop in journal.round.waiting + [island] {
+    for bridge in journal.round.routes()[stop] else [] { _ = journal.make(:cross(bridge)) }
+  }
 }
 
 pub fn status(tab: BrowserTab) -> Text { tab.texts(css(".advice p")).join("") }
