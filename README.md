@@ -8,17 +8,14 @@ A puzzle for the browser. A mail carrier lives among floating islands that are t
 
 Your stamps are kept in the browser, and so is every round that's under way. One that you left goes on from there when you open it, and one that you finished starts afresh. Tabs that are on the same round share its moves.
 
+Below today's round, the album lists every other day's that's under way, newest first. That's one with a saved move, even just a walk, that isn't finished, whether or not it has been finished before. Its result goes under its own date.
+
 It's written in Stet, whose pages are experimental, and has only been tried in Chromium. It needs Node 22.15 or later.
 
     stet run --watch    # serves it at http://127.0.0.1:8080
     stet test           # runs the tests, some of them in Chromium
     stet prove          # proves the claims
     stet release        # writes the site to site/dist
-
-## Questions for the owner
-
-- Should an earlier day's round be offered? The album only has today's, so an unfinished one can't be opened again once you've left it and its day has passed.
-- Is it enough to test that a par can be reached? The proofs would allow a par that's too low, or a daily round that can't be finished. Ruling that out means proving that the search's winches can be played.
 
 ## The rules
 
@@ -68,11 +65,13 @@ These hold for every archipelago, after any number of moves. They say nothing ab
 
 - A result is only recorded for a finished round, and never makes a best score worse. A result is gold just when it's no more than par.
 - Saving one round's moves keeps just those moves for it, and changes no other round's.
+- The days that are found to be under way are just those whose saved moves are judged unfinished, and no chart is searched for to list them. That judgment, the list's order and leaving out today are only tested.
 
 ## What's only tested
 
 - That each par can be reached. The search's answer is played back through the real rules, for the twenty rounds, for each day of 2027, and from positions that random winches lead to.
 - That each date keeps its chart, since scores and moves are saved by date. Every day of 2027 and 2028 is pinned, and so are the twenty rounds' ids. That a chart is found at all is only tested too.
+- That a daily round's moves alone tell whether it's finished, which is what keeps a long list of days quick. It's compared with the real rules at each step of play on sixty days. Another test plays at random over many days in two tabs, and compares the album's list, and each round that it opens, with a model.
 - Reading a chart, that a route is the shortest, which end of a bridge is nearer, and the reason that's given for a refusal.
 - All that the page draws and says, with Undo, saving, hints and the keys. One test finishes every round at par just by doing what the hints say, and another plays 300 moves. Another plays at random in two tabs, and finds each round as it was left. After each event of a page test, three `tested claim`s check that the moves so far lead to the round that's being played, that a finished round has its result in the album, and that a hint only points at something worth choosing.
 - That a hint gives up after 30,000 positions, and says so without calling the round impossible. No position in the twenty rounds or in those of 2027 needs that many, by a count that was made once and isn't among the tests. So one test lowers the limit, and another asks at the hardest position, which needs about 29,100.

@@ -14,6 +14,8 @@ small { display: block; color: var(--faded); font-size: 0.72rem; font-weight: 40
 
 .daily { display: flex; align-items: center; justify-content: center; gap: 0.8rem; margin-top: 0.3rem; }
 .daily p { margin: 0; color: var(--faded); }
+.other-days { display: flex; flex-wrap: wrap; justify-content: center; gap: 0.4rem; margin-top: 0.3rem; }
+.other-days button { font-size: 0.8rem; }
 
 @media (max-width: 640px) {
   .album { padding-inline: 0.6rem; }

@@ -83,6 +83,16 @@ view Daily() {
       }
     </p>
   </div>
+
+  other_days = saved.days_under_way().filter(date => date != @today)
+
+  if not other_days.is_empty() {
+    <div class="other-days" role="group" aria-label="Other days' rounds">
+      for date in other_days key date.day_number() {
+        <button on.click={pick(daily.level_for(date))}>"Go on with {date}"</button>
+      }
+    </div>
+  }
 }
 
 fn local_date() -> time.Date { time.date(Clock.now() + 1m * Window.utc_offset_minutes()) }

@@ -1,12 +1,15 @@
+import json
 import random
 import test_tabs { BrowserTab, css, open_blank_tab, open_tab, role, wait }
 import time { Date }
+import ./bookmark { Bookmark }
 import ./daily
 import ./helpers {
   go_to_round, lengths, move_rope, open_round, play_move, random_move, status, tally, walk_to,
   way_to_finish,
 }
 import ./journal { Journal }
+import ./levels { levels }
 import ./words
 
 with test_tabs
@@ -170,6 +173,84 @@ test "a daily round that's left at midnight can be finished the next day, under 
   expect tab.stored(:local, "winch-scores") == `{"best":{"daily-2027-03-01":4}}`
   tab.press("enter")
   expect other_days(tab) == [] and tab.texts(css(".daily p")) == ["There's a new one each day."]
+}
+
+test "other days are listed newest first, unless they were never begun or are started over" {
+  tab = open_tab("/")
+  for day in 1..=3 {
+    open_today(tab)
+    if day < 3 {
+      var journal = Journal(daily.level_for(march(day)).start())
+      for move in way_to_finish(journal.round) {
+        if journal.round.winches == 0 { play_move(tab, edit journal, move) }
+      }
+    }
+
+    wait(24h)
+  }
+
+  tab.click("Rounds")
+  expect other_days(tab) == ["Go on with 2027-03-02", "Go on with 2027-03-01"]
+  tab.click("Go on with 2027-03-02")
+  tab.click("Start over")
+  go_to_round(tab, 1)
+  tab.click("Rounds")
+  expect other_days(tab) == ["Go on with 2027-03-01"]
+}
+
+fn open_album_with(bookmark: Str, scores: Str) -> BrowserTab {
+  tab = open_blank_tab()
+  tab.store(:local, "winch-bookmark", bookmark)
+  tab.store(:local, "winch-scores", scores)
+  tab.visit("/")
+  tab.click("Rounds")
+  tab
+}
+
+test "a day's moves decide whether it's listed, and not whether it has a result" {
+  finished = json.encode(way_to_finish(daily.level_for(march(5)).start()))
+  tab = open_album_with(
+    `{"level":"first-post","set_aside":{"daily-2027-01-09":[{"cross":2}],"daily-2027-03-05":`
+      + finished
+      + `,"daily-2027-03-02":[{"winch":[0,1]}],"in-tow":[{"winch":[0,1]}]}}`,
+    `{"best":{"daily-2027-01-09":6}}`,
+  )
+  expect other_days(tab) == ["Go on with 2027-03-02", "Go on with 2027-01-09"]
+}
+
+test "a day that's in a bookmark from before rounds were set aside is listed too" {
+  tab = open_album_with(`{"level":"daily-2027-01-09","moves":[{"winch":[0,1]}]}`, "\{}")
+  expect other_days(tab) == ["Go on with 2027-01-09"]
+}
+
+test "with sixty days under way, every round can be reached and opened on a phone" {
+  set_time_limit(5m)
+  var bookmark = Bookmark {}, rng = random.new(0), dates = List<Date>()
+  for back in 1..=60 {
+    date = march(1).plus_days(-back) else panic("no such day")
+    move = random_move(Journal(daily.level_for(date).start()), edit rng) else panic("it's stuck")
+    bookmark.keep(daily.id_for(date), [move])
+    dates.push(date)
+  }
+
+  tab = open_album_with(json.encode(bookmark), "\{}")
+  tab.resize(360, 640)
+  expect other_days(tab) == dates.map(date => "Go on with {date}")
+  expect not tab.overflows_horizontally(css(".album"))
+  for date in dates {
+    tab.click("Go on with {date}")
+    expect tab.is_enabled("Start over") and tally(tab).ends_with(" {daily.level_for(date).par}")
+    tab.click("Rounds")
+  }
+
+  for i, level in levels {
+    tab.click(level.title)
+    expect tab.texts(css("h2")) == ["{i + 1}. {level.title}"]
+    tab.click("Rounds")
+  }
+
+  tab.click("Play today's round")
+  expect status(tab).starts_with("This is the round for 2027-03-01.")
 }
 
 fn march(day: Int) -> Date { Date.of(2027, 3, day) else panic("no such day") }

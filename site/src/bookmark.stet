@@ -15,6 +15,14 @@ pub fn Bookmark.moves_in(self, level: Str) -> List<Move> {
   if level == @level { @moves } else { @set_aside.get(level) else [] }
 }
 
+// The levels that have a saved move.
+pub fn Bookmark.begun(self) -> List<Text> {
+  claim every level: Text { result.has(level) == not @moves_in(level).is_empty() }
+
+  others = @set_aside.keys().filter(other => other != @level)
+  (others + [@level]).filter(level => not @moves_in(level).is_empty())
+}
+
 pub fn Bookmark.keep(edit self, level: Str, moves: [Move]) {
   claim @level == level and @moves_in(level) == moves
 

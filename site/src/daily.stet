@@ -6,9 +6,10 @@
 // use only those that Stet keeps the same between releases, which `chance` isn't among.
 import random { Rng }
 import time { Date }
+import ./bookmark { Bookmark }
 import ./chart
 import ./grid { Cell }
-import ./journal { needs_at_least }
+import ./journal { Move, needs_at_least }
 import ./levels { Level, Shift }
 import ./places { Place }
 import ./round { Round }
@@ -16,6 +17,7 @@ import ./sky { Sky, Winch }
 import ./solver { Search }
 
 const side = 5
+const houses = 4
 
 // The page waits for this search, so a chart that needs a longer one is passed over.
 const patience = 250
@@ -25,6 +27,38 @@ const id_prefix = "daily-"
 pub fn id_for(date: Date) -> Text { "{id_prefix}{date}" }
 
 pub fn date_in(id: Str) -> Date? { Date.parse(try id.strip_prefix(id_prefix)) }
+
+// The dates whose rounds have a saved move and aren't finished, the newest first.
+pub fn under_way(bookmark: Bookmark) -> List<Date> {
+  // No round that's under way is left out, and nothing else is listed.
+  claim every id: Text {
+    if date_in(id) is some(date) and is_under_way(bookmark.moves_in(id)) { result.has(date) }
+  }
+
+  claim every date in result {
+    any id in bookmark.begun() { date_in(id) == date and is_under_way(bookmark.moves_in(id)) }
+  }
+
+  // It finds no chart, which would make a long list slow.
+  claim level_for never called
+
+  unfinished = bookmark.begun().filter(id => not is_finished_by(bookmark.moves_in(id)))
+  unfinished.filter_map(date_in).sorted().reversed()
+}
+
+spec fn is_under_way(moves: [Move]) -> Bool { moves.size > 0 and not is_finished_by(moves) }
+
+// Whether lawful moves finish a daily round. Finding its chart takes a search, so this does
+// without. A daily chart has one bridge for each house, and no ring. So she has been to every house
+// once she has crossed every bridge, and is home when she has crossed each an even number of times.
+fn is_finished_by(moves: [Move]) -> Bool {
+  for bridge in 0..houses {
+    crossings = moves.count(move => move == :cross(bridge))
+    if crossings == 0 or crossings % 2 == 1 { return false }
+  }
+
+  true
+}
 
 pub fn level_for(date: Date) -> Level {
   // Nobody can beat the par, on any date.
@@ -51,7 +85,7 @@ pub fn level_for(date: Date) -> Level {
 }
 
 fn draw_places(edit rng: Rng) -> List<Place> {
-  [Place.post_office] + rng.sample(Place.all.filter(place => place.gets_mail), 4)
+  [Place.post_office] + rng.sample(Place.all.filter(place => place.gets_mail), houses)
 }
 
 // Each island is tied to an earlier one. Many of these charts are tangled, and won't be read.

@@ -1,5 +1,7 @@
 import codec
 import sha256
+import ./helpers { random_move, way_to_finish }
+import ./journal { Journal }
 
 fn day(offset: Int) -> Date {
   Date.parse("2027-01-01")?.plus_days(offset) else panic("no such day")
@@ -11,6 +13,10 @@ test "each day of a year has a round of its own, which can be finished at par" {
   for offset in 0..365 {
     level = level_for(day(offset))
     charts.add(level.drawing + level.bridges)
+
+    // `is_finished_by` relies on this. A round that can be finished is then all tied together.
+    start = level.start()
+    expect start.places.size == 5 and start.waiting.size == 4 and start.sky.bridges.size == 4
     some(:solved(winches)) = solver.solve(level.start()) else panic("{level.id} wasn't solved")
     round = solver.played(level.start(), winches)
     expect round.is_finished() and round.winches == level.par and 4 <= level.par <= 7
@@ -24,6 +30,23 @@ test "a day's round can be made again from its id" {
   expect level.id == "daily-2027-01-09"
   expect date_in(level.id).map(level_for) == level
   expect date_in("first-post") is none and date_in("daily-2027-02-30") is none
+}
+
+test "the moves alone tell whether a daily round is finished, at every step of playing it" {
+  set_time_limit(2m)
+  offset = each(0..60)
+  var journal = Journal(level_for(day(offset)).start()), rng = random.new(offset)
+
+  // Some winches lead nowhere, so after each random move there's an attempt to finish.
+  for _ in 0..6 {
+    var attempt = copy journal
+    for move in way_to_finish(journal.round) {
+      expect not is_finished_by(attempt.moves) and attempt.make(move)
+    }
+
+    expect is_finished_by(attempt.moves) == attempt.round.is_finished()
+    expect journal.make(random_move(journal, edit rng) else break)
+  }
 }
 
 // Best scores and the round under way are saved by date alone, so a date has to keep its chart. If

@@ -1,6 +1,8 @@
 // What the browser keeps between visits.
 import storage
+import time { Date }
 import ./bookmark { Bookmark }
+import ./daily
 import ./journal { Move }
 import ./levels { Level }
 import ./round { Round }
@@ -29,5 +31,7 @@ pub fn record_finish(level: Level, round: Round) {
 pub fn last_level() -> Text { @place.value.level }
 
 pub fn moves_in(level: Level) -> List<Move> { @place.value.moves_in(level.id) }
+
+pub fn days_under_way() -> List<Date> { daily.under_way(@place.value) }
 
 pub fn keep_place(level: Level, moves: [Move]) { @place.change(it => it.keep(level.id, moves)) }
