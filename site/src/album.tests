@@ -58,6 +58,21 @@ test "the album keeps the best result, through a worse one and a reload" {
   expect tab.count(css(".medal-silver")) == 1 and tab.count(css(".medal-none")) == 19
 }
 
+test "a bronze result is kept as it was played, and for that round alone" {
+  tab = open_tab("/")
+  finish_first(tab, 2)
+  expect verdict(tab) == "Bronze stamp: Every letter delivered in 5 winches. It can be done in 1."
+  for _ in 0..2 {
+    tab.press("escape")
+    tab.click("Rounds")
+    expect tab.texts(css(".slot small")).filter(it => it.starts_with("Best")) == ["Best 5, par 1"]
+    expect tab.count(css(".medal-bronze")) == 1 and tab.count(css(".medal-none")) == 19
+    tab.reload()
+  }
+
+  expect tab.stored(:local, "winch-scores") == `{"best":{"first-post":5}}`
+}
+
 test "a finished round stays finished behind its card, until it's undone" {
   tab = open_tab("/")
   finish_first(tab, 0)
