@@ -63,7 +63,8 @@ These hold for every archipelago, after any number of moves. They say nothing ab
 
 **Stamps and saved moves.** What the page hands over to be saved, under which round, and the browser's storage, are only tested.
 
-- A result is only recorded for a finished round, and never makes a best score worse. A result is gold just when it's no more than par.
+- A result is only recorded for a finished round, and is that round's own count of winches. It replaces a best score just when it's lower, and changes no other round's. One function records results, and only the page's check for a finish calls it.
+- A result is gold just when it's no more than par.
 - Saving one round's moves keeps just those moves for it, and changes no other round's.
 - The days that are found to be under way are just those whose saved moves are judged unfinished, and no chart is searched for to list them. That judgment, the list's order and leaving out today are only tested.
 
@@ -72,6 +73,7 @@ These hold for every archipelago, after any number of moves. They say nothing ab
 - That each par can be reached. The search's answer is played back through the real rules, for the twenty rounds, for each day of 2027, and from positions that random winches lead to.
 - That each date keeps its chart, since scores and moves are saved by date. Every day of 2027 and 2028 is pinned, and so are the twenty rounds' ids. That a chart is found at all is only tested too.
 - That a daily round's moves alone tell whether it's finished, which is what keeps a long list of days quick. It's compared with the real rules at each step of play on sixty days. Another test plays at random over many days in two tabs, and compares the album's list, and each round that it opens, with a model.
+- That a result is saved under the round that was played. One test plays badly at random, in numbered and daily rounds and across midnights, and compares all that's saved with a model after each.
 - Reading a chart, that a route is the shortest, which end of a bridge is nearer, and the reason that's given for a refusal.
 - All that the page draws and says, with Undo, saving, hints and the keys. One test finishes every round at par just by doing what the hints say, and another plays 300 moves. Another plays at random in two tabs, and finds each round as it was left. After each event of a page test, three `tested claim`s check that the moves so far lead to the round that's being played, that a finished round has its result in the album, and that a hint only points at something worth choosing.
 - That a hint gives up after 30,000 positions, and says so without calling the round impossible. No position in the twenty rounds or in those of 2027 needs that many, by a count that was made once and isn't among the tests. So one test lowers the limit, and another asks at the hardest position, which needs about 29,100.

@@ -1,5 +1,5 @@
 import json
-import random
+import random { Rng }
 import test_tabs { BrowserTab, css, open_blank_tab, open_tab, role, wait }
 import time { Date }
 import ./bookmark { Bookmark }
@@ -9,7 +9,9 @@ import ./helpers {
   way_to_finish,
 }
 import ./journal { Journal }
-import ./levels { levels }
+import ./levels { Level, levels }
+import ./round { Round }
+import ./scores { Scores }
 import ./words
 
 with test_tabs
@@ -316,4 +318,46 @@ test "as days pass, the album offers just the daily rounds that are under way, e
 
     if not (journal.moves.is_empty() or journal.round.is_finished()) { under_way[day] = journal }
   }
+}
+
+// Wanders off and then finishes from there, or gives up if that can't be done.
+fn play_badly(tab: BrowserTab, level: Level, edit rng: Rng) -> Round {
+  var journal = Journal(level.start())
+  for _ in 0..rng.below(16) {
+    play_move(tab, edit journal, random_move(journal, edit rng) else break)
+  }
+
+  for move in way_to_finish(journal.round) { play_move(tab, edit journal, move) }
+  journal.round
+}
+
+test "what's saved is just the fewest winches in which each round was really finished" {
+  set_time_limit(3m)
+  tab = open_tab("/")
+  tab.set_frame_rate(2)
+  var rng = random.new(each(0..3)), today = 1, best = Map<Text, Int>(), bronzes = 0
+  for _ in 0..20 {
+    level = levels[..4].get(rng.below(6)) else daily.level_for(march(today))
+    if level.number() is some(number) { go_to_round(tab, number) } else { open_today(tab) }
+    tab.press("r")
+
+    // Midnight may pass while a round is open.
+    if rng.below(4) == 0 {
+      wait(24h)
+      today += 1
+    }
+
+    round = play_badly(tab, level, edit rng)
+    if round.is_finished() {
+      best[level.id] = min(round.winches, best.get(level.id) else round.winches)
+      if round.winches > level.par + 2 { bronzes += 1 }
+    }
+
+    wait(30s)
+    if rng.below(3) == 0 { tab.reload() }
+    tab.press("escape")
+    expect json.decode<Scores>(tab.stored(:local, "winch-scores") else "\{}").best == best
+  }
+
+  expect bronzes > 0 and best.size > 4
 }

@@ -6,9 +6,15 @@ import ./hints { Patience, UsualPatience }
 import ./motion
 import ./panels
 import ./play
+import ./saved
+import ./scores
 import ./sound
 import ./stage { Stage }
 import ./weather { Weather }
+
+// A result is only saved for the round that's being played.
+claim never uses saved.record_finish except [play.award_any_stamp]
+claim never uses scores.Scores.record except [saved.record_finish]
 
 with Patience = UsualPatience {}
 

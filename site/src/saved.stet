@@ -8,7 +8,7 @@ import ./levels { Level }
 import ./round { Round }
 import ./scores { Scores }
 
-live scores = storage.slot("winch-scores", Scores {})
+live scores = storage.slot("winch-scores", Scores())
 live place = storage.slot("winch-bookmark", Bookmark {})
 
 // A tab that the browser has put to sleep doesn't hear what the others save.
@@ -25,7 +25,7 @@ pub fn record_finish(level: Level, round: Round) {
   // No stamp is given for a round that isn't finished, whichever handler asks.
   proved require round.is_over()
 
-  @scores.change(it => it.record(level.id, round.winches))
+  @scores.change(it => it.record(level, round))
 }
 
 pub fn last_level() -> Text { @place.value.level }

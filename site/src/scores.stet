@@ -1,16 +1,25 @@
 // The player's best results, and the stamps that they earn.
 import json { Json }
+import ./levels { Level }
+import ./round { Round }
 
-// The fewest winches in which each level has been finished, by its id.
-pub data Scores { best: Map<Text, Int> = Map() }
-Scores is Json
+// The fewest winches in which each level has been finished, by its id. Only `record` can add one.
+pub type Scores { pub readonly best: Map<Text, Int> = Map() }
+pub Scores is Json
 
-pub fn Scores.record(edit self, level: Str, winches: Int) {
+pub fn Scores.new() -> Scores { Scores {} }
+
+// It takes the round itself, whose count only a winch can change, so no count can be made up.
+pub fn Scores.record(edit self, level: Level, round: Round) {
+  proved require round.is_over()
+
   // A best result only ever gets better, and no other level's is touched.
-  claim @best.get(level) == min(winches, (old @best).get(level) else winches)
-  claim every other: Text { other == level or @best.get(other) == (old @best).get(other) }
+  claim @best.get(level.id) == min(round.winches, (old @best).get(level.id) else round.winches)
+  claim every other: Text {
+    other == level.id or @best.get(other) == (old @best).get(other)
+  }
 
-  @best[level] = min(winches, @best.get(level) else winches)
+  @best[level.id] = min(round.winches, @best.get(level.id) else round.winches)
 }
 
 pub table Medal | title: Str | stars: Size {
