@@ -29,7 +29,7 @@ SPEC.md leaves the geometry open, and these are the choices that were made.
 ## The picture
 
 - A bridge's badge, which the code calls its label, sits in the middle of the bridge. If it would run into a waiting letter, an island's name or another badge there, it slides along the bridge or to the edge of the deck.
-- Letters and names are drawn over the bridges and their badges, so a click on one always chooses its island.
+- Letters and names are drawn over the bridges and their badges, so a click on one always chooses its island, even if a badge has found no room.
 - The red cross of a refused winch is drawn over everything. Where there's room, a badge also keeps off the buildings, and off any square where her next winch could put a cross.
 - The rope bar gives each bridge's length as a number, at every size. On a phone the badges have just their letters.
 - On a phone, each name grows until it would run into another name, a letter, a badge or the edge of the picture, and may move a little to one side. It stops at about 14 pixels, or sooner if it would cover the building.
@@ -76,6 +76,7 @@ These hold for every archipelago, after any number of moves. They say nothing ab
 - That a result is saved under the round that was played. One test plays badly at random, in numbered and daily rounds and across midnights, and compares all that's saved with a model after each.
 - Reading a chart, that a route is the shortest, which end of a bridge is nearer, and the reason that's given for a refusal.
 - All that the page draws and says, with Undo, saving, hints and the keys. One test finishes every round at par just by doing what the hints say, and another plays 300 moves. Another plays at random in two tabs, and finds each round as it was left. After each event of a page test, three `tested claim`s check that the moves so far lead to the round that's being played, that a finished round has its result in the album, and that a hint only points at something worth choosing.
+- Where things go in the picture. Chromium measures the badges, letters and names at each position on a way to par, in a large window and on a phone either way up, and the red crosses in one of those. The room that's allowed for each is checked in up to a thousand positions of each round, and of a week of daily rounds, and every badge finds some.
 - That a hint gives up after 30,000 positions, and says so without calling the round impossible. No position in the twenty rounds or in those of 2027 needs that many, by a count that was made once and isn't among the tests. So one test lowers the limit, and another asks at the hardest position, which needs about 29,100.
 
 Two slow models check the proved code as well. One tries every set of islands for a winch, and the other every sequence of winches that would beat a par of up to 5. No rule rests on a check at run time. No test listens to the sounds.
