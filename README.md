@@ -1,6 +1,6 @@
 # Winch the Islands
 
-A puzzle for the browser. A mail carrier lives among floating islands that are tied together by rope bridges. Take a letter to every house and come home to the Post Office, in as few winches as you can. There are twenty rounds, and one more that's made up afresh each day.
+A puzzle for the browser. A mail carrier lives among floating islands that are tied together by rope bridges. Take a letter to every house and come home to the Post Office, in as few winches as you can. There are twenty rounds, one more that's made up afresh each day, and any that you make or are sent.
 
 - **To walk,** choose an island. Walking is free, but only taut, straight bridges can be walked.
 - **To winch,** choose a bridge to shorten, and then another to take its rope. Point at the second one first to see what would move.
@@ -26,12 +26,31 @@ SPEC.md leaves the geometry open, and these are the choices that were made.
 - If the bridge was taut, her island is hauled one square along it, and any towed islands take the same step. The rope that's paid out counts at once, so it can spare an island from being towed.
 - A collision is any two things on one square, whether they're islands, rocks or bridges.
 
+## Made rounds
+
+The album's "Make a round" opens the workshop, which keeps one draft.
+
+- A draft has rocks and islands on a grid of 7 by 7, with each place once at most. It has up to seven bridges, of up to 9 lengths, and one at most between two islands.
+- A bridge starts taut, keeps its slack when an island moves, and goes when either island does. An edit that would break a limit, overstretch a bridge or cause a collision is refused whole, with the reason.
+- The verdict is the first of these that applies: it needs a Post Office and a house, it needs no winch, it's too hard to work out (just where a hint would give up), it can't be finished, or its par. Only a draft with a par can be played or sent.
+- A link adds `?chart=p.c/.../..w&bridges=pc2,cw3&title=Home%20Run` to the page's address. Rows are split by "/", "." is sky, "x" is a rock, and an island is its place's initial, which is a capital if it's anchored. A bridge is its first end, its last end and its length.
+- Opening a link works out the par and starts the round. One that's damaged or has no par says so, and changes nothing that's saved.
+- Two made rounds are the same just when their copied links have the same chart and bridges. Each is on the album's shelf "Made by hand" until it's removed, and its moves and result go with it.
+
+The ticket left these open.
+
+- A link is damaged if it lacks `chart` or `bridges`, or if its chart is over 7 by 7, even by empty squares. An address with neither isn't a link.
+- The link leaves the address as soon as it's read. The last round can be played while the par is worked out, and choosing any round gives the link up.
+- A title loses the spaces at its ends, and its 24 characters are Unicode code points.
+- "Clear" empties the title too, and "Copy this round" takes the round's. Both can be undone, and so can a spell of typing. Undo lasts until a reload, or until another tab edits the draft.
+- A round that's opened again keeps its place on the shelf. One that's removed gives way to round 1 in every tab that's playing it.
+
 ## The picture
 
 - A bridge's badge, which the code calls its label, sits in the middle of the bridge. If it would run into a waiting letter, an island's name or another badge there, it slides along the bridge or to the edge of the deck.
 - Letters and names are drawn over the bridges and their badges, so a click on one always chooses its island, even if a badge has found no room.
 - The red cross of a refused winch is drawn over everything. Where there's room, a badge also keeps off the buildings, and off any square where her next winch could put a cross.
-- The rope bar gives each bridge's length as a number, at every size. On a phone the badges have just their letters.
+- The rope bar gives each bridge's length as a number, and any slack below that, in type of at least 11 pixels at every size. On a phone the badges have just their letters.
 - On a phone, each name grows until it would run into another name, a letter, a badge or the edge of the picture, and may move a little to one side. It stops at about 14 pixels, or sooner if it would cover the building.
 
 ## What's proved
