@@ -33,7 +33,6 @@ text { text-anchor: middle; font-weight: 700; }
 
 /* The picture shrinks on a phone, but its words still have to be read. signage.stet has the room
    that a label takes up. */
-.compact .label .card, .compact .length { display: none; }
+.compact .label .card, .compact .length, .compact .slack { display: none; }
 .compact .label circle, .compact .initial { transform: scale(1.45) translateX(10px); }
 .compact .label circle { stroke: var(--paper); stroke-width: 1.5; }
-.compact .slack { transform: scale(1.25); }

@@ -20,19 +20,20 @@ dd.over { color: var(--post-red); }
 .advice button { flex: none; }
 .complaint { color: #b3241c; font-weight: 600; }
 
-.rope { display: flex; align-items: center; gap: 4px; }
-.total { margin-inline-end: 0.5rem; padding-bottom: 0.9rem; color: var(--faded); white-space: nowrap; }
-.total b { font: 700 1.25rem var(--font-heading); color: var(--ink); }
+.rope { display: flex; gap: 4px; }
+.total { margin-inline-end: 0.5rem; line-height: 1.7rem; color: var(--faded); white-space: nowrap; }
+.total b { font: 700 1.25rem/1 var(--font-heading); color: var(--ink); }
 
 .piece {
   position: relative;
-  display: flex;
+  display: grid;
+  grid-template: 1.7rem 0.85rem minmax(0.8rem, 1fr) / minmax(0, 1fr);
   flex-basis: 0;
-  align-items: center;
-  gap: 2px;
+  gap: 0;
   min-width: 2.1rem;
-  height: 2.6rem;
-  padding: 0 0 0.9rem;
+  height: auto;
+  padding: 0;
+  text-align: center;
   border-radius: 8px;
   transition: flex-grow 0.5s;
 }
@@ -42,6 +43,8 @@ dd.over { color: var(--post-red); }
 .piece.hinted { box-shadow: inset 0 0 0 2px var(--hue); }
 .piece:hover { background: color-mix(in srgb, var(--hue) 12%, transparent); }
 .piece[aria-pressed="true"] { background: var(--glow); }
+
+.coil { display: flex; align-items: center; gap: 2px; }
 
 /* One length of rope, which is pale if it's slack. */
 .piece i {
@@ -68,14 +71,11 @@ dd.over { color: var(--post-red); }
 }
 
 /* The picture's own numbers shrink with it, and a phone leaves them out. */
-.length {
-  position: absolute;
-  bottom: 0;
-  left: 50%;
-  translate: -50%;
-  color: var(--ink);
-  font: 700 0.82rem/0.85rem var(--font-sans);
-}
+.length, .slack { place-self: start center; color: var(--ink); }
+.length { font: 700 0.82rem/0.85rem var(--font-sans); }
+
+/* It may use the gaps beside its piece, and takes two lines if that's not enough. */
+.slack { margin-inline: -1.5px; font: max(11px, 0.69rem)/0.8rem var(--font-sans); white-space: normal; }
 
 @media (max-width: 640px), (max-height: 520px) {
   hgroup { padding: 0.4rem 0.7rem; }

@@ -82,9 +82,13 @@ pub view RopeBar() {
         on.focus={play.aim(i)}
         on.blur={play.aim(none)}
       >
-        for unit in 0..bridge.length { <i class.spare={unit >= bridge.length - sky.slack(i)}></i> }
+        slack = sky.slack(i)
+        <span class="coil">
+          for unit in 0..bridge.length { <i class.spare={unit >= bridge.length - slack}></i> }
+        </span>
         <b>{words.letter_of(i)}</b>
         <span class="length">"{bridge.length}"</span>
+        if slack > 0 { <span class="slack">"{slack} slack"</span> }
       </button>
     }
   </div>

@@ -23,6 +23,34 @@ fn legible_lengths(tab: BrowserTab) -> Text {
     .join(" ")
 }
 
+// The rope bar's note for each bridge, or "?" unless it's in the window, under its own letter,
+// clear of the other words, and in type of 11 pixels, which makes "slack" 25 wide and 12 high.
+pub fn legible_slack(tab: BrowserTab) -> List<Text> {
+  (window, letters) = (tab.bounding_box(css(".game")), tab.bounding_boxes(css(".piece b")))
+  covers = tab.bounding_boxes(css(".piece :is(b, .length, .slack), .tools"))
+  List.filled_by(letters.size, bridge => {
+    target = css(".piece.rope-{bridge} .slack")
+    note = tab.texts(target).first() else return ""
+    (box, letter) = (tab.bounding_box(target), letters[bridge])
+    is_large = box.height >= 12.0 and box.width >= 25.0
+    is_in_view = box.x + box.width <= window.width and box.y + box.height <= window.height
+    is_under = box.x < letter.x + letter.width / 2.0 < box.x + box.width
+    is_clear = covers.count(it => it.overlaps(box)) == 1
+    if is_large and is_in_view and is_under and is_clear { note } else { "?" }
+  })
+}
+
+test "on a phone, each bridge's slack can be read, and the picture has no tiny notes" {
+  set_time_limit(2m)
+  tab = open_round(20)
+  expect tab.texts(css(".label .slack")) == ["1 slack", "1 slack"]
+  for (width, height) in [(360, 640), (740, 360)] {
+    tab.resize(width, height)
+    expect legible_slack(tab) == ["", "", "", "1 slack", "", "1 slack", ""]
+    expect tab.texts(css(".label .slack")).is_empty()
+  }
+}
+
 test "on a phone, every bridge's length can be read" {
   set_time_limit(2m)
   (width, height, number, lengths) =
@@ -32,7 +60,7 @@ test "on a phone, every bridge's length can be read" {
   expect legible_lengths(tab) == lengths
 }
 
-test "in any window, each length can be read, however much of the rope one bridge has" {
+test "in any window, each length and its slack can be read, however much of the rope one bridge has" {
   set_time_limit(2m)
   level = levels[each(1, 17, 20) - 1]
   journal = sagging(level, each(0, 1))
@@ -42,5 +70,9 @@ test "in any window, each length can be read, however much of the rope one bridg
   ] {
     tab.resize(width, height)
     expect legible_lengths(tab) == journal.round.sky.bridges.map(it => "{it.length}").join(" ")
+    for bridge, note in legible_slack(tab) {
+      slack = journal.round.sky.slack(bridge)
+      expect note == if slack == 0 { "" } else { "{slack} slack" }
+    }
   }
 }

@@ -121,8 +121,7 @@ fn Label.of(sky: Sky, bridge: Size, screen: Screen) -> Label {
   (half, top, bottom) = match (screen.is_compact(), sky.slack(bridge) > 0) {
     (false, false) => (23.0, -16.0, 10.0)
     (false, true) => (23.0, -16.0, 26.0)
-    (true, false) => (17.0, -20.0, 14.0)
-    (true, true) => (24.0, -20.0, 32.0)
+    (true, _) => (17.0, -20.0, 14.0)
   }
 
   Label {
