@@ -10,6 +10,12 @@ import ./round { Round }
 import ./sky { Sky }
 
 pub fn read(drawing: Str, bridge_list: Str) -> Round? {
+  (sky, places) = try read_sky(drawing, bridge_list)
+  Round.of(sky, places)
+}
+
+// The archipelago, and what stands on each island. It needn't have a Post Office.
+pub fn read_sky(drawing: Str, bridge_list: Str) -> (Sky, List<Place>)? {
   var places = List<Place>(), islands = List<Cell>(), anchors = List<Size>(), rocks = List<Cell>()
   for y, line in drawing.lines() {
     for x, square in line.words().list() {
@@ -29,7 +35,7 @@ pub fn read(drawing: Str, bridge_list: Str) -> Round? {
 
   var bridges = List<Bridge>()
   for word in bridge_list.words() { bridges.push(try read_bridge(word, places)) }
-  Round.of(try Sky.of(islands, anchors, rocks, bridges), places)
+  (try Sky.of(islands, anchors, rocks, bridges), places)
 }
 
 fn place_for(symbol: Str) -> Place? { Place.all.first_where(place => place.symbol == symbol) }
