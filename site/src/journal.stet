@@ -72,3 +72,14 @@ pub spec fn needs_at_least(start: Round, winches: Int) -> Bool {
     }
   }
 }
+
+// Whether some lawful moves finish the round in just this many more winches.
+pub spec fn can_be_finished_in(start: Round, winches: Int) -> Bool {
+  any moves: List<Move> {
+    any rounds: List<Round> {
+      is_play(start, moves, rounds)
+        and rounds[moves.size].is_over()
+        and rounds[moves.size].winches - start.winches == winches
+    }
+  }
+}

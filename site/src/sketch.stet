@@ -6,6 +6,7 @@ import url
 import ./chart
 import ./draft { Draft, Parts, side }
 import ./grid { Cell }
+import ./round { Round }
 
 const longest_title = 24
 
@@ -76,6 +77,9 @@ pub fn Sketch.draft(self) -> Draft? {
   (sky, places) = try chart.read_sky(@drawing(), @bridge_list())
   Draft.of(Parts.of(sky, places)) catch _ { return none }
 }
+
+// The round as it's played. It's none unless the chart has a Post Office.
+pub fn Sketch.start(self) -> Round? { chart.read(@drawing(), @bridge_list()) }
 
 fn is_grid(text: Str) -> Bool {
   rows = text.split('/').list()

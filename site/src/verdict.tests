@@ -1,0 +1,77 @@
+import random { Rng }
+import ./draft { Draft, random_edit }
+import ./grid { Cell }
+import ./levels { levels }
+import ./sketch { Sketch }
+import ./solver
+
+fn verdict_on(start: Round, patience: Size) -> Verdict {
+  var search = Search(start)
+  search.advance(patience)
+  Verdict.of(search)
+}
+
+test "the ticket's charts get their verdicts" {
+  (chart, bridges, sentence) = each(
+    ("p.c", "", "It can't be finished."),
+    ("p.c", "pc3", "It can't be finished."),
+    ("p.c", "pc2", "It needs no winch."),
+    ("p.c/.../..w", "pc2,cw3", "Par 2"),
+    ("p.c/.../..w", "pc2,cw4", "Par 4"),
+    ("p.c../...../....w", "pc2,cw5", "Par 4"),
+    ("p.c../...../....w", "pc2,wc5", "Par 6"),
+    (".tl.W/p..x./g...x", "pt3,lt2,lw3,gp1", "Par 4"),
+  )
+  start = Sketch { chart, bridges, title: "" }.start() else panic("it wasn't read")
+  expect verdict_on(start, 30_000).sentence() == sentence
+}
+
+test "a search that was cut short gives no par, and doesn't call the round impossible" {
+  expect verdict_on(levels[19].start(), 300) == :too_hard
+}
+
+test "moves only count if they're lawful and finish the round" {
+  start = levels[0].start()
+  expect winches_to_finish(start, [:winch(1, 0), :cross(1), :cross(1)]) == 1
+  expect winches_to_finish(start, [:winch(1, 0), :cross(1)]) is none
+  expect winches_to_finish(start, [:cross(1), :winch(1, 0), :cross(1), :cross(1)]) is none
+}
+
+// Most islands are tied to an earlier one, or few of these could be finished.
+pub fn random_draft(edit rng: Rng) -> Draft {
+  var draft = Draft().after(:add_island(:post_office, Cell { x: 2, y: 2 })) catch _ {
+    panic("refused")
+  }
+
+  for _ in 0..5 + rng.below(25) {
+    var next = draft.after(random_edit(draft, edit rng)) catch _ { continue }
+    count = draft.places.size
+    if next.places.size > count > 0 {
+      next = next.after(:tie(rng.below(count), count)) catch _ { continue }
+    }
+
+    draft = next
+  }
+
+  draft
+}
+
+// Verdict.of would panic if a par couldn't be played, and the proof says nothing about that.
+test "drafts that are made at random get the par that trying every sequence of winches gives" {
+  set_time_limit(2m)
+  var rng = random.new(each(0..8)), pars = 0
+  for _ in 0..150 {
+    start = Sketch.for_link(random_draft(edit rng), "").start() else continue
+    match verdict_on(start, 300) {
+      :par(par) => {
+        expect not solver.can_finish_in(start, min(par - 1, 2))
+        expect par > 3 or solver.can_finish_in(start, par)
+        pars += 1
+      }
+      :no_winch => expect solver.can_finish_in(start, 0)
+      else => expect not solver.can_finish_in(start, 2)
+    }
+  }
+
+  expect pars >= 10
+}
