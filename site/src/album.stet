@@ -97,8 +97,7 @@ view Daily() {
 
 fn local_date() -> time.Date { time.date(Clock.now() + 1m * Window.utc_offset_minutes()) }
 
-// Choosing the round that's under way goes back to it as it stands.
 fn pick(level: Level) {
-  if level.id != play.level.id or play.round.is_finished() { play.open_level(level) }
+  play.pick(level)
   @is_open = false
 }

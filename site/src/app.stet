@@ -3,6 +3,7 @@ import ./commands
 import ./finish { Finish }
 import ./help
 import ./hints { Patience, UsualPatience }
+import ./invitation
 import ./motion
 import ./panels
 import ./play
@@ -30,6 +31,7 @@ view Page() {
     <panels.Tally/>
     <Stage/>
     <footer class="paper airmail">
+      <invitation.Notice/>
       <panels.Status/>
       <panels.RopeBar/>
     </footer>

@@ -1,6 +1,7 @@
 // The card that ends a round.
 import widgets/dialog { Dialog }
 import ./album
+import ./invitation
 import ./play
 import ./saved
 import ./scores { medal_for }
@@ -25,6 +26,8 @@ pub view Finish() {
       if winches == par { "It can't be done in fewer." } else { "It can be done in {par}." }
       if best < winches { " Your best is {best}." }
     </p>
+    // A link may have led back here, and the card hides the page's own notice.
+    <invitation.Notice/>
     <div class="choices">
       <button on.click={play.restart()}>"Play it again"</button>
       <Onward autofocus/>
@@ -36,7 +39,7 @@ pub view Onward(...button) {
   next = play.level.next()
   <button
     class="primary"
-    on.click={if next is some(level) { play.open_level(level) } else { album.open() }}
+    on.click={if next is some(level) { play.pick(level) } else { album.open() }}
     ...
   >
     if next is none { "See your stamps" } else { "Next round" }

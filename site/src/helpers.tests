@@ -1,7 +1,7 @@
 // Steps and questions that the page tests share.
 import json
 import random { Rng }
-import test_tabs { BrowserTab, css, open_blank_tab, open_tab, role, wait }
+import test_tabs { BrowserTab, css, becomes_true, open_blank_tab, open_tab, role, wait }
 import ./bookmark { Bookmark }
 import ./journal { Journal, Move }
 import ./levels { Level, levels }
@@ -22,6 +22,37 @@ pub fn open_at(level: Str, moves: [Move]) -> BrowserTab {
   tab.store(:local, "winch-bookmark", json.encode(Bookmark { level, moves }))
   tab.visit("/")
   tab
+}
+
+pub const home_run = "/?chart=p.c/.../..w&bridges=pc2,cw3&title=Home%20Run"
+
+// Goes to a link, and waits for its par to be worked out.
+pub fn follow_link(tab: BrowserTab, link: Str) {
+  tab.visit(link)
+  expect becomes_true(60s, () => link_notice(tab) != "Working out the par…")
+}
+
+pub fn open_link(link: Str) -> BrowserTab {
+  tab = open_blank_tab()
+  follow_link(tab, link)
+  tab
+}
+
+pub fn link_notice(tab: BrowserTab) -> Text { tab.texts(css("footer .link-notice p")).join("") }
+
+pub fn heading(tab: BrowserTab) -> Text { tab.texts(css(".game > hgroup h2")).join("") }
+
+pub fn finish_home_run(tab: BrowserTab) {
+  walk_to(tab, "Cottage")
+  move_rope(tab, "B", "A")
+  walk_to(tab, "Windmill")
+  walk_to(tab, "Cottage")
+  move_rope(tab, "A", "B")
+  walk_to(tab, "Post Office")
+}
+
+pub fn all_that_is_saved(tab: BrowserTab) -> List<(Text, Text?)> {
+  tab.stored_keys(:local).map(key => (key, tab.stored(:local, key)))
 }
 
 // Gives a bridge as much rope as the Post Office can winch in, so that it hangs as low as it will.

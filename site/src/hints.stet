@@ -15,7 +15,12 @@ pub UsualPatience is Patience {
   fn positions(self) -> Size { 30_000 }
 }
 
-const positions_a_frame = 150
+pub const positions_a_frame = 150
+
+// A made round's par is worked out by this too, so it's too hard just where a hint would give up.
+pub fn should_go_on(search: Search) -> Bool {
+  search.outcome is none and search.explored < Patience.positions()
+}
 
 type Hint = thinking | found(Outcome) | gave_up
 
@@ -35,7 +40,7 @@ pub action ask() {
   turn = play.turn
   @latest = (turn, :thinking)
   var search = Search(play.round)
-  while search.outcome is none and search.explored < Patience.positions() {
+  while should_go_on(search) {
     _ = await Window.next_frame()
     if turn != play.turn { return }
     search.advance(positions_a_frame)

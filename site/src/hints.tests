@@ -31,7 +31,7 @@ fn obey(tab: BrowserTab, hint: Str) {
   }
 }
 
-fn follow_hints(tab: BrowserTab) {
+pub fn follow_hints(tab: BrowserTab) {
   for _ in 0..30 {
     if not tab.is_disabled("Hint") { obey(tab, ask_for_hint(tab)) }
   }
@@ -125,9 +125,9 @@ test "a hint that's still being worked out is dropped when the round changes" {
   expect status(tab) == levels[0].tip and tab.count(css(".pointer")) == 0
 }
 
-type LittlePatience {}
+pub data LittlePatience {}
 
-LittlePatience is Patience {
+pub LittlePatience is Patience {
   fn positions(self) -> Size { 300 }
 }
 

@@ -9,6 +9,9 @@ h1 {
 
 h2 { margin: 0; font: 700 1.4rem/1.2 var(--font-heading); white-space: nowrap; }
 
+/* A maker's title may be too wide for a phone, and needn't have a space in it. */
+h2.unnumbered { white-space: normal; overflow-wrap: anywhere; }
+
 .tally { display: flex; align-items: center; margin: 0; gap: 1.25rem; padding: 0.5rem 1.1rem; text-align: center; }
 .tally div { display: block; }
 dt { font-size: 0.68rem; font-weight: 700; letter-spacing: 0.08em; text-transform: uppercase; color: var(--faded); }
@@ -44,7 +47,8 @@ dd.over { color: var(--post-red); }
 .piece:hover { background: color-mix(in srgb, var(--hue) 12%, transparent); }
 .piece[aria-pressed="true"] { background: var(--glow); }
 
-.coil { display: flex; align-items: center; gap: 2px; }
+/* A made round's bridge can have dozens of lengths, so the gaps shrink with the piece. */
+.coil { display: flex; align-items: center; gap: min(2px, 1.5%); }
 
 /* One length of rope, which is pale if it's slack. */
 .piece i {

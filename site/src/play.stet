@@ -3,8 +3,10 @@ import extra/undo { History }
 import ./daily
 import ./forecast { Forecast }
 import ./grid { Heading }
+import ./invitation
 import ./journal { Journal, Move }
 import ./levels { Level, levels }
+import ./made { Made }
 import ./motion
 import ./saved
 import ./sound
@@ -109,11 +111,24 @@ fn replayed(chosen: Level, moves: [Move]) -> Journal {
 
 fn level_with(id: Str) -> Level? {
   if daily.date_in(id) is some(date) { return daily.level_for(date) }
+  if saved.made_with(id) is some(made) { return made.level() }
   levels.first_where(it => it.id == id)
 }
 
+// Choosing the round that's under way goes back to it as it stands. A link that's still being
+// worked out mustn't take the place of the player's choice.
+pub fn pick(chosen: Level) {
+  invitation.drop()
+  if chosen.id != @level.id or @round.is_finished() { open_level(chosen) }
+}
+
+pub fn open_made(made: Made) {
+  saved.shelve(made)
+  open_level(made.level() else panic("a round with a par couldn't be read"))
+}
+
 // A round that was left under way goes on from there, and one that was finished starts afresh.
-pub fn open_level(chosen: Level) {
+fn open_level(chosen: Level) {
   forget_if_finished()
   take_up(chosen)
   forget_if_finished()

@@ -5,16 +5,19 @@ import ./bookmark { Bookmark }
 import ./daily
 import ./journal { Move }
 import ./levels { Level }
+import ./made { Made, Shelf }
 import ./round { Round }
 import ./scores { Scores }
 
 live scores = storage.slot("winch-scores", Scores())
 live place = storage.slot("winch-bookmark", Bookmark {})
+live shelf = storage.slot("winch-shelf", Shelf())
 
 // A tab that the browser has put to sleep doesn't hear what the others save.
 task catch_up {
   loop {
     await Window.wait_for(["visibilitychange"])
+    @shelf.read_again()
     @place.read_again()
   }
 }
@@ -35,3 +38,7 @@ pub fn moves_in(level: Level) -> List<Move> { @place.value.moves_in(level.id) }
 pub fn days_under_way() -> List<Date> { daily.under_way(@place.value) }
 
 pub fn keep_place(level: Level, moves: [Move]) { @place.change(it => it.keep(level.id, moves)) }
+
+pub fn made_with(id: Str) -> Made? { @shelf.value.find(id) }
+
+pub fn shelve(made: Made) { @shelf.change(it => it.add(made)) }

@@ -1,0 +1,141 @@
+import test_tabs { becomes_true, css, open_blank_tab, open_tab, wait }
+import ./helpers {
+  all_that_is_saved, finish_home_run, follow_link, go_to_round, heading, home_run, lengths,
+  link_notice, move_rope, open_link, open_round, tally,
+}
+import ./hints { LittlePatience, Patience, follow_hints }
+import ./panels { legible_slack }
+
+with test_tabs
+
+const tea_and_cake =
+  "/?chart=.tl.W/p..x./g...x&bridges=pt3,lt2,lw3,gp1&title=%3Cb%3ETea%20%26%20Cake"
+
+const too_hard =
+  "/?chart=bp...../O....../.l...../......./x....cx/..t.ws.&bridges=pc8,pb1,bo1,ct4,tw2,ol2,ws1"
+
+test "a link starts its round, and a reload comes back to the round that was last played" {
+  tab = open_link(home_run)
+  expect heading(tab) == "Home Run" and tally(tab) == "0/2 0 2" and tab.address() == "/"
+  move_rope(tab, "B", "A")
+  tab.reload()
+  expect heading(tab) == "Home Run" and tally(tab) == "1/2 1 2"
+  tab.click("Undo")
+  finish_home_run(tab)
+  expect tab.texts(css(".finish h2")) == ["Gold stamp"]
+  tab.click(css(".finish button", text: "See your stamps"))
+  tab.click("Anchors Down")
+  tab.reload()
+  expect heading(tab) == "5. Anchors Down"
+}
+
+test "a link's round keeps its moves, and the hints finish it at par" {
+  tab = open_link(tea_and_cake)
+  expect heading(tab) == "<b>Tea & Cake" and tally(tab) == "0/3 0 4"
+  for _ in 0..2 { move_rope(tab, "A", "D") }
+  go_to_round(tab, 1)
+  follow_link(tab, tea_and_cake)
+  expect tally(tab).ends_with(" 2 4") and lengths(tab) == "1 2 3 3"
+  follow_hints(tab)
+  expect tally(tab) == "3/3 4 4"
+}
+
+test "on a phone, a link's three slack bridges can each be read" {
+  set_time_limit(2m)
+  tab = open_link(tea_and_cake)
+  for (width, height) in [(360, 640), (740, 360)] {
+    tab.resize(width, height)
+    expect legible_slack(tab) == ["1 slack", "1 slack", "1 slack", ""]
+  }
+}
+
+test "a link that can't be played says why, and changes nothing that's saved" {
+  tab = open_round(2)
+  move_rope(tab, "B", "A")
+  before = all_that_is_saved(tab)
+  damaged = "This link is damaged."
+  for (query, notice) in [
+    ("chart=pxc&bridges=pc2", damaged),
+    ("chart=p.c&bridges=pc1", damaged),
+    ("chart=pc&bridges=pc1,cp1", damaged),
+    ("chart=p......c&bridges=pc7", damaged),
+    ("chart=p.c/..&bridges=pc2", damaged),
+    ("chart=p.c&bridges=pw2", damaged),
+    ("chart=p.c&bridges=pc99999999999999999999", damaged),
+    ("chart=p.c%ff%&bridges=pc2", damaged),
+    ("chart=p.c|[^]\{}&bridges=pc2", damaged),
+    ("chart=p.c&bridges=pc3", "It can't be finished."),
+    ("chart=p.c&bridges=pc2", "It needs no winch."),
+    ("chart=w.c&bridges=wc2", "It needs a Post Office and a house."),
+    ("chart=p.g&bridges=pg2", "It needs a Post Office and a house."),
+    ("title=Tea&from=a-friend", ""),
+  ] {
+    follow_link(tab, "/?{query}")
+    expect link_notice(tab) == notice and all_that_is_saved(tab) == before
+    expect heading(tab) == "2. There and Back" and tally(tab) == "1/2 1 2"
+  }
+}
+
+test "a title may have marks that an address shouldn't" {
+  tab = open_link("/?chart=p.c/.../..w&bridges=pc2,cw3&title=100%|[é]?#top")
+  expect heading(tab) == "100%|[é]?"
+}
+
+test "a link's notice shows over a round that was left finished, until it's dismissed" {
+  tab = open_link(home_run)
+  finish_home_run(tab)
+  follow_link(tab, "/?chart=p.c")
+  expect tab.texts(css(".finish .link-notice p")) == ["This link is damaged."]
+  tab.click(css(".finish button", text: "Dismiss"))
+  expect tab.count(css(".link-notice")) == 0
+}
+
+test "a link is too hard where a hint would give up" {
+  set_time_limit(3m)
+  tab = open_tab(too_hard)
+  expect link_notice(tab) == "Working out the par…"
+  expect becomes_true(60s, () => link_notice(tab) == "It's too hard to work out.")
+  expect all_that_is_saved(tab).is_empty()
+}
+
+const last_collection = "/?chart=...w/x.b./.po./t.c./..L./..x.&bridges=po1,pt2,co1,ow4,lc1,bo2,tc2"
+
+test "it's the hint's own patience that says so" with Patience = LittlePatience {} {
+  expect link_notice(open_link(last_collection)) == "It's too hard to work out."
+}
+
+test "a round that's chosen while a link is being worked out stays open" {
+  set_time_limit(2m)
+  tab = open_tab(each(too_hard, last_collection))
+  (number, title) = each((3, "3. Round the Bend"), (1, "1. First Post"))
+  expect link_notice(tab) == "Working out the par…"
+  go_to_round(tab, number)
+  wait(10s)
+  expect heading(tab) == title and link_notice(tab) == ""
+  expect tab.stored(:local, "winch-shelf") is none
+}
+
+test "a round on the shelf that can't be read leaves the first round open" {
+  tab = open_blank_tab()
+  sketch = `{"chart":"pxc","bridges":"pc2","title":"Bad"}`
+  tab.store(:local, "winch-shelf", `{"rounds":[{"sketch":` + sketch + `,"par":1}]}`)
+  tab.store(:local, "winch-bookmark", `{"level":"made-pxc&pc2"}`)
+  tab.visit("/")
+  expect heading(tab) == "1. First Post"
+}
+
+test "the widest title and the most rope both fit a phone" {
+  set_time_limit(3m)
+  chart = "chart=p..c..g/......./......./m..s..w/......./......./...b..l&bridges=pc4,cg9,cs3,ms9,sw3,wl3,sb3"
+  tab = open_link("/?{chart}&title={"W".repeat(30)}")
+  expect heading(tab) == "W".repeat(24)
+  for (width, height) in [(320, 568), (360, 640), (740, 360), (900, 700)] {
+    tab.resize(width, height)
+    for part in ["html", ".game", "hgroup", ".coil", ".tools"] {
+      expect not tab.overflows_horizontally(css(part))
+    }
+
+    expect not tab.bounding_box(css("hgroup")).overlaps(tab.bounding_box(css(".tally")))
+    expect legible_slack(tab) == ["1 slack", "6 slack", "", "6 slack", "", "", ""]
+  }
+}

@@ -1,0 +1,47 @@
+// The rounds that players have made, and the shelf that they're kept on.
+import json { Json }
+import ./levels { Level }
+import ./sketch { Sketch }
+
+// The sketch is as a copied link has it. The par is kept, since working it out takes a search.
+pub data Made { sketch: Sketch, par: Int }
+Made is Json
+
+// Moves and results are saved by this, so it has the whole chart in it, and not the title.
+pub fn Made.id(self) -> Text { "made-{@sketch.chart}&{@sketch.bridges}" }
+
+// Returns none if what was saved isn't a round.
+pub fn Made.level(self) -> Level? {
+  draft = try @sketch.draft()
+  if not draft.places.has(:post_office) { return none }
+  Level {
+    id: @id(),
+    title: @sketch.title,
+    shift: :noon,
+    par: @par,
+    stamp: try draft.places.first_where(place => place.gets_mail),
+    tip: "This round was made by hand. Deliver every letter, and come home.",
+    drawing: @sketch.drawing(),
+    bridges: @sketch.bridge_list(),
+  }
+}
+
+// The rounds are in the order that they were added.
+pub type Shelf { pub readonly rounds: List<Made> = [] }
+pub Shelf is Json
+
+pub fn Shelf.new() -> Shelf { Shelf {} }
+
+pub fn Shelf.find(self, id: Str) -> Made? { @rounds.first_where(it => it.id() == id) }
+
+// A round that's there already keeps its place, and takes the new title.
+pub fn Shelf.add(edit self, made: Made) {
+  claim @find(made.id()) == made
+  claim every other: Text { other == made.id() or @find(other) == (old self).find(other) }
+  claim @rounds.size == old @rounds.size + (if (old self).find(made.id()) is none { 1 } else { 0 })
+
+  match @rounds.find_where(it => it.id() == made.id()) {
+    some(place) => @rounds[place] = made
+    none => @rounds.push(made)
+  }
+}
