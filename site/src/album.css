@@ -17,9 +17,21 @@ small { display: block; color: var(--faded); font-size: 0.72rem; font-weight: 40
 .other-days { display: flex; flex-wrap: wrap; justify-content: center; gap: 0.4rem; margin-top: 0.3rem; }
 .other-days button { font-size: 0.8rem; }
 
+.made { grid-template-columns: repeat(auto-fill, minmax(7rem, 1fr)); outline: none; }
+.made h3, .made p { grid-column: 1 / -1; margin: 0.3rem 0.3rem 0; }
+.made p { color: var(--faded); }
+.made .caption { overflow-wrap: anywhere; }
+
+.keepsake { display: grid; padding: 3px; }
+.keepsake .ghost { justify-self: center; color: var(--faded); font-size: 0.72rem; }
+
+/* On a long shelf, the browser needn't lay out or paint the stamps that are scrolled away. */
+.keepsake:nth-child(n + 12) { content-visibility: auto; contain-intrinsic-height: auto 10rem; }
+
 @media (max-width: 640px) {
   .album { padding-inline: 0.6rem; }
   .shelf { grid-template-columns: repeat(5, minmax(0, 1fr)); }
+  .made { grid-template-columns: repeat(4, minmax(0, 1fr)); }
   h3 { grid-column: 1 / -1; margin: 0.3rem 0.3rem 0; }
   .slot { font-size: 0.7rem; }
   .caption, small { font-size: 0.62rem; }

@@ -35,6 +35,7 @@ pub view Album() {
       </div>
     }
     <Daily/>
+    <MadeByHand/>
   </Dialog>
 }
 
@@ -57,6 +58,33 @@ view Slot(level: Level) {
     <Stamp level={level} medal={medal_at(level)}/>
     <span class="caption">{level.title} <small>{result}</small></span>
   </button>
+}
+
+view MadeByHand() {
+  <div class="shelf made" role="group" aria-label="Made by hand" tabindex="-1">
+    <h3>"Made by hand"</h3>
+    if saved.made_levels.is_empty() { <p>"Rounds that you make, or are sent, are kept here."</p> }
+    for level in saved.made_levels {
+      <div class="keepsake">
+        <Slot level={level}/>
+        <button class="small ghost" aria-label="Remove {level.title}" on.click={ask_to_remove(level)}>
+          "Remove"
+        </button>
+      </div>
+    }
+  </div>
+}
+
+action ask_to_remove(level: Level) {
+  skip if running
+
+  is_sure = await dialog.confirm(
+    "Remove “{level.title}”?",
+    detail: "Its moves and its result will go too.",
+    accept: "Remove",
+    is_destructive: true,
+  )
+  if is_sure { play.remove_made(level.id) }
 }
 
 view Daily() {

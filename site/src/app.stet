@@ -1,4 +1,6 @@
+import widgets/dialog
 import ./album
+import ./bookmark
 import ./commands
 import ./finish { Finish }
 import ./help
@@ -16,6 +18,11 @@ import ./weather { Weather }
 // A result is only saved for the round that's being played.
 claim never uses saved.record_finish except [play.award_any_stamp]
 claim never uses scores.Scores.record except [saved.record_finish]
+
+// Nothing is removed unless the player has been asked, and has said yes.
+claim before saved.remove_made(_) { dialog.confirm returned true }
+claim never uses scores.Scores.forget except [saved.remove_made]
+claim never uses bookmark.Bookmark.forget except [saved.remove_made]
 
 with Patience = UsualPatience {}
 
@@ -38,5 +45,6 @@ view Page() {
     if play.round.is_finished() and motion.is_still { <Finish/> }
     if album.is_open { <album.Album/> }
     if help.is_open { <help.Help/> }
+    <dialog.ConfirmDialog/>
   </main>
 }

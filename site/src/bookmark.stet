@@ -36,3 +36,13 @@ pub fn Bookmark.keep(edit self, level: Str, moves: [Move]) {
   @level = level
   @moves = moves
 }
+
+pub fn Bookmark.forget(edit self, level: Str) {
+  claim @moves_in(level).is_empty() and @level == old @level
+  claim every other: Text {
+    other == level or @moves_in(other) == (old self).moves_in(other)
+  }
+
+  @set_aside.retain((other, _) => other != level)
+  if level == @level { @moves = [] }
+}

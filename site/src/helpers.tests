@@ -34,6 +34,7 @@ pub fn follow_link(tab: BrowserTab, link: Str) {
 
 pub fn open_link(link: Str) -> BrowserTab {
   tab = open_blank_tab()
+  tab.set_frame_rate(5)
   follow_link(tab, link)
   tab
 }
@@ -50,6 +51,9 @@ pub fn finish_home_run(tab: BrowserTab) {
   move_rope(tab, "A", "B")
   walk_to(tab, "Post Office")
 }
+
+// What's on the shelf "Made by hand", in an album that's open.
+pub fn shelf(tab: BrowserTab) -> List<Text> { tab.texts(css(".made .caption")) }
 
 pub fn all_that_is_saved(tab: BrowserTab) -> List<(Text, Text?)> {
   tab.stored_keys(:local).map(key => (key, tab.stored(:local, key)))

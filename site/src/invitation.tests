@@ -1,7 +1,7 @@
 import test_tabs { becomes_true, css, open_blank_tab, open_tab, wait }
 import ./helpers {
   all_that_is_saved, finish_home_run, follow_link, go_to_round, heading, home_run, lengths,
-  link_notice, move_rope, open_link, open_round, tally,
+  link_notice, move_rope, open_link, open_round, shelf, tally,
 }
 import ./hints { LittlePatience, Patience, follow_hints }
 import ./panels { legible_slack }
@@ -121,7 +121,8 @@ test "a round on the shelf that can't be read leaves the first round open" {
   tab.store(:local, "winch-shelf", `{"rounds":[{"sketch":` + sketch + `,"par":1}]}`)
   tab.store(:local, "winch-bookmark", `{"level":"made-pxc&pc2"}`)
   tab.visit("/")
-  expect heading(tab) == "1. First Post"
+  tab.click("Rounds")
+  expect heading(tab) == "1. First Post" and shelf(tab).is_empty()
 }
 
 test "the widest title and the most rope both fit a phone" {

@@ -8,7 +8,11 @@ pub data Made { sketch: Sketch, par: Int }
 Made is Json
 
 // Moves and results are saved by this, so it has the whole chart in it, and not the title.
-pub fn Made.id(self) -> Text { "made-{@sketch.chart}&{@sketch.bridges}" }
+pub fn Made.id(self) -> Text { "{id_prefix}{@sketch.chart}&{@sketch.bridges}" }
+
+const id_prefix = "made-"
+
+pub fn is_made(level: Level) -> Bool { level.id.starts_with(id_prefix) }
 
 // Returns none if what was saved isn't a round.
 pub fn Made.level(self) -> Level? {
@@ -44,4 +48,11 @@ pub fn Shelf.add(edit self, made: Made) {
     some(place) => @rounds[place] = made
     none => @rounds.push(made)
   }
+}
+
+pub fn Shelf.remove(edit self, id: Str) {
+  claim @find(id) is none
+  claim every other: Text { other == id or @find(other) == (old self).find(other) }
+
+  @rounds.retain(it => it.id() != id)
 }

@@ -88,6 +88,16 @@ task follow_other_tabs {
   if @saved_moves != @journal.moves { take_up(@level) }
 }
 
+live shelved = saved.made_with(@level.id)
+
+// Another tab may give this round a new title, or remove it. Playing on would then save it again.
+task follow_shelf {
+  restart on @shelved
+
+  if not made.is_made(@level) { return }
+  if @shelved?.level() is some(latest) { @level = latest } else { take_up(levels[0]) }
+}
+
 // Moves that the rules don't allow, as when a level has been redrawn, are left out from there on.
 fn take_up(chosen: Level) {
   @level = chosen
@@ -111,7 +121,7 @@ fn replayed(chosen: Level, moves: [Move]) -> Journal {
 
 fn level_with(id: Str) -> Level? {
   if daily.date_in(id) is some(date) { return daily.level_for(date) }
-  if saved.made_with(id) is some(made) { return made.level() }
+  if saved.made_with(id) is some(found) { return found.level() }
   levels.first_where(it => it.id == id)
 }
 
@@ -122,9 +132,14 @@ pub fn pick(chosen: Level) {
   if chosen.id != @level.id or @round.is_finished() { open_level(chosen) }
 }
 
-pub fn open_made(made: Made) {
-  saved.shelve(made)
-  open_level(made.level() else panic("a round with a par couldn't be read"))
+pub fn open_made(chosen: Made) {
+  saved.shelve(chosen)
+  open_level(chosen.level() else panic("a round with a par couldn't be read"))
+}
+
+pub fn remove_made(id: Str) {
+  if id == @level.id { open_level(levels[0]) }
+  saved.remove_made(id)
 }
 
 // A round that was left under way goes on from there, and one that was finished starts afresh.

@@ -42,3 +42,13 @@ pub fn keep_place(level: Level, moves: [Move]) { @place.change(it => it.keep(lev
 pub fn made_with(id: Str) -> Made? { @shelf.value.find(id) }
 
 pub fn shelve(made: Made) { @shelf.change(it => it.add(made)) }
+
+// The latest to be added is first.
+pub live made_levels = @shelf.value.rounds.filter_map(it => it.level()).reversed()
+
+// The shelf goes first, so that another tab leaves the round before its moves and result are gone.
+pub fn remove_made(id: Str) {
+  @shelf.change(it => it.remove(id))
+  @place.change(it => it.forget(id))
+  @scores.change(it => it.forget(id))
+}

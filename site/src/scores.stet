@@ -22,6 +22,13 @@ pub fn Scores.record(edit self, level: Level, round: Round) {
   @best[level.id] = min(round.winches, @best.get(level.id) else round.winches)
 }
 
+pub fn Scores.forget(edit self, level: Str) {
+  claim @best.get(level) is none
+  claim every other: Text { other == level or @best.get(other) == (old @best).get(other) }
+
+  @best.retain((other, _) => other != level)
+}
+
 pub table Medal | title: Str | stars: Size {
   gold          | "Gold"     | 3
   silver        | "Silver"   | 2

@@ -1,0 +1,159 @@
+import random
+import test_tabs { BrowserTab, css, open_blank_tab, open_tab, role, wait }
+import ./helpers {
+  all_that_is_saved, finish_home_run, follow_link, go_to_round, heading, home_run, lengths,
+  move_rope, open_link, play_move, random_move, shelf, tally, way_to_finish,
+}
+import ./journal { Journal }
+
+with test_tabs
+
+const slacker = "/?chart=p.c/.../..w&bridges=pc2,cw4"
+
+// The page may have the card of a finished round on it.
+fn open_album(tab: BrowserTab) {
+  tab.press("escape")
+  tab.click("Rounds")
+}
+
+fn remove(tab: BrowserTab, title: Str) {
+  tab.click("Remove {title}")
+  tab.click(css(".confirm button", text: "Remove"))
+}
+
+test "a made round's result is on its own shelf, and isn't one of the twenty" {
+  tab = open_link(home_run)
+  finish_home_run(tab)
+  open_album(tab)
+  expect shelf(tab) == ["Home Run Best 2, par 2"] and tab.count(css(".made .medal-gold")) == 1
+  expect tab.texts(css(".album hgroup p")) == ["0 of 20 stamps, 0 gold"]
+  expect tab.attribute("There and Back", "aria-description") == "Par 2"
+}
+
+test "the same chart is the same round, and one that's removed takes only its own moves along" {
+  tab = open_link(home_run)
+  finish_home_run(tab)
+  follow_link(tab, "/?chart=...../.p.c./...../...w.&bridges=pc2,cw3&title=Again&par=1")
+  open_album(tab)
+  expect tally(tab) == "0/2 0 2" and shelf(tab) == ["Again Best 2, par 2"]
+
+  follow_link(tab, slacker)
+  expect heading(tab) == "Home-made Round" and tally(tab) == "0/2 0 4"
+  move_rope(tab, "B", "A")
+  open_album(tab)
+  expect shelf(tab) == ["Home-made Round Par 4", "Again Best 2, par 2"]
+  remove(tab, "Home-made Round")
+  expect heading(tab) == "1. First Post" and shelf(tab) == ["Again Best 2, par 2"]
+  tab.reload()
+  expect heading(tab) == "1. First Post"
+  follow_link(tab, slacker)
+  expect tally(tab) == "0/2 0 4"
+}
+
+test "a round stays unless the question is answered with Remove" {
+  tab = open_link(home_run)
+  before = all_that_is_saved(tab)
+  open_album(tab)
+  tab.click("Remove Home Run")
+  if each(true, false) { tab.click("Cancel") } else { tab.press("escape") }
+  expect shelf(tab) == ["Home Run Par 2"] and all_that_is_saved(tab) == before
+}
+
+test "a finished round that's removed leaves nothing of itself, in any tab" {
+  tab = open_link(home_run)
+  other = open_tab("/")
+  finish_home_run(tab)
+  open_album(tab)
+  remove(tab, "Home Run")
+  expect heading(tab) == "1. First Post" and heading(other) == "1. First Post"
+  expect not all_that_is_saved(tab).any(((_, text)) => (text else "").contains("p.c"))
+}
+
+test "a tab that slept while its round was removed leaves it when it's shown" {
+  tab = open_link(home_run)
+  tab.hide()
+  tab.store(:local, "winch-shelf", `{"rounds":[]}`, is_heard: false)
+  tab.show()
+  expect heading(tab) == "1. First Post"
+}
+
+test "a hundred rounds are listed without a search, and the oldest can be opened on a phone" {
+  set_time_limit(2m)
+  var full = Shelf()
+  for i in 0..100 {
+    rocks = List.filled_by(7, bit => if (i >> bit) % 2 == 1 { "x" } else { "." }).join("")
+    sketch = Sketch {
+      chart: "p.c..../......./..w..../{rocks}",
+      bridges: "pc2,cw3",
+      title: "No. {i}",
+    }
+
+    full.add(Made { sketch, par: 100 + i })
+  }
+
+  tab = open_blank_tab()
+  tab.store(:local, "winch-shelf", json.encode(full))
+  tab.visit("/")
+  tab.resize(360, 640)
+  tab.click("Rounds")
+  expect tab.count(css(".made .slot")) == 100 and not tab.overflows_horizontally(css(".album"))
+
+  // No search would give these pars.
+  expect tab.attribute("No. 99", "aria-description") == "Par 199"
+  tab.click("No. 0")
+  expect heading(tab) == "No. 0" and tally(tab) == "0/2 0 100"
+}
+
+// Rounds that differ in one thing each, with their pars. Round 2 has the first one's chart.
+const cousins = [
+  ("p.c/.../..w", "pc2,cw3", 2), ("p.c/.../..w", "cw3,pc2", 2), ("p.c/.../..w", "pc2,wc3", 2),
+  ("p.c/.../..W", "pc2,cw3", 2), ("p.c/.../x.w", "pc2,cw3", 2), ("p.c/.../..w", "pc2,cw4", 4),
+]
+
+data Kept { cousin: Size, title: Text, journal: Journal, best: Int? = none }
+
+fn Kept.caption(self) -> Text {
+  par = cousins[@cousin].2
+  if @best is some(best) { "{@title} Best {best}, par {par}" } else { "{@title} Par {par}" }
+}
+
+test "whatever is opened, played or removed in two tabs, each round has just its own moves and result" {
+  set_time_limit(3m)
+  tabs = [open_tab("/"), open_tab("/")]
+  for tab in tabs { tab.set_frame_rate(2) }
+  var rng = random.new(each(0..3)), model = List<Kept>()
+  for turn in 0..25 {
+    (tab, cousin) = (tabs[rng.below(2)], rng.below(cousins.size))
+    (chart, bridges, par) = cousins[cousin]
+    start = Sketch { chart, bridges, title: "" }.start() else panic("it wasn't read")
+    follow_link(tab, "/?chart={chart}&bridges={bridges}&title=Turn+{turn}")
+    if not model.any(it => it.cousin == cousin) {
+      model.insert(0, Kept { cousin, title: "", journal: Journal(start) })
+    }
+
+    edit kept = model[model.find_where(it => it.cousin == cousin) else panic("it was just added")]
+    kept.title = "Turn {turn}"
+    round = copy kept.journal.round
+    expect tally(tab) == "{2 - round.waiting.size}/2 {round.winches} {par}"
+    expect lengths(tab) == round.sky.bridges.map(it => "{it.length}").join(" ")
+
+    for _ in 0..rng.below(5) {
+      play_move(tab, edit kept.journal, random_move(kept.journal, edit rng) else break)
+    }
+
+    if rng.below(2) == 0 {
+      for move in way_to_finish(kept.journal.round) { play_move(tab, edit kept.journal, move) }
+    }
+
+    if kept.journal.round.is_finished() {
+      kept.best = min(kept.journal.round.winches, kept.best else Int.max_value())
+      kept.journal = Journal(start)
+    }
+
+    wait(30s)
+    open_album(tab)
+    if rng.below(4) == 0 { remove(tab, model.remove(rng.below(model.size)).title) }
+    expect shelf(tab) == model.map(it => it.caption())
+    expect tab.attribute("There and Back", "aria-description") == "Par 2"
+  }
+}
