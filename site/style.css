@@ -105,6 +105,9 @@
 
 .paper { z-index: 1; border-radius: 12px; background: var(--paper); box-shadow: 0 4px 16px #1b154026; }
 
+/* At the bottom, it would cover a phone's buttons. */
+.toasts { --toasts-inset: 4.6rem 0.7rem auto auto; }
+
 dialog::backdrop { background: #1b154047; }
 
 /* The striped edge of an airmail envelope. */

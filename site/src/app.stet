@@ -11,6 +11,7 @@ import ./panels
 import ./play
 import ./saved
 import ./scores
+import ./sharing { BrowserCopier, Copier }
 import ./sound
 import ./stage { Stage }
 import ./weather { Weather }
@@ -25,6 +26,7 @@ claim never uses scores.Scores.forget except [saved.remove_made]
 claim never uses bookmark.Bookmark.forget except [saved.remove_made]
 
 with Patience = UsualPatience {}
+with Copier = BrowserCopier {}
 
 view Page() {
   <main
@@ -45,6 +47,7 @@ view Page() {
     if play.round.is_finished() and motion.is_still { <Finish/> }
     if album.is_open { <album.Album/> }
     if help.is_open { <help.Help/> }
+    <sharing.Outcome/>
     <dialog.ConfirmDialog/>
   </main>
 }

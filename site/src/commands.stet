@@ -6,6 +6,7 @@ import ./grid { Heading }
 import ./help
 import ./hints
 import ./play
+import ./sharing
 import ./sound
 import ./words
 
@@ -17,6 +18,7 @@ type Order =
   | hint
   | sound
   | album
+  | copy_link
   | help
   | step(Heading)
   | choose(Size)
@@ -69,6 +71,7 @@ fn run(order: Order) {
     :help => help.open()
     :sound => sound.toggle()
     :album => album.open()
+    :copy_link => sharing.copy_link(play.shelved?.sketch else return)
     :step(heading) => play.step(heading)
     :choose(bridge) => play.choose(bridge)
   }
@@ -85,6 +88,9 @@ pub view Toolbar() {
       <Icon name={icons.lightbulb}/>
     </Tool>
     <Tool order={:album} label="Rounds"><Icon name={icons.stamp}/></Tool>
+    if play.shelved is not none {
+      <Tool order={:copy_link} label="Copy link"><Icon name={icons.link}/></Tool>
+    }
     <Tool order={:sound} label="Sound" aria-pressed={sound.is_on}>
       <Icon name={if sound.is_on { icons.volume_2 } else { icons.volume_x }}/>
     </Tool>

@@ -2,6 +2,7 @@
 import json
 import random { Rng }
 import test_tabs { BrowserTab, css, becomes_true, open_blank_tab, open_tab, role, wait }
+import url
 import ./bookmark { Bookmark }
 import ./journal { Journal, Move }
 import ./levels { Level, levels }
@@ -37,6 +38,14 @@ pub fn open_link(link: Str) -> BrowserTab {
   tab.set_frame_rate(5)
   follow_link(tab, link)
   tab
+}
+
+// The link that "Copy link" gives, from its path on.
+pub fn copied_link(tab: BrowserTab) -> Text {
+  tab.click("Copy link")
+  link = url.parse(tab.copied() else "") else panic("it isn't an address")
+  expect link.normalized_host() is not none
+  "{link.path}?{link.query else ""}"
 }
 
 pub fn link_notice(tab: BrowserTab) -> Text { tab.texts(css("footer .link-notice p")).join("") }

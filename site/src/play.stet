@@ -88,7 +88,8 @@ task follow_other_tabs {
   if @saved_moves != @journal.moves { take_up(@level) }
 }
 
-live shelved = saved.made_with(@level.id)
+// The round as it is on the shelf, if it was made by hand.
+pub live shelved = saved.made_with(@level.id)
 
 // Another tab may give this round a new title, or remove it. Playing on would then save it again.
 task follow_shelf {
