@@ -1,5 +1,6 @@
 .album { width: min(46rem, 100% - 1rem); max-width: none; gap: 0.3rem; }
-header { display: flex; align-items: center; justify-content: space-between; }
+header { display: flex; align-items: center; gap: 0.4rem; }
+hgroup { flex: 1; }
 h2 { font: 700 1.5rem/1.2 var(--font-heading); }
 hgroup p { margin: 0; color: var(--faded); }
 
@@ -30,6 +31,8 @@ small { display: block; color: var(--faded); font-size: 0.72rem; font-weight: 40
 
 @media (max-width: 640px) {
   .album { padding-inline: 0.6rem; }
+  h2 { font-size: 1.1rem; }
+  header button { padding-inline: 0.5rem; }
   .shelf { grid-template-columns: repeat(5, minmax(0, 1fr)); }
   .made { grid-template-columns: repeat(4, minmax(0, 1fr)); }
   h3 { grid-column: 1 / -1; margin: 0.3rem 0.3rem 0; }

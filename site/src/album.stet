@@ -7,6 +7,7 @@ import ./play
 import ./saved
 import ./scores { Medal, medal_for }
 import ./stamp { Stamp }
+import ./workshop
 
 pub var is_open = false
 
@@ -24,6 +25,7 @@ pub view Album() {
         <h2>"Your stamp album"</h2>
         <p>"{earned} of {levels.size} stamps, {gold} gold"</p>
       </hgroup>
+      <button on.click={make_a_round()}>"Make a round"</button>
       <button on.click={@is_open = false}>"Close"</button>
     </header>
     for shift in Shift.all {
@@ -127,5 +129,10 @@ fn local_date() -> time.Date { time.date(Clock.now() + 1m * Window.utc_offset_mi
 
 fn pick(level: Level) {
   play.pick(level)
+  @is_open = false
+}
+
+fn make_a_round() {
+  workshop.open()
   @is_open = false
 }

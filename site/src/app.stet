@@ -6,6 +6,7 @@ import ./finish { Finish }
 import ./help
 import ./hints { Patience, UsualPatience }
 import ./invitation
+import ./made
 import ./motion
 import ./panels
 import ./play
@@ -15,6 +16,7 @@ import ./sharing { BrowserCopier, Copier }
 import ./sound
 import ./stage { Stage }
 import ./weather { Weather }
+import ./workshop { Workshop }
 
 // A result is only saved for the round that's being played.
 claim never uses saved.record_finish except [play.award_any_stamp]
@@ -29,25 +31,31 @@ with Patience = UsualPatience {}
 with Copier = BrowserCopier {}
 
 view Page() {
+  shift = if workshop.is_open { made.shift } else { play.level.shift }
+
   <main
-    class="game light shift-{play.level.shift.name}"
+    class="game light shift-{shift.name}"
     on.pointerup={sound.wake()}
-    on.keydown={commands.press(event)}
+    on.keydown={if not workshop.is_open { commands.press(event) }}
   >
     <Weather/>
-    <panels.Heading/>
-    <commands.Toolbar/>
-    <panels.Tally/>
-    <Stage/>
-    <footer class="paper airmail">
-      <invitation.Notice/>
-      <panels.Status/>
-      <panels.RopeBar/>
-    </footer>
-    if play.round.is_finished() and motion.is_still { <Finish/> }
-    if album.is_open { <album.Album/> }
-    if help.is_open { <help.Help/> }
+    if workshop.is_open { <Workshop/> } else { <Game/> }
     <sharing.Outcome/>
     <dialog.ConfirmDialog/>
   </main>
+}
+
+view Game() {
+  <panels.Heading/>
+  <commands.Toolbar/>
+  <panels.Tally/>
+  <Stage/>
+  <footer class="paper airmail">
+    <invitation.Notice/>
+    <panels.Status/>
+    <panels.RopeBar/>
+  </footer>
+  if play.round.is_finished() and motion.is_still { <Finish/> }
+  if album.is_open { <album.Album/> }
+  if help.is_open { <help.Help/> }
 }

@@ -64,6 +64,20 @@ pub fn finish_home_run(tab: BrowserTab) {
 // What's on the shelf "Made by hand", in an album that's open.
 pub fn shelf(tab: BrowserTab) -> List<Text> { tab.texts(css(".made .caption")) }
 
+pub fn open_workshop(tab: BrowserTab) {
+  tab.click("Rounds")
+  tab.click("Make a round")
+}
+
+// What the workshop says of its draft right now.
+pub fn saying(tab: BrowserTab) -> Text { tab.texts(css(".verdict p")).join("") }
+
+// The same, once it has been worked out.
+pub fn verdict_in(tab: BrowserTab) -> Text {
+  expect becomes_true(60s, () => saying(tab) != "Working out the par…")
+  saying(tab)
+}
+
 pub fn all_that_is_saved(tab: BrowserTab) -> List<(Text, Text?)> {
   tab.stored_keys(:local).map(key => (key, tab.stored(:local, key)))
 }

@@ -1,7 +1,10 @@
 // The rounds that players have made, and the shelf that they're kept on.
 import json { Json }
-import ./levels { Level }
+import ./levels { Level, Shift }
 import ./sketch { Sketch }
+
+pub const shift = Shift.noon
+const id_prefix = "made-"
 
 // The sketch is as a copied link has it. The par is kept, since working it out takes a search.
 pub data Made { sketch: Sketch, par: Int }
@@ -9,8 +12,6 @@ Made is Json
 
 // Moves and results are saved by this, so it has the whole chart in it, and not the title.
 pub fn Made.id(self) -> Text { "{id_prefix}{@sketch.chart}&{@sketch.bridges}" }
-
-const id_prefix = "made-"
 
 pub fn is_made(level: Level) -> Bool { level.id.starts_with(id_prefix) }
 
@@ -21,7 +22,7 @@ pub fn Made.level(self) -> Level? {
   Level {
     id: @id(),
     title: @sketch.title,
-    shift: :noon,
+    shift,
     par: @par,
     stamp: try draft.places.first_where(place => place.gets_mail),
     tip: "This round was made by hand. Deliver every letter, and come home.",

@@ -1,10 +1,12 @@
 // The sky is seen from above one corner, so each square is drawn as a diamond.
 import ./grid { Cell }
 
-// How far apart neighboring squares are drawn. A tall window looks down more steeply.
+// How far apart neighboring squares are drawn. A tall window looks down more steeply. The
+// workshop draws them closer, to get its whole grid on a phone.
 pub table Lens | across: F64 | down: F64 {
   wide         | 116.0       | 66.0
   tall         | 84.0        | 104.0
+  bench | 76.0 | 70.0
 }
 
 // The size of the window, in pixels.

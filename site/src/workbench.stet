@@ -1,0 +1,63 @@
+// The picture of the draft, on its grid.
+import ./buildings { Building }
+import ./deck { Deck }
+import ./draft { side }
+import ./drafting
+import ./figures
+import ./grid { Cell }
+import ./perspective { Lens, Spot, path_through }
+import ./ropework { Ropework }
+import ./words
+
+const lens = Lens.bench
+
+pub view Workbench() {
+  (sky, places) = (drafting.current.sky, drafting.current.places)
+  shapes = sky.bridges.map(bridge => Ropework.of(bridge, sky.islands, lens))
+
+  <svg class="workbench" viewBox="-540 -78 1080 996" role="group" aria-label="The grid">
+    for i in 0..side * side { <Square cell={Cell { x: i % side, y: i / side }}/> }
+    <g class="drawing" aria-hidden="true">
+      for i in 0..side {
+        for spot in [Spot { x: F64(i), y: -0.8 }, Spot { x: -0.8, y: F64(i) }] key spot.x < spot.y {
+          <text class="ruler" y="10" transform={lens.point(spot).translation()}>"{i + 1}"</text>
+        }
+      }
+      for i, rock in sky.rocks key i { <At cell={rock}><figures.Rock/></At> }
+      for i, cell in sky.islands key i {
+        <At cell={cell}><figures.Ground is_anchored={sky.anchors.has(i)}/></At>
+      }
+      for i, shape in shapes key i {
+        <g class="rope-{i}"><Deck shape={shape} is_walkable={sky.is_walkable(i)}/></g>
+      }
+      for i, cell in sky.islands key i {
+        <At cell={cell}>
+          if sky.anchors.has(i) { <figures.Anchor/> }
+          <Building place={places[i]}/>
+        </At>
+      }
+      for i, cell in sky.islands key i {
+        <At cell={cell}><text class="name" y="44">{places[i].title}</text></At>
+      }
+      for i, shape in shapes key i {
+        <g class="rope-{i}" transform={shape.label_point(shape.perches()[0]).translation()}>
+          <circle class="tag" r="0.75em"/>
+          <text class="initial" y="0.35em">{words.letter_of(i)}</text>
+        </g>
+      }
+    </g>
+  </svg>
+}
+
+view At(cell: Cell, children: view()) {
+  <g transform={lens.middle_of(cell).translation()}>children()</g>
+}
+
+view Square(cell: Cell) {
+  <path class="square" d={outline_of(cell)}/>
+}
+
+fn outline_of(cell: Cell) -> Text {
+  corners = [(-0.5, -0.5), (0.5, -0.5), (0.5, 0.5), (-0.5, 0.5)]
+  path_through(corners.map(((x, y)) => lens.point(Spot { x: F64(cell.x) + x, y: F64(cell.y) + y }))) + "Z"
+}

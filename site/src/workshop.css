@@ -1,0 +1,36 @@
+.workshop {
+  display: grid;
+  grid-area: 1 / 1 / -1 / -1;
+  grid-template:
+    "heading bench" auto
+    "controls bench" 1fr
+    "chores bench" auto
+    / 22rem minmax(0, 1fr);
+  gap: 0.3rem;
+  min-height: 0;
+  overflow-y: auto;
+}
+
+header { display: grid; grid-area: heading; grid-template-columns: auto minmax(0, 1fr); align-items: center; gap: 0.25rem 0.6rem; padding: 0.35rem 0.7rem; }
+h1 { font: 700 1.05rem/1.2 var(--font-heading); }
+input { height: 2rem; min-height: 0; font-size: 1rem; }
+
+.verdict { display: flex; grid-column: 1 / -1; align-items: center; gap: 0.4rem; min-height: 2rem; }
+.verdict p { flex: 1; margin: 0; color: var(--ink); font-weight: 600; }
+.verdict button { height: 2rem; min-height: 0; }
+
+.bench { position: relative; grid-area: bench; }
+
+.chores { display: flex; grid-area: chores; padding: 0.1rem; }
+.chores button { flex: 1 1 auto; gap: 0.25rem; height: 2.25rem; min-height: 0; padding: 0 0.1rem; color: var(--ink); font-size: 0.75rem; white-space: nowrap; }
+
+@media (orientation: portrait) {
+  .workshop {
+    grid-template:
+      "heading" auto
+      "bench" minmax(14rem, 1fr)
+      "controls" auto
+      "chores" auto
+      / minmax(0, 1fr);
+  }
+}
