@@ -2,6 +2,7 @@
 import storage
 import extra/undo { History }
 import ./draft { Draft }
+import ./handiwork
 import ./judging
 import ./sketch { Sketch }
 import ./verdict { Verdict }
@@ -22,7 +23,13 @@ var is_typing = false
 // Undo would wipe out the other tab's work.
 fn start_afresh() {
   @history.clear()
+  end_step()
+}
+
+// What the maker had chosen may be gone by now.
+fn end_step() {
   @is_typing = false
+  handiwork.begin(:choosing)
 }
 
 // A tab that the browser has put to sleep doesn't hear what the others save.
@@ -38,7 +45,7 @@ pub fn replace_with(draft: Draft, new_title: Str) {
   if next == @kept.value { return }
   @history.record(@kept.value)
   @kept.set(next)
-  @is_typing = false
+  end_step()
 }
 
 pub fn retitle(typed: Str) {
@@ -52,7 +59,7 @@ pub fn retitle(typed: Str) {
 pub fn undo() {
   var earlier = copy @kept.value
   if @history.undo(edit earlier) { @kept.set(earlier) }
-  @is_typing = false
+  end_step()
 }
 
 // All that the verdict depends on, so a new title doesn't start the search again.

@@ -1,16 +1,19 @@
 // What the page says about a round.
+import ./draft { Objection, Thing, longest_bridge, most_bridges, side }
 import ./forecast { Forecast }
 import ./grid { Cell }
+import ./places { Place }
 import ./round { Round }
-import ./sky { Pull, Refusal, Winch }
+import ./sky { Pull, Refusal, Sky, Winch }
 
 pub fn letter_of(bridge: Size) -> Text { "ABCDEFG"[bridge..bridge + 1] }
 
 pub fn island_name(round: Round, island: Size) -> Text { "the {round.places[island].title}" }
 
+pub fn square_name(cell: Cell) -> Text { "Column {cell.x + 1}, row {cell.y + 1}" }
+
 pub fn island_summary(round: Round, island: Size) -> Text {
-  cell = round.sky.islands[island]
-  var facts: List<Text> = ["Column {cell.x + 1}, row {cell.y + 1}"]
+  var facts: List<Text> = [square_name(round.sky.islands[island])]
   if round.sky.anchors.has(island) { facts.push("anchored") }
   if round.waiting.has(island) { facts.push("waiting for a letter") }
   if round.carrier == island { facts.push("the carrier is here") }
@@ -18,11 +21,15 @@ pub fn island_summary(round: Round, island: Size) -> Text {
 }
 
 pub fn bridge_summary(round: Round, bridge: Size) -> Text {
-  it = round.sky.bridges[bridge]
-  slack = round.sky.slack(bridge)
+  bridge_facts(round.sky, round.places, bridge)
+}
+
+pub fn bridge_facts(sky: Sky, places: [Place], bridge: Size) -> Text {
+  it = sky.bridges[bridge]
+  slack = sky.slack(bridge)
   tension = if slack == 0 { "taut" } else { "{slack} slack" }
-  shape = if round.sky.is_straight(bridge) { "straight" } else { "bent" }
-  "{round.places[it.first].title} to {round.places[it.last].title}: {it.length} long, {tension} and {shape}"
+  shape = if sky.is_straight(bridge) { "straight" } else { "bent" }
+  "{places[it.first].title} to {places[it.last].title}: {it.length} long, {tension} and {shape}"
 }
 
 pub fn no_way_to_island(round: Round, island: Size) -> Text {
@@ -127,4 +134,32 @@ pub fn plan(round: Round, winches: [Winch]) -> Text? {
   }
 
   "{opening} winch in {letter_of(winch.shorten)} and give its rope to {letter_of(winch.lengthen)}. {ending}"
+}
+
+pub fn thing_name(thing: Thing, places: [Place]) -> Text {
+  match thing {
+    :island(island) => "the {places[island].title}"
+    :rock(_) => "a rock"
+    :bridge(bridge) => "bridge {letter_of(bridge)}"
+  }
+}
+
+pub fn refused_edit(reason: Objection) -> Text {
+  why = match reason {
+    :off_the_grid => "the grid is only {side} by {side}"
+    :used_twice(place) => "the {place.title} is already on the grid"
+    :too_many_bridges => "a round can't have more than {most_bridges} bridges"
+    :loose_end => "a bridge has to go from one island to another"
+    :tied_twice(earlier) => "bridge {letter_of(earlier)} already ties those two islands"
+    :too_long(bridge, length) =>
+      "bridge {letter_of(bridge)} would be {length} long, and {longest_bridge} is the most"
+    :overstretched(bridge, span) =>
+      "bridge {letter_of(bridge)} would be overstretched, since its ends are {span} apart"
+    :collision(cell, parts) => {
+      things = parts.things_at(cell).map(thing => thing_name(thing, parts.places))
+      "{listed(things)} would collide at {square_name(cell).lower_ascii()}"
+    }
+  }
+
+  "Refused: {why}."
 }

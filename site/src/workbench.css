@@ -1,6 +1,12 @@
-.workbench { position: absolute; inset: 0; width: 100%; height: 100%; font-size: 19px; user-select: none; }
+.workbench { position: absolute; inset: 0; width: 100%; height: 100%; font-size: 16px; user-select: none; }
 
-.square { fill: #ffffff30; stroke: var(--lane); stroke-width: 1; vector-effect: non-scaling-stroke; }
+.square { fill: #ffffff30; stroke: var(--lane); stroke-width: 1; vector-effect: non-scaling-stroke; cursor: pointer; -webkit-tap-highlight-color: transparent; }
+.square:hover { fill: #ffffff90; }
+.square[aria-current], .square.origin { fill: var(--glow); }
+
+/* A click anywhere on a square chooses it, whatever is drawn there. */
+.drawing { pointer-events: none; }
+.halo { fill: none; stroke: color-mix(in srgb, var(--hue) 45%, #fff); stroke-linejoin: round; stroke-width: 38; }
 
 text { text-anchor: middle; font-weight: 700; }
 .ruler { fill: var(--ink); font-size: 1.1em; opacity: 0.7; }
@@ -8,6 +14,8 @@ text { text-anchor: middle; font-weight: 700; }
 .tag { fill: var(--hue); stroke: var(--paper); stroke-width: 2; }
 .initial { fill: #fff; }
 
+/* Names that a phone could show would hide the bridges. The card names the chosen island. */
 @media (max-width: 640px), (max-height: 520px) {
-  .workbench { font-size: 32px; }
+  .workbench { font-size: 33px; }
+  .name { display: none; }
 }

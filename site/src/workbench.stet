@@ -5,6 +5,7 @@ import ./draft { side }
 import ./drafting
 import ./figures
 import ./grid { Cell }
+import ./handiwork
 import ./perspective { Lens, Spot, path_through }
 import ./ropework { Ropework }
 import ./words
@@ -28,7 +29,10 @@ pub view Workbench() {
         <At cell={cell}><figures.Ground is_anchored={sky.anchors.has(i)}/></At>
       }
       for i, shape in shapes key i {
-        <g class="rope-{i}"><Deck shape={shape} is_walkable={sky.is_walkable(i)}/></g>
+        <g class="rope-{i}">
+          if handiwork.mode == :adjusting(i) { <path class="halo" d={shape.middle_line()}/> }
+          <Deck shape={shape} is_walkable={sky.is_walkable(i)}/>
+        </g>
       }
       for i, cell in sky.islands key i {
         <At cell={cell}>
@@ -37,7 +41,7 @@ pub view Workbench() {
         </At>
       }
       for i, cell in sky.islands key i {
-        <At cell={cell}><text class="name" y="44">{places[i].title}</text></At>
+        <At cell={cell}><text class="name" y="19">{places[i].title}</text></At>
       }
       for i, shape in shapes key i {
         <g class="rope-{i}" transform={shape.label_point(shape.perches()[0]).translation()}>
@@ -54,7 +58,18 @@ view At(cell: Cell, children: view()) {
 }
 
 view Square(cell: Cell) {
-  <path class="square" d={outline_of(cell)}/>
+  <path
+    class="square"
+    class.origin={handiwork.mode == :moving(cell) or handiwork.mode == :tying(cell)}
+    d={outline_of(cell)}
+    role="button"
+    aria-label={words.square_name(cell)}
+    aria-description={
+      handiwork.thing_at(cell).map(thing => words.thing_name(thing, drafting.current.places))
+    }
+    aria-current={if handiwork.cursor == cell { "true" }}
+    on.click={handiwork.choose(cell)}
+  />
 }
 
 fn outline_of(cell: Cell) -> Text {

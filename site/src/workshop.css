@@ -3,16 +3,19 @@
   grid-area: 1 / 1 / -1 / -1;
   grid-template:
     "heading bench" auto
-    "controls bench" 1fr
+    "controls bench" auto
     "chores bench" auto
+    ". bench" 1fr
     / 22rem minmax(0, 1fr);
   gap: 0.3rem;
   min-height: 0;
+  margin: -0.5rem;
+  padding: 0.5rem;
   overflow-y: auto;
 }
 
 header { display: grid; grid-area: heading; grid-template-columns: auto minmax(0, 1fr); align-items: center; gap: 0.25rem 0.6rem; padding: 0.35rem 0.7rem; }
-h1 { font: 700 1.05rem/1.2 var(--font-heading); }
+h1 { margin: 0; font: 700 1.05rem/1.2 var(--font-heading); }
 input { height: 2rem; min-height: 0; font-size: 1rem; }
 
 .verdict { display: flex; grid-column: 1 / -1; align-items: center; gap: 0.4rem; min-height: 2rem; }

@@ -1,7 +1,9 @@
 // The screen where a round is made. It takes the place of the game, whose round it only reads.
 import icons { Icon }
+import ./controls { Controls }
 import ./draft { Draft, Parts }
 import ./drafting
+import ./handiwork
 import ./invitation
 import ./made { Made }
 import ./play
@@ -11,7 +13,10 @@ import ./workbench { Workbench }
 
 pub var is_open = false
 
-pub fn open() { @is_open = true }
+pub fn open() {
+  @is_open = true
+  handiwork.begin(:choosing)
+}
 
 pub fn leave() { @is_open = false }
 
@@ -19,6 +24,7 @@ pub view Workshop() {
   <div class="workshop">
     <Heading/>
     <div class="bench"><Workbench/></div>
+    <Controls/>
     <div class="paper chores" role="group" aria-label="Tools">
       <button class="ghost" disabled={not drafting.can_undo} on.click={drafting.undo()}>
         <Icon name={icons.undo_2}/>"Undo"
