@@ -36,7 +36,7 @@ view Page() {
   <main
     class="game light shift-{shift.name}"
     on.pointerup={sound.wake()}
-    on.keydown={if not workshop.is_open { commands.press(event) }}
+    on.keydown={if workshop.is_open { workshop.press(event) } else { commands.press(event) }}
   >
     <Weather/>
     if workshop.is_open { <Workshop/> } else { <Game/> }

@@ -11,14 +11,14 @@ import ./words
 pub view Controls() {
   <footer class="paper airmail controls">
     <p role="status" class.complaint={handiwork.complaint is not none}>{guidance()}</p>
+    <Bridges/>
     <div class="actions" role="group" aria-label="Edits">
       match handiwork.mode {
         :choosing => <SquareActions/>
-        :moving(_) | :tying(_) => <button on.click={handiwork.begin(:choosing)}>"Cancel"</button>
+        :moving(_) | :tying(_) => <button on.click={handiwork.begin_on_grid(:choosing)}>"Cancel"</button>
         :adjusting(bridge) => <BridgeActions bridge={bridge}/>
       }
     </div>
-    <Bridges/>
   </footer>
 }
 
@@ -42,15 +42,15 @@ view SquareActions() {
 
   match handiwork.thing_at(cell) {
     some(:island(island)) => {
-      <button on.click={handiwork.begin(:tying(cell))}><Icon name={icons.cable}/>"Tie"</button>
-      <button on.click={handiwork.begin(:moving(cell))}><Icon name={icons.move}/>"Move"</button>
+      <button on.click={handiwork.begin_on_grid(:tying(cell))}><Icon name={icons.cable}/>"Tie"</button>
+      <button on.click={handiwork.begin_on_grid(:moving(cell))}><Icon name={icons.move}/>"Move"</button>
       <Action change={:toggle_anchor(island)} aria-pressed={drafting.current.sky.anchors.has(island)}>
         <Icon name={icons.anchor}/>"Anchor"
       </Action>
       <Remove thing={:island(island)}/>
     }
     some(:rock(rock)) => {
-      <button on.click={handiwork.begin(:moving(cell))}><Icon name={icons.move}/>"Move"</button>
+      <button on.click={handiwork.begin_on_grid(:moving(cell))}><Icon name={icons.move}/>"Move"</button>
       <Remove thing={:rock(rock)}/>
     }
     some(:bridge(_)) | none => {

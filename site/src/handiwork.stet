@@ -1,7 +1,7 @@
 // What the maker has chosen in the workshop, and the edits that she asks for.
 import ./draft { Edit, Thing }
 import ./drafting
-import ./grid { Cell }
+import ./grid { Cell, Heading }
 import ./words
 
 // The square that's chosen.
@@ -20,6 +20,17 @@ pub fn thing_at(cell: Cell) -> Thing? { drafting.current.parts().things_at(cell)
 pub fn begin(next: Mode) {
   @mode = next
   @complaint = none
+}
+
+// The buttons are about to change, so the focus goes back to the grid.
+pub fn begin_on_grid(next: Mode) {
+  begin(next)
+  Window.focus("square-{@cursor.x}-{@cursor.y}")
+}
+
+pub fn step(heading: Heading) {
+  if draft.is_on_grid(@cursor.next(heading)) { @cursor = @cursor.next(heading) }
+  begin_on_grid(if @mode is :adjusting(_) { :choosing } else { @mode })
 }
 
 pub fn choose(cell: Cell) {
@@ -64,6 +75,6 @@ pub fn attempt(change: Edit) -> ignorable Bool {
 
   was = copy @mode
   drafting.replace_with(next, drafting.title)
-  begin(if change is :set_length(_, _) | :swap_ends(_) { was } else { :choosing })
+  if change is :set_length(_, _) | :swap_ends(_) { begin(was) } else { begin_on_grid(:choosing) }
   true
 }

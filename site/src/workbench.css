@@ -3,6 +3,8 @@
 .square { fill: #ffffff30; stroke: var(--lane); stroke-width: 1; vector-effect: non-scaling-stroke; cursor: pointer; -webkit-tap-highlight-color: transparent; }
 .square:hover { fill: #ffffff90; }
 .square[aria-current], .square.origin { fill: var(--glow); }
+.square:focus { outline: none; }
+.square:focus-visible { stroke: var(--ink); stroke-width: 3; }
 
 /* A click anywhere on a square chooses it, whatever is drawn there. */
 .drawing { pointer-events: none; }

@@ -57,19 +57,34 @@ view At(cell: Cell, children: view()) {
   <g transform={lens.middle_of(cell).translation()}>children()</g>
 }
 
+// Tab stops only at the chosen square, and the focus follows the choice.
 view Square(cell: Cell) {
+  is_chosen = handiwork.cursor == cell
+
   <path
     class="square"
     class.origin={handiwork.mode == :moving(cell) or handiwork.mode == :tying(cell)}
     d={outline_of(cell)}
+    id="square-{cell.x}-{cell.y}"
     role="button"
+    tabindex={if is_chosen { 0 } else { -1 }}
+    autofocus={is_chosen}
     aria-label={words.square_name(cell)}
     aria-description={
       handiwork.thing_at(cell).map(thing => words.thing_name(thing, drafting.current.places))
     }
-    aria-current={if handiwork.cursor == cell { "true" }}
+    aria-current={if is_chosen { "true" }}
     on.click={handiwork.choose(cell)}
+    on.keydown.enter.prevent={choose_by_key(cell)}
+    on.keydown.space.prevent={choose_by_key(cell)}
   />
+}
+
+// Unless that ends a move or a tie, the focus goes on to what can be done there.
+fn choose_by_key(cell: Cell) {
+  was_waiting = handiwork.mode is :moving(_) | :tying(_)
+  handiwork.choose(cell)
+  if not was_waiting { Window.focus_match(".actions button", 0) }
 }
 
 fn outline_of(cell: Cell) -> Text {

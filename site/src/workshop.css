@@ -5,7 +5,7 @@
     "heading bench" auto
     "controls bench" auto
     "chores bench" auto
-    ". bench" 1fr
+    "keys bench" 1fr
     / 22rem minmax(0, 1fr);
   gap: 0.3rem;
   min-height: 0;
@@ -26,6 +26,12 @@ input { height: 2rem; min-height: 0; font-size: 1rem; }
 
 .chores { display: flex; grid-area: chores; padding: 0.1rem; }
 .chores button { flex: 1 1 auto; gap: 0.25rem; height: 2.25rem; min-height: 0; padding: 0 0.1rem; color: var(--ink); font-size: 0.75rem; white-space: nowrap; }
+
+.keys { grid-area: keys; align-self: end; margin: 0; padding: 0.5rem 0.7rem; color: var(--faded); font-size: 0.8rem; }
+
+@media (orientation: portrait), (max-height: 520px) {
+  .keys { display: none; }
+}
 
 @media (orientation: portrait) {
   .workshop {

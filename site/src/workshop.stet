@@ -1,11 +1,14 @@
 // The screen where a round is made. It takes the place of the game, whose round it only reads.
 import icons { Icon }
+import widgets/shortcuts { Command }
 import ./controls { Controls }
 import ./draft { Draft, Parts }
 import ./drafting
+import ./grid { Heading }
 import ./handiwork
 import ./invitation
 import ./made { Made }
+import ./places { Place }
 import ./play
 import ./sharing
 import ./verdict
@@ -20,9 +23,35 @@ pub fn open() {
 
 pub fn leave() { @is_open = false }
 
+type Order = step(Heading) | put(Place) | put_rock | undo | back_out
+
+// The letters are those of a link's chart. Everything else has a button that Tab leads to.
+live keys = Place.all.map(it => Command { id: Order.put(it), label: it.title, keys: it.symbol }) + [
+  Command { id: Order.put_rock, label: "Rock", keys: "x" },
+  Command { id: Order.step(:north), label: "Up and right", keys: "up" },
+  Command { id: Order.step(:east), label: "Down and right", keys: "right" },
+  Command { id: Order.step(:south), label: "Down and left", keys: "down" },
+  Command { id: Order.step(:west), label: "Up and left", keys: "left" },
+  Command { id: Order.undo, label: "Undo", keys: "z" },
+  Command { id: Order.undo, label: "Undo", keys: "mod+z" },
+  Command { id: Order.back_out, label: "Cancel", keys: "escape" },
+]
+
+var listener = shortcuts.Listener()
+
+pub fn press(key: KeyEvent) {
+  match (@listener.press(key, @keys) else return) {
+    :step(heading) => handiwork.step(heading)
+    :put(place) => handiwork.attempt(:add_island(place, handiwork.cursor))
+    :put_rock => handiwork.attempt(:add_rock(handiwork.cursor))
+    :undo => drafting.undo()
+    :back_out => handiwork.begin_on_grid(:choosing)
+  }
+}
+
 pub view Workshop() {
   <div class="workshop">
-    <Heading/>
+    <Header/>
     <div class="bench"><Workbench/></div>
     <Controls/>
     <div class="paper chores" role="group" aria-label="Tools">
@@ -37,10 +66,14 @@ pub view Workshop() {
       </button>
       <button class="ghost" on.click={leave()}><Icon name={icons.log_out}/>"Leave"</button>
     </div>
+    <p class="paper keys">
+      "The arrow keys go from square to square. Enter chooses one, and Escape comes back. "
+      "A place's initial puts it there, with T for the Big Top and X for a rock. Z undoes."
+    </p>
   </div>
 }
 
-view Heading() {
+view Header() {
   <header class="paper">
     <h1>"Workshop"</h1>
     <input
@@ -62,7 +95,10 @@ view Heading() {
 
 fn copy_round() {
   start = play.level.start()
-  copied = Draft.of(Parts.of(start.sky, start.places)) catch _ { panic("a round doesn't fit the workshop") }
+  copied = Draft.of(Parts.of(start.sky, start.places)) catch _ {
+    panic("a round doesn't fit the workshop")
+  }
+
   drafting.replace_with(copied, play.level.title)
 }
 
