@@ -69,7 +69,11 @@ view MadeByHand() {
     for level in saved.made_levels {
       <div class="keepsake">
         <Slot level={level}/>
-        <button class="small ghost" aria-label="Remove {level.title}" on.click={ask_to_remove(level)}>
+        <button
+          class="small ghost"
+          aria-label="Remove {level.title}"
+          on.click={ask_to_remove(level)}
+        >
           "Remove"
         </button>
       </div>

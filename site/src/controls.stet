@@ -15,7 +15,9 @@ pub view Controls() {
     <div class="actions" role="group" aria-label="Edits">
       match handiwork.mode {
         :choosing => <SquareActions/>
-        :moving(_) | :tying(_) => <button on.click={handiwork.begin_on_grid(:choosing)}>"Cancel"</button>
+        :moving(_) | :tying(_) => <button on.click={handiwork.begin_on_grid(:choosing)}>
+          "Cancel"
+        </button>
         :adjusting(bridge) => <BridgeActions bridge={bridge}/>
       }
     </div>
@@ -42,20 +44,33 @@ view SquareActions() {
 
   match handiwork.thing_at(cell) {
     some(:island(island)) => {
-      <button on.click={handiwork.begin_on_grid(:tying(cell))}><Icon name={icons.cable}/>"Tie"</button>
-      <button on.click={handiwork.begin_on_grid(:moving(cell))}><Icon name={icons.move}/>"Move"</button>
-      <Action change={:toggle_anchor(island)} aria-pressed={drafting.current.sky.anchors.has(island)}>
+      <button on.click={handiwork.begin_on_grid(:tying(cell))}>
+        <Icon name={icons.cable}/>"Tie"
+      </button>
+      <button on.click={handiwork.begin_on_grid(:moving(cell))}>
+        <Icon name={icons.move}/>"Move"
+      </button>
+      <Action
+        change={:toggle_anchor(island)}
+        aria-pressed={drafting.current.sky.anchors.has(island)}
+      >
         <Icon name={icons.anchor}/>"Anchor"
       </Action>
       <Remove thing={:island(island)}/>
     }
     some(:rock(rock)) => {
-      <button on.click={handiwork.begin_on_grid(:moving(cell))}><Icon name={icons.move}/>"Move"</button>
+      <button on.click={handiwork.begin_on_grid(:moving(cell))}>
+        <Icon name={icons.move}/>"Move"
+      </button>
       <Remove thing={:rock(rock)}/>
     }
     some(:bridge(_)) | none => {
       for place in Place.all {
-        <Action change={:add_island(place, cell)} class="choice" class.used={drafting.current.places.has(place)}>
+        <Action
+          change={:add_island(place, cell)}
+          class="choice"
+          class.used={drafting.current.places.has(place)}
+        >
           <svg viewBox="-36 -68 72 76" aria-hidden="true"><Building place={place}/></svg>
           {place.title}
         </Action>
@@ -89,7 +104,9 @@ view Bridges() {
   (sky, places) = (drafting.current.sky, drafting.current.places)
 
   <div class="ties" role="group" aria-label="Bridges">
-    if sky.bridges.is_empty() { <small>"To add a bridge, choose an island, and then Tie."</small> }
+    if sky.bridges.is_empty() {
+      <small>"To add a bridge, choose an island, and then Tie."</small>
+    }
     for i, bridge in sky.bridges key i {
       <button
         class="plain rope-{i}"

@@ -125,6 +125,24 @@ pub type Edit =
 
 // The draft itself is only read, so an edit that's refused can't have changed any of it.
 pub fn Draft.after(self, change: Edit) -> Draft fails Objection {
+  // A new bridge comes last, and is taut.
+  claim if succeeds and change is :tie(first, last) {
+    length = grid.distance(@sky.islands[first], @sky.islands[last])
+    result.sky.bridges == @sky.bridges + [Bridge { first, last, length }]
+      and result.sky.islands == @sky.islands
+  }
+
+  // When an island moves, no other does, and every bridge keeps its ends and its slack.
+  claim if succeeds and change is :move_island(island, cell) {
+    result.sky.islands == @sky.islands.with_item_at(island, cell)
+      and result.sky.bridges.size == @sky.bridges.size
+      and every i, was in @sky.bridges {
+        now = result.sky.bridges[i]
+        (now.first, now.last) == (was.first, was.last)
+          and now.length - now.span(result.sky.islands) == was.length - was.span(@sky.islands)
+      }
+  }
+
   var parts = @parts()
   match change {
     :add_island(place, cell) => {

@@ -1,6 +1,9 @@
 // The rounds that players have made, and the shelf that they're kept on.
 import json { Json }
-import ./levels { Level, Shift }
+import time { Date }
+import ./chart
+import ./daily
+import ./levels { Level, Shift, levels }
 import ./sketch { Sketch }
 
 pub const shift = Shift.noon
@@ -13,10 +16,29 @@ Made is Json
 // Moves and results are saved by this, so it has the whole chart in it, and not the title.
 pub fn Made.id(self) -> Text { "{id_prefix}{@sketch.chart}&{@sketch.bridges}" }
 
+// Two made rounds share their moves and result just when they have the same chart and bridges.
+pub proof fn ids_tell_rounds_apart(a: Made, b: Made) {
+  require a.level() is not none and b.level() is not none
+  claim (a.id() == b.id())
+    == (a.sketch.chart == b.sketch.chart and a.sketch.bridges == b.sketch.bridges)
+}
+
+// None shares them with a numbered round or a daily one.
+pub proof fn ids_are_no_other_rounds(made: Made, date: Date) {
+  claim made.id() != daily.id_for(date) and every level in levels { level.id != made.id() }
+}
+
 pub fn is_made(level: Level) -> Bool { level.id.starts_with(id_prefix) }
 
 // Returns none if what was saved isn't a round.
 pub fn Made.level(self) -> Level? {
+  // What's played is the round that the par was worked out for.
+  claim if result is some(level) {
+    level.id == @id()
+      and level.par == @par
+      and chart.read(level.drawing, level.bridges) == @sketch.start()
+  }
+
   draft = try @sketch.draft()
   if not draft.places.has(:post_office) { return none }
   Level {

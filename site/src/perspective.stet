@@ -6,7 +6,7 @@ import ./grid { Cell }
 pub table Lens | across: F64 | down: F64 {
   wide         | 116.0       | 66.0
   tall         | 84.0        | 104.0
-  bench | 76.0 | 70.0
+  bench        | 76.0        | 70.0
 }
 
 // The size of the window, in pixels.

@@ -26,7 +26,7 @@ pub view Workbench() {
       }
       for i, rock in sky.rocks key i { <At cell={rock}><figures.Rock/></At> }
       for i, cell in sky.islands key i {
-        <At cell={cell}><figures.Ground is_anchored={sky.anchors.has(i)}/></At>
+        <At cell={cell}><figures.Ground is_anchored={sky.anchors.has(Size(i))}/></At>
       }
       for i, shape in shapes key i {
         <g class="rope-{i}">
@@ -36,7 +36,7 @@ pub view Workbench() {
       }
       for i, cell in sky.islands key i {
         <At cell={cell}>
-          if sky.anchors.has(i) { <figures.Anchor/> }
+          if sky.anchors.has(Size(i)) { <figures.Anchor/> }
           <Building place={places[i]}/>
         </At>
       }
@@ -70,9 +70,8 @@ view Square(cell: Cell) {
     tabindex={if is_chosen { 0 } else { -1 }}
     autofocus={is_chosen}
     aria-label={words.square_name(cell)}
-    aria-description={
-      handiwork.thing_at(cell).map(thing => words.thing_name(thing, drafting.current.places))
-    }
+    aria-description={handiwork.thing_at(cell)
+      .map(thing => words.thing_name(thing, drafting.current.places))}
     aria-current={if is_chosen { "true" }}
     on.click={handiwork.choose(cell)}
     on.keydown.enter.prevent={choose_by_key(cell)}
@@ -89,5 +88,6 @@ fn choose_by_key(cell: Cell) {
 
 fn outline_of(cell: Cell) -> Text {
   corners = [(-0.5, -0.5), (0.5, -0.5), (0.5, 0.5), (-0.5, 0.5)]
-  path_through(corners.map(((x, y)) => lens.point(Spot { x: F64(cell.x) + x, y: F64(cell.y) + y }))) + "Z"
+  path_through(corners.map(((x, y)) => lens.point(Spot { x: F64(cell.x) + x, y: F64(cell.y) + y })))
+    + "Z"
 }
