@@ -31,8 +31,8 @@ fn obey(tab: BrowserTab, hint: Str) {
   }
 }
 
-pub fn follow_hints(tab: BrowserTab) {
-  for _ in 0..30 {
+pub fn follow_hints(tab: BrowserTab, most: Int = 30) {
+  for _ in 0..most {
     if not tab.is_disabled("Hint") { obey(tab, ask_for_hint(tab)) }
   }
 

@@ -1,3 +1,4 @@
+import random { Rng }
 import test_tabs { becomes_true, css, open_blank_tab, open_tab, wait }
 import ./helpers {
   all_that_is_saved, finish_home_run, follow_link, go_to_round, heading, home_run, lengths,
@@ -38,6 +39,26 @@ test "a link's round keeps its moves, and the hints finish it at par" {
   expect tally(tab).ends_with(" 2 4") and lengths(tab) == "1 2 3 3"
   follow_hints(tab)
   expect tally(tab) == "3/3 4 4"
+}
+
+// The next draft to be made at random that a short search finds a par for.
+fn random_round(edit rng: Rng) -> (Sketch, Int) {
+  loop {
+    made = Sketch.for_link(verdict.random_draft(edit rng), "")
+    start = made.start() else continue
+    if verdict.verdict_on(start, 300) is :par(par) and par > 1 { return (made, par) }
+  }
+}
+
+test "the hints finish any made round at its par" {
+  set_time_limit(2m)
+  var rng = random.new(each(0..12))
+  (made, par) = random_round(edit rng)
+  tab = open_link("/?{made.query()}")
+
+  // A hint for each winch, each letter and the way home.
+  follow_hints(tab, most: par + 7)
+  expect tally(tab).ends_with(" {par} {par}")
 }
 
 test "on a phone, a link's three slack bridges can each be read" {

@@ -28,7 +28,7 @@ pub fn Level.start(self) -> Round {
   chart.read(@drawing, @bridges) else panic("a level's chart has a mistake")
 }
 
-// Counting from 1. It's none for a daily round.
+// Counting from 1. It's none for a daily round or a made one.
 pub fn Level.number(self) -> Size? {
   levels.find_where(level => level.id == @id).map(index => index + 1)
 }

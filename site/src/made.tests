@@ -2,7 +2,8 @@ import random
 import test_tabs { BrowserTab, css, open_blank_tab, open_tab, role, wait }
 import ./helpers {
   all_that_is_saved, finish_home_run, follow_link, go_to_round, heading, home_run, lengths,
-  move_rope, open_link, play_move, random_move, shelf, tally, way_to_finish,
+  move_rope, open_link, open_workshop, verdict_in, copied_link, play_move, random_move, shelf,
+  tally, way_to_finish,
 }
 import ./journal { Journal }
 
@@ -69,12 +70,38 @@ test "a finished round that's removed leaves nothing of itself, in any tab" {
   expect not all_that_is_saved(tab).any(((_, text)) => (text else "").contains("p.c"))
 }
 
-test "a tab that slept while its round was removed leaves it when it's shown" {
+test "a tab that slept while its round was removed leaves it, and forgets its result" {
   tab = open_link(home_run)
+  finish_home_run(tab)
+  tab.press("escape")
+  open_workshop(tab)
+  for target in ["Copy this round", "Leave"] { tab.click(target) }
   tab.hide()
-  tab.store(:local, "winch-shelf", `{"rounds":[]}`, is_heard: false)
+  for key in ["winch-shelf", "winch-bookmark", "winch-scores"] {
+    tab.store(:local, key, "\{}", is_heard: false)
+  }
+
   tab.show()
   expect heading(tab) == "1. First Post"
+
+  open_workshop(tab)
+  expect verdict_in(tab) == "Par 2"
+  for target in ["Play it", "Rounds"] { tab.click(target) }
+  expect tally(tab) == "0/2 0 2" and shelf(tab) == ["Home Run Par 2"]
+}
+
+test "a round can be made and finished when nothing can be saved" {
+  tab = open_link(home_run)
+  tab.set_storage_full(true)
+  open_workshop(tab)
+  for target in ["Copy this round", "Column 3, row 3", "Anchor"] { tab.click(target) }
+  expect verdict_in(tab) == "Par 2"
+  tab.click("Play it")
+  tab.hide()
+  tab.show()
+  expect copied_link(tab).contains("chart=p.c/.../..W&")
+  finish_home_run(tab)
+  expect tab.texts(css(".finish h2")) == ["Gold stamp"]
 }
 
 test "a hundred rounds are listed without a search, and the oldest can be opened on a phone" {

@@ -19,6 +19,7 @@ task catch_up {
     await Window.wait_for(["visibilitychange"])
     @shelf.read_again()
     @place.read_again()
+    @scores.read_again()
   }
 }
 

@@ -5,7 +5,7 @@ import ./levels { levels }
 import ./sketch { Sketch }
 import ./solver
 
-fn verdict_on(start: Round, patience: Size) -> Verdict {
+pub fn verdict_on(start: Round, patience: Size) -> Verdict {
   var search = Search(start)
   search.advance(patience)
   Verdict.of(search)
