@@ -1,6 +1,5 @@
 // Opens the round in the link that began the visit.
 import router
-import url
 import ./judging
 import ./made { Made }
 import ./play
@@ -11,12 +10,13 @@ import ./verdict
 var notice: Text? = none
 
 task open_link {
-  address = url.parse(router.url) else return
-  query = address.query else return
+  // A browser allows marks in an address that url.parse would refuse.
+  address = copy router.url
+  (path, some(query)) = address.cut('#').0.cut('?') else return
   if not sketch.is_link(query) { return }
 
   // Or a reload would open it again, in place of the round that was last played.
-  router.replace(Href.on_this_site(address.path) else "/")
+  router.replace(Href.on_this_site(path) else "/")
   if Sketch.in_link(query) is some(sent) { accept(sent) } else { @notice = "This link is damaged." }
 }
 

@@ -98,8 +98,9 @@ test "a link that can't be played says why, and changes nothing that's saved" {
 }
 
 test "a title may have marks that an address shouldn't" {
-  tab = open_link("/?chart=p.c/.../..w&bridges=pc2,cw3&title=100%|[é]?#top")
-  expect heading(tab) == "100%|[é]?"
+  title = each("100%|[é]?", `a^b{c}\d%zz`)
+  tab = open_link("/?chart=p.c/.../..w&bridges=pc2,cw3&title={title}#top")
+  expect heading(tab) == title
 }
 
 test "a link's notice shows over a round that was left finished, until it's dismissed" {
