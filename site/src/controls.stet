@@ -34,6 +34,8 @@ fn guidance() -> Text {
     :adjusting(bridge) => "{words.letter_of(bridge)}, {words.bridge_facts(sky, places, bridge)}."
     :choosing => match handiwork.thing_at(handiwork.cursor) {
       none => "{square}. Put something here, or choose another square."
+      some(:bridge(bridge)) =>
+        "{square}: bridge {words.letter_of(bridge)}. Choose its letter below to change it."
       some(thing) => "{square}: {words.thing_name(thing, places)}."
     }
   }

@@ -97,6 +97,14 @@ test "an edit that's refused says why, and changes nothing" {
   expect bridges(tab) == ["A 2", "B 2"]
 }
 
+test "the card says what's on the chosen square" {
+  tab = made_home_run()
+  tab.click(square(4, 2))
+  expect guidance(tab) == "Column 4, row 2: the Cottage."
+  tab.click(square(4, 3))
+  expect guidance(tab) == "Column 4, row 3: bridge B. Choose its letter below to change it."
+}
+
 test "no bridge is made longer than 9, by its own button or by a move" {
   tab = made_home_run()
   for _ in 0..7 { tab.click("Longer") }

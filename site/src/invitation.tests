@@ -147,7 +147,7 @@ test "a round on the shelf that can't be read leaves the first round open" {
   expect heading(tab) == "1. First Post" and shelf(tab).is_empty()
 }
 
-test "the widest title and the most rope both fit a phone" {
+test "the widest title and the longest bridges fit a phone" {
   set_time_limit(3m)
   chart = "chart=p..c..g/......./......./m..s..w/......./......./...b..l&bridges=pc4,cg9,cs3,ms9,sw3,wl3,sb3"
   tab = open_link("/?{chart}&title={"W".repeat(30)}")

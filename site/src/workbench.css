@@ -4,7 +4,10 @@
 .square:hover { fill: #ffffff90; }
 .square[aria-current], .square.origin { fill: var(--glow); }
 .square:focus { outline: none; }
-.square:focus-visible { stroke: var(--ink); stroke-width: 3; }
+
+/* It's drawn over the islands, which can hide most of a square's own color. */
+.cursor { fill: none; stroke: var(--ink); stroke-width: 1.5; vector-effect: non-scaling-stroke; }
+.square:focus-visible ~ .drawing .cursor { stroke-width: 3.5; }
 
 /* A click anywhere on a square chooses it, whatever is drawn there. */
 .drawing { pointer-events: none; }

@@ -40,6 +40,7 @@ pub view Workbench() {
           <Building place={places[i]}/>
         </At>
       }
+      <path class="cursor" d={outline_of(handiwork.cursor)}/>
       for i, cell in sky.islands key i {
         <At cell={cell}><text class="name" y="19">{places[i].title}</text></At>
       }
