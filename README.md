@@ -28,7 +28,7 @@ SPEC.md leaves the geometry open, and these are the choices that were made.
 
 ## Made rounds
 
-The album's "Make a round" opens the workshop, which keeps one draft.
+The album's "Make a round" opens the workshop, which keeps one draft. Choose a square, and the card offers what can be done there. Choose a bridge by its letter on the card. By keys, the arrows go from square to square, Enter goes on to the card, and a place's initial puts it there.
 
 - A draft has rocks and islands on a grid of 7 by 7, with each place once at most. It has up to seven bridges, of up to 9 lengths, and one at most between two islands.
 - A bridge starts taut, keeps its slack when an island moves, and goes when either island does. An edit that would break a limit, overstretch a bridge or cause a collision is refused whole, with the reason.
@@ -52,6 +52,7 @@ The ticket left these open.
 - The red cross of a refused winch is drawn over everything. Where there's room, a badge also keeps off the buildings, and off any square where her next winch could put a cross.
 - The rope bar gives each bridge's length as a number, and any slack below that, in type of at least 11 pixels at every size. On a phone the badges have just their letters.
 - On a phone, each name grows until it would run into another name, a letter, a badge or the edge of the picture, and may move a little to one side. It stops at about 14 pixels, or sooner if it would cover the building.
+- The workshop always shows its whole grid. On a phone it leaves out the islands' names, and the card names the chosen one.
 
 ## What's proved
 
@@ -74,11 +75,20 @@ These hold for every archipelago, after any number of moves. They say nothing ab
 - A route to an island, or to an end of a bridge, is found just when she could walk there, and it does lead there.
 - A preview has no refusal just when the winch is allowed, and has the islands where the winch would put them.
 
-**The search** behind pars and hints, from any position. That the winches it gives really do finish the round is only tested, and so is which message the page then shows.
+**The search** behind pars and hints, from any position. That a hint's winches really do finish the round is only tested, and so is which message the page then shows.
 
 - If it calls a round impossible or jammed, no lawful moves finish it.
 - If it finds some number of winches, no lawful moves finish the round in fewer.
 - So no date's round can be finished under its par, which is from 4 to 7. The twenty rounds' pars are written by hand, and a test compares each with this search.
+
+**Made rounds.** Writing and reading a link, and which verdict the page shows beside which draft, are only tested.
+
+- Every draft keeps the workshop's limits, with no collision and no overstretched bridge, whether it came from edits, a link or a copy. That every other edit is allowed is only tested.
+- A new bridge is taut. When an island moves, no other does, and every bridge keeps its slack. What the other edits do is only tested.
+- A par that's worked out for a chart can't be beaten, and lawful moves finish the round in just that many winches. The second half is checked on every call: the search's winches are played through the real rules, and no verdict is given if they fail. That they don't fail is only tested. The shelf keeps the par, and doesn't work it out again.
+- If a chart is said to need no winch, walking finishes it, and if it's said that it can't be finished, no lawful moves do.
+- A round on the shelf starts from the chart and bridges that are kept for it. Two are saved under the same id just when those are the same, and none has a numbered or a daily round's.
+- Adding or removing a round changes no other on the shelf, and one that's added again isn't there twice. Forgetting a round's moves or its result changes no other round's. Only removing a round does that, and only after the player has said yes to a question.
 
 **Stamps and saved moves.** What the page hands over to be saved, under which round, and the browser's storage, are only tested.
 
@@ -93,12 +103,15 @@ These hold for every archipelago, after any number of moves. They say nothing ab
 - That each date keeps its chart, since scores and moves are saved by date. Every day of 2027 and 2028 is pinned, and so are the twenty rounds' ids. That a chart is found at all is only tested too.
 - That a daily round's moves alone tell whether it's finished, which is what keeps a long list of days quick. It's compared with the real rules at each step of play on sixty days. Another test plays at random over many days in two tabs, and compares the album's list, and each round that it opens, with a model.
 - That a result is saved under the round that was played. One test plays badly at random, in numbered and daily rounds and across midnights, and compares all that's saved with a model after each.
+- That a copied link opens the very round that was made. Thousands of drafts made by random edits are written and read back, and so are the twenty rounds and a month of daily ones. Ten thousand links with a few characters changed, and random text, are each read or refused without a panic.
+- The workshop's edits, which are compared with a plain model over 16,000 random ones. A round is made by pointer, by keys alone, and by touch on a phone either way up.
+- That each made round keeps its own moves and result on the page. One test opens, plays and removes six nearly equal rounds at random in two tabs, and compares the shelf with a model. Another follows the hints to par in rounds that are made at random.
 - Reading a chart, that a route is the shortest, which end of a bridge is nearer, and the reason that's given for a refusal.
 - All that the page draws and says, with Undo, saving, hints and the keys. One test finishes every round at par just by doing what the hints say, and another plays 300 moves. Another plays at random in two tabs, and finds each round as it was left. After each event of a page test, three `tested claim`s check that the moves so far lead to the round that's being played, that a finished round has its result in the album, and that a hint only points at something worth choosing.
-- Where things go in the picture. Chromium measures the badges, letters and names at each position on a way to par, in a large window and on a phone either way up, and the red crosses in one of those. The room that's allowed for each is checked in up to a thousand positions of each round, and of a week of daily rounds, and every badge finds some.
-- That a hint gives up after 30,000 positions, and says so without calling the round impossible. No position in the twenty rounds or in those of 2027 needs that many, by a count that was made once and isn't among the tests. So one test lowers the limit, and another asks at the hardest position, which needs about 29,100.
+- Where things go in the picture. Chromium measures the badges, letters and names at each position on a way to par, in a large window and on a phone either way up, and the red crosses in one of those. The room that's allowed for each is checked in up to a thousand positions of each round, and of a week of daily rounds, and every badge finds some. A made round is laid out in the same way, but a crowded one may have no such room, and a wide one is small on a phone.
+- That a hint gives up after 30,000 positions, and says so without calling the round impossible. No position in the twenty rounds or in those of 2027 needs that many, by a count that was made once and isn't among the tests. A made round can, and the search for its par stops at the same count. One test lowers the limit, and another asks at the hardest position, which needs about 29,100.
 
-Two slow models check the proved code as well. One tries every set of islands for a winch, and the other every sequence of winches that would beat a par of up to 5. No rule rests on a check at run time. No test listens to the sounds.
+Two slow models check the proved code as well. One tries every set of islands for a winch, and the other every sequence of winches that would beat a par of up to 5. Only a made round's par rests on a check at run time. No test listens to the sounds.
 
 ## The code
 
@@ -109,13 +122,16 @@ It's all in site/src.
 | grid, rigging, sky, round, journal, scores, bookmark | The rules and their claims |
 | places, chart, levels, daily, forecast | The rounds, and the preview of a winch |
 | islands, standing, solver | The search behind pars and hints |
+| draft, sketch, verdict, made | Drafts and their edits, links, a made round's par, and the shelf |
 | proofs/ | The lemmas for routes and the search |
 | play, hints, motion, saved, sound, commands | The state, and what the player can do |
+| drafting, handiwork, judging, invitation, sharing | The workshop's state, and opening and copying links |
 | perspective, scene, ropework, signage, words | Where things are drawn, and what's said |
-| app, stage, board and the rest | The views, most with a style sheet of the same name |
+| app, stage, board, workshop and the rest | The views, most with a style sheet of the same name |
 
-The page uses Stet's look, icons, dialogs, shortcuts and undo. It leaves out these parts:
+The page uses Stet's look, icons, dialogs, shortcuts, toasts and undo. It leaves out these parts:
 
-- extra/zoomable, since the picture always frames the whole round, and the arrow keys are for walking.
-- widgets/toasts, since a refusal has to stay in view with its outline until the player does something else.
+- extra/zoomable, since the picture always frames the whole round or grid, and the arrow keys are for walking.
+- widgets/toasts for anything but "Link copied.", since a refusal or a link's verdict has to stay in view until the player does something else.
+- widgets/list_keys, since it moves along a list, and the workshop's arrows move over a grid.
 - widgets/tooltips, since every button shows its name, and pointing at a bridge already fills the status line.
