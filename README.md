@@ -88,7 +88,7 @@ These hold for every archipelago, after any number of moves. They say nothing ab
 - A par that's worked out for a chart can't be beaten, and lawful moves finish the round in just that many winches. The second half is checked on every call: the search's winches are played through the real rules, and no verdict is given if they fail. That they don't fail is only tested. The shelf keeps the par, and doesn't work it out again.
 - If a chart is said to need no winch, walking finishes it, and if it's said that it can't be finished, no lawful moves do.
 - A round on the shelf starts from the chart and bridges that are kept for it. Two are saved under the same id just when those are the same, and none has a numbered or a daily round's.
-- Adding or removing a round changes no other on the shelf, and one that's added again isn't there twice. Forgetting a round's moves or its result changes no other round's. Only removing a round does that, and only after the player has said yes to a question.
+- Adding or removing a round changes no other on the shelf, and one that's added again isn't there twice. Forgetting a round's moves or its result changes no other round's. A result is only forgotten when a round is removed, which is only after the player has said yes to a question. That it's the round that was asked about is only tested.
 
 **Stamps and saved moves.** What the page hands over to be saved, under which round, and the browser's storage, are only tested.
 

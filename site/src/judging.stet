@@ -1,12 +1,18 @@
 // Works out a made round's verdict a little at a time, so that the page can be used meanwhile.
 import ./hints
+import ./journal { can_be_finished_in, cannot_be_finished }
 import ./sketch { Sketch }
 import ./solver { Search }
 import ./verdict { Verdict, is_par }
 
 pub fn work_out(sketch: Sketch) -> Verdict {
-  // The par is that of the very round that would be played.
+  // The verdict is about the very round that would be played.
   claim if result is :par(par) { sketch.start() is some(start) and is_par(start, par) }
+  claim if result is :no_winch {
+    sketch.start() is some(start) and can_be_finished_in(start, 0)
+  }
+
+  claim if result is :impossible { sketch.start() is some(start) and cannot_be_finished(start) }
 
   start = sketch.start() else return :incomplete
   if start.waiting.is_empty() { return :incomplete }
