@@ -36,14 +36,18 @@ The album's "Make a round" opens the workshop, which keeps one draft. Choose a s
 - A link adds `?chart=p.c/.../..w&bridges=pc2,cw3&title=Home%20Run` to the page's address. Rows are split by "/", "." is sky, "x" is a rock, and an island is its place's initial, which is a capital if it's anchored. A bridge is its first end, its last end and its length.
 - Opening a link works out the par and starts the round. One that's damaged or has no par says so, and changes nothing that's saved.
 - Two made rounds are the same just when their copied links have the same chart and bridges. Each is on the album's shelf "Made by hand" until it's removed, and its moves and result go with it.
+- "Update this round" is offered when the draft has a par and the round being played is a made one. It gives that round the draft's chart, bridges, title and par, in the same place on the shelf, and goes back to playing it. The draft stays in the workshop, and a link that was sent earlier still opens what it had in it.
 
-The ticket left these open.
+The tickets left these open.
 
 - A link is damaged if it lacks `chart` or `bridges`, or if its chart is over 7 by 7, even by empty squares. An address with neither isn't a link.
 - The link leaves the address as soon as it's read. The last round can be played while the par is worked out, and choosing any round gives the link up.
 - A title loses the spaces at its ends, and its 24 characters are Unicode code points.
 - "Clear" empties the title too, and "Copy this round" takes the round's. Both can be undone, and so can a spell of typing. Undo lasts until a reload, or until another tab edits the draft.
 - A round that's opened again keeps its place on the shelf. One that's removed gives way to round 1 in every tab that's playing it.
+- Moves and results stay with their chart and bridges, so an update never deletes any or passes them on. A new title keeps them. After any other change the earlier version's are out of sight, and come back if its link is opened or the round is changed back.
+- If an update makes a round the same as another on the shelf, the two become one, and the shelf is one shorter. It has the updated round's place and title, and the other's moves and result.
+- Every tab that's playing a round goes on to its new version.
 
 ## The picture
 
@@ -51,6 +55,7 @@ The ticket left these open.
 - Letters and names are drawn over the bridges and their badges, so a click on one always chooses its island, even if a badge has found no room.
 - The red cross of a refused winch is drawn over everything. Where there's room, a badge also keeps off the buildings, and off any square where her next winch could put a cross.
 - The rope bar gives each bridge's length as a number, and any slack below that, in type of at least 11 pixels at every size. On a phone the badges have just their letters.
+- The letter on a badge is at least 9 pixels high in every round. Where the picture is small, the letter grows to fill its circle, and then the whole badge grows.
 - On a phone, each name grows until it would run into another name, a letter, a badge or the edge of the picture, and may move a little to one side. It stops at about 14 pixels, or sooner if it would cover the building.
 - The workshop always shows its whole grid. On a phone it leaves out the islands' names, and the card names the chosen one.
 
