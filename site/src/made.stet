@@ -28,6 +28,12 @@ pub proof fn ids_are_no_other_rounds(made: Made, date: Date) {
   claim made.id() != daily.id_for(date) and every level in levels { level.id != made.id() }
 }
 
+// So no shelf has one of those for an update to change.
+pub proof fn only_made_rounds_are_shelved(shelf: Shelf, date: Date) {
+  claim shelf.find(daily.id_for(date)) is none
+  claim every level in levels { shelf.find(level.id) is none }
+}
+
 pub fn is_made(level: Level) -> Bool { level.id.starts_with(id_prefix) }
 
 // Returns none if what was saved isn't a round.
@@ -78,4 +84,37 @@ pub fn Shelf.remove(edit self, id: Str) {
   claim every other: Text { other == id or @find(other) == (old self).find(other) }
 
   @rounds.retain(it => it.id() != id)
+}
+
+// Puts a new version in the place of the round with this id. If that version is on the shelf
+// already, the two become one. Returns false if there's no such round.
+pub fn Shelf.update(edit self, id: Str, made: Made) -> Bool {
+  claim result == ((old self).find(id) is not none)
+  claim if not result { identical(self, old self) }
+  claim if result {
+    @find(made.id()) == made and (id == made.id() or @find(id) is none)
+  }
+
+  claim every other: Text {
+    other == id or other == made.id() or @find(other) == (old self).find(other)
+  }
+
+  // The shelf gets no longer, and the round has the same neighbors on each side.
+  claim @rounds.size <= old @rounds.size
+  claim if (old @rounds).find_where(it => it.id() == id) is some(place) {
+    @rounds
+      == others((old @rounds)[..place], id, made)
+        + [made]
+        + others((old @rounds)[place + 1..], id, made)
+  }
+
+  place = @rounds.find_where(it => it.id() == id) else return false
+  before = @rounds[..place].filter(it => it.id() != id and it.id() != made.id())
+  after = @rounds[place + 1..].filter(it => it.id() != id and it.id() != made.id())
+  @rounds = before + [made] + after
+  true
+}
+
+spec fn others(rounds: [Made], id: Str, made: Made) -> [Made] {
+  rounds.filter(it => it.id() != id and it.id() != made.id())
 }

@@ -138,6 +138,13 @@ pub fn open_made(chosen: Made) {
   open_level(chosen.level() else panic("a round with a par couldn't be read"))
 }
 
+// Gives the round that's being played a new version. Returns false if it isn't on the shelf.
+pub fn update_made(version: Made) -> Bool {
+  if not saved.update_made(@level.id, version) { return false }
+  open_level(version.level() else panic("a round with a par couldn't be read"))
+  true
+}
+
 pub fn remove_made(id: Str) {
   if id == @level.id { open_level(levels[0]) }
   saved.remove_made(id)

@@ -44,6 +44,10 @@ pub fn made_with(id: Str) -> Made? { @shelf.value.find(id) }
 
 pub fn shelve(made: Made) { @shelf.change(it => it.add(made)) }
 
+// Moves and results stay under the id that they were played under. Returns false if the round has
+// left the shelf.
+pub fn update_made(id: Str, made: Made) -> Bool { @shelf.change(it => it.update(id, made)) }
+
 // The latest to be added is first.
 pub live made_levels = @shelf.value.rounds.filter_map(it => it.level()).reversed()
 

@@ -20,7 +20,11 @@ input { height: 2rem; min-height: 0; font-size: 1rem; }
 
 .verdict { display: flex; grid-column: 1 / -1; align-items: center; gap: 0.4rem; min-height: 2rem; }
 .verdict p { flex: 1; margin: 0; color: var(--ink); font-weight: 600; }
-.verdict button { height: 2rem; min-height: 0; }
+
+/* If the row is short of room, only the longest button's words wrap, so the grid below stays still. */
+.verdict p:not(:only-child) { white-space: nowrap; }
+.verdict button { height: 2rem; min-height: 0; padding: 0 0.5rem; }
+.verdict .update { flex: 0 1 auto; line-height: 1.05; white-space: normal; }
 
 .bench { position: relative; grid-area: bench; }
 

@@ -88,6 +88,9 @@ view Header() {
       if drafting.latest_verdict is some(:par(_)) {
         <button class="small primary" on.click={play_it()}>"Play it"</button>
         <button class="small" on.click={sharing.copy_link(drafting.linked)}>"Copy link"</button>
+        if play.shelved is not none {
+          <button class="small update" on.click={update_round()}>"Update this round"</button>
+        }
       }
     </div>
   </header>
@@ -106,5 +109,12 @@ fn play_it() {
   some(:par(par)) = drafting.latest_verdict else return
   invitation.drop()
   play.open_made(Made { sketch: drafting.linked, par })
+  leave()
+}
+
+fn update_round() {
+  some(:par(par)) = drafting.latest_verdict else return
+  if not play.update_made(Made { sketch: drafting.linked, par }) { return }
+  invitation.drop()
   leave()
 }

@@ -1,9 +1,11 @@
 import random
-import test_tabs { BrowserTab, css, open_tab }
+import test_tabs { BrowserTab, css, open_blank_tab, open_tab, wait }
 import ./handiwork { guidance }
 import ./helpers {
-  copied_link, heading, home_run, move_rope, open_round, open_workshop, tally, verdict_in,
+  copied_link, follow_link, heading, home_run, lengths, move_rope, open_link, open_round,
+  open_workshop, saying, shelf, tally, verdict_in,
 }
+import ./hints { follow_hints }
 
 with test_tabs
 
@@ -102,4 +104,164 @@ test "whatever is pressed in the workshop, the page keeps going and the round is
 
   tab.click("Leave")
   expect tally(tab) == "1/2 1 2" and tab.stored(:local, "winch-bookmark") == before
+}
+
+const update = "Update this round"
+const longer_run = "/?chart=p.c/.../..w&bridges=pc2,cw4&title=Home%20Run"
+
+// Home Run is the middle one.
+fn shelve_three(tab: BrowserTab) {
+  tab.set_frame_rate(5)
+  follow_link(tab, "/?chart=.tl.W/p..x./g...x&bridges=pt3,lt2,lw3,gp1&title=Tea")
+  follow_link(tab, home_run)
+  follow_link(tab, "/?chart=pc/.w&bridges=pc2,cw2&title=Nook")
+}
+
+fn shelf_now(tab: BrowserTab) -> List<Text> {
+  tab.click("Rounds")
+  captions = shelf(tab)
+  tab.click("Close")
+  captions
+}
+
+fn expect_longer_run(tab: BrowserTab) {
+  expect tab.count(css(".workshop")) == 0 and heading(tab) == "Home Run"
+  expect tally(tab) == "0/2 0 4" and tab.texts(css(".rope .length")) == ["2", "4"]
+  expect shelf_now(tab) == ["Nook Par 5", "Home Run Par 4", "Tea Par 4"]
+  expect copied_link(tab) == longer_run
+}
+
+const steps_to_lengthen = [
+  "Rounds", "Home Run", "Rounds", "Make a round", "Copy this round", "Bridge B", "Longer",
+]
+
+fn with_longer_run() -> BrowserTab {
+  tab = open_blank_tab()
+  shelve_three(tab)
+  for target in steps_to_lengthen { tab.click(target) }
+  expect verdict_in(tab) == "Par 4"
+  tab.click(update)
+  tab
+}
+
+test "an updated round keeps its place on the shelf, and is the same after a reload" {
+  tab = with_longer_run()
+  expect_longer_run(tab)
+  tab.reload()
+  expect_longer_run(tab)
+}
+
+test "a round is updated by keys alone" {
+  set_time_limit(2m)
+  tab = open_blank_tab()
+  shelve_three(tab)
+  for target in steps_to_lengthen { use(tab, target) }
+  expect verdict_in(tab) == "Par 4"
+  use(tab, update)
+  tab.press("right")
+  expect tally(tab) == "1/2 0 4"
+  tab.press("r")
+  expect_longer_run(tab)
+}
+
+test "a round is updated by touch, and the grid stays still as the buttons come and go" {
+  set_time_limit(3m)
+  (width, height) = each((360, 640), (740, 360))
+  tab = open_blank_tab()
+  tab.add_touch_screen()
+  tab.resize(width, height)
+  shelve_three(tab)
+  for target in steps_to_lengthen[..4] { tap_slowly(tab, target) }
+  grid = tab.bounding_box(css(".workbench"))
+  for target in steps_to_lengthen[4..] {
+    tap_slowly(tab, target)
+    expect tab.bounding_box(css(".workbench")) == grid
+  }
+
+  expect verdict_in(tab) == "Par 4" and tab.bounding_box(css(".workbench")) == grid
+  expect_buttons_in_view(tab)
+  tap_slowly(tab, update)
+  expect_longer_run(tab)
+}
+
+fn expect_buttons_in_view(tab: BrowserTab) {
+  expect tab.texts(css(".verdict button")) == ["Play it", "Copy link", update]
+  (card, window) = (tab.bounding_box(css(".workshop header")), tab.bounding_box(css(".game")))
+  for box in tab.bounding_boxes(css(".verdict > *")) {
+    expect card.x <= box.x <= card.x + card.width - box.width
+    expect 0.0 <= box.y <= window.height - box.height
+  }
+}
+
+test "the buttons fit beside a par of two digits, even on a narrow phone" {
+  set_time_limit(2m)
+  tab = open_link("/?chart=p.c/.../..w&bridges=pc2,cw9")
+  tab.resize(each(320, 360), 640)
+  open_workshop(tab)
+  card = tab.bounding_box(css(".workshop header"))
+  tab.click("Copy this round")
+  expect verdict_in(tab) == "Par 14" and tab.bounding_box(css(".workshop header")) == card
+  expect_buttons_in_view(tab)
+}
+
+// A tap just after one on another control in the same place is ignored, as a double press.
+fn tap_slowly(tab: BrowserTab, target: Str) {
+  wait(500ms)
+  tab.tap(target)
+}
+
+test "the draft stays for the next update, and a new title alone keeps the result" {
+  set_time_limit(2m)
+  tab = with_longer_run()
+  open_workshop(tab)
+  expect tab.texts(css(".ties button")) == ["A 2", "B 4"]
+  for target in ["Bridge B", "Longer"] { tab.click(target) }
+  tab.type("Title", "Long Run")
+  expect verdict_in(tab) == "Par 6"
+  tab.click(update)
+  expect shelf_now(tab) == ["Nook Par 5", "Long Run Par 6", "Tea Par 4"]
+  follow_hints(tab)
+  expect tally(tab) == "2/2 6 6"
+
+  tab.press("escape")
+  open_workshop(tab)
+  tab.type("Title", "Last Run")
+  tab.click(update)
+  expect heading(tab) == "Last Run" and tally(tab) == "0/2 0 6"
+  expect shelf_now(tab) == ["Nook Par 5", "Last Run Best 6, par 6", "Tea Par 4"]
+}
+
+test "an earlier link opens what it had in it, and Play it still adds a round" {
+  tab = with_longer_run()
+  follow_link(tab, "/?chart=p.c/.../..w&bridges=pc2,cw3&title=Old")
+  expect tally(tab) == "0/2 0 2" and lengths(tab) == "2 3"
+  four: List<Text> = ["Old Par 2", "Nook Par 5", "Home Run Par 4", "Tea Par 4"]
+  expect shelf_now(tab) == four
+  open_workshop(tab)
+  for target in ["Bridge B", "Longer"] { tab.click(target) }
+  expect verdict_in(tab) == "Par 6"
+  tab.click("Play it")
+  expect shelf_now(tab) == ["Home Run Par 6"] + four
+}
+
+test "an update is only offered for a draft with a par, and for a made round" {
+  tab = with_longer_run()
+  open_workshop(tab)
+  for target in ["Bridge B", "Remove"] { tab.click(target) }
+  expect verdict_in(tab) == "It can't be finished." and not tab.is_visible(update)
+  always(
+    () => tab.is_visible(update) == (saying(tab) == "Par 4"),
+    () => {
+      tab.click("Undo")
+      expect verdict_in(tab) == "Par 4"
+    },
+  )
+
+  for target in ["Leave", "Rounds", each("There and Back", "Play today's round")] {
+    tab.click(target)
+  }
+
+  open_workshop(tab)
+  expect verdict_in(tab) == "Par 4"
+  expect tab.texts(css(".verdict button")) == ["Play it", "Copy link"]
 }
