@@ -184,3 +184,68 @@ test "whatever is opened, played or removed in two tabs, each round has just its
     expect tab.attribute("There and Back", "aria-description") == "Par 2"
   }
 }
+
+// Updates the round that's being played, from a draft that's put straight into storage.
+fn update_to(tab: BrowserTab, chart: Str, bridges: Str, title: Str) {
+  tab.store(:local, "winch-draft", json.encode(Sketch { chart, bridges, title }))
+  tab.press("escape")
+  open_workshop(tab)
+  expect verdict_in(tab).starts_with("Par ")
+  tab.click("Update this round")
+}
+
+test "moves and a result stay with the version that they were played on" {
+  tab = open_link(home_run)
+  finish_home_run(tab)
+  tab.click("Play it again")
+  move_rope(tab, "B", "A")
+  update_to(tab, "p.c/.../..w", "pc2,cw3", "Renamed")
+  expect heading(tab) == "Renamed" and tally(tab) == "1/2 1 2"
+
+  // The same moves would be lawful here, and the old best would beat par.
+  update_to(tab, "p.c/.../..w", "pc2,cw4", "Slacker")
+  expect tally(tab) == "0/2 0 4" and tab.is_disabled("Undo")
+  open_album(tab)
+  expect shelf(tab) == ["Slacker Par 4"]
+
+  follow_link(tab, home_run)
+  expect tally(tab) == "1/2 1 2"
+  open_album(tab)
+  expect shelf(tab) == ["Home Run Best 2, par 2", "Slacker Par 4"]
+}
+
+test "a round that's updated to match another becomes one with it, in its own place" {
+  is_newer = each(true, false)
+  tab = open_link(if is_newer { home_run } else { slacker })
+  follow_link(tab, "/?chart=pc/.w&bridges=pc2,cw2&title=Nook")
+  follow_link(tab, if is_newer { slacker } else { home_run })
+  follow_link(tab, home_run)
+  finish_home_run(tab)
+  follow_link(tab, slacker)
+  update_to(tab, "p.c/.../..w", "pc2,cw3", "Twin")
+  open_album(tab)
+  newest_first: List<Text> = ["Twin Best 2, par 2", "Nook Par 5"]
+  expect shelf(tab) == if is_newer { newest_first } else { newest_first.reversed() }
+}
+
+test "an update doesn't bring back a round that another tab has just removed" {
+  tab = open_link(home_run)
+  open_workshop(tab)
+  tab.click("Copy this round")
+  expect verdict_in(tab) == "Par 2"
+  tab.store(:local, "winch-shelf", "\{}", is_heard: false)
+  tab.click("Update this round")
+  expect tab.texts(css(".verdict button")) == ["Play it", "Copy link"]
+  for target in ["Leave", "Rounds"] { tab.click(target) }
+  expect heading(tab) == "1. First Post" and shelf(tab).is_empty()
+}
+
+test "a round can be updated when nothing can be saved" {
+  tab = open_link(home_run)
+  tab.set_storage_full(true)
+  open_workshop(tab)
+  for target in ["Copy this round", "Bridge B", "Longer"] { tab.click(target) }
+  expect verdict_in(tab) == "Par 4"
+  for target in ["Update this round", "Rounds"] { tab.click(target) }
+  expect lengths(tab) == "2 4" and shelf(tab) == ["Home Run Par 4"]
+}
