@@ -59,13 +59,19 @@ pub fn Made.level(self) -> Level? {
   }
 }
 
-// The rounds are in the order that they were added.
-pub type Shelf { pub readonly rounds: List<Made> = [] }
+// The rounds are in the order that they were added. An update changes a round's id, so `successors`
+// leads from each earlier id to the present one, for the other tabs that were playing it.
+pub type Shelf { pub readonly rounds: List<Made> = [], successors: Map<Text, Text> = Map() }
 pub Shelf is Json
 
 pub fn Shelf.new() -> Shelf { Shelf {} }
 
 pub fn Shelf.find(self, id: Str) -> Made? { @rounds.first_where(it => it.id() == id) }
+
+// The round with this id, or else the one that it was updated to.
+pub fn Shelf.latest(self, id: Str) -> Made? {
+  if @find(id) is some(found) { found } else { @find(try @successors.get(id)) }
+}
 
 // A round that's there already keeps its place, and takes the new title.
 pub fn Shelf.add(edit self, made: Made) {
@@ -80,10 +86,11 @@ pub fn Shelf.add(edit self, made: Made) {
 }
 
 pub fn Shelf.remove(edit self, id: Str) {
-  claim @find(id) is none
+  claim @find(id) is none and @latest(id) is none
   claim every other: Text { other == id or @find(other) == (old self).find(other) }
 
   @rounds.retain(it => it.id() != id)
+  @successors.retain((earlier, later) => earlier != id and later != id)
 }
 
 // Puts a new version in the place of the round with this id. If that version is on the shelf
@@ -92,7 +99,7 @@ pub fn Shelf.update(edit self, id: Str, made: Made) -> Bool {
   claim result == ((old self).find(id) is not none)
   claim if not result { identical(self, old self) }
   claim if result {
-    @find(made.id()) == made and (id == made.id() or @find(id) is none)
+    @find(made.id()) == made and @latest(id) == made and (id == made.id() or @find(id) is none)
   }
 
   claim every other: Text {
@@ -112,6 +119,11 @@ pub fn Shelf.update(edit self, id: Str, made: Made) -> Bool {
   before = @rounds[..place].filter(it => it.id() != id and it.id() != made.id())
   after = @rounds[place + 1..].filter(it => it.id() != id and it.id() != made.id())
   @rounds = before + [made] + after
+  for earlier in @successors.keys() {
+    if @successors.get(earlier) == id { @successors[earlier] = made.id() }
+  }
+
+  @successors[id] = made.id()
   true
 }
 

@@ -249,3 +249,107 @@ test "a round can be updated when nothing can be saved" {
   for target in ["Update this round", "Rounds"] { tab.click(target) }
   expect lengths(tab) == "2 4" and shelf(tab) == ["Home Run Par 4"]
 }
+
+test "another tab that's playing a round goes on to its new version, and shares its moves" {
+  tab = open_link(home_run)
+  other = open_tab("/")
+  move_rope(other, "B", "A")
+  update_to(tab, "p.c/.../..w", "pc2,cw4", "Slacker")
+  expect heading(other) == "Slacker" and tally(other) == "0/2 0 4" and lengths(other) == "2 4"
+  move_rope(other, "B", "A")
+  expect tally(tab) == "1/2 1 4" and lengths(tab) == "3 3"
+}
+
+test "a tab that slept through two updates goes on to the second" {
+  tab = open_link(home_run)
+  var kept = json.decode<Shelf>(tab.stored(:local, "winch-shelf") else "")
+  for (bridges, par) in [("pc2,cw4", 4), ("pc2,cw5", 6)] {
+    sketch = Sketch { chart: "p.c/.../..w", bridges, title: "Later" }
+    expect kept.update(kept.rounds[0].id(), Made { sketch, par })
+  }
+
+  tab.hide()
+  tab.store(:local, "winch-shelf", json.encode(kept), is_heard: false)
+  tab.show()
+  expect heading(tab) == "Later" and tally(tab) == "0/2 0 6"
+}
+
+test "a shelf that was saved before there were updates still opens, and can be updated" {
+  tab = open_blank_tab()
+  tab.store(
+    :local,
+    "winch-shelf",
+    `{"rounds":[{"sketch":{"chart":"p.c/.../..w","bridges":"pc2,cw3","title":"Old"},"par":2}]}`,
+  )
+  tab.visit("/")
+  for target in ["Rounds", "Old"] { tab.click(target) }
+  update_to(tab, "p.c/.../..w", "pc2,cw4", "New")
+  open_album(tab)
+  expect shelf(tab) == ["New Par 4"]
+}
+
+fn untouched(cousin: Size) -> Kept {
+  (chart, bridges, _) = cousins[cousin]
+  start = Sketch { chart, bridges, title: "" }.start() else panic("it wasn't read")
+  Kept { cousin, title: "", journal: Journal(start) }
+}
+
+test "whatever is updated in two tabs, each version has just its own moves and result" {
+  set_time_limit(3m)
+  tabs = [open_tab("/"), open_tab("/")]
+  for tab in tabs { tab.set_frame_rate(2) }
+  var rng = random.new(each(0..3)), versions = List.filled_by(cousins.size, i => untouched(i))
+
+  // The cousins that are on the shelf, and the one that each tab is playing.
+  var order = List<Size>(), playing: List<Size?> = [none, none]
+  for turn in 0..25 {
+    (side, cousin) = (rng.below(2), rng.below(cousins.size))
+    (tab, (chart, bridges, par)) = (tabs[side], cousins[cousin])
+    if playing[side] is some(was) and rng.below(3) > 0 {
+      update_to(tab, chart, bridges, "Turn {turn}")
+      order =
+        order.filter(it => it == was or it != cousin).map(it => if it == was { cousin } else { it })
+      if playing[1 - side] == was { playing[1 - side] = cousin }
+    } else {
+      follow_link(tab, "/?chart={chart}&bridges={bridges}&title=Turn+{turn}")
+      if not order.has(cousin) { order.insert(0, cousin) }
+    }
+
+    playing[side] = cousin
+    versions[cousin].title = "Turn {turn}"
+    for i, shown in playing {
+      expect heading(tabs[i])
+        == if shown is some(it) { versions[it].title } else { "1. First Post" }
+    }
+
+    edit kept = versions[cousin]
+    round = copy kept.journal.round
+    expect tally(tab) == "{2 - round.waiting.size}/2 {round.winches} {par}"
+    expect copied_link(tab) == "/?chart={chart}&bridges={bridges}&title=Turn%20{turn}"
+    for _ in 0..rng.below(5) {
+      play_move(tab, edit kept.journal, random_move(kept.journal, edit rng) else break)
+    }
+
+    if rng.below(2) == 0 {
+      for move in way_to_finish(kept.journal.round) { play_move(tab, edit kept.journal, move) }
+    }
+
+    if kept.journal.round.is_finished() {
+      kept.best = min(kept.journal.round.winches, kept.best else Int.max_value())
+      kept.journal = untouched(cousin).journal
+    }
+
+    wait(30s)
+    open_album(tab)
+    if rng.below(5) == 0 {
+      gone = order.remove(rng.below(order.size))
+      remove(tab, versions[gone].title)
+      versions[gone] = untouched(gone)
+      playing = playing.map(it => if it == gone { none } else { it })
+    }
+
+    expect shelf(tab) == order.map(it => versions[it].caption())
+    expect tab.attribute("There and Back", "aria-description") == "Par 2"
+    tab.click("Close")
+  }
+}

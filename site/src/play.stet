@@ -91,12 +91,13 @@ task follow_other_tabs {
 // The round as it is on the shelf, if it was made by hand.
 pub live shelved = saved.made_with(@level.id)
 
-// Another tab may give this round a new title, or remove it. Playing on would then save it again.
+// Another tab may retitle this round, update it or remove it. Playing on would then save it again.
 task follow_shelf {
   restart on @shelved
 
   if not made.is_made(@level) { return }
-  if @shelved?.level() is some(latest) { @level = latest } else { take_up(levels[0]) }
+  latest = saved.latest_version(@level.id)?.level() else levels[0]
+  if latest.id == @level.id { @level = latest } else { take_up(latest) }
 }
 
 // Moves that the rules don't allow, as when a level has been redrawn, are left out from there on.

@@ -42,6 +42,8 @@ pub fn keep_place(level: Level, moves: [Move]) { @place.change(it => it.keep(lev
 
 pub fn made_with(id: Str) -> Made? { @shelf.value.find(id) }
 
+pub fn latest_version(id: Str) -> Made? { @shelf.value.latest(id) }
+
 pub fn shelve(made: Made) { @shelf.change(it => it.add(made)) }
 
 // Moves and results stay under the id that they were played under. Returns false if the round has
