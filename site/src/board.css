@@ -27,12 +27,12 @@ text { text-anchor: middle; font-weight: 700; }
 .label .card { fill: var(--paper); stroke: var(--hue); stroke-width: 2; }
 .label circle { fill: var(--hue); }
 .label.barred { --hue: #77737f; }
-.initial { fill: #fff; font-size: 13px; }
+.initial { fill: #fff; }
 .length { fill: var(--ink); font-size: 13px; }
 .slack { font-size: 10.5px; }
 
-/* The picture shrinks on a phone, but its words still have to be read. signage.stet has the room
-   that a label takes up. */
+/* The picture shrinks on a phone, but its words still have to be read. signage.stet has a label's
+   size, and the room that it takes up. */
 .compact .label .card, .compact .length, .compact .slack { display: none; }
-.compact .label circle, .compact .initial { transform: scale(1.45) translateX(10px); }
+.compact .label circle, .compact .initial { transform: translateX(10px); }
 .compact .label circle { stroke: var(--paper); stroke-width: 1.5; }

@@ -9,7 +9,7 @@ import ./perspective { Lens, Point, Spot, path_through }
 import ./play
 import ./round { Round }
 import ./scene { Scene }
-import ./signage { Name }
+import ./signage { LabelSize, Name }
 import ./words
 
 // The layers go from back to front. No building hides a bridge's label, nothing of a bridge can
@@ -43,6 +43,7 @@ pub view Board(round: Round, scene: Scene, faces_left: Bool) {
       <Label
         bridge={i}
         at={scene.label_point(i)}
+        size={scene.signage.label_size}
         length={round.sky.bridges[i].length}
         slack={round.sky.slack(i)}
       />
@@ -61,7 +62,8 @@ pub view Board(round: Round, scene: Scene, faces_left: Bool) {
 view Pointer(target: hints.Target, scene: Scene) {
   at = match target {
     :island(island) => scene.islands[island].raised(58.0)
-    :bridge(bridge) => scene.label_point(bridge).raised(20.0)
+    :bridge(bridge) =>
+      scene.label_point(bridge).raised(max(20.0, 3.0 + 11.0 * scene.signage.label_size.zoom))
   }
 
   <g class="pointer" transform={at.translation()}><figures.Signpost/></g>
@@ -182,11 +184,17 @@ view Ring() {
   <ellipse class="ring" cy="2" rx="52" ry="32"/>
 }
 
-view Label(bridge: Size, at: Point, length: Int, slack: Int) {
-  <Handle bridge={bridge} class="label" transform={at.raised(3.0).translation()}>
+view Label(bridge: Size, at: Point, size: LabelSize, length: Int, slack: Int) {
+  <Handle
+    bridge={bridge}
+    class="label"
+    transform="{at.raised(3.0).translation()} scale({size.zoom})"
+  >
     <rect class="card" x="-21" y="-11" width="42" height="22" rx="11"/>
     <circle cx="-10" r="11"/>
-    <text class="initial" x="-10" y="4.6">{words.letter_of(bridge)}</text>
+    <text class="initial" x="-10" y="0.354em" font-size={size.initial}>
+      {words.letter_of(bridge)}
+    </text>
     <text class="length" x="10" y="4.6">"{length}"</text>
     if slack > 0 { <text class="name slack" y="24">"{slack} slack"</text> }
   </Handle>

@@ -4,7 +4,8 @@ import ./bookmark { Bookmark }
 import ./forecast { Forecast }
 import ./grid { Cell }
 import ./helpers {
-  carrier_position, move_rope, open_at, open_round, position_of, sagging, status, tally, walk_to,
+  carrier_position, follow_link, link_notice, move_rope, open_at, open_link, open_round,
+  position_of, sagging, status, tally, walk_to,
 }
 import ./journal { Journal }
 import ./levels { Level, levels }
@@ -125,6 +126,40 @@ fn are_apart(boxes: [BoundingBox]) -> Bool {
   boxes.all(box => boxes.count(other => other.overlaps(box)) == 1)
 }
 
+// A letter's box is as high as a line of its type, and one of 14 pixels has a capital of about 9.
+fn expect_initials_to_be_readable(tab: BrowserTab, count: Size) {
+  initials = tab.bounding_boxes(css(".label .initial"))
+  expect initials.size == count and initials.all(initial => initial.height.round() >= 14.0)
+}
+
+const whole_grid = "/?chart=w..p..c/......./..m.s../......./g.....b/......./l..o..t&bridges=pw3,pc3,cb4,bt2,to3,ol4,lg9"
+
+test "in a round that spans the whole grid, each badge can be read, and covers nothing" {
+  set_time_limit(3m)
+  tab = open_link(whole_grid)
+  expect tally(tab) == "0/6 0 1"
+  for (width, height) in windows[..] + [(320, 568), (667, 375), (700, 600), (800, 1280)] {
+    tab.resize(width, height)
+    wait(1s)
+    expect_initials_to_be_readable(tab, 7)
+    badges = tab.bounding_boxes(css(".label"))
+    expect are_apart(badges)
+    for sign in tab.bounding_boxes(css(".letter, .scenery .name")) {
+      expect not badges.any(badge => badge.overlaps(sign))
+    }
+  }
+}
+
+test "a badge's letter is still 9 pixels high when a long title and a notice squeeze the picture" {
+  set_time_limit(2m)
+  tab = open_link("{whole_grid}&title={"W".repeat(24)}")
+  follow_link(tab, "/?chart=p")
+  tab.resize(360, 640)
+  expect link_notice(tab) == "This link is damaged."
+  initials = tab.bounding_boxes(css(".label .initial"))
+  expect initials.size == 7 and initials.all(initial => initial.height >= 9.0)
+}
+
 test "names can be read, and no badge, letter or name runs into another, on each way to par" {
   set_time_limit(3m)
   level = levels[each(0..levels.size)]
@@ -138,6 +173,7 @@ test "names can be read, and no badge, letter or name runs into another, on each
       boxes = tab.bounding_boxes(css(".label, .letter, .scenery .name"))
       expect boxes.size == round.sky.bridges.size + round.waiting.size + round.places.size
       expect are_apart(boxes)
+      expect_initials_to_be_readable(tab, round.sky.bridges.size)
 
       // A name that's hemmed in may be small. signage.tests checks that it had no room to grow.
       (stage, names) = (tab.bounding_box(css(".stage")), tab.bounding_boxes(css(".scenery .name")))

@@ -19,6 +19,24 @@ pub fn Screen.lens(self) -> Lens {
 // Whether it's as small as a phone's. The style sheets draw the same line.
 pub fn Screen.is_compact(self) -> Bool { @width <= 640 or @height <= 520 }
 
+// About how wide and high the picture's part of the window is, once style.css has set out the
+// cards. Measuring it would move every page test into Chromium.
+pub fn Screen.stage(self) -> (F64, F64) {
+  is_on_its_side = @height <= 520 and @height < @width
+  (beside, above_and_below) = if is_on_its_side {
+    (381, 16)
+  } else if @width < 360 {
+    (16, 310)
+  } else if @width <= 860 {
+    (16, 273)
+  } else {
+    (23, 204)
+  }
+
+  // A tiny window may leave no room at all.
+  (F64(max(100, @width - beside)), F64(max(100, @height - above_and_below)))
+}
+
 // A position in the picture.
 pub data Point { x: F64, y: F64 }
 

@@ -129,7 +129,7 @@ pub fn Perch.toward(self, to: Perch, share: F64) -> Perch {
 }
 
 // Everywhere that the label may go, from the best place, which is the middle of the longer leg.
-pub fn Ropework.perches(self) -> List<Perch> {
+pub fn Ropework.perches(self, sides: [F64] = [0.0, 0.7, -0.7, 1.4, -1.4]) -> List<Perch> {
   // A leg that ends at a corner has more room at that end.
   shift = 0.12 * @bend()
   best = if @across() >= @down() {
@@ -140,7 +140,7 @@ pub fn Ropework.perches(self) -> List<Perch> {
 
   var stations = [best] + @stations(plank_pitch / 2.0)
   stations.sort_with((a, b) => (a - best).abs() < (b - best).abs())
-  [0.0, 0.7, -0.7, 1.4, -1.4].flat_map(side => stations.map(at => Perch { at, side }))
+  sides.flat_map(side => stations.map(at => Perch { at, side }))
 }
 
 pub fn Ropework.label_point(self, perch: Perch) -> Point { @point(perch.at, side: perch.side) }

@@ -114,19 +114,48 @@ fn grow(edit names: [Name], greatest: F64, islands: [Point], taken: [Patch], fra
   }
 }
 
-// A bridge's label, as board.stet and board.css draw it, with any note of slack below it.
-data Label { shape: Ropework, outline: Patch }
+// How large the labels are drawn. `zoom` scales the whole of one, and `initial` is the size of the
+// type for its letter, before that.
+pub data LabelSize { zoom: F64, initial: F64 }
 
-fn Label.of(sky: Sky, bridge: Size, screen: Screen) -> Label {
-  (half, top, bottom) = match (screen.is_compact(), sky.slack(bridge) > 0) {
-    (false, false) => (23.0, -16.0, 10.0)
-    (false, true) => (23.0, -16.0, 26.0)
-    (true, _) => (17.0, -20.0, 14.0)
+// In type of this many pixels, a capital is 9 pixels high.
+const least_initial_pixels = 13.1
+
+const usual_initial = 13.0
+const greatest_initial = 19.0
+
+// Where the picture is small, the letter first fills its circle, since that takes no more room.
+fn LabelSize.of(screen: Screen, frame: Frame) -> LabelSize {
+  (width, height) = screen.stage()
+  pixel = max((frame.right - frame.left) / width, (frame.bottom - frame.top) / height)
+  needed = least_initial_pixels * pixel
+  zoom = max(if screen.is_compact() { 1.45 } else { 1.0 }, needed / greatest_initial)
+  LabelSize { zoom, initial: max(usual_initial, needed / zoom) }
+}
+
+fn LabelSize.toward(self, to: LabelSize, share: F64) -> LabelSize {
+  LabelSize { zoom: mix(@zoom, to.zoom, share), initial: mix(@initial, to.initial, share) }
+}
+
+// A bridge's label, as board.stet and board.css draw it, with any note of slack below it.
+data Label { shape: Ropework, outline: Patch, zoom: F64 }
+
+fn Label.of(sky: Sky, bridge: Size, screen: Screen, zoom: F64) -> Label {
+  (half, above, below) = match (screen.is_compact(), sky.slack(bridge) > 0) {
+    (false, false) => (23.0, 13.0, 13.0)
+    (false, true) => (23.0, 13.0, 29.0)
+    (true, _) => (11.72, 11.72, 11.72)
   }
 
   Label {
     shape: Ropework.of(sky.bridges[bridge], sky.islands, screen.lens()),
-    outline: Patch { left: -half, top, right: half, bottom },
+    outline: Patch {
+      left: -half * zoom,
+      top: -3.0 - above * zoom,
+      right: half * zoom,
+      bottom: -3.0 + below * zoom,
+    },
+    zoom,
   }
 }
 
@@ -139,9 +168,16 @@ fn Obstacles.cost(self, patch: Patch) -> (F64, F64, F64) {
   (patch.overlap(@signs), patch.overlap(@crosses), patch.overlap(@scenery))
 }
 
-// The first of those that cost the least.
+// A large label can sit beside its deck and still touch it, but only does so for want of room.
 fn Label.best_perch(self, obstacles: Obstacles) -> Perch {
-  perches = @shape.perches()
+  on_deck = @cheapest(@shape.perches(), obstacles)
+  if @patch(on_deck).overlap(obstacles.signs) == 0.0 or @zoom <= 2.0 { return on_deck }
+  beside = @shape.perches(sides: [0.7, -0.7, 1.0, -1.0].map(side => side * @zoom))
+  @cheapest([on_deck] + beside, obstacles)
+}
+
+// The first of those that cost the least.
+fn Label.cheapest(self, perches: [Perch], obstacles: Obstacles) -> Perch {
   var best = perches[0], least = (F64.infinity(), 0.0, 0.0)
   for perch in perches {
     cost = obstacles.cost(@patch(perch))
@@ -176,7 +212,7 @@ fn perch_all(labels: [Label], fixed: Obstacles) -> List<Perch> {
   best
 }
 
-pub data Signage { names: List<Name>, perches: List<Perch> }
+pub data Signage { names: List<Name>, perches: List<Perch>, label_size: LabelSize }
 
 // The labels find room beside the smallest names, and then the names grow into what's left.
 pub fn Signage.of(round: Round, screen: Screen, frame: Frame) -> Signage {
@@ -198,17 +234,19 @@ pub fn Signage.of(round: Round, screen: Screen, frame: Frame) -> Signage {
     }
   }
 
-  labels = List.filled_by(sky.bridges.size, i => Label.of(sky, i, screen))
+  label_size = LabelSize.of(screen, frame)
+  labels = List.filled_by(sky.bridges.size, i => Label.of(sky, i, screen, label_size.zoom))
   perches = perch_all(labels, obstacles)
   taken = letters + List.filled_by(labels.size, i => labels[i].patch(perches[i]))
   var names = round.places.map(place => Name { place, size: least })
   grow(edit names, greatest, islands, taken, frame)
-  Signage { names, perches }
+  Signage { names, perches, label_size }
 }
 
 pub fn Signage.toward(self, next: Signage, share: F64) -> Signage {
   Signage {
     names: List.filled_by(@names.size, i => @names[i].toward(next.names[i], share)),
     perches: List.filled_by(@perches.size, i => @perches[i].toward(next.perches[i], share)),
+    label_size: @label_size.toward(next.label_size, share),
   }
 }

@@ -33,11 +33,15 @@ const screens = [
   Screen { width: 740, height: 360 },
 ]
 
+fn label_in(round: Round, scene: Scene, screen: Screen, bridge: Size) -> Label {
+  Label.of(round.sky, bridge, screen, scene.signage.label_size.zoom)
+}
+
 // The names come first, then the labels, and then the letters.
 fn patches(round: Round, scene: Scene, screen: Screen) -> List<Patch> {
   var all = List<Patch>()
   for i, name in scene.signage.names { all.push(name.patch().at(scene.islands[i])) }
-  for i, perch in scene.signage.perches { all.push(Label.of(round.sky, i, screen).patch(perch)) }
+  for i, perch in scene.signage.perches { all.push(label_in(round, scene, screen, i).patch(perch)) }
   all + round.waiting.map(island => letter_patch(scene.lens).at(scene.islands[island]))
 }
 
@@ -62,12 +66,12 @@ fn point_in(pair: Str) -> Point {
 }
 
 // Whether a click at this point would be on the bridge, whose halo is 38 wide.
-fn is_on(shape: Ropework, point: Point) -> Bool {
+fn is_on(shape: Ropework, point: Point, within: F64 = 19.0) -> Bool {
   line = shape.middle_line()[1..].split('L').list().map(point_in)
   for i in 1..line.size {
     for tenth in 0..=10 {
       near = line[i - 1].toward(line[i], F64(tenth) / 10.0)
-      if (near.x - point.x).hypot(near.y - point.y) <= 19.0 { return true }
+      if (near.x - point.x).hypot(near.y - point.y) <= within { return true }
     }
   }
 
@@ -93,7 +97,7 @@ test "a label only touches a cross if it has no room anywhere else" {
     scene = Scene.of(round, start.sky, screen)
     crosses = forecast.collisions(round).map(cell => cross.at(scene.lens.middle_of(cell)))
     for i, perch in scene.signage.perches {
-      label = Label.of(round.sky, i, screen)
+      label = label_in(round, scene, screen, i)
       others = patches(round, scene, screen).filter(it => it != label.patch(perch)) + crosses
       expect label.patch(perch).overlap(crosses) == 0.0
         or label.shape.perches().all(other => label.patch(other).overlap(others) > 0.0)
@@ -122,4 +126,40 @@ test "a label that's in nobody's way stays in the middle of its bridge" {
   start = levels[0].start()
   expect Scene.of(start, start.sky, screens[each(0..screens.size)]).signage.perches
     == [Perch { at: 1.0, side: 0.0 }, Perch { at: 1.0, side: 0.0 }]
+}
+
+// The frame of a chart that spans the whole grid.
+fn widest_frame(lens: Lens) -> Frame {
+  (half, depth) = (6.0 * lens.across + 58.0, 12.0 * lens.down)
+  Frame { left: -half, top: -96.0, right: half, bottom: depth + 96.0 }
+}
+
+fn distance(point: Point, patch: Patch) -> F64 {
+  nearest = Point {
+    x: point.x.clamp(patch.left, patch.right),
+    y: point.y.clamp(patch.top, patch.bottom),
+  }
+
+  (nearest.x - point.x).hypot(nearest.y - point.y)
+}
+
+// A letter's or a name's patch is at least this much larger than what's drawn. The tightest gaps
+// in these rounds are narrower than a label by just under that.
+const margin = 1.0
+
+// On a phone a label is round, so a corner of its patch may overlap something that it doesn't.
+test "in the widest frame, a phone's larger labels touch their bridges, and no letter or name" {
+  set_time_limit(2m)
+  (start, screen) = (start_of(each(0..27)), screens[each(2, 3)])
+  for round in rounds_near(start, 100) {
+    var scene = Scene.of(round, start.sky, screen)
+    scene.signage = Signage.of(round, screen, widest_frame(scene.lens))
+    all = patches(round, scene, screen)
+    signs = all[..round.places.size] + all[round.places.size + scene.bridges.size..]
+    radius = 11.0 * scene.signage.label_size.zoom
+    for i, shape in scene.bridges {
+      expect signs.all(sign => distance(scene.label_point(i).raised(3.0), sign) >= radius - margin)
+      expect is_on(shape, scene.label_point(i), within: radius + 10.0)
+    }
+  }
 }
