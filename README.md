@@ -35,7 +35,7 @@ The album's "Make a round" opens the workshop, which keeps one draft. Choose a s
 - The verdict is the first of these that applies: it needs a Post Office and a house, it needs no winch, it's too hard to work out (just where a hint would give up), it can't be finished, or its par. Only a draft with a par can be played or sent.
 - A link adds `?chart=p.c/.../..w&bridges=pc2,cw3&title=Home%20Run` to the page's address. Rows are split by "/", "." is sky, "x" is a rock, and an island is its place's initial, which is a capital if it's anchored. A bridge is its first end, its last end and its length.
 - Opening a link works out the par and starts the round. One that's damaged or has no par says so, and changes nothing that's saved.
-- Two made rounds are the same just when their copied links have the same chart and bridges. Each is on the album's shelf "Made by hand" until it's removed, and its moves and result go with it.
+- Two made rounds are the same just when their copied links have the same chart and bridges. Each is on the album's shelf "Made by hand" until an update replaces it, or until it's removed with its moves and result.
 - "Update this round" is offered when the draft has a par and the round being played is a made one. It gives that round the draft's chart, bridges, title and par, in the same place on the shelf, and goes back to playing it. The draft stays in the workshop, and a link that was sent earlier still opens what it had in it.
 
 The tickets left these open.
@@ -45,7 +45,7 @@ The tickets left these open.
 - A title loses the spaces at its ends, and its 24 characters are Unicode code points.
 - "Clear" empties the title too, and "Copy this round" takes the round's. Both can be undone, and so can a spell of typing. Undo lasts until a reload, or until another tab edits the draft.
 - A round that's opened again keeps its place on the shelf. One that's removed gives way to round 1 in every tab that's playing it.
-- Moves and results stay with their chart and bridges, so an update never deletes any or passes them on. A new title keeps them. After any other change the earlier version's are out of sight, and come back if its link is opened or the round is changed back.
+- Moves and results stay with their chart and bridges, so an update never deletes any or passes them on. A new title keeps them. After any other change the earlier version's are out of sight, and come back if its link is opened or the round is changed back. Removing a round takes only its present version's.
 - If an update makes a round the same as another on the shelf, the two become one, and the shelf is one shorter. It has the updated round's place and title, and the other's moves and result.
 - Every tab that's playing a round goes on to its new version.
 
@@ -55,7 +55,8 @@ The tickets left these open.
 - Letters and names are drawn over the bridges and their badges, so a click on one always chooses its island, even if a badge has found no room.
 - The red cross of a refused winch is drawn over everything. Where there's room, a badge also keeps off the buildings, and off any square where her next winch could put a cross.
 - The rope bar gives each bridge's length as a number, and any slack below that, in type of at least 11 pixels at every size. On a phone the badges have just their letters.
-- The letter on a badge is at least 9 pixels high in every round. Where the picture is small, the letter grows to fill its circle, and then the whole badge grows.
+- The letter on a badge is at least 9 pixels high in every round. Where the picture is small, the letter grows to fill its circle, and then the whole badge grows. A large badge with no room on its deck sits just beside it.
+- That letter's type is about 13 pixels, which makes the capital itself 9 high. Its size is worked out from the window's, so a long title or a notice that squeezes the picture takes a little off. Its box, by which it used to be 5 pixels high, stays well over 9.
 - On a phone, each name grows until it would run into another name, a letter, a badge or the edge of the picture, and may move a little to one side. It stops at about 14 pixels, or sooner if it would cover the building.
 - The workshop always shows its whole grid. On a phone it leaves out the islands' names, and the card names the chosen one.
 
@@ -94,6 +95,8 @@ These hold for every archipelago, after any number of moves. They say nothing ab
 - If a chart is said to need no winch, walking finishes it, and if it's said that it can't be finished, no lawful moves do.
 - A round on the shelf starts from the chart and bridges that are kept for it. Two are saved under the same id just when those are the same, and none has a numbered or a daily round's.
 - Adding or removing a round changes no other on the shelf, and one that's added again isn't there twice. Forgetting a round's moves or its result changes no other round's. A result is only forgotten when a round is removed, which is only after the player has said yes to a question. That it's the round that was asked about is only tested.
+- An update puts just the chart, bridges, title and par that it's given in the round's place, and the shelf gets no longer. The other rounds stay as they were and in order, apart from one with the new chart and bridges, which it takes in. That it's given what the workshop showed, for the round that's being played, is only tested.
+- An update changes nothing on the shelf unless its round is there, and no numbered or daily round ever is. When the button is offered is only tested.
 
 **Stamps and saved moves.** What the page hands over to be saved, under which round, and the browser's storage, are only tested.
 
@@ -110,10 +113,12 @@ These hold for every archipelago, after any number of moves. They say nothing ab
 - That a result is saved under the round that was played. One test plays badly at random, in numbered and daily rounds and across midnights, and compares all that's saved with a model after each.
 - That a copied link opens the very round that was made. Thousands of drafts made by random edits are written and read back, and so are the twenty rounds and a month of daily ones. Ten thousand links with a few characters changed, and random text, are each read or refused without a panic.
 - The workshop's edits, which are compared with a plain model over 16,000 random ones. A round is made by pointer, by keys alone, and by touch on a phone either way up.
-- That each made round keeps its own moves and result on the page. One test opens, plays and removes six nearly equal rounds at random in two tabs, and compares the shelf with a model. Another follows the hints to par in rounds that are made at random.
+- That each made round keeps its own moves and result on the page. One test opens, plays and removes six nearly equal rounds at random in two tabs, and compares the shelf with a model. Another does the same with updates, and checks which round each tab is on. A third follows the hints to par in rounds that are made at random.
+- That a round can be updated by pointer, by keys alone and by touch, with the buttons in view and the grid still.
 - Reading a chart, that a route is the shortest, which end of a bridge is nearer, and the reason that's given for a refusal.
 - All that the page draws and says, with Undo, saving, hints and the keys. One test finishes every round at par just by doing what the hints say, and another plays 300 moves. Another plays at random in two tabs, and finds each round as it was left. After each event of a page test, three `tested claim`s check that the moves so far lead to the round that's being played, that a finished round has its result in the album, and that a hint only points at something worth choosing.
-- Where things go in the picture. Chromium measures the badges, letters and names at each position on a way to par, in a large window and on a phone either way up, and the red crosses in one of those. The room that's allowed for each is checked in up to a thousand positions of each round, and of a week of daily rounds, and every badge finds some. A made round is laid out in the same way, but a crowded one may have no such room, and a wide one is small on a phone.
+- Where things go in the picture. Chromium measures the badges, letters and names at each position on a way to par, in a large window and on a phone either way up, and the red crosses in one of those. The room that's allowed for each is checked in up to a thousand positions of each round, and of a week of daily rounds, and every badge finds some. A made round is laid out in the same way, but a crowded one may have no such room, and a wide one is small on a phone. On a very small screen, such as 568 by 320, some of the twenty have none either.
+- The height of the badges' letters. Chromium measures it on each of those ways to par, and at seven sizes of window in a round that spans the whole grid. The room for badges as large as that round's is checked in a hundred positions of each round.
 - That a hint gives up after 30,000 positions, and says so without calling the round impossible. No position in the twenty rounds or in those of 2027 needs that many, by a count that was made once and isn't among the tests. A made round can, and the search for its par stops at the same count. One test lowers the limit, and another asks at the hardest position, which needs about 29,100.
 
 Two slow models check the proved code as well. One tries every set of islands for a winch, and the other every sequence of winches that would beat a par of up to 5. Only a made round's par rests on a check at run time. No test listens to the sounds.
