@@ -81,29 +81,31 @@ These hold for every archipelago, after any number of moves. They say nothing ab
 - A route to an island, or to an end of a bridge, is found just when she could walk there, and it does lead there.
 - A preview has no refusal just when the winch is allowed, and has the islands where the winch would put them.
 
-**The search** behind pars and hints, from any position. That a hint's winches really do finish the round is only tested, and so is which message the page then shows.
+**The search** behind pars and hints, from any position. It may give up, and the proofs only cover the answers that it does give. That a hint's winches really do finish the round is only tested, and so is which message the page then shows.
 
 - If it calls a round impossible or jammed, no lawful moves finish it.
 - If it finds some number of winches, no lawful moves finish the round in fewer.
 - So no date's round can be finished under its par, which is from 4 to 7. The twenty rounds' pars are written by hand, and a test compares each with this search.
 
-**Made rounds.** Writing and reading a link, and which verdict the page shows beside which draft, are only tested.
+**Drafts and their pars.** Writing and reading a link or a chart is only tested. So is taking a verdict to the right place: beside its draft, or onto the shelf as a round's par, which is never worked out again.
 
-- Every draft keeps the workshop's limits, with no collision and no overstretched bridge, whether it came from edits, a link or a copy. That every other edit is allowed is only tested.
+- Every draft keeps the workshop's limits, with no collision and no overstretched bridge, whether it came from edits, a link or a copy. That an edit within those rules is accepted is only tested.
 - A new bridge is taut. When an island moves, no other does, and every bridge keeps its slack. What the other edits do is only tested.
-- A par that's worked out for a chart can't be beaten, and lawful moves finish the round in just that many winches. The second half is checked on every call: the search's winches are played through the real rules, and no verdict is given if they fail. That they don't fail is only tested. The shelf keeps the par, and doesn't work it out again.
-- If a chart is said to need no winch, walking finishes it, and if it's said that it can't be finished, no lawful moves do.
-- A round on the shelf starts from the chart and bridges that are kept for it. Two are saved under the same id just when those are the same, and none has a numbered or a daily round's.
-- Adding or removing a round changes no other on the shelf, and one that's added again isn't there twice. Forgetting a round's moves or its result changes no other round's. A result is only forgotten when a round is removed, which is only after the player has said yes to a question. That it's the round that was asked about is only tested.
-- An update puts just the chart, bridges, title and par that it's given in the round's place, and the shelf gets no longer. The other rounds stay as they were and in order, apart from one with the new chart and bridges, which it takes in. That it's given what the workshop showed, for the round that's being played, is only tested.
-- An update changes nothing on the shelf unless its round is there, and no numbered or daily round ever is. When the button is offered is only tested.
+- A par that's worked out for a chart can't be beaten.
+- That par can be reached. This is checked on every call: the search's winches are played through the real rules, and no verdict is given if they fail. That they don't fail is only tested.
+- If a chart is said to need no winch, walking finishes it. If it's said that it can't be finished, no lawful moves do.
 
-**Stamps and saved moves.** What the page hands over to be saved, under which round, and the browser's storage, are only tested.
+**The shelf, stamps and saved moves.** These are proved of each change by itself. Which changes the page makes, to which round and with what, is only tested, and so is the browser's storage. So it isn't proved that a round, its moves or its result is never lost, or that an update goes to the round that the maker had in mind.
 
-- A result is only recorded for a finished round, and is that round's own count of winches. It replaces a best score just when it's lower, and changes no other round's. One function records results, and only the page's check for a finish calls it.
-- A result is gold just when it's no more than par.
-- Saving one round's moves keeps just those moves for it, and changes no other round's.
-- The days that are found to be under way are just those whose saved moves are judged unfinished, and no chart is searched for to list them. That judgment, the list's order and leaving out today are only tested.
+- A round on the shelf starts from the chart and bridges that are kept for it. Two made rounds count as the same just when those are the same, and none counts as a numbered or a daily round.
+- Adding or removing a round changes no other on the shelf, and one that's added again isn't there twice. The order that this leaves them in is only tested.
+- An update puts just the chart, bridges, title and par that it's given in the round's place, and the shelf gets no longer. If another round has that chart and those bridges, it leaves the shelf. The rest stay as they were, and in order.
+- Only a round that's on the shelf can be updated, and no numbered or daily round ever is.
+- "Remove" only goes ahead once the player has said yes to a question. An update asks nothing.
+- Saving one round's moves keeps just those moves for it. That changes no other round's, and nor does forgetting a round's moves or its result.
+- A result is only recorded for a finished round, and is that round's own count of winches. It replaces a best score just when it's lower, and changes no other round's.
+- A result is gold just when it's no more than par. Which stamp the page shows is only tested.
+- A day counts as under way just when it has saved moves that are judged unfinished. That judgment is only tested, and so are the order of the album's list and leaving out today.
 
 ## What's only tested
 
