@@ -26,6 +26,7 @@ pub fn open_at(level: Str, moves: [Move]) -> BrowserTab {
 }
 
 pub const home_run = "/?chart=p.c/.../..w&bridges=pc2,cw3&title=Home%20Run"
+pub const tea = "/?chart=.tl.W/p..x./g...x&bridges=pt3,lt2,lw3,gp1&title=Tea"
 
 // Goes to a link, and waits for its par to be worked out.
 pub fn follow_link(tab: BrowserTab, link: Str) {
@@ -63,6 +64,16 @@ pub fn finish_home_run(tab: BrowserTab) {
 
 // What's on the shelf "Made by hand", in an album that's open.
 pub fn shelf(tab: BrowserTab) -> List<Text> { tab.texts(css(".made .caption")) }
+
+// The same, when it's closed.
+pub fn shelf_now(tab: BrowserTab) -> List<Text> {
+  tab.click("Rounds")
+  captions = shelf(tab)
+  tab.click("Close")
+  captions
+}
+
+pub fn question(tab: BrowserTab) -> Text { tab.texts(css(".confirm h2")).join("") }
 
 pub fn open_workshop(tab: BrowserTab) {
   tab.click("Rounds")

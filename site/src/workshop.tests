@@ -2,8 +2,8 @@ import random
 import test_tabs { BrowserTab, css, open_blank_tab, open_tab, wait }
 import ./handiwork { guidance }
 import ./helpers {
-  copied_link, follow_link, heading, home_run, lengths, move_rope, open_link, open_round,
-  open_workshop, saying, shelf, tally, verdict_in,
+  all_that_is_saved, copied_link, follow_link, heading, home_run, lengths, move_rope, open_link,
+  open_round, open_workshop, question, saying, shelf, shelf_now, tally, tea, verdict_in,
 }
 import ./hints { follow_hints }
 
@@ -112,16 +112,9 @@ const longer_run = "/?chart=p.c/.../..w&bridges=pc2,cw4&title=Home%20Run"
 // Home Run is the middle one.
 fn shelve_three(tab: BrowserTab) {
   tab.set_frame_rate(5)
-  follow_link(tab, "/?chart=.tl.W/p..x./g...x&bridges=pt3,lt2,lw3,gp1&title=Tea")
+  follow_link(tab, tea)
   follow_link(tab, home_run)
   follow_link(tab, "/?chart=pc/.w&bridges=pc2,cw2&title=Nook")
-}
-
-fn shelf_now(tab: BrowserTab) -> List<Text> {
-  tab.click("Rounds")
-  captions = shelf(tab)
-  tab.click("Close")
-  captions
 }
 
 fn expect_longer_run(tab: BrowserTab) {
@@ -264,4 +257,50 @@ test "an update is only offered for a draft with a par, and for a made round" {
   open_workshop(tab)
   expect verdict_in(tab) == "Par 4"
   expect tab.texts(css(".verdict button")) == ["Play it", "Copy link"]
+}
+
+type Hand = pointer | keys | touch
+
+fn Hand.choose(self, tab: BrowserTab, targets: [Str]) {
+  for target in targets {
+    match self {
+      :pointer => tab.click(target)
+      :keys => use(tab, target)
+      :touch => tap_slowly(tab, target)
+    }
+  }
+}
+
+test "an update names the round that would go, and only Replace replaces it" {
+  set_time_limit(3m)
+  (hand, tab) = (each(Hand.pointer, Hand.keys, Hand.touch), open_blank_tab())
+  if hand is :touch {
+    tab.add_touch_screen()
+    tab.resize(360, 640)
+  }
+
+  tab.set_frame_rate(5)
+  follow_link(tab, home_run)
+  hand.choose(tab, ["Rounds", "Make a round", "Copy this round", "Leave"])
+  follow_link(tab, tea)
+  hand.choose(tab, ["Rounds", "Make a round"])
+  expect verdict_in(tab) == "Par 2"
+  before = all_that_is_saved(tab)
+  hand.choose(tab, [update])
+  expect question(tab) == "Replace “Tea”?"
+  expect tab.texts(css(".confirm button")) == ["Cancel", "Replace"]
+
+  // X would put a rock on the grid, if the workshop heard it.
+  if hand is :keys { press_each(tab, "x escape") } else { hand.choose(tab, ["Cancel"]) }
+  expect question(tab) == "" and tab.count(css(".workshop")) == 1
+  expect all_that_is_saved(tab) == before
+  hand.choose(tab, ["Leave", "Rounds"])
+  expect shelf(tab) == ["Tea Par 4", "Home Run Par 2"]
+
+  hand.choose(tab, ["Home Run", "Rounds", "Make a round", "Bridge B", "Longer"])
+  expect verdict_in(tab) == "Par 4"
+  hand.choose(tab, [update])
+  expect question(tab) == "Replace “Home Run”?"
+  hand.choose(tab, ["Replace"])
+  expect heading(tab) == "Home Run" and shelf_now(tab) == ["Tea Par 4", "Home Run Par 4"]
 }
