@@ -22,8 +22,11 @@ import ./workshop { Workshop }
 claim never uses saved.record_finish except [play.award_any_stamp]
 claim never uses scores.Scores.record except [saved.record_finish]
 
-// Nothing is removed unless the player has been asked, and has said yes.
+// No round is removed or replaced unless the player has been asked, and has said yes.
 claim before saved.remove_made(_) { dialog.confirm returned true }
+claim before saved.update_made(_, _) { dialog.confirm returned true }
+claim never uses made.Shelf.remove except [saved.remove_made]
+claim never uses made.Shelf.update except [saved.update_made]
 claim never uses scores.Scores.forget except [saved.remove_made]
 claim never uses bookmark.Bookmark.forget except [saved.remove_made]
 
