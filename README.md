@@ -36,7 +36,7 @@ The album's "Make a round" opens the workshop, which keeps one draft. Choose a s
 - A link adds `?chart=p.c/.../..w&bridges=pc2,cw3&title=Home%20Run` to the page's address. Rows are split by "/", "." is sky, "x" is a rock, and an island is its place's initial, which is a capital if it's anchored. A bridge is its first end, its last end and its length.
 - Opening a link works out the par and starts the round. One that's damaged or has no par says so, and changes nothing that's saved.
 - Two made rounds are the same just when their copied links have the same chart and bridges. Each is on the album's shelf "Made by hand" until an update replaces it, or until it's removed with its moves and result.
-- "Update this round" is offered when the draft has a par and the round being played is a made one. It gives that round the draft's chart, bridges, title and par, in the same place on the shelf, and goes back to playing it. The draft stays in the workshop, and a link that was sent earlier still opens what it had in it.
+- "Update this round" is offered when the draft has a par and the round being played is a made one. It asks first, as in Replace “Tea”?, and Cancel or Escape changes nothing. "Replace" gives the round that was named the draft's chart, bridges, title and par, in the same place on the shelf, and goes back to playing it. The draft stays in the workshop, and a link that was sent earlier still opens what it had in it.
 
 The tickets left these open.
 
@@ -101,7 +101,7 @@ These hold for every archipelago, after any number of moves. They say nothing ab
 - Adding or removing a round changes no other on the shelf, and one that's added again isn't there twice. The order that this leaves them in is only tested.
 - An update puts just the chart, bridges, title and par that it's given in the round's place, and the shelf gets no longer. If another round has that chart and those bridges, it leaves the shelf. The rest stay as they were, and in order.
 - Only a round that's on the shelf can be updated, and no numbered or daily round ever is.
-- "Remove" only goes ahead once the player has said yes to a question. An update asks nothing.
+- "Remove" and an update only go ahead once the player has said yes to a question.
 - Saving one round's moves keeps just those moves for it. That changes no other round's, and nor does forgetting a round's moves or its result.
 - A result is only recorded for a finished round, and is that round's own count of winches. It replaces a best score just when it's lower, and changes no other round's.
 - A result is gold just when it's no more than par. Which stamp the page shows is only tested.

@@ -75,6 +75,13 @@ pub fn shelf_now(tab: BrowserTab) -> List<Text> {
 
 pub fn question(tab: BrowserTab) -> Text { tab.texts(css(".confirm h2")).join("") }
 
+pub fn answer(tab: BrowserTab, reply: Str) { tab.click(css(".confirm button", text: reply)) }
+
+pub fn update_round(tab: BrowserTab) {
+  tab.click("Update this round")
+  answer(tab, "Replace")
+}
+
 pub fn open_workshop(tab: BrowserTab) {
   tab.click("Rounds")
   tab.click("Make a round")

@@ -1,9 +1,9 @@
 import random
 import test_tabs { BrowserTab, css, open_blank_tab, open_tab, role, wait }
 import ./helpers {
-  all_that_is_saved, finish_home_run, follow_link, go_to_round, heading, home_run, lengths,
-  move_rope, open_link, open_workshop, verdict_in, copied_link, play_move, random_move, shelf,
-  tally, way_to_finish,
+  all_that_is_saved, answer, copied_link, finish_home_run, follow_link, go_to_round, heading,
+  home_run, lengths, move_rope, open_link, open_workshop, play_move, random_move, shelf, tally,
+  update_round, verdict_in, way_to_finish,
 }
 import ./journal { Journal }
 
@@ -19,7 +19,7 @@ fn open_album(tab: BrowserTab) {
 
 fn remove(tab: BrowserTab, title: Str) {
   tab.click("Remove {title}")
-  tab.click(css(".confirm button", text: "Remove"))
+  answer(tab, "Remove")
 }
 
 test "a made round's result is on its own shelf, and isn't one of the twenty" {
@@ -191,7 +191,7 @@ fn update_to(tab: BrowserTab, chart: Str, bridges: Str, title: Str) {
   tab.press("escape")
   open_workshop(tab)
   expect verdict_in(tab).starts_with("Par ")
-  tab.click("Update this round")
+  update_round(tab)
 }
 
 test "moves and a result stay with the version that they were played on" {
@@ -234,7 +234,7 @@ test "an update doesn't bring back a round that another tab has just removed" {
   tab.click("Copy this round")
   expect verdict_in(tab) == "Par 2"
   tab.store(:local, "winch-shelf", "\{}", is_heard: false)
-  tab.click("Update this round")
+  update_round(tab)
   expect tab.texts(css(".verdict button")) == ["Play it", "Copy link"]
   for target in ["Leave", "Rounds"] { tab.click(target) }
   expect heading(tab) == "1. First Post" and shelf(tab).is_empty()
@@ -246,7 +246,8 @@ test "a round can be updated when nothing can be saved" {
   open_workshop(tab)
   for target in ["Copy this round", "Bridge B", "Longer"] { tab.click(target) }
   expect verdict_in(tab) == "Par 4"
-  for target in ["Update this round", "Rounds"] { tab.click(target) }
+  update_round(tab)
+  tab.click("Rounds")
   expect lengths(tab) == "2 4" and shelf(tab) == ["Home Run Par 4"]
 }
 

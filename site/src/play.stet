@@ -139,9 +139,9 @@ pub fn open_made(chosen: Made) {
   open_level(chosen.level() else panic("a round with a par couldn't be read"))
 }
 
-// Gives the round that's being played a new version. Returns false if it isn't on the shelf.
-pub fn update_made(version: Made) -> Bool {
-  if not saved.update_made(@level.id, version) { return false }
+// Gives a round a new version, and opens that. Returns false if the round isn't on the shelf.
+pub fn update_made(id: Str, version: Made) -> Bool {
+  if not saved.update_made(id, version) { return false }
   open_level(version.level() else panic("a round with a par couldn't be read"))
   true
 }

@@ -1,5 +1,6 @@
 // The screen where a round is made. It takes the place of the game, whose round it only reads.
 import icons { Icon }
+import widgets/dialog
 import widgets/shortcuts { Command }
 import ./controls { Controls }
 import ./draft { Draft, Parts }
@@ -89,7 +90,7 @@ view Header() {
         <button class="small primary" on.click={play_it()}>"Play it"</button>
         <button class="small" on.click={sharing.copy_link(drafting.linked)}>"Copy link"</button>
         if play.shelved is not none {
-          <button class="small update" on.click={update_round()}>"Update this round"</button>
+          <button class="small update" on.click={ask_to_update()}>"Update this round"</button>
         }
       }
     </div>
@@ -112,9 +113,16 @@ fn play_it() {
   leave()
 }
 
-fn update_round() {
+// The round and the draft are both read before the question, since either may change meanwhile.
+action ask_to_update() {
+  skip if running
+
   some(:par(par)) = drafting.latest_verdict else return
-  if not play.update_made(Made { sketch: drafting.linked, par }) { return }
+  named = copy play.shelved else return
+  version = Made { sketch: drafting.linked, par }
+  is_sure =
+    await dialog.confirm("Replace “{named.sketch.title}”?", accept: "Replace", is_destructive: true)
+  if not is_sure or not play.update_made(named.id(), version) { return }
   invitation.drop()
   leave()
 }

@@ -3,7 +3,8 @@ import test_tabs { BrowserTab, css, open_blank_tab, open_tab, wait }
 import ./handiwork { guidance }
 import ./helpers {
   all_that_is_saved, copied_link, follow_link, heading, home_run, lengths, move_rope, open_link,
-  open_round, open_workshop, question, saying, shelf, shelf_now, tally, tea, verdict_in,
+  open_round, open_workshop, question, saying, shelf, shelf_now, tally, tea, update_round,
+  verdict_in,
 }
 import ./hints { follow_hints }
 
@@ -133,7 +134,7 @@ fn with_longer_run() -> BrowserTab {
   shelve_three(tab)
   for target in steps_to_lengthen { tab.click(target) }
   expect verdict_in(tab) == "Par 4"
-  tab.click(update)
+  update_round(tab)
   tab
 }
 
@@ -150,7 +151,7 @@ test "a round is updated by keys alone" {
   shelve_three(tab)
   for target in steps_to_lengthen { use(tab, target) }
   expect verdict_in(tab) == "Par 4"
-  use(tab, update)
+  for target in [update, "Replace"] { use(tab, target) }
   tab.press("right")
   expect tally(tab) == "1/2 0 4"
   tab.press("r")
@@ -173,7 +174,7 @@ test "a round is updated by touch, and the grid stays still as the buttons come 
 
   expect verdict_in(tab) == "Par 4" and tab.bounding_box(css(".workbench")) == grid
   expect_buttons_in_view(tab)
-  tap_slowly(tab, update)
+  for target in [update, "Replace"] { tap_slowly(tab, target) }
   expect_longer_run(tab)
 }
 
@@ -211,7 +212,7 @@ test "the draft stays for the next update, and a new title alone keeps the resul
   for target in ["Bridge B", "Longer"] { tab.click(target) }
   tab.type("Title", "Long Run")
   expect verdict_in(tab) == "Par 6"
-  tab.click(update)
+  update_round(tab)
   expect shelf_now(tab) == ["Nook Par 5", "Long Run Par 6", "Tea Par 4"]
   follow_hints(tab)
   expect tally(tab) == "2/2 6 6"
@@ -219,7 +220,7 @@ test "the draft stays for the next update, and a new title alone keeps the resul
   tab.press("escape")
   open_workshop(tab)
   tab.type("Title", "Last Run")
-  tab.click(update)
+  update_round(tab)
   expect heading(tab) == "Last Run" and tally(tab) == "0/2 0 6"
   expect shelf_now(tab) == ["Nook Par 5", "Last Run Best 6, par 6", "Tea Par 4"]
 }
