@@ -1,8 +1,9 @@
 import random { Rng }
-import test_tabs { becomes_true, css, open_blank_tab, open_tab, wait }
+import test_tabs { BrowserTab, becomes_true, css, open_blank_tab, open_tab, wait }
 import ./helpers {
-  all_that_is_saved, finish_home_run, follow_link, go_to_round, heading, home_run, lengths,
-  link_notice, move_rope, open_link, open_round, shelf, tally,
+  all_that_is_saved, answer, finish_home_run, follow_link, go_to_round, heading, home_run, lengths,
+  link_notice, move_rope, open_link, open_round, open_workshop, question, shelf, shelf_now, tally,
+  verdict_in,
 }
 import ./hints { LittlePatience, Patience, follow_hints }
 import ./panels { legible_slack }
@@ -161,4 +162,73 @@ test "the widest title and the longest bridges fit a phone" {
     expect not tab.bounding_box(css("hgroup")).overlaps(tab.bounding_box(css(".tally")))
     expect legible_slack(tab) == ["1 slack", "6 slack", "", "6 slack", "", "", ""]
   }
+}
+
+const gift = "/?chart=s....w./......./..g.p../......./......./.x...bm/t...l..&bridges=lp4,pg2,pb4,lt4,ts6,bm1,sw5&title=Gift"
+
+fn begin_gift(tab: BrowserTab) {
+  tab.set_frame_rate(5)
+  tab.visit(gift)
+  expect link_notice(tab) == "Working out the par…"
+}
+
+test "a link outlasts a reload until its round is on the shelf, and no longer" {
+  set_time_limit(3m)
+  tab = open_blank_tab()
+  begin_gift(tab)
+  tab.reload()
+  wait(1m)
+  expect heading(tab) == "Gift" and tally(tab).ends_with(" 0 6")
+  expect shelf_now(tab) == ["Gift Par 6"]
+  go_to_round(tab, 2)
+  tab.reload()
+  expect heading(tab) == "2. There and Back" and link_notice(tab) == ""
+}
+
+test "a link in a background tab outlasts a reload" {
+  tab = open_blank_tab()
+  tab.hide()
+  tab.visit(home_run)
+  wait(10s)
+  tab.reload()
+  tab.show()
+  wait(1s)
+  expect heading(tab) == "Home Run" and tally(tab) == "0/2 0 2"
+}
+
+test "a round that's chosen meanwhile stays open, and only Cancel gives the link up" {
+  set_time_limit(3m)
+  tab = open_blank_tab()
+  begin_gift(tab)
+  go_to_round(tab, 2)
+  wait(1m)
+  expect heading(tab) == "2. There and Back" and shelf_now(tab) == ["Gift Par 6"]
+
+  for target in ["Rounds", "Remove Gift"] { tab.click(target) }
+  answer(tab, "Remove")
+  begin_gift(tab)
+  tab.click("Cancel")
+  tab.reload()
+  wait(1m)
+  expect heading(tab) == "2. There and Back" and shelf_now(tab).is_empty()
+}
+
+type Arrival = before_the_question | during_the_question | after_the_update
+
+test "a link's round is shelved beside the one that's being updated, whenever its par comes" {
+  set_time_limit(5m)
+  arrival = each(Arrival.before_the_question, Arrival.during_the_question, Arrival.after_the_update)
+  tab = open_link(home_run)
+  begin_gift(tab)
+  open_workshop(tab)
+  for target in ["Copy this round", "Bridge B", "Longer"] { tab.click(target) }
+  expect verdict_in(tab) == "Par 4"
+  if arrival is :before_the_question { wait(1m) }
+  tab.click("Update this round")
+  if arrival is :during_the_question { wait(1m) }
+  expect question(tab) == "Replace “Home Run”?"
+  answer(tab, "Replace")
+  expect (link_notice(tab) == "Working out the par…") == (arrival is :after_the_update)
+  wait(1m)
+  expect heading(tab) == "Home Run" and shelf_now(tab) == ["Gift Par 6", "Home Run Par 4"]
 }
