@@ -4,18 +4,20 @@ import ./solver { Outcome, Search }
 import ./words
 
 // A search gives up after this many positions, so as not to keep the player waiting. No known
-// position in any round needs as many, so this is a port, for a test to make it fewer.
+// position in any round needs as many, so this is a port, for a test to make it fewer, or to
+// spread them over more frames.
 pub port Patience {
   positions() -> Size
+  positions_a_frame() -> Size
 }
 
 pub data UsualPatience {}
 
 pub UsualPatience is Patience {
   fn positions(self) -> Size { 30_000 }
-}
 
-pub const positions_a_frame = 150
+  fn positions_a_frame(self) -> Size { 150 }
+}
 
 // A made round's par is worked out by this too, so it's too hard just where a hint would give up.
 pub fn should_go_on(search: Search) -> Bool {
@@ -43,7 +45,7 @@ pub action ask() {
   while should_go_on(search) {
     _ = await Window.next_frame()
     if turn != play.turn { return }
-    search.advance(positions_a_frame)
+    search.advance(Patience.positions_a_frame())
   }
 
   @latest = (turn, if search.outcome is some(outcome) { :found(outcome) } else { :gave_up })

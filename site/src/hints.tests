@@ -129,6 +129,8 @@ pub data LittlePatience {}
 
 pub LittlePatience is Patience {
   fn positions(self) -> Size { 300 }
+
+  fn positions_a_frame(self) -> Size { 150 }
 }
 
 test "a hint that gives up says so, and not that the round can't be finished"

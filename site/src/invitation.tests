@@ -3,9 +3,10 @@ import test_tabs { BrowserTab, becomes_true, css, open_blank_tab, open_tab, wait
 import ./helpers {
   all_that_is_saved, answer, finish_home_run, follow_link, go_to_round, heading, home_run, lengths,
   link_notice, move_rope, open_link, open_round, open_workshop, question, shelf, shelf_now, tally,
-  verdict_in,
+  tea, verdict_in,
 }
 import ./hints { LittlePatience, Patience, follow_hints }
+import ./levels { levels }
 import ./panels { legible_slack }
 
 with test_tabs
@@ -231,4 +232,93 @@ test "a link's round is shelved beside the one that's being updated, whenever it
   expect (link_notice(tab) == "Working out the par…") == (arrival is :after_the_update)
   wait(1m)
   expect heading(tab) == "Home Run" and shelf_now(tab) == ["Gift Par 6", "Home Run Par 4"]
+}
+
+// Each step of a test takes a frame or more, so this keeps a small round waiting through many.
+type Dawdling {}
+
+Dawdling is Patience {
+  fn positions(self) -> Size { 200 }
+
+  fn positions_a_frame(self) -> Size { 1 }
+}
+
+type Interruption = reload | hide | choose | make | leave | cancel | open_another
+
+type Fate = shelved(title: Str, par: Int) | refused(reason: Str)
+
+const fates: List<(Str, Fate)> = [
+  (tea, :shelved("Tea", 4)),
+  (
+    "/?from=me&chart=.C./x../.../.pw/.S./t..&bridges=pt3,ts4,cp3,sw2,pw1&title=50%+%26+more#top",
+    :shelved("50% & more", 6),
+  ),
+  (too_hard, :refused("It's too hard to work out.")),
+]
+
+test "whatever is done while a link waits, it's shelved or refused just once, unless it's given up"
+    with Patience = Dawdling {} {
+  set_time_limit(3m)
+  var rng = random.new(each(0..40))
+  tab = open_blank_tab()
+  tab.set_frame_rate(5)
+  var (link, fate) = fates[rng.below(fates.size)]
+  tab.visit(link)
+  var playing = "1. First Post", has_moved_on = false, is_given_up = false
+  for _ in 0..rng.below(7) {
+    is_making = tab.count(css(".workshop")) == 1
+    match Interruption.all[rng.below(Interruption.all.size)] {
+      :reload => tab.reload()
+      :hide => {
+        tab.hide()
+        wait(1m)
+        tab.reload()
+        tab.show()
+      }
+      :choose if not is_making => {
+        number = 1 + rng.below(3)
+        go_to_round(tab, number)
+        (playing, has_moved_on) = ("{number}. {levels[number - 1].title}", true)
+      }
+      :make if not is_making => {
+        open_workshop(tab)
+        has_moved_on = true
+      }
+      :leave if is_making => tab.click("Leave")
+      :cancel if not is_making and not is_given_up => {
+        tab.click("Cancel")
+        is_given_up = true
+      }
+      :open_another => {
+        (link, fate) = fates[rng.below(fates.size)]
+        tab.visit(link)
+        (has_moved_on, is_given_up) = (false, false)
+      }
+      else => {}
+    }
+  }
+
+  wait(1m)
+
+  // The workshop has no notice, so nothing has been said yet.
+  if tab.count(css(".workshop")) == 1 {
+    if rng.below(2) == 0 { tab.click("Leave") } else { tab.reload() }
+    wait(1m)
+  }
+
+  var captions = List<Text>(), said = ""
+  if not is_given_up {
+    match fate {
+      :shelved(title, par) => {
+        captions.push("{title} Par {par}")
+        if not has_moved_on { playing = title }
+      }
+      :refused(reason) => said = reason
+    }
+  }
+
+  expect heading(tab) == playing and link_notice(tab) == said
+  tab.reload()
+  expect heading(tab) == playing and link_notice(tab) == "" and tab.address() == "/"
+  expect shelf_now(tab) == captions
 }

@@ -1,5 +1,5 @@
 // Works out a made round's verdict a little at a time, so that the page can be used meanwhile.
-import ./hints
+import ./hints { Patience }
 import ./journal { can_be_finished_in, cannot_be_finished }
 import ./sketch { Sketch }
 import ./solver { Search }
@@ -30,7 +30,7 @@ fn search_for_a_frame(edit search: Search) {
   claim search.start == old search.start
 
   began = Clock.monotonic()
-  for _ in 0..hints.positions_a_frame {
+  for _ in 0..Patience.positions_a_frame() {
     if not hints.should_go_on(search) or Clock.monotonic() - began > 20ms { return }
     search.advance(1)
   }
