@@ -35,13 +35,16 @@ The album's "Make a round" opens the workshop, which keeps one draft. Choose a s
 - The verdict is the first of these that applies: it needs a Post Office and a house, it needs no winch, it's too hard to work out (just where a hint would give up), it can't be finished, or its par. Only a draft with a par can be played or sent.
 - A link adds `?chart=p.c/.../..w&bridges=pc2,cw3&title=Home%20Run` to the page's address. Rows are split by "/", "." is sky, "x" is a rock, and an island is its place's initial, which is a capital if it's anchored. A bridge is its first end, its last end and its length.
 - Opening a link works out the par and starts the round. One that's damaged or has no par says so, and changes nothing that's saved.
+- A tab keeps its link, even through a reload, until the round is on the shelf or the notice has said why it can't be played. After that a reload doesn't open it again. Only the notice's "Cancel", another link in that tab, or leaving the page gives it up.
+- If a round is chosen or the workshop is opened while a link waits, the link's round still goes on the shelf, but the round that's being played doesn't change.
 - Two made rounds are the same just when their copied links have the same chart and bridges. Each is on the album's shelf "Made by hand" until an update replaces it, or until it's removed with its moves and result.
 - "Update this round" is offered when the draft has a par and the round being played is a made one. It asks first, as in Replace “Tea”?, and Cancel or Escape changes nothing. "Replace" gives the round that was named the draft's chart, bridges, title and par, in the same place on the shelf, and goes back to playing it. The draft stays in the workshop, and a link that was sent earlier still opens what it had in it.
 
 The tickets left these open.
 
 - A link is damaged if it lacks `chart` or `bridges`, or if its chart is over 7 by 7, even by empty squares. An address with neither isn't a link.
-- The link leaves the address as soon as it's read. The last round can be played while the par is worked out, and choosing any round gives the link up.
+- A link is kept in the address, which gains `&shelve=1` if its round is only to be shelved. The last round can be played while the par is worked out.
+- A notice hasn't said anything until it has been in view, so a link that can't be played is kept while its tab is hidden, or the workshop, the album or Help is open. One that has a par is kept for as long as the browser can't save the shelf.
 - A title loses the spaces at its ends, and its 24 characters are Unicode code points.
 - "Clear" empties the title too, and "Copy this round" takes the round's. Both can be undone, and so can a spell of typing. Undo lasts until a reload, or until another tab edits the draft.
 - A round that's opened again keeps its place on the shelf. One that's removed gives way to round 1 in every tab that's playing it.

@@ -128,15 +128,17 @@ test "it's the hint's own patience that says so" with Patience = LittlePatience 
   expect link_notice(open_link(last_collection)) == "It's too hard to work out."
 }
 
-test "a round that's chosen while a link is being worked out stays open" {
+test "a round that's chosen while a link is being worked out stays open"
+    with Patience = Dawdling {} {
   set_time_limit(2m)
-  tab = open_tab(each(too_hard, last_collection))
+  (link, said, shelved) = each((too_hard, "It's too hard to work out.", ""), (tea, "", "Tea Par 4"))
+  tab = open_tab(link)
   (number, title) = each((3, "3. Round the Bend"), (1, "1. First Post"))
   expect link_notice(tab) == "Working out the par…"
   go_to_round(tab, number)
   wait(10s)
-  expect heading(tab) == title and link_notice(tab) == ""
-  expect tab.stored(:local, "winch-shelf") is none
+  expect heading(tab) == title and link_notice(tab) == said
+  expect shelf_now(tab).join(", ") == shelved
 }
 
 test "a round on the shelf that can't be read leaves the first round open" {
@@ -212,6 +214,39 @@ test "a round that's chosen meanwhile stays open, and only Cancel gives the link
   tab.reload()
   wait(1m)
   expect heading(tab) == "2. There and Back" and shelf_now(tab).is_empty()
+}
+
+test "a link is kept until the notice of why it can't be played has been in view" {
+  tab = open_blank_tab()
+  tab.hide()
+  tab.visit("/?chart=p.c")
+  tab.reload()
+  tab.show()
+  expect link_notice(tab) == "This link is damaged."
+  tab.reload()
+  expect link_notice(tab) == ""
+}
+
+test "a refusal that comes behind the album outlasts the choice of a round, but only once"
+    with Patience = Dawdling {} {
+  tab = open_tab(too_hard)
+  tab.click("Rounds")
+  wait(10s)
+  tab.click("There and Back")
+  expect link_notice(tab) == "It's too hard to work out." and tab.address() == "/"
+  go_to_round(tab, 1)
+  expect link_notice(tab) == ""
+}
+
+test "a link is kept for as long as the shelf can't be saved" {
+  tab = open_tab("/")
+  tab.set_storage_full(true)
+  follow_link(tab, home_run)
+  expect heading(tab) == "Home Run"
+  tab.set_storage_full(false)
+  tab.reload()
+  wait(1s)
+  expect shelf_now(tab) == ["Home Run Par 2"] and tab.address() == "/"
 }
 
 type Arrival = before_the_question | during_the_question | after_the_update

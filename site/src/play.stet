@@ -130,7 +130,7 @@ fn level_with(id: Str) -> Level? {
 // Choosing the round that's under way goes back to it as it stands. A link that's still being
 // worked out mustn't take the place of the player's choice.
 pub fn pick(chosen: Level) {
-  invitation.drop()
+  invitation.move_on()
   if chosen.id != @level.id or @round.is_finished() { open_level(chosen) }
 }
 

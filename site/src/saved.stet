@@ -46,6 +46,8 @@ pub fn latest_version(id: Str) -> Made? { @shelf.value.latest(id) }
 
 pub fn shelve(made: Made) { @shelf.change(it => it.add(made)) }
 
+pub live is_shelf_saved = not @shelf.has_failed
+
 // Moves and results stay under the id that they were played under. Returns false if the round has
 // left the shelf.
 pub fn update_made(id: Str, made: Made) -> Bool { @shelf.change(it => it.update(id, made)) }

@@ -17,7 +17,9 @@ import ./workbench { Workbench }
 
 pub var is_open = false
 
+// A link's round mustn't become the one that "Copy this round" and an update are about.
 pub fn open() {
+  invitation.stand_aside()
   @is_open = true
   handiwork.begin(:choosing)
 }
@@ -108,7 +110,7 @@ fn copy_round() {
 
 fn play_it() {
   some(:par(par)) = drafting.latest_verdict else return
-  invitation.drop()
+  invitation.move_on()
   play.open_made(Made { sketch: drafting.linked, par })
   leave()
 }
@@ -123,6 +125,6 @@ action ask_to_update() {
   is_sure =
     await dialog.confirm("Replace “{named.sketch.title}”?", accept: "Replace", is_destructive: true)
   if not is_sure or not play.update_made(named.id(), version) { return }
-  invitation.drop()
+  invitation.move_on()
   leave()
 }
