@@ -2,8 +2,8 @@ import random
 import test_tabs { BrowserTab, css, open_blank_tab, open_tab, role, wait }
 import ./helpers {
   all_that_is_saved, answer, copied_link, finish_home_run, follow_link, go_to_round, heading,
-  home_run, lengths, move_rope, open_link, open_workshop, play_move, random_move, shelf, tally,
-  update_round, verdict_in, way_to_finish,
+  home_run, lengths, move_rope, open_link, open_workshop, play_move, random_move, shelf, shelf_now,
+  tally, update_round, verdict_in, way_to_finish,
 }
 import ./journal { Journal }
 
@@ -353,4 +353,41 @@ test "whatever is updated in two tabs, each version has just its own moves and r
     expect tab.attribute("There and Back", "aria-description") == "Par 2"
     tab.click("Close")
   }
+}
+
+const has_changed = "That round has changed, so nothing was done."
+
+fn lengthen_b(tab: BrowserTab, par: Int) {
+  for target in ["Bridge B", "Longer"] { tab.click(target) }
+  expect verdict_in(tab) == "Par {par}"
+}
+
+test "Remove says so, and forgets nothing, if another tab has updated the round" {
+  (first, second) = (open_link(home_run), open_tab("/"))
+  move_rope(second, "A", "B")
+  for target in ["Rounds", "Remove Home Run"] { second.click(target) }
+  open_workshop(first)
+  first.click("Copy this round")
+  lengthen_b(first, par: 4)
+  update_round(first)
+  expect not second.is_visible(has_changed)
+  answer(second, "Remove")
+  expect second.is_visible(has_changed) and shelf(second) == ["Home Run Par 4"]
+  follow_link(second, home_run)
+  expect tally(second).ends_with(" 1 2")
+}
+
+test "Replace says so, and changes nothing, if another tab has updated the round" {
+  (first, second) = (open_link(home_run), open_tab("/"))
+  open_workshop(first)
+  first.click("Copy this round")
+  lengthen_b(first, par: 4)
+  first.click("Update this round")
+  open_workshop(second)
+  lengthen_b(second, par: 6)
+  update_round(second)
+  answer(first, "Replace")
+  expect first.is_visible(has_changed)
+  first.click("Leave")
+  expect shelf_now(first) == ["Home Run Par 6"]
 }
