@@ -2,8 +2,8 @@ import random
 import test_tabs { BrowserTab, css, open_blank_tab, open_tab, role, wait }
 import ./helpers {
   all_that_is_saved, answer, copied_link, finish_home_run, follow_link, go_to_round, heading,
-  home_run, lengths, move_rope, open_link, open_workshop, play_move, random_move, shelf, shelf_now,
-  tally, update_round, verdict_in, way_to_finish,
+  home_run, lengths, move_rope, open_link, open_workshop, play_move, question, random_move, shelf,
+  shelf_now, tally, update_round, verdict_in, way_to_finish,
 }
 import ./journal { Journal }
 
@@ -390,4 +390,95 @@ test "Replace says so, and changes nothing, if another tab has updated the round
   expect first.is_visible(has_changed)
   first.click("Leave")
   expect shelf_now(first) == ["Home Run Par 6"]
+}
+
+// What another tab does while a question is open.
+type Meddling =
+  | nothing
+  | play
+  | edit_draft
+  | open_its_link
+  | update_another
+  | retitle
+  | redraw
+  | change_and_change_back
+  | change_and_open_its_link
+  | update_another_to_match
+  | remove
+
+// Returns true if it updates Home Run, or removes it.
+fn Meddling.carry_out(self, tab: BrowserTab) -> Bool {
+  (chart, nook) = ("p.c/.../..w", "/?chart=pc/.w&bridges=pc2,cw2&title=Nook")
+  match self {
+    :nothing => {}
+    :play => move_rope(tab, "B", "A")
+    :edit_draft =>
+      tab.store(:local, "winch-draft", json.encode(Sketch { chart, bridges: "pc2,cw5", title: "" }))
+    :open_its_link => follow_link(tab, home_run)
+    :update_another => {
+      follow_link(tab, nook)
+      update_to(tab, "pc/.w", "pc2,cw2", "Cranny")
+    }
+    :retitle => update_to(tab, chart, "pc2,cw3", "Renamed")
+    :redraw => update_to(tab, chart, "pc2,cw5", "Home Run")
+    :change_and_change_back => for bridges in ["pc2,cw5", "pc2,cw3"] {
+      update_to(tab, chart, bridges, "Home Run")
+    }
+    :change_and_open_its_link => {
+      update_to(tab, chart, "pc2,cw5", "Home Run")
+      follow_link(tab, home_run)
+    }
+    :update_another_to_match => {
+      follow_link(tab, nook)
+      update_to(tab, chart, "pc2,cw3", "Home Run")
+    }
+    :remove => {
+      open_album(tab)
+      remove(tab, "Home Run")
+    }
+  }
+
+  self is not (:nothing | :play | :edit_draft | :open_its_link | :update_another)
+}
+
+test "whatever another tab does meanwhile, a yes acts on the round that was named, or on nothing" {
+  set_time_limit(3m)
+  (reply, meddling) = (each("Remove", "Replace"), Meddling.all[each(0..Meddling.all.size)])
+  (tab, other) = (open_link(home_run), open_tab("/"))
+  move_rope(tab, "A", "B")
+  if reply == "Remove" {
+    for target in ["Rounds", "Remove Home Run"] { tab.click(target) }
+  } else {
+    open_workshop(tab)
+    tab.click("Copy this round")
+    lengthen_b(tab, par: 4)
+    tab.click("Update this round")
+  }
+
+  is_changed = meddling.carry_out(other)
+  before = all_that_is_saved(tab)
+  expect question(tab) == "{reply} “Home Run”?"
+  answer(tab, reply)
+  expect tab.is_visible(has_changed) == is_changed
+  if is_changed {
+    expect all_that_is_saved(tab) == before
+    return
+  }
+
+  tab.reload()
+  var expected = List<Text>()
+  if meddling is :update_another { expected.push("Cranny Par 5") }
+  if reply == "Replace" { expected.push("Home Run Par 4") }
+  expect shelf_now(tab) == expected
+}
+
+test "a tab that hasn't heard of a new title doesn't remove the round under its old one" {
+  tab = open_link(home_run)
+  for target in ["Rounds", "Remove Home Run"] { tab.click(target) }
+  retitled = (tab.stored(:local, "winch-shelf") else "").replace("Home Run", "Renamed")
+  tab.store(:local, "winch-shelf", retitled, is_heard: false)
+  before = all_that_is_saved(tab)
+  answer(tab, "Remove")
+  expect tab.is_visible(has_changed) and all_that_is_saved(tab) == before
+  expect shelf(tab) == ["Renamed Par 2"]
 }
