@@ -39,6 +39,7 @@ The album's "Make a round" opens the workshop, which keeps one draft. Choose a s
 - If a round is chosen or the workshop is opened while a link waits, the link's round still goes on the shelf, but the round that's being played doesn't change.
 - Two made rounds are the same just when their copied links have the same chart and bridges. Each is on the album's shelf "Made by hand" until an update replaces it, or until it's removed with its moves and result.
 - "Update this round" is offered when the draft has a par and the round being played is a made one. It asks first, as in Replace “Tea”?, and Cancel or Escape changes nothing. "Replace" gives the round that was named the draft's chart, bridges, title and par, in the same place on the shelf, and goes back to playing it. The draft stays in the workshop, and a link that was sent earlier still opens what it had in it.
+- If another tab has updated a round since "Remove" or an update asked about it, a yes changes nothing that's saved, and the page says "That round has changed, so nothing was done."
 
 The tickets left these open.
 
@@ -51,6 +52,7 @@ The tickets left these open.
 - Moves and results stay with their chart and bridges, so an update never deletes any or passes them on. A new title keeps them. After any other change the earlier version's are out of sight, and come back if its link is opened or the round is changed back. Removing a round takes only its present version's.
 - If an update makes a round the same as another on the shelf, the two become one, and the shelf is one shorter. It has the updated round's place and title, and the other's moves and result.
 - Every tab that's playing a round goes on to its new version.
+- For an open question, a round has changed after any update from it or to it, even one that's taken back, and also if it has been removed or a link has retitled it. "Replace" uses the draft as it was when the question was put.
 
 ## The picture
 
@@ -147,6 +149,6 @@ It's all in site/src.
 The page uses Stet's look, icons, dialogs, shortcuts, toasts and undo. It leaves out these parts:
 
 - extra/zoomable, since the picture always frames the whole round or grid, and the arrow keys are for walking.
-- widgets/toasts for anything but "Link copied.", since a refusal or a link's verdict has to stay in view until the player does something else.
+- widgets/toasts for anything but "Link copied." and "That round has changed", since a refused move or a link's verdict has to stay in view until the player does something else.
 - widgets/list_keys, since it moves along a list, and the workshop's arrows move over a grid.
 - widgets/tooltips, since every button shows its name, and pointing at a bridge already fills the status line.

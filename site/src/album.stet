@@ -84,13 +84,14 @@ view MadeByHand() {
 action ask_to_remove(level: Level) {
   skip if running
 
+  named = saved.name_made(level.id) else return
   is_sure = await dialog.confirm(
-    "Remove “{level.title}”?",
+    "Remove “{named.round.sketch.title}”?",
     detail: "Its moves and its result will go too.",
     accept: "Remove",
     is_destructive: true,
   )
-  if is_sure { play.remove_made(level.id) }
+  if is_sure { play.remove_made(named) }
 }
 
 view Daily() {

@@ -22,9 +22,15 @@ import ./workshop { Workshop }
 claim never uses saved.record_finish except [play.award_any_stamp]
 claim never uses scores.Scores.record except [saved.record_finish]
 
-// No round is removed or replaced unless the player has been asked, and has said yes.
-claim before saved.remove_made(_) { dialog.confirm returned true }
-claim before saved.update_made(_, _) { dialog.confirm returned true }
+// No round is removed or replaced unless the player has said yes to a question that named it.
+claim before saved.remove_made(named) {
+  dialog.confirm(title: "Remove “{named.round.sketch.title}”?") returned true
+}
+
+claim before saved.update_made(named, _) {
+  dialog.confirm(title: "Replace “{named.round.sketch.title}”?") returned true
+}
+
 claim never uses made.Shelf.remove except [saved.remove_made]
 claim never uses made.Shelf.update except [saved.update_made]
 claim never uses scores.Scores.forget except [saved.remove_made]

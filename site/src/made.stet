@@ -61,7 +61,13 @@ pub fn Made.level(self) -> Level? {
 
 // The rounds are in the order that they were added. An update changes a round's id, so `successors`
 // leads from each earlier id to the present one, for the other tabs that were playing it.
-pub type Shelf { pub readonly rounds: List<Made> = [], successors: Map<Text, Text> = Map() }
+// `updates` counts those that have been made from or to each id.
+pub type Shelf {
+  pub readonly rounds: List<Made> = [],
+  successors: Map<Text, Text> = Map(),
+  updates: Map<Text, Int> = Map(),
+}
+
 pub Shelf is Json
 
 pub fn Shelf.new() -> Shelf { Shelf {} }
@@ -71,6 +77,14 @@ pub fn Shelf.find(self, id: Str) -> Made? { @rounds.first_where(it => it.id() ==
 // The round with this id, or else the one that it was updated to.
 pub fn Shelf.latest(self, id: Str) -> Made? {
   if @find(id) is some(found) { found } else { @find(try @successors.get(id)) }
+}
+
+// A round as it was on the shelf when a question named it. The count tells it from one that has
+// been updated and looks the same.
+pub data Named { id: Text, round: Made, updates: Int }
+
+pub fn Shelf.name(self, id: Str) -> Named? {
+  Named { id, round: try @find(id), updates: @updates.get(id) else 0 }
 }
 
 // A round that's there already keeps its place, and takes the new title.
@@ -85,37 +99,54 @@ pub fn Shelf.add(edit self, made: Made) {
   }
 }
 
-pub fn Shelf.remove(edit self, id: Str) {
-  claim @find(id) is none and @latest(id) is none
-  claim every other: Text { other == id or @find(other) == (old self).find(other) }
+// Returns false if the round is no longer as it was named.
+pub fn Shelf.remove(edit self, named: Named) -> Bool {
+  claim result == ((old self).name(named.id) == named)
+  claim if result { (old self).find(named.id) == named.round } else { identical(self, old self) }
+  claim if result { @find(named.id) is none and @latest(named.id) is none }
+  claim every other: Text { other == named.id or @find(other) == (old self).find(other) }
 
+  id = named.id
+  if @name(id) != named { return false }
   @rounds.retain(it => it.id() != id)
   @successors.retain((earlier, later) => earlier != id and later != id)
+  @updates.retain((other, _) => other != id)
+  true
 }
 
-// Puts a new version in the place of the round with this id. If that version is on the shelf
-// already, the two become one. Returns false if there's no such round.
-pub fn Shelf.update(edit self, id: Str, made: Made) -> Bool {
-  claim result == ((old self).find(id) is not none)
-  claim if not result { identical(self, old self) }
+// Puts a new version in the place of the named round. If that version is on the shelf already, the
+// two become one. Returns false if the round is no longer as it was named.
+pub fn Shelf.update(edit self, named: Named, made: Made) -> Bool {
+  claim result == ((old self).name(named.id) == named)
+  claim if result { (old self).find(named.id) == named.round } else { identical(self, old self) }
+
+  // A yes to a question that's still open about either version will do nothing.
   claim if result {
-    @find(made.id()) == made and @latest(id) == made and (id == made.id() or @find(id) is none)
+    @name(named.id) != named and @name(made.id()) != (old self).name(made.id())
+  }
+
+  claim if result {
+    @find(made.id()) == made
+      and @latest(named.id) == made
+      and (named.id == made.id() or @find(named.id) is none)
   }
 
   claim every other: Text {
-    other == id or other == made.id() or @find(other) == (old self).find(other)
+    other == named.id or other == made.id() or @find(other) == (old self).find(other)
   }
 
   // The shelf gets no longer, and the round has the same neighbors on each side.
   claim @rounds.size <= old @rounds.size
-  claim if (old @rounds).find_where(it => it.id() == id) is some(place) {
+  claim if result and (old @rounds).find_where(it => it.id() == named.id) is some(place) {
     @rounds
-      == others((old @rounds)[..place], id, made)
+      == others((old @rounds)[..place], named.id, made)
         + [made]
-        + others((old @rounds)[place + 1..], id, made)
+        + others((old @rounds)[place + 1..], named.id, made)
   }
 
-  place = @rounds.find_where(it => it.id() == id) else return false
+  id = named.id
+  if @name(id) != named { return false }
+  place = @rounds.find_where(it => it.id() == id) else panic("it was just found")
   before = @rounds[..place].filter(it => it.id() != id and it.id() != made.id())
   after = @rounds[place + 1..].filter(it => it.id() != id and it.id() != made.id())
   @rounds = before + [made] + after
@@ -124,6 +155,8 @@ pub fn Shelf.update(edit self, id: Str, made: Made) -> Bool {
   }
 
   @successors[id] = made.id()
+  @updates.get_or_insert(id, 0) += 1
+  @updates.get_or_insert(made.id(), 0) += 1
   true
 }
 

@@ -1,12 +1,13 @@
 // The round that's being played, and what the player can do in it.
 import extra/undo { History }
+import widgets/toasts
 import ./daily
 import ./forecast { Forecast }
 import ./grid { Heading }
 import ./invitation
 import ./journal { Journal, Move }
 import ./levels { Level, levels }
-import ./made { Made }
+import ./made { Made, Named }
 import ./motion
 import ./saved
 import ./sound
@@ -139,16 +140,24 @@ pub fn open_made(chosen: Made) {
   open_level(chosen.level() else panic("a round with a par couldn't be read"))
 }
 
-// Gives a round a new version, and opens that. Returns false if the round isn't on the shelf.
-pub fn update_made(id: Str, version: Made) -> Bool {
-  if not saved.update_made(id, version) { return false }
+// Gives a round a new version, and opens that. Returns false if nothing was done.
+pub fn update_made(named: Named, version: Made) -> Bool {
+  if not saved.update_made(named, version) {
+    say_it_has_changed()
+    return false
+  }
+
   open_level(version.level() else panic("a round with a par couldn't be read"))
   true
 }
 
-pub fn remove_made(id: Str) {
-  if id == @level.id { open_level(levels[0]) }
-  saved.remove_made(id)
+pub fn remove_made(named: Named) {
+  if not saved.remove_made(named) { return say_it_has_changed() }
+  if named.id == @level.id { open_level(levels[0]) }
+}
+
+fn say_it_has_changed() {
+  toasts.show("That round has changed, so nothing was done.", kind: :warning, duration: 10s)
 }
 
 // A round that was left under way goes on from there, and one that was finished starts afresh.

@@ -11,6 +11,7 @@ import ./invitation
 import ./made { Made }
 import ./places { Place }
 import ./play
+import ./saved
 import ./sharing
 import ./verdict
 import ./workbench { Workbench }
@@ -120,11 +121,14 @@ action ask_to_update() {
   skip if running
 
   some(:par(par)) = drafting.latest_verdict else return
-  named = copy play.shelved else return
+  named = saved.name_made(play.level.id) else return
   version = Made { sketch: drafting.linked, par }
-  is_sure =
-    await dialog.confirm("Replace “{named.sketch.title}”?", accept: "Replace", is_destructive: true)
-  if not is_sure or not play.update_made(named.id(), version) { return }
+  is_sure = await dialog.confirm(
+    "Replace “{named.round.sketch.title}”?",
+    accept: "Replace",
+    is_destructive: true,
+  )
+  if not is_sure or not play.update_made(named, version) { return }
   invitation.move_on()
   leave()
 }
