@@ -1,6 +1,6 @@
 import random
-import test_tabs { BrowserTab, css, open_tab, wait }
-import ./helpers { open_round }
+import test_tabs { BrowserTab, css, open_blank_tab, open_tab, wait }
+import ./helpers { open_round, open_workshop, tally, tap_slowly }
 
 with test_tabs
 
@@ -37,6 +37,63 @@ test "the page fits a phone either way up, and leaves room for the islands" {
   expect not tab.overflows_horizontally(css("hgroup"))
     and not tab.overflows_horizontally(css(".rope"))
   expect tab.bounding_box(css(".stage")).height > 300.0
+}
+
+const small_windows = [(360, 330), (412, 380), (427, 240), (360, 361), (500, 480), (240, 240)]
+
+// Whether it has 180 by 180 pixels of the window's width that no card is on.
+fn has_room(tab: BrowserTab, picture: Str, width: Int) -> Bool {
+  space = tab.bounding_box(css(picture))
+  space.width >= 180.0
+    and space.height >= 180.0
+    and 0.0 <= space.x <= F64(width) - space.width
+    and not tab.bounding_boxes(css(".paper")).any(card => card.overlaps(space))
+}
+
+test "in a small window, the picture and the grid have room" {
+  set_time_limit(2m)
+  tab = open_round(each(1, 20))
+  for picture in [".board", ".workbench"] {
+    if picture == ".workbench" { open_workshop(tab) }
+    for (width, height) in small_windows {
+      tab.resize(width, height)
+      expect has_room(tab, picture, width)
+    }
+  }
+}
+
+// A finger drags the page up from the bottom of the window, wherever the page has got to.
+fn swipe_up(tab: BrowserTab, width: Int, height: Int) {
+  (x, top) = (F64(width) / 2.0, -tab.bounding_box(css(".game")).y)
+  tab.finger_down(css(".game"), x, top + F64(height) - 20.0)
+  tab.finger_move(css(".game"), x, top + 20.0)
+  tab.finger_up()
+}
+
+test "in a small window, a finger can finish a round, and scroll to the tools" {
+  set_time_limit(3m)
+  (width, height) = small_windows[each(0..small_windows.size)]
+  tab = open_blank_tab()
+  tab.add_touch_screen()
+  tab.resize(width, height)
+  tab.set_frame_rate(5)
+  tab.visit("/")
+  for tools in [".tools", ".chores"] {
+    for _ in 0..3 { swipe_up(tab, width, height) }
+    box = tab.bounding_box(css(tools))
+    expect 0.0 <= box.y <= F64(height) - box.height
+    for target in if tools == ".tools" { ["Rounds", "Make a round"][..] } else { ["Leave"][..] } {
+      tap_slowly(tab, target)
+    }
+  }
+
+  for target in ["Bridge B", "Bridge A", "Walk to the Cottage", "Walk to the Post Office"] {
+    wait(2s)
+    tab.tap(target)
+  }
+
+  wait(2s)
+  expect tally(tab) == "1/1 1 1" and tab.texts(css(".finish h2")) == ["Gold stamp"]
 }
 
 // The rope that's drawn in the picture, in the bar, and in the total.

@@ -121,6 +121,12 @@ pub fn move_rope(tab: BrowserTab, shorten: Str, lengthen: Str) {
   wait(2s)
 }
 
+// A tap just after one on another control in the same place is ignored, as a double press.
+pub fn tap_slowly(tab: BrowserTab, target: Str) {
+  wait(500ms)
+  tab.tap(target)
+}
+
 pub fn walk_to(tab: BrowserTab, place: Str) {
   tab.click("Walk to the {place}")
   wait(2s)

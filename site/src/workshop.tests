@@ -1,11 +1,7 @@
 import random
 import test_tabs { BrowserTab, css, open_blank_tab, open_tab, wait }
 import ./handiwork { guidance }
-import ./helpers {
-  all_that_is_saved, copied_link, follow_link, heading, home_run, lengths, move_rope, open_link,
-  open_round, open_workshop, question, saying, shelf, shelf_now, tally, tea, update_round,
-  verdict_in,
-}
+import ./helpers { all_that_is_saved, copied_link, follow_link, heading, home_run, lengths, move_rope, open_link, open_round, open_workshop, question, saying, shelf, shelf_now, tally, tap_slowly, tea, update_round, verdict_in }
 import ./hints { follow_hints }
 
 with test_tabs
@@ -196,12 +192,6 @@ test "the buttons fit beside a par of two digits, even on a narrow phone" {
   tab.click("Copy this round")
   expect verdict_in(tab) == "Par 14" and tab.bounding_box(css(".workshop header")) == card
   expect_buttons_in_view(tab)
-}
-
-// A tap just after one on another control in the same place is ignored, as a double press.
-fn tap_slowly(tab: BrowserTab, target: Str) {
-  wait(500ms)
-  tab.tap(target)
 }
 
 test "the draft stays for the next update, and a new title alone keeps the result" {
