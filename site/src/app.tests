@@ -1,6 +1,6 @@
 import random
 import test_tabs { BrowserTab, css, open_blank_tab, open_tab, wait }
-import ./helpers { open_round, open_workshop, tally, tap_slowly }
+import ./helpers { follow_link, open_link, open_round, open_workshop, tally, tap_slowly }
 
 with test_tabs
 
@@ -59,6 +59,42 @@ test "in a small window, the picture and the grid have room" {
       tab.resize(width, height)
       expect has_room(tab, picture, width)
     }
+  }
+}
+
+// The cards take the most room in these.
+type Crowd = last_round | long_title_and_notice | workshop
+
+fn Crowd.open(self) -> BrowserTab {
+  if self is :last_round { return open_round(20) }
+  tab = open_link("/?chart=p.c/.../..w&bridges=pc2,cw9&title={"W".repeat(24)}")
+  follow_link(tab, "/?chart=p")
+  if self is :workshop { open_workshop(tab) }
+  tab
+}
+
+test "in any window of 240 by 240 or more, the picture has room, and each card can be scrolled to" {
+  set_time_limit(3m)
+  crowd = each(Crowd.last_round, Crowd.long_title_and_notice, Crowd.workshop)
+  tab = crowd.open()
+  var rng = random.new(1)
+  for _ in 0..100 {
+    (width, height) = (240 + rng.below(700), 240 + rng.below(420))
+    tab.resize(width, height)
+    expect has_room(tab, if crowd is :workshop { ".workbench" } else { ".board" }, width)
+    page = tab.bounding_box(css(".game"))
+    for card in tab.bounding_boxes(css(".paper")) {
+      expect page.y <= card.y <= page.y + page.height - card.height
+    }
+  }
+}
+
+test "a large window doesn't scroll, and nor does a phone either way up" {
+  set_time_limit(2m)
+  tab = each(Crowd.last_round, Crowd.long_title_and_notice, Crowd.workshop).open()
+  for (width, height) in [(1280, 800), (360, 640), (740, 360)] {
+    tab.resize(width, height)
+    expect tab.bounding_box(css("body")).height == F64(height)
   }
 }
 
