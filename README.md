@@ -56,6 +56,7 @@ The tickets left these open.
 
 ## The picture
 
+- In any window of 240 by 240 or more, the picture and the workshop's grid each get at least 180 by 180 pixels. If the cards then don't fit, the page scrolls up and down. They only go beside the picture where that leaves it as much.
 - A bridge's badge, which the code calls its label, sits in the middle of the bridge. If it would run into a waiting letter, an island's name or another badge there, it slides along the bridge or to the edge of the deck.
 - Letters and names are drawn over the bridges and their badges, so a click on one always chooses its island, even if a badge has found no room.
 - The red cross of a refused winch is drawn over everything. Where there's room, a badge also keeps off the buildings, and off any square where her next winch could put a cross.

@@ -47,18 +47,22 @@
 .rope-5 { --hue: #d53a8c; }
 .rope-6 { --hue: #0c8799; }
 
+/* The cards are sized in rems, so the rules that ask whether they fit measure this in rems too. */
+body { container-type: inline-size; }
+
+/* The picture never gets less than 180 by 180. If the cards don't fit around that, the page grows. */
 .game {
   position: relative;
   display: grid;
   grid-template:
     "heading tools tally" auto
-    "stage stage stage" minmax(0, 1fr)
+    "stage stage stage" minmax(180px, 1fr)
     "rope rope rope" auto
     / 1fr auto 1fr;
   gap: 0.4rem;
   padding: 0.7rem;
-  height: 100dvh;
-  overflow: hidden;
+  min-height: 100dvh;
+  overflow: clip;
   background: var(--sky);
   color: var(--ink);
 }
@@ -81,7 +85,7 @@
   .game {
     grid-template:
       "heading tally" auto
-      "stage stage" minmax(0, 1fr)
+      "stage stage" minmax(180px, 1fr)
       "rope rope" auto
       "tools tools" auto
       / minmax(0, 1fr) auto;
@@ -89,18 +93,21 @@
   }
 }
 
-/* A phone on its side has no height to spare, so the cards go beside the picture. */
+/* A phone on its side has no height to spare, so the cards go beside the picture if there's room. */
 @media (max-height: 520px) and (orientation: landscape) {
-  .game {
-    grid-template:
-      "heading tally stage" auto
-      "rope rope stage" minmax(0, 1fr)
-      "tools tools stage" auto
-      / 12rem 10rem minmax(0, 1fr);
-    padding: 0.5rem;
-  }
+  @container (width >= calc(23.8rem + 180px)) {
+    .game {
+      grid-template:
+        "heading tally stage" auto
+        "rope rope stage" 1fr
+        "tools tools stage" auto
+        / 12rem 10rem minmax(0, 1fr);
+      padding: 0.5rem;
+    }
 
-  .game > footer { align-self: end; }
+    .game > footer { align-self: end; }
+    .stage { position: sticky; top: 0.5rem; height: calc(100dvh - 1rem); }
+  }
 }
 
 .paper { z-index: 1; border-radius: 12px; background: var(--paper); box-shadow: 0 4px 16px #1b154026; }

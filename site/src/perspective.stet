@@ -22,7 +22,7 @@ pub fn Screen.is_compact(self) -> Bool { @width <= 640 or @height <= 520 }
 // About how wide and high the picture's part of the window is, once style.css has set out the
 // cards. Measuring it would move every page test into Chromium.
 pub fn Screen.stage(self) -> (F64, F64) {
-  is_on_its_side = @height <= 520 and @height < @width
+  is_on_its_side = @height <= 520 and @width > 560
   (beside, above_and_below) = if is_on_its_side {
     (381, 16)
   } else if @width < 360 {
@@ -33,8 +33,8 @@ pub fn Screen.stage(self) -> (F64, F64) {
     (23, 204)
   }
 
-  // A tiny window may leave no room at all.
-  (F64(max(100, @width - beside)), F64(max(100, @height - above_and_below)))
+  // The page scrolls sooner than give it less than this.
+  (F64(max(180, @width - beside)), F64(max(180, @height - above_and_below)))
 }
 
 // A position in the picture.

@@ -2,16 +2,12 @@
   display: grid;
   grid-area: 1 / 1 / -1 / -1;
   grid-template:
-    "heading bench" auto
-    "controls bench" auto
-    "chores bench" auto
-    "keys bench" 1fr
-    / 22rem minmax(0, 1fr);
+    "heading" auto
+    "bench" minmax(max(14rem, 180px), 1fr)
+    "controls" auto
+    "chores" auto
+    / minmax(0, 1fr);
   gap: 0.3rem;
-  min-height: 0;
-  margin: -0.5rem;
-  padding: 0.5rem;
-  overflow-y: auto;
 }
 
 header { display: grid; grid-area: heading; grid-template-columns: auto minmax(0, 1fr); align-items: center; gap: 0.25rem 0.6rem; padding: 0.35rem 0.7rem; }
@@ -31,19 +27,23 @@ input { height: 2rem; min-height: 0; font-size: 1rem; }
 .chores { display: flex; grid-area: chores; padding: 0.1rem; }
 .chores button { flex: 1 1 auto; gap: 0.25rem; height: 2.25rem; min-height: 0; padding: 0 0.1rem; color: var(--ink); font-size: 0.75rem; white-space: nowrap; }
 
-.keys { grid-area: keys; align-self: end; margin: 0; padding: 0.5rem 0.7rem; color: var(--faded); font-size: 0.8rem; }
+.keys { align-self: end; margin: 0; padding: 0.5rem 0.7rem; color: var(--faded); font-size: 0.8rem; }
 
 @media (orientation: portrait), (max-height: 520px) {
   .keys { display: none; }
 }
 
-@media (orientation: portrait) {
-  .workshop {
-    grid-template:
-      "heading" auto
-      "bench" minmax(14rem, 1fr)
-      "controls" auto
-      "chores" auto
-      / minmax(0, 1fr);
+@media (orientation: landscape) {
+  @container (width >= calc(23.3rem + 180px)) {
+    .workshop {
+      grid-template:
+        "heading bench" auto
+        "controls bench" auto
+        "chores bench" auto
+        "keys bench" 1fr
+        / 22rem minmax(0, 1fr);
+    }
+
+    .keys { grid-area: keys; }
   }
 }
