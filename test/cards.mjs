@@ -56,7 +56,7 @@ async function choose(tab, ...names) {
   for (const name of names) await tab.click(name);
 }
 
-await with_tab(process.env.SITE, async tab => {
+async function check_last_round(tab) {
   await tab.visit("/");
   await choose(tab, "Rounds", "Last Collection");
   for (const [width, height, font] of [[360, 640, 20], [360, 640, 24], [240, 427, 16]]) {
@@ -74,4 +74,66 @@ await with_tab(process.env.SITE, async tab => {
     }));
     assert.deepEqual(bridges, ["A 1", "B 2", "C 1", "D 4", "E 1", "F 2", "G 2"].map(it => `Bridge ${it}`));
   }
+}
+
+// The layout goes by the width in rems, so these are close together where it changes.
+const widths_in_rems = [15, 16, 17.5, 19, 20, 21.25, 22.5, 24, 27, 31.5, 35.5, 40.5, 46, 54, 58, 81];
+
+function* windows() {
+  for (const font of [16, 20, 24]) {
+    for (const [i, rems] of widths_in_rems.entries()) {
+      const width = Math.max(font === 16 ? 240 : 360, Math.round(rems * font));
+      for (const height of [[240, 360, 520][i % 3], [521, 640, 800][i % 3]]) yield [width, height, font];
+    }
+  }
+}
+
+const crowded = "/?chart=p..c..g/......./......./m..s..w/......./......./...b..l" +
+  `&bridges=pc4,cg9,cs3,ms9,sw3,wl3,sb3&title=${"W".repeat(24)}`;
+
+// Each goes on from the one before.
+const screens = {
+  "a numbered round": tab => choose(tab, "Bridge B"),
+  "a finished round": async tab => {
+    await choose(tab, "Rounds", "First Post", "Bridge B", "Bridge A");
+    await choose(tab, "Walk to the Cottage", "Walk to the Post Office");
+    await tab.visit("/?chart=p");
+    await tab.wait_for(".finish .link-notice");
+  },
+  "a crowded round": async tab => {
+    await tab.visit(crowded);
+    await tab.wait_for(".unnumbered");
+    await tab.visit("/?chart=w.c&bridges=wc2");
+  },
+  "the help": async tab => {
+    await choose(tab, "Help");
+    await tab.run(() => { document.querySelector("details").open = true });
+  },
+  "the album": tab => choose(tab, "Close", "Rounds"),
+  "the empty workshop": tab => choose(tab, "Make a round"),
+  "an island in the workshop": async tab => {
+    await choose(tab, "Copy this round", "Column 1, row 1");
+    await tab.wait_for(".verdict button");
+  },
+  "a question": tab => choose(tab, "Bridge B", "Update this round"),
+};
+
+async function check_every_screen(tab) {
+  const found = [];
+  for (const [screen, open] of Object.entries(screens)) {
+    await open(tab);
+    for (const [width, height, font] of windows()) {
+      await Promise.all([tab.set_font_size(font), tab.resize(width, height)]);
+      const [fault] = await tab.run(faults);
+      if (fault) found.push(`${screen} at ${width}x${height}, in a font of ${font}: ${fault}`);
+    }
+  }
+
+  assert.equal(found.length, 0, found.join("\n"));
+}
+
+await with_tab(process.env.SITE, async tab => {
+  await tab.send("Emulation.setEmulatedMedia", { features: [{ name: "prefers-reduced-motion", value: "reduce" }] });
+  await check_last_round(tab);
+  await check_every_screen(tab);
 });
