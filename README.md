@@ -57,12 +57,13 @@ The tickets left these open.
 ## The picture
 
 - In any window of 240 by 240 or more, the picture and the workshop's grid each get at least 180 by 180 pixels. If the cards then don't fit, the page scrolls up and down. They only go beside the picture where that leaves it as much.
+- Nothing on the cards is cut off at the sides or covered by another card, from 240 pixels wide with the usual font, and from 360 with a font of up to 24. Where they're short of room, the title wraps or goes above the tally, and the rope bar and the tools take more rows.
 - A bridge's badge, which the code calls its label, sits in the middle of the bridge. If it would run into a waiting letter, an island's name or another badge there, it slides along the bridge or to the edge of the deck.
 - Letters and names are drawn over the bridges and their badges, so a click on one always chooses its island, even if a badge has found no room.
 - The red cross of a refused winch is drawn over everything. Where there's room, a badge also keeps off the buildings, and off any square where her next winch could put a cross.
 - The rope bar gives each bridge's length as a number, and any slack below that, in type of at least 11 pixels at every size. On a phone the badges have just their letters.
 - The letter on a badge is at least 9 pixels high in every round. Where the picture is small, the letter grows to fill its circle, and then the whole badge grows. A large badge with no room on its deck sits just beside it.
-- That letter's type is about 13 pixels, which makes the capital itself 9 high. Its size is worked out from the window's, so a long title or a notice that squeezes the picture takes a little off. Its box, by which it used to be 5 pixels high, stays well over 9.
+- That letter's type is about 13 pixels, which makes the capital itself 9 high. Its size is worked out from the window's and the font's, so a long title or a notice that squeezes the picture takes a little off. Its box, by which it used to be 5 pixels high, stays well over 9.
 - On a phone, each name grows until it would run into another name, a letter, a badge or the edge of the picture, and may move a little to one side. It stops at about 14 pixels, or sooner if it would cover the building.
 - The workshop always shows its whole grid. On a phone it leaves out the islands' names, and the card names the chosen one.
 

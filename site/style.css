@@ -75,13 +75,14 @@ body { container-type: inline-size; }
 .game > footer {
   display: grid;
   grid-area: rope;
+  grid-template-columns: minmax(0, 1fr);
   gap: 0.2rem;
   justify-self: center;
   width: min(58rem, 100%);
   padding: 0.85rem 0.9rem 0.4rem;
 }
 
-@media (max-width: 860px) {
+@container (width <= 53.75rem) {
   .game {
     grid-template:
       "heading tally" auto
@@ -91,6 +92,21 @@ body { container-type: inline-size; }
       / minmax(0, 1fr) auto;
     padding: 0.5rem;
   }
+}
+
+@container (width < 17.5rem) {
+  .game {
+    grid-template:
+      "heading" auto
+      "tally" auto
+      "stage" minmax(180px, 1fr)
+      "rope" auto
+      "tools" auto
+      / minmax(0, 1fr);
+  }
+
+  .game > hgroup, .tally { justify-self: stretch; justify-content: space-evenly; text-align: center; }
+  .game > footer { padding-inline: 0.3rem; }
 }
 
 /* A phone on its side has no height to spare, so the cards go beside the picture if there's room. */
@@ -114,6 +130,9 @@ body { container-type: inline-size; }
 
 /* At the bottom, it would cover a phone's buttons. */
 .toasts { --toasts-inset: 4.6rem 0.7rem auto auto; }
+
+/* A maker's title may be too wide for a phone, and needn't have a space in it. */
+h2 { overflow-wrap: anywhere; }
 
 dialog::backdrop { background: #1b154047; }
 

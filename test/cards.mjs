@@ -62,8 +62,13 @@ async function check_last_round(tab) {
   for (const [width, height, font] of [[360, 640, 20], [360, 640, 24], [240, 427, 16]]) {
     await tab.set_font_size(font);
     await tab.resize(width, height);
+    await tab.visit("/");
     assert.equal(await tab.run(() => getComputedStyle(document.documentElement).fontSize), `${font}px`);
     assert.deepEqual(await tab.run(faults), [], `round 20 at ${width}x${height}, in a font of ${font}`);
+
+    const initials = await tab.run(() =>
+      [...document.querySelectorAll(".label .initial")].map(it => it.getBoundingClientRect().height));
+    assert(initials.length === 7 && initials.every(it => it >= 13), `badges' letters of ${initials}`);
 
     // What a finger would land on, at the middle of each length on the rope bar.
     const bridges = await tab.run(() => [...document.querySelectorAll(".rope .length")].map(length => {
@@ -102,7 +107,7 @@ const screens = {
   },
   "a crowded round": async tab => {
     await tab.visit(crowded);
-    await tab.wait_for(".unnumbered");
+    await tab.wait_for(".tools > :nth-child(8)");
     await tab.visit("/?chart=w.c&bridges=wc2");
   },
   "the help": async tab => {

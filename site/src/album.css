@@ -10,7 +10,7 @@ h3 { margin-top: 2.6rem; font: italic 1.05rem var(--font-heading); color: var(--
 .slot { display: grid; justify-items: center; gap: 0.2rem; padding: 0.4rem 0.1rem; border-radius: 10px; font-size: 0.9rem; text-align: center; }
 .slot:hover { background: #2850b812; }
 .slot[aria-current] { background: #2850b81f; }
-.caption { font-size: 0.8rem; font-weight: 600; line-height: 1.2; }
+.caption { font-size: 0.8rem; font-weight: 600; line-height: 1.2; overflow-wrap: anywhere; }
 small { display: block; color: var(--faded); font-size: 0.72rem; font-weight: 400; }
 
 .daily { display: flex; align-items: center; justify-content: center; gap: 0.8rem; margin-top: 0.3rem; }
@@ -21,7 +21,6 @@ small { display: block; color: var(--faded); font-size: 0.72rem; font-weight: 40
 .made { grid-template-columns: repeat(auto-fill, minmax(7rem, 1fr)); outline: none; }
 .made h3, .made p { grid-column: 1 / -1; margin: 0.3rem 0.3rem 0; }
 .made p { color: var(--faded); }
-.made .caption { overflow-wrap: anywhere; }
 
 .keepsake { display: grid; padding: 3px; }
 .keepsake .ghost { justify-self: center; color: var(--faded); font-size: 0.72rem; }
@@ -29,7 +28,7 @@ small { display: block; color: var(--faded); font-size: 0.72rem; font-weight: 40
 /* On a long shelf, the browser needn't lay out or paint the stamps that are scrolled away. */
 .keepsake:nth-child(n + 12) { content-visibility: auto; contain-intrinsic-height: auto 10rem; }
 
-@media (max-width: 640px) {
+@container (width <= 40rem) {
   .album { padding-inline: 0.6rem; }
   h2 { font-size: 1.1rem; }
   header button { padding-inline: 0.5rem; }
@@ -38,4 +37,10 @@ small { display: block; color: var(--faded); font-size: 0.72rem; font-weight: 40
   h3 { grid-column: 1 / -1; margin: 0.3rem 0.3rem 0; }
   .slot { font-size: 0.7rem; }
   .caption, small { font-size: 0.62rem; }
+}
+
+@container (width < 22rem) {
+  header, .daily { flex-wrap: wrap; }
+  hgroup { flex-basis: 100%; }
+  .shelf { grid-template-columns: repeat(3, minmax(0, 1fr)); }
 }

@@ -7,10 +7,7 @@ h1 {
   color: var(--post-red);
 }
 
-h2 { margin: 0; font: 700 1.4rem/1.2 var(--font-heading); white-space: nowrap; }
-
-/* A maker's title may be too wide for a phone, and needn't have a space in it. */
-h2.unnumbered { white-space: normal; overflow-wrap: anywhere; }
+h2 { margin: 0; font: 700 1.4rem/1.2 var(--font-heading); }
 
 .tally { display: flex; align-items: center; margin: 0; gap: 1.25rem; padding: 0.5rem 1.1rem; text-align: center; }
 .tally div { display: block; }
@@ -23,7 +20,7 @@ dd.over { color: var(--post-red); }
 .advice button { flex: none; }
 .complaint { color: #b3241c; font-weight: 600; }
 
-.rope { display: flex; gap: 4px; }
+.rope { display: flex; flex-wrap: wrap; gap: 0 4px; }
 .total { margin-inline-end: 0.5rem; line-height: 1.7rem; color: var(--faded); white-space: nowrap; }
 .total b { font: 700 1.25rem/1 var(--font-heading); color: var(--ink); }
 
@@ -91,6 +88,12 @@ dd.over { color: var(--post-red); }
   .total { margin-inline-end: 0.1rem; font-size: 0.75rem; }
 }
 
-@media (max-width: 359px) {
+@container (width < 22.5rem) {
   .piece { min-width: 1.7rem; }
+}
+
+/* The pieces keep to one row, so that their widths can still be compared. */
+@container (width < 20rem) {
+  .rope { column-gap: 1px; }
+  .total { flex-basis: 100%; margin: 0; text-align: center; }
 }

@@ -7,7 +7,7 @@ import ./words
 pub view Heading() {
   <hgroup class="paper">
     <h1>"Winch the Islands"</h1>
-    <h2 class.unnumbered={play.level.number() is none}>
+    <h2>
       if play.level.number() is some(number) { "{number}. " }
       {play.level.title}
     </h2>

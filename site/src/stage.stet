@@ -9,7 +9,17 @@ var screen = window_now()
 
 fn window_now() -> Screen {
   (width, height) = Window.size()
-  Screen { width, height }
+  Screen { width, height, font: font_size(width) }
+}
+
+// The browser's font size, or the usual one if that's larger. It shows in how many ems wide the
+// window is, which needs nothing to be measured.
+fn font_size(width: Int) -> Int {
+  for size in 16..72 {
+    if Window.matches_media("(min-width: {F64(width) / (F64(size) + 0.5)}em)") { return size }
+  }
+
+  72
 }
 
 task follow_window {

@@ -22,10 +22,20 @@ input { height: 2rem; min-height: 0; font-size: 1rem; }
 .verdict button { height: 2rem; min-height: 0; padding: 0 0.5rem; }
 .verdict .update { flex: 0 1 auto; line-height: 1.05; white-space: normal; }
 
+/* Here it needs two rows, and always has them for the same reason. */
+@container (width < 20rem) {
+  .verdict { flex-wrap: wrap; min-height: 4.4rem; }
+  .verdict .update { flex: 1 1 5.5rem; }
+}
+
 .bench { position: relative; grid-area: bench; }
 
-.chores { display: flex; grid-area: chores; padding: 0.1rem; }
+.chores { display: flex; flex-wrap: wrap; grid-area: chores; padding: 0.1rem; }
 .chores button { flex: 1 1 auto; gap: 0.25rem; height: 2.25rem; min-height: 0; padding: 0 0.1rem; color: var(--ink); font-size: 0.75rem; white-space: nowrap; }
+
+@container (width < 17.5rem) {
+  .chores button { flex-basis: 40%; }
+}
 
 .keys { align-self: end; margin: 0; padding: 0.5rem 0.7rem; color: var(--faded); font-size: 0.8rem; }
 

@@ -1,7 +1,11 @@
 import random
 import test_tabs { BrowserTab, css, open_blank_tab, open_tab, wait }
 import ./handiwork { guidance }
-import ./helpers { all_that_is_saved, copied_link, follow_link, heading, home_run, lengths, move_rope, open_link, open_round, open_workshop, question, saying, shelf, shelf_now, tally, tap_slowly, tea, update_round, verdict_in }
+import ./helpers {
+  all_that_is_saved, copied_link, follow_link, heading, home_run, lengths, move_rope, open_link,
+  open_round, open_workshop, question, saying, shelf, shelf_now, tally, tap_slowly, tea,
+  update_round, verdict_in,
+}
 import ./hints { follow_hints }
 
 with test_tabs
