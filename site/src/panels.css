@@ -16,7 +16,9 @@ dd { margin: 0; font: 700 1.4rem/1.2 var(--font-heading); }
 dd.over { color: var(--post-red); }
 
 .advice { display: flex; align-items: center; justify-content: center; gap: 0.75rem; min-height: 2rem; }
-.advice p { margin: 0; font-size: 1rem; line-height: 1.3; text-align: center; text-wrap: balance; }
+.saying { display: grid; align-items: center; font-size: 1rem; line-height: 1.3; text-align: center; }
+.saying > * { grid-area: 1 / 1; margin: 0; text-wrap: balance; }
+.unsaid { display: none; visibility: hidden; }
 .advice button { flex: none; }
 .complaint { color: #b3241c; font-weight: 600; }
 
@@ -84,7 +86,8 @@ dd.over { color: var(--post-red); }
   h2, dd { font-size: 1.05rem; }
   .tally { gap: 0.6rem; padding: 0.4rem 0.7rem; }
   .advice { min-height: 3.5rem; }
-  .advice p { font-size: 0.88rem; }
+  .saying { font-size: 0.88rem; }
+  .unsaid { display: block; }
   .total { margin-inline-end: 0.1rem; font-size: 0.75rem; }
 }
 

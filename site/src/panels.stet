@@ -32,6 +32,11 @@ live message = advice()
 fn advice() -> Text {
   if play.complaint is some(complaint) { return complaint }
   if play.forecast is some(forecast) { return words.outlook(play.round, forecast) }
+  standing_advice()
+}
+
+// What's said while no other bridge is pointed at.
+fn standing_advice() -> Text {
   if play.round.is_finished() { return "The round is done." }
   if hints.message() is some(hint) { return hint }
   if play.held is some(bridge) {
@@ -48,17 +53,32 @@ fn advice() -> Text {
 
 pub view Status() {
   <div class="advice">
-    <p
-      role="status"
-      class.complaint={play.complaint is not none or play.forecast?.refusal is not none}
-    >
-      {@message}
-    </p>
+    <div class="saying">
+      <p
+        role="status"
+        class.complaint={play.complaint is not none or play.forecast?.refusal is not none}
+      >
+        {@message}
+      </p>
+      if play.held is not none { <Unsaid/> }
+    </div>
     if play.held is not none {
       <button class="small" on.click={play.let_go()}>"Let go"</button>
     }
     if play.round.is_finished() { <finish.Onward class="small"/> }
   </div>
+}
+
+// It keeps room for whatever pointing at a bridge could bring up. Otherwise, in a page that
+// scrolls, the rope bar would move from under the pointer.
+view Unsaid() {
+  <span class="unsaid">{standing_advice()}</span>
+  for bridge in 0..play.round.sky.bridges.size {
+    outlook = play.forecast_for(bridge) else continue
+    <span class="unsaid" class.complaint={outlook.refusal is not none}>
+      {words.outlook(play.round, outlook)}
+    </span>
+  }
 }
 
 // All of the rope, laid end to end. Its pieces change size, and it never does.

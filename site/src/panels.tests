@@ -1,4 +1,4 @@
-import test_tabs { BrowserTab, css }
+import test_tabs { BrowserTab, css, wait }
 import ./helpers { open_at, open_round, sagging }
 import ./levels { levels }
 
@@ -75,4 +75,27 @@ test "in any window, each length and its slack can be read, however much of the 
       expect note == if slack == 0 { "" } else { "{slack} slack" }
     }
   }
+}
+
+// In a page that scrolls, advice of another length would move the bar from under the pointer.
+test "the rope bar stays still while a bridge is held, whichever other one is pointed at" {
+  set_time_limit(2m)
+  (width, height) = each((240, 427), (360, 330), (600, 240))
+  tab = open_round(20)
+  tab.resize(width, height)
+  for held in ["A", "B", "D"] {
+    tab.click("Bridge {held}")
+    wait(2s)
+    place = rope_bar_top(tab)
+    for other in ["A", "B", "C", "D", "E", "F", "G"] {
+      tab.hover("Bridge {other}")
+      expect rope_bar_top(tab) == place
+    }
+
+    tab.click("Let go")
+  }
+}
+
+fn rope_bar_top(tab: BrowserTab) -> F64 {
+  tab.bounding_box(css(".rope")).y - tab.bounding_box(css(".game")).y
 }

@@ -55,7 +55,7 @@ fn aimed_forecast() -> Forecast? {
 }
 
 // What would happen if this bridge took the held one's rope.
-fn forecast_for(bridge: Size) -> Forecast? { Forecast.of(@round, try @held, bridge) }
+pub fn forecast_for(bridge: Size) -> Forecast? { Forecast.of(@round, try @held, bridge) }
 
 pub fn is_barred(bridge: Size) -> Bool { forecast_for(bridge)?.refusal is not none }
 
