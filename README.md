@@ -13,7 +13,7 @@ Below today's round, the album lists every other day's that's under way, newest 
 It's written in Stet, whose pages are experimental, and has only been tried in Chromium. It needs Node 22.15 or later.
 
     stet run --watch    # serves it at http://127.0.0.1:8080
-    stet test           # runs the tests, some of them in Chromium
+    stet test           # runs the tests, some of them in Chromium; --scripts adds larger fonts
     stet prove          # proves the claims
     stet release        # writes the site to site/dist
 
@@ -44,7 +44,7 @@ The album's "Make a round" opens the workshop, which keeps one draft. Choose a s
 The tickets left these open.
 
 - A link is damaged if it lacks `chart` or `bridges`, or if its chart is over 7 by 7, even by empty squares. An address with neither isn't a link.
-- A link is kept in the address, which gains `&shelve=1` if its round is only to be shelved. The last round can be played while the par is worked out.
+- A link is kept in the address, which gains `&shelve=1` if its round is only to be shelved. The last round can be played while the par is worked out. Going Back to a link that was left before it was settled opens it again.
 - A notice hasn't said anything until it has been in view, so a link that can't be played is kept while its tab is hidden, or the workshop, the album or Help is open. One that has a par is kept for as long as the browser can't save the shelf.
 - A title loses the spaces at its ends, and its 24 characters are Unicode code points.
 - "Clear" empties the title too, and "Copy this round" takes the round's. Both can be undone, and so can a spell of typing. Undo lasts until a reload, or until another tab edits the draft.
@@ -102,13 +102,14 @@ These hold for every archipelago, after any number of moves. They say nothing ab
 - That par can be reached. This is checked on every call: the search's winches are played through the real rules, and no verdict is given if they fail. That they don't fail is only tested.
 - If a chart is said to need no winch, walking finishes it. If it's said that it can't be finished, no lawful moves do.
 
-**The shelf, stamps and saved moves.** These are proved of each change by itself. Which changes the page makes, to which round and with what, is only tested, and so is the browser's storage. So it isn't proved that a round, its moves or its result is never lost, or that an update goes to the round that the maker had in mind.
+**The shelf, stamps and saved moves.** These are proved of each change by itself. Which changes the page makes, to which round and with what, is only tested, and so is the browser's storage. So it isn't proved that a round, its moves or its result is never lost, or that a link reaches the shelf.
 
 - A round on the shelf starts from the chart and bridges that are kept for it. Two made rounds count as the same just when those are the same, and none counts as a numbered or a daily round.
 - Adding or removing a round changes no other on the shelf, and one that's added again isn't there twice. The order that this leaves them in is only tested.
 - An update puts just the chart, bridges, title and par that it's given in the round's place, and the shelf gets no longer. If another round has that chart and those bridges, it leaves the shelf. The rest stay as they were, and in order.
 - Only a round that's on the shelf can be updated, and no numbered or daily round ever is.
-- "Remove" and an update only go ahead once the player has said yes to a question.
+- "Remove" and an update only go ahead once the player has said yes to a question with that round's title in it.
+- Each changes the shelf just when the round is still as it was named, and an update ends that for the version that it replaces and the one that it makes. That the round is named before the question is put, that a refusal leaves its moves and result alone, and the message, are only tested.
 - Saving one round's moves keeps just those moves for it. That changes no other round's, and nor does forgetting a round's moves or its result.
 - A result is only recorded for a finished round, and is that round's own count of winches. It replaces a best score just when it's lower, and changes no other round's.
 - A result is gold just when it's no more than par. Which stamp the page shows is only tested.
@@ -123,6 +124,8 @@ These hold for every archipelago, after any number of moves. They say nothing ab
 - That a copied link opens the very round that was made. Thousands of drafts made by random edits are written and read back, and so are the twenty rounds and a month of daily ones. Ten thousand links with a few characters changed, and random text, are each read or refused without a panic.
 - The workshop's edits, which are compared with a plain model over 16,000 random ones. A round is made by pointer, by keys alone, and by touch on a phone either way up.
 - That each made round keeps its own moves and result on the page. One test opens, plays and removes six nearly equal rounds at random in two tabs, and compares the shelf with a model. Another does the same with updates, and checks which round each tab is on. A third follows the hints to par in rounds that are made at random.
+- That a link isn't lost. One test reloads, hides the tab, chooses rounds, opens the workshop and cancels at random while a link waits, and compares the shelf, the notice and the round being played with a model. Another answers both questions after each of eleven things that a second tab can do.
+- That the page fits. Chromium measures the picture's room in a hundred windows on each of three screens, and a finger finishes round 1 at six small sizes. test/cards.mjs checks every word and control on eight screens, in 96 mixes of window and font size. Phones and zoom are only emulated.
 - That a round can be updated by pointer, by keys alone and by touch, with the buttons in view and the grid still.
 - Reading a chart, that a route is the shortest, which end of a bridge is nearer, and the reason that's given for a refusal.
 - All that the page draws and says, with Undo, saving, hints and the keys. One test finishes every round at par just by doing what the hints say, and another plays 300 moves. Another plays at random in two tabs, and finds each round as it was left. After each event of a page test, three `tested claim`s check that the moves so far lead to the round that's being played, that a finished round has its result in the album, and that a hint only points at something worth choosing.
@@ -134,7 +137,7 @@ Two slow models check the proved code as well. One tries every set of islands fo
 
 ## The code
 
-It's all in site/src.
+It's all in site/src, but for one script in test/, since a page test can't set the browser's font size.
 
 | Files | What they have |
 |-|-|

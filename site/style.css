@@ -50,7 +50,7 @@
 /* The cards are sized in rems, so the rules that ask whether they fit measure this in rems too. */
 body { container-type: inline-size; }
 
-/* The picture never gets less than 180 by 180. If the cards don't fit around that, the page grows. */
+/* The picture gets at least 180 by 180. If the cards don't fit around that, the page grows. */
 .game {
   position: relative;
   display: grid;

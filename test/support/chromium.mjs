@@ -22,8 +22,9 @@ async function serve(site) {
 
 function find_chromium() {
   const names = ["chromium", "chromium-browser", "google-chrome", "chrome-headless-shell"];
-  const on_path = process.env.PATH.split(":").flatMap(folder => names.map(name => join(folder, name)));
-  const found = [process.env.CHROME_PATH, process.env.CHROME, ...on_path].find(it => it && existsSync(it));
+  const { PATH, CHROME_PATH, CHROME } = process.env;
+  const on_path = PATH.split(":").flatMap(folder => names.map(name => join(folder, name)));
+  const found = [CHROME_PATH, CHROME, ...on_path].find(it => it && existsSync(it));
   if (!found) throw new Error("Chromium isn't on PATH, and CHROME_PATH doesn't name it.");
   return found;
 }
