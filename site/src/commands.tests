@@ -129,3 +129,25 @@ test "a delivery ends Redo and leaves Undo as it was, and other walks end neithe
   tab.click("Redo")
   expect tally(tab) == "2/3 1 2"
 }
+
+test "Ctrl+Z undoes a winch, and Ctrl+Shift+Z redoes it" {
+  tab = open_round(1)
+  for (keys, rope, winches) in [
+    ("b a", "3 2", 1), ("ctrl+z", "2 3", 0), ("ctrl+shift+z", "3 2", 1),
+  ] {
+    for key in keys.words() { tab.press(key) }
+    wait(2s)
+    expect lengths(tab) == rope and tally(tab) == "0/1 {winches} 1"
+  }
+}
+
+test "a bridge stays on the winch while the help is read" {
+  tab = open_round(1)
+  for target in ["Bridge B", "Help"] { tab.click(target) }
+  expect tab.is_visible(role(:dialog, "How to play"))
+  tab.click("Close")
+  expect tab.attribute("Bridge B", "aria-pressed") == "true"
+  tab.click("Bridge A")
+  wait(2s)
+  expect lengths(tab) == "3 2"
+}

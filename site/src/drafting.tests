@@ -1,7 +1,7 @@
 import test_tabs { BrowserTab, css, open_tab, wait }
 import ./helpers {
-  all_that_is_saved, copied_link, finish_home_run, heading, move_rope, open_round, open_workshop,
-  saying, shelf, tally, verdict_in, walk_to,
+  all_that_is_saved, copied_link, finish_home_run, heading, home_run, move_rope, open_link,
+  open_round, open_workshop, saying, shelf, tally, verdict_in, walk_to,
 }
 import ./levels { levels }
 
@@ -90,4 +90,23 @@ test "two tabs share the draft, and Undo in one can't wipe out the other's work"
   expect tab.is_disabled("Undo")
   other.click("Undo")
   expect verdict_in(tab) == "Par 2"
+}
+
+test "a reload keeps the draft, and ends Undo" {
+  tab = open_link(home_run)
+  open_workshop(tab)
+  for target in ["Copy this round", "Bridge B", "Longer"] { tab.click(target) }
+  expect tab.is_enabled("Undo")
+  tab.reload()
+  open_workshop(tab)
+  expect tab.is_disabled("Undo") and tab.value("Title") == "Home Run"
+  expect tab.texts(css(".ties button")) == ["A 2", "B 4"] and verdict_in(tab) == "Par 4"
+}
+
+test "a tab that slept through another's edit has that draft when it's shown" {
+  tab = copy_of(2)
+  tab.hide()
+  tab.store(:local, "winch-draft", `{"chart":"pg","bridges":"","title":""}`, is_heard: false)
+  tab.show()
+  expect names(tab) == ["Post Office", "Grove"] and tab.is_disabled("Undo")
 }

@@ -357,3 +357,44 @@ test "whatever is done while a link waits, it's shelved or refused just once, un
   expect heading(tab) == playing and link_notice(tab) == "" and tab.address() == "/"
   expect shelf_now(tab) == captions
 }
+
+test "a link that's only to be shelved leaves the first round open, and then the address" {
+  tab = open_link("{home_run}&shelve=1")
+  expect heading(tab) == "1. First Post" and tab.address() == "/"
+  expect shelf_now(tab) == ["Home Run Par 2"]
+}
+
+test "another link takes a waiting link's place, and going Back opens the first again" {
+  set_time_limit(3m)
+  tab = open_blank_tab()
+  begin_gift(tab)
+  tab.visit(home_run)
+  wait(1m)
+  expect heading(tab) == "Home Run" and shelf_now(tab) == ["Home Run Par 2"]
+  tab.back()
+  wait(1m)
+  expect heading(tab) == "Gift" and shelf_now(tab) == ["Gift Par 6", "Home Run Par 2"]
+}
+
+test "a refused link that Back brings into the address leaves it again"
+    with Patience = Dawdling {} {
+  tab = open_tab(too_hard)
+  tab.visit("{too_hard}#top")
+  wait(10s)
+  expect link_notice(tab) == "It's too hard to work out." and tab.address() == "/"
+  tab.back()
+  expect link_notice(tab) == "It's too hard to work out." and tab.address() == "/"
+}
+
+test "a notice that has been seen outlasts a visit to the workshop, unless that leads to a round" {
+  tab = open_link(home_run)
+  follow_link(tab, "/?chart=p")
+  open_workshop(tab)
+  tab.click("Copy this round")
+  expect verdict_in(tab) == "Par 2"
+  way_out = each("Leave", "Play it", "Update this round")
+  tab.click(way_out)
+  if way_out == "Update this round" { answer(tab, "Replace") }
+  expect heading(tab) == "Home Run"
+  expect link_notice(tab) == if way_out == "Leave" { "This link is damaged." } else { "" }
+}

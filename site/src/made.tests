@@ -483,3 +483,15 @@ test "a tab that hasn't heard of a new title doesn't remove the round under its 
   expect tab.is_visible(has_changed) and all_that_is_saved(tab) == before
   expect shelf(tab) == ["Renamed Par 2"]
 }
+
+test "Remove does nothing if a link has retitled the round, and says so for ten seconds" {
+  (first, second) = (open_link(home_run), open_tab("/"))
+  for target in ["Rounds", "Remove Home Run"] { second.click(target) }
+  follow_link(first, "/?chart=p.c/.../..w&bridges=pc2,cw3&title=Away")
+  answer(second, "Remove")
+  expect shelf(second) == ["Away Par 2"]
+  wait(9s)
+  expect second.is_visible(has_changed)
+  wait(3s)
+  expect not second.is_visible(has_changed)
+}
