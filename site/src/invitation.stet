@@ -12,99 +12,110 @@ import ./sketch { Sketch }
 import ./verdict
 import ./workshop
 
-// What's become of the link, until its round is shelved or the notice is dismissed.
-var notice: Text? = none
+// A link with a par goes from `working_out` to `saving`, and any other to `refused` and then
+// `told`. It's in the address unless it's `told` or `gone`.
+type LinkState =
+  | working_out(Sketch)
+  | saving(Sketch)         // Its round is on the shelf, which the browser has yet to save.
+  | refused(reason: Text)  // The notice says why, but hasn't been in view.
+  | told(reason: Text)
+  | gone  // There's nothing left to do or to say, or there never was a link.
 
-// The link's round, for as long as it's on its way to the shelf.
-var awaited: Sketch? = none
+var state = LinkState.gone
 
 // A browser allows marks in an address that url.parse would refuse.
 live path = router.url.cut('#').0.cut('?').0
 live query = router.url.cut('#').0.cut('?').1 else ""
-live is_kept = sketch.is_link(@query)
 
 // A link with this parameter only shelves its round. It's in the address to outlast a reload.
 const shelve_only = "shelve"
 
 task open_link {
-  if not @is_kept { return }
+  if not sketch.is_link(@query) { return }
   if Sketch.in_link(@query) is some(sent) {
     accept(sent)
   } else {
-    @notice = "This link is damaged."
+    @state = :refused("This link is damaged.")
   }
 }
 
 action accept(sent: Sketch) {
   restart if running
 
-  @awaited = sent
-  @notice = verdict.working
+  @state = :working_out(sent)
   found = await judging.work_out(sent)
   :par(par) = found else {
-    @awaited = none
-    @notice = found.sentence()
+    @state = :refused(found.sentence())
     return
   }
 
-  @notice = none
+  @state = :saving(sent)
   round = Made { sketch: sent, par }
+  saved.shelve(round)
   if url.find_param(@query, shelve_only) is none {
-    play.open_made(round)
-  } else {
-    saved.shelve(round)
+    play.open(round.level() else panic("a round with a par couldn't be read"))
   }
 
   // If the browser won't save the shelf, the link is all that a reload has.
   await until saved.is_shelf_saved
-  settle()
+  leave_address(:gone)
 }
 
 // A notice has said nothing while it's out of sight.
-task settle_once_told {
-  run while @is_kept
-    and @notice is not none
-    and @awaited is none
-    and not (workshop.is_open or album.is_open or help.is_open)
+task tell_once_in_view {
+  run while @state is :refused(reason) and not (workshop.is_open or album.is_open or help.is_open)
 
   while not Window.is_visible() { await Window.wait_for(["visibilitychange"]) }
-  settle()
+  leave_address(:told(reason))
+}
+
+// Going Back to an address that differs only after its "#" brings a link back with no reload.
+task tell_again {
+  run while @state is :told(reason) and sketch.is_link(@query)
+
+  @state = :refused(reason)
+}
+
+// A link's round mustn't become the one that "Copy this round" and an update are about.
+task give_way_to_workshop {
+  run while workshop.is_open
+
+  shelve_without_opening()
+}
+
+// The player has chosen a round, which also ends a notice that she has seen.
+pub fn give_way_to_choice() {
+  if @state is :told(_) { @state = :gone } else { shelve_without_opening() }
+}
+
+fn shelve_without_opening() {
+  if @state is :working_out(sent) | :saving(sent) { set_query("?{sent.query()}&{shelve_only}=1") }
+}
+
+fn cancel() {
+  accept.stop()
+  leave_address(:gone)
 }
 
 // Or a reload would open the link again, in place of the round that was last played.
-fn settle() {
-  @awaited = none
+fn leave_address(last: LinkState) {
   set_query("")
+  @state = last
 }
 
 fn set_query(ending: Str) {
   router.replace(Href.on_this_site(@path + ending) else Href.on_this_site("/{ending}") else "/")
 }
 
-// The link's round still goes on the shelf, but no longer takes the place of the one being played.
-pub fn stand_aside() {
-  if @awaited is some(sent) { set_query("?{sent.query()}&{shelve_only}=1") }
-}
-
-// The player has chosen a round, which also ends a notice that she has seen.
-pub fn move_on() {
-  stand_aside()
-  if not @is_kept { @notice = none }
-}
-
-fn give_up() {
-  accept.stop()
-  @notice = none
-  settle()
-}
-
 pub view Notice() {
-  text = @notice else return
+  (text, way_out) = match @state {
+    :working_out(_) => (verdict.working, "Cancel")
+    :refused(reason) | :told(reason) => (reason, "Dismiss")
+    :saving(_) | :gone => return
+  }
 
   <div class="link-notice">
     <p role="alert">{text}</p>
-    <button class="small" on.click={give_up()}>
-      if accept.running { "Cancel" } else { "Dismiss" }
-    </button>
+    <button class="small" on.click={cancel()}>{way_out}</button>
   </div>
 }

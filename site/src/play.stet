@@ -128,16 +128,16 @@ fn level_with(id: Str) -> Level? {
   levels.first_where(it => it.id == id)
 }
 
-// Choosing the round that's under way goes back to it as it stands. A link that's still being
-// worked out mustn't take the place of the player's choice.
-pub fn pick(chosen: Level) {
-  invitation.move_on()
-  if chosen.id != @level.id or @round.is_finished() { open_level(chosen) }
+// Every round that the player chooses comes through here, so that no link takes its place. The
+// round that's under way is left as it stands, with its Redo and any held bridge, unless `reopen`.
+pub fn pick(chosen: Level, reopen: Bool = false) {
+  invitation.give_way_to_choice()
+  if reopen or chosen.id != @level.id or @round.is_finished() { open(chosen) }
 }
 
 pub fn open_made(chosen: Made) {
   saved.shelve(chosen)
-  open_level(chosen.level() else panic("a round with a par couldn't be read"))
+  pick(chosen.level() else panic("a round with a par couldn't be read"), reopen: true)
 }
 
 // Gives a round a new version, and opens that. Returns false if nothing was done.
@@ -147,13 +147,13 @@ pub fn update_made(named: Named, version: Made) -> Bool {
     return false
   }
 
-  open_level(version.level() else panic("a round with a par couldn't be read"))
+  pick(version.level() else panic("a round with a par couldn't be read"), reopen: true)
   true
 }
 
 pub fn remove_made(named: Named) {
   if not saved.remove_made(named) { return say_it_has_changed() }
-  if named.id == @level.id { open_level(levels[0]) }
+  if named.id == @level.id { open(levels[0]) }
 }
 
 fn say_it_has_changed() {
@@ -161,7 +161,7 @@ fn say_it_has_changed() {
 }
 
 // A round that was left under way goes on from there, and one that was finished starts afresh.
-fn open_level(chosen: Level) {
+pub fn open(chosen: Level) {
   forget_if_finished()
   take_up(chosen)
   forget_if_finished()

@@ -7,7 +7,6 @@ import ./draft { Draft, Parts }
 import ./drafting
 import ./grid { Heading }
 import ./handiwork
-import ./invitation
 import ./made { Made }
 import ./places { Place }
 import ./play
@@ -18,9 +17,7 @@ import ./workbench { Workbench }
 
 pub var is_open = false
 
-// A link's round mustn't become the one that "Copy this round" and an update are about.
 pub fn open() {
-  invitation.stand_aside()
   @is_open = true
   handiwork.begin(:choosing)
 }
@@ -111,7 +108,6 @@ fn copy_round() {
 
 fn play_it() {
   some(:par(par)) = drafting.latest_verdict else return
-  invitation.move_on()
   play.open_made(Made { sketch: drafting.linked, par })
   leave()
 }
@@ -128,7 +124,5 @@ action ask_to_update() {
     accept: "Replace",
     is_destructive: true,
   )
-  if not is_sure or not play.update_made(named, version) { return }
-  invitation.move_on()
-  leave()
+  if is_sure and play.update_made(named, version) { leave() }
 }
