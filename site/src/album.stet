@@ -6,6 +6,7 @@ import ./levels { Level, Shift, levels }
 import ./play
 import ./saved
 import ./scores { Medal, medal_for }
+import ./shelving
 import ./stamp { Stamp }
 import ./workshop
 
@@ -72,26 +73,13 @@ view MadeByHand() {
         <button
           class="small ghost"
           aria-label="Remove {level.title}"
-          on.click={ask_to_remove(level)}
+          on.click={shelving.ask_to_remove(level)}
         >
           "Remove"
         </button>
       </div>
     }
   </div>
-}
-
-action ask_to_remove(level: Level) {
-  skip if running
-
-  named = saved.name_made(level.id) else return
-  is_sure = await dialog.confirm(
-    "Remove “{named.round.sketch.title}”?",
-    detail: "Its moves and its result will go too.",
-    accept: "Remove",
-    is_destructive: true,
-  )
-  if is_sure { play.remove_made(named) }
 }
 
 view Daily() {

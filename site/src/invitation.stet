@@ -8,6 +8,7 @@ import ./judging
 import ./made { Made }
 import ./play
 import ./saved
+import ./shelving
 import ./sketch { Sketch }
 import ./verdict
 import ./workshop
@@ -15,11 +16,11 @@ import ./workshop
 // A link with a par goes from `working_out` to `saving`, and any other to `refused` and then
 // `told`. It's in the address unless it's `told` or `gone`.
 type LinkState =
-  | working_out(Sketch)
+  | working_out(Sketch)    // The search for its par is under way.
   | saving(Sketch)         // Its round is on the shelf, which the browser has yet to save.
   | refused(reason: Text)  // The notice says why, but hasn't been in view.
-  | told(reason: Text)
-  | gone  // There's nothing left to do or to say, or there never was a link.
+  | told(reason: Text)     // The notice has been in view, and is still shown.
+  | gone                   // There's nothing left to do or to say, or there never was a link.
 
 var state = LinkState.gone
 
@@ -50,11 +51,8 @@ action accept(sent: Sketch) {
   }
 
   @state = :saving(sent)
-  round = Made { sketch: sent, par }
-  saved.shelve(round)
-  if url.find_param(@query, shelve_only) is none {
-    play.open(round.level() else panic("a round with a par couldn't be read"))
-  }
+  level = shelving.add(Made { sketch: sent, par })
+  if url.find_param(@query, shelve_only) is none { play.open(level) }
 
   // If the browser won't save the shelf, the link is all that a reload has.
   await until saved.is_shelf_saved

@@ -1,13 +1,12 @@
 // The round that's being played, and what the player can do in it.
 import extra/undo { History }
-import widgets/toasts
 import ./daily
 import ./forecast { Forecast }
 import ./grid { Heading }
 import ./invitation
 import ./journal { Journal, Move }
 import ./levels { Level, levels }
-import ./made { Made, Named }
+import ./made
 import ./motion
 import ./saved
 import ./sound
@@ -135,40 +134,17 @@ pub fn pick(chosen: Level, reopen: Bool = false) {
   if reopen or chosen.id != @level.id or @round.is_finished() { open(chosen) }
 }
 
-pub fn open_made(chosen: Made) {
-  saved.shelve(chosen)
-  pick(chosen.level() else panic("a round with a par couldn't be read"), reopen: true)
-}
-
-// Gives a round a new version, and opens that. Returns false if nothing was done.
-pub fn update_made(named: Named, version: Made) -> Bool {
-  if not saved.update_made(named, version) {
-    say_it_has_changed()
-    return false
-  }
-
-  pick(version.level() else panic("a round with a par couldn't be read"), reopen: true)
-  true
-}
-
-pub fn remove_made(named: Named) {
-  if not saved.remove_made(named) { return say_it_has_changed() }
-  if named.id == @level.id { open(levels[0]) }
-}
-
-fn say_it_has_changed() {
-  toasts.show("That round has changed, so nothing was done.", kind: :warning, duration: 10s)
-}
-
 // A round that was left under way goes on from there, and one that was finished starts afresh.
 pub fn open(chosen: Level) {
+  // The album has the result of the round that's being left, and its moves would only pile up.
   forget_if_finished()
   take_up(chosen)
+
+  // The chosen round may come back finished too, if another tab has played it to the end.
   forget_if_finished()
   saved.keep_place(@level, @journal.moves)
 }
 
-// The album has its result, and the moves of finished rounds would only pile up.
 fn forget_if_finished() {
   if not @round.is_finished() { return }
   saved.keep_place(@level, [])

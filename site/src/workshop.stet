@@ -1,17 +1,17 @@
 // The screen where a round is made. It takes the place of the game, whose round it only reads.
 import icons { Icon }
-import widgets/dialog
 import widgets/shortcuts { Command }
 import ./controls { Controls }
 import ./draft { Draft, Parts }
 import ./drafting
 import ./grid { Heading }
 import ./handiwork
+import ./levels { Level }
 import ./made { Made }
 import ./places { Place }
 import ./play
-import ./saved
 import ./sharing
+import ./shelving
 import ./verdict
 import ./workbench { Workbench }
 
@@ -22,7 +22,12 @@ pub fn open() {
   handiwork.begin(:choosing)
 }
 
-pub fn leave() { @is_open = false }
+fn leave() { @is_open = false }
+
+pub fn leave_to_play(level: Level) {
+  play.pick(level, reopen: true)
+  leave()
+}
 
 type Order = step(Heading) | put(Place) | put_rock | undo | back_out
 
@@ -90,7 +95,7 @@ view Header() {
         <button class="small primary" on.click={play_it()}>"Play it"</button>
         <button class="small" on.click={sharing.copy_link(drafting.linked)}>"Copy link"</button>
         if play.shelved is not none {
-          <button class="small update" on.click={ask_to_update()}>"Update this round"</button>
+          <button class="small update" on.click={update_it()}>"Update this round"</button>
         }
       }
     </div>
@@ -106,23 +111,15 @@ fn copy_round() {
   drafting.replace_with(copied, play.level.title)
 }
 
-fn play_it() {
-  some(:par(par)) = drafting.latest_verdict else return
-  play.open_made(Made { sketch: drafting.linked, par })
-  leave()
+// The draft as a round for the shelf, if it has a par.
+fn playable_draft() -> Made? {
+  some(:par(par)) = drafting.latest_verdict else return none
+  Made { sketch: drafting.linked, par }
 }
 
-// The round and the draft are both read before the question, since either may change meanwhile.
-action ask_to_update() {
-  skip if running
+fn play_it() { leave_to_play(shelving.add(playable_draft() else return)) }
 
-  some(:par(par)) = drafting.latest_verdict else return
-  named = saved.name_made(play.level.id) else return
-  version = Made { sketch: drafting.linked, par }
-  is_sure = await dialog.confirm(
-    "Replace “{named.round.sketch.title}”?",
-    accept: "Replace",
-    is_destructive: true,
-  )
-  if is_sure and play.update_made(named, version) { leave() }
+// The round and the draft are both read before the question, since either may change meanwhile.
+fn update_it() {
+  shelving.ask_to_update(play.level, playable_draft() else return)
 }
