@@ -23,12 +23,12 @@ claim never uses saved.record_finish except [play.award_any_stamp]
 claim never uses scores.Scores.record except [saved.record_finish]
 
 // No round is removed or replaced unless the player has said yes to a question that named it.
-claim before saved.remove_made(named) {
-  dialog.confirm(title: "Remove “{named.round.sketch.title}”?") returned true
+claim before saved.remove_made(seen) {
+  dialog.confirm(title: "Remove “{seen.round.sketch.title}”?") returned true
 }
 
-claim before saved.update_made(named, _) {
-  dialog.confirm(title: "Replace “{named.round.sketch.title}”?") returned true
+claim before saved.update_made(seen, _) {
+  dialog.confirm(title: "Replace “{seen.round.sketch.title}”?") returned true
 }
 
 claim never uses made.Shelf.remove except [saved.remove_made]

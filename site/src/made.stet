@@ -79,12 +79,12 @@ pub fn Shelf.latest(self, id: Str) -> Made? {
   if @find(id) is some(found) { found } else { @find(try @successors.get(id)) }
 }
 
-// A round as it was on the shelf when a question named it. The count tells it from one that has
-// been updated and looks the same.
-pub data Named { id: Text, round: Made, updates: Int }
+// A round as it was on the shelf when a question was put about it. The count tells it from one
+// that has been updated and looks the same.
+pub data Snapshot { id: Text, round: Made, updates: Int }
 
-pub fn Shelf.name(self, id: Str) -> Named? {
-  Named { id, round: try @find(id), updates: @updates.get(id) else 0 }
+pub fn Shelf.snapshot(self, id: Str) -> Snapshot? {
+  Snapshot { id, round: try @find(id), updates: @updates.get(id) else 0 }
 }
 
 // A round that's there already keeps its place, and takes the new title.
@@ -99,57 +99,56 @@ pub fn Shelf.add(edit self, made: Made) {
   }
 }
 
-// Returns false if the round is no longer as it was named.
-pub fn Shelf.remove(edit self, named: Named) -> Bool {
-  claim result == ((old self).name(named.id) == named)
-  claim if result { (old self).find(named.id) == named.round } else { identical(self, old self) }
-  claim if result { @find(named.id) is none and @latest(named.id) is none }
-  claim every other: Text { other == named.id or @find(other) == (old self).find(other) }
+// Returns false if the round is no longer as it was seen.
+pub fn Shelf.remove(edit self, seen: Snapshot) -> Bool {
+  claim result == ((old self).snapshot(seen.id) == seen)
+  claim if result { (old self).find(seen.id) == seen.round } else { identical(self, old self) }
+  claim if result { @find(seen.id) is none and @latest(seen.id) is none }
+  claim every other: Text { other == seen.id or @find(other) == (old self).find(other) }
 
-  id = named.id
-  if @name(id) != named { return false }
+  id = seen.id
+  if @snapshot(id) != seen { return false }
   @rounds.retain(it => it.id() != id)
   @successors.retain((earlier, later) => earlier != id and later != id)
   @updates.retain((other, _) => other != id)
   true
 }
 
-// Puts a new version in the place of the named round. If that version is on the shelf already, the
-// two become one. Returns false if the round is no longer as it was named.
-pub fn Shelf.update(edit self, named: Named, made: Made) -> Bool {
-  claim result == ((old self).name(named.id) == named)
-  claim if result { (old self).find(named.id) == named.round } else { identical(self, old self) }
+// Puts a new version in a round's place. If that version is on the shelf already, the two become
+// one. Returns false if the round is no longer as it was seen.
+pub fn Shelf.update(edit self, seen: Snapshot, made: Made) -> Bool {
+  claim result == ((old self).snapshot(seen.id) == seen)
+  claim if result { (old self).find(seen.id) == seen.round } else { identical(self, old self) }
 
   // A yes to a question that's still open about either version will do nothing.
   claim if result {
-    @name(named.id) != named and @name(made.id()) != (old self).name(made.id())
+    @snapshot(seen.id) != seen and @snapshot(made.id()) != (old self).snapshot(made.id())
   }
 
   claim if result {
     @find(made.id()) == made
-      and @latest(named.id) == made
-      and (named.id == made.id() or @find(named.id) is none)
+      and @latest(seen.id) == made
+      and (seen.id == made.id() or @find(seen.id) is none)
   }
 
   claim every other: Text {
-    other == named.id or other == made.id() or @find(other) == (old self).find(other)
+    other == seen.id or other == made.id() or @find(other) == (old self).find(other)
   }
 
   // The shelf gets no longer, and the round has the same neighbors on each side.
   claim @rounds.size <= old @rounds.size
-  claim if result and (old @rounds).find_where(it => it.id() == named.id) is some(place) {
+  claim if result and (old @rounds).find_where(it => it.id() == seen.id) is some(place) {
     @rounds
-      == others((old @rounds)[..place], named.id, made)
+      == others((old @rounds)[..place], seen.id, made)
         + [made]
-        + others((old @rounds)[place + 1..], named.id, made)
+        + others((old @rounds)[place + 1..], seen.id, made)
   }
 
-  id = named.id
-  if @name(id) != named { return false }
+  id = seen.id
+  if @snapshot(id) != seen { return false }
   place = @rounds.find_where(it => it.id() == id) else panic("it was just found")
-  before = @rounds[..place].filter(it => it.id() != id and it.id() != made.id())
-  after = @rounds[place + 1..].filter(it => it.id() != id and it.id() != made.id())
-  @rounds = before + [made] + after
+  @rounds =
+    without(@rounds[..place], id, made.id()) + [made] + without(@rounds[place + 1..], id, made.id())
   for earlier in @successors.keys() {
     if @successors.get(earlier) == id { @successors[earlier] = made.id() }
   }
@@ -160,6 +159,11 @@ pub fn Shelf.update(edit self, named: Named, made: Made) -> Bool {
   true
 }
 
+fn without(rounds: [Made], id: Str, other_id: Str) -> List<Made> {
+  rounds.filter(it => it.id() != id and it.id() != other_id)
+}
+
+// This is the claim's own, so that a slip in `without` can't change both.
 spec fn others(rounds: [Made], id: Str, made: Made) -> [Made] {
   rounds.filter(it => it.id() != id and it.id() != made.id())
 }

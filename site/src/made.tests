@@ -266,8 +266,8 @@ test "a tab that slept through two updates goes on to the second" {
   var kept = json.decode<Shelf>(tab.stored(:local, "winch-shelf") else "")
   for (bridges, par) in [("pc2,cw4", 4), ("pc2,cw5", 6)] {
     sketch = Sketch { chart: "p.c/.../..w", bridges, title: "Later" }
-    named = kept.name(kept.rounds[0].id()) else panic("it's on the shelf")
-    expect kept.update(named, Made { sketch, par })
+    seen = kept.snapshot(kept.rounds[0].id()) else panic("it's on the shelf")
+    expect kept.update(seen, Made { sketch, par })
   }
 
   tab.hide()

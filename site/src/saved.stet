@@ -5,7 +5,7 @@ import ./bookmark { Bookmark }
 import ./daily
 import ./journal { Move }
 import ./levels { Level }
-import ./made { Made, Named, Shelf }
+import ./made { Made, Shelf, Snapshot }
 import ./round { Round }
 import ./scores { Scores }
 
@@ -44,24 +44,26 @@ pub fn made_with(id: Str) -> Made? { @shelf.value.find(id) }
 
 pub fn latest_version(id: Str) -> Made? { @shelf.value.latest(id) }
 
-pub fn name_made(id: Str) -> Named? { @shelf.value.name(id) }
+pub fn snapshot_of(id: Str) -> Snapshot? { @shelf.value.snapshot(id) }
 
 pub fn shelve(made: Made) { @shelf.change(it => it.add(made)) }
 
 pub live is_shelf_saved = not @shelf.has_failed
 
 // Moves and results stay under the id that they were played under. Returns false if the round has
-// changed since it was named.
-pub fn update_made(named: Named, made: Made) -> Bool { @shelf.change(it => it.update(named, made)) }
+// changed since it was seen.
+pub fn update_made(seen: Snapshot, made: Made) -> Bool {
+  @shelf.change(it => it.update(seen, made))
+}
 
 // The latest to be added is first.
 pub live made_levels = @shelf.value.rounds.filter_map(it => it.level()).reversed()
 
 // The shelf goes first, so that another tab leaves the round before its moves and result are gone.
-// Returns false if the round has changed since it was named.
-pub fn remove_made(named: Named) -> Bool {
-  if not @shelf.change(it => it.remove(named)) { return false }
-  @place.change(it => it.forget(named.id))
-  @scores.change(it => it.forget(named.id))
+// Returns false if the round has changed since it was seen.
+pub fn remove_made(seen: Snapshot) -> Bool {
+  if not @shelf.change(it => it.remove(seen)) { return false }
+  @place.change(it => it.forget(seen.id))
+  @scores.change(it => it.forget(seen.id))
   true
 }

@@ -2,7 +2,7 @@
 import widgets/dialog
 import widgets/toasts
 import ./levels { Level, levels }
-import ./made { Made, Named }
+import ./made { Made, Snapshot }
 import ./play
 import ./saved
 import ./workshop
@@ -21,24 +21,24 @@ fn playable(round: Made) -> Level {
 pub action ask_to_update(level: Level, version: Made) {
   skip if running
 
-  named = saved.name_made(level.id) else return
-  if not await confirm("Replace", named) { return }
-  if not saved.update_made(named, version) { return say_it_has_changed() }
+  seen = saved.snapshot_of(level.id) else return
+  if not await confirm("Replace", seen) { return }
+  if not saved.update_made(seen, version) { return say_it_has_changed() }
   workshop.leave_to_play(playable(version))
 }
 
 pub action ask_to_remove(level: Level) {
   skip if running
 
-  named = saved.name_made(level.id) else return
-  if not await confirm("Remove", named, detail: "Its moves and its result will go too.") { return }
-  if not saved.remove_made(named) { return say_it_has_changed() }
-  if named.id == play.level.id { play.open(levels[0]) }
+  seen = saved.snapshot_of(level.id) else return
+  if not await confirm("Remove", seen, detail: "Its moves and its result will go too.") { return }
+  if not saved.remove_made(seen) { return say_it_has_changed() }
+  if seen.id == play.level.id { play.open(levels[0]) }
 }
 
-fn confirm(verb: Str, named: Named, detail: Str = "") -> Bool {
+fn confirm(verb: Str, seen: Snapshot, detail: Str = "") -> Bool {
   await dialog.confirm(
-    "{verb} “{named.round.sketch.title}”?",
+    "{verb} “{seen.round.sketch.title}”?",
     detail: detail,
     accept: verb,
     is_destructive: true,
