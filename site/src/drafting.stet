@@ -6,9 +6,11 @@ import ./handiwork
 import ./judging
 import ./sketch { Sketch }
 import ./verdict { Verdict }
+import ./waking
 import ./workshop
 
 live kept = storage.slot("winch-draft", Sketch.of(Draft(), ""), on.outside_change: start_afresh())
+live watch = waking.watch(on.wake: @kept.read_again())
 
 pub live current = @kept.value.draft() else Draft()
 pub live title = @kept.value.title
@@ -30,14 +32,6 @@ fn start_afresh() {
 fn end_step() {
   @is_typing = false
   handiwork.begin(:choosing)
-}
-
-// A tab that the browser has put to sleep doesn't hear what the others save.
-task catch_up {
-  loop {
-    await Window.wait_for(["visibilitychange"])
-    @kept.read_again()
-  }
 }
 
 pub fn replace_with(draft: Draft, new_title: Str) {

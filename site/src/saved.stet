@@ -8,19 +8,17 @@ import ./levels { Level }
 import ./made { Made, Shelf, Snapshot }
 import ./round { Round }
 import ./scores { Scores }
+import ./waking
 
 live scores = storage.slot("winch-scores", Scores())
 live place = storage.slot("winch-bookmark", Bookmark {})
 live shelf = storage.slot("winch-shelf", Shelf())
+live watch = waking.watch(on.wake: read_again())
 
-// A tab that the browser has put to sleep doesn't hear what the others save.
-task catch_up {
-  loop {
-    await Window.wait_for(["visibilitychange"])
-    @shelf.read_again()
-    @place.read_again()
-    @scores.read_again()
-  }
+fn read_again() {
+  @shelf.read_again()
+  @place.read_again()
+  @scores.read_again()
 }
 
 pub fn best_at(id: Str) -> Int? { @scores.value.best.get(id) }
