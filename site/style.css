@@ -50,7 +50,8 @@
 /* The cards are sized in rems, so the rules that ask whether they fit measure this in rems too. */
 body { container-type: inline-size; }
 
-/* The picture gets at least 180 by 180. If the cards don't fit around that, the page grows. */
+/* The picture gets at least 180 by 180. If the cards don't fit around that, the page grows.
+   layout.stet repeats these rules' widths, gaps and padding, and calls this first one `wide`. */
 .game {
   position: relative;
   display: grid;
@@ -82,6 +83,7 @@ body { container-type: inline-size; }
   padding: 0.85rem 0.9rem 0.4rem;
 }
 
+/* This is `stacked` in layout.stet. */
 @container (width <= 53.75rem) {
   .game {
     grid-template:
@@ -94,6 +96,7 @@ body { container-type: inline-size; }
   }
 }
 
+/* The tally's own row is part of `wrapped_rows` in layout.stet. */
 @container (width < 17.5rem) {
   .game {
     grid-template:
@@ -109,7 +112,8 @@ body { container-type: inline-size; }
   .game > footer { padding-inline: 0.3rem; }
 }
 
-/* A phone on its side has no height to spare, so the cards go beside the picture if there's room. */
+/* A phone on its side has no height to spare, so the cards go beside the picture if there's room.
+   This is `beside` in layout.stet, and 23.8rem is its two columns with their gaps and padding. */
 @media (max-height: 520px) and (orientation: landscape) {
   @container (width >= calc(23.8rem + 180px)) {
     .game {

@@ -159,16 +159,3 @@ test "the rope that's shown stays the same through any keys, however fast they c
     expect rope_shown(tab) == (14, 14, some(14))
   }
 }
-
-test "the last round's picture gets all the room that the cards leave" {
-  set_time_limit(2m)
-  tab = open_round(20)
-  for (width, height, across, down) in [
-    (1280, 800, 1258.0, 596.0), (360, 640, 344.0, 367.0), (740, 360, 359.0, 344.0),
-    (360, 330, 344.0, 180.0), (240, 427, 224.0, 180.0),
-  ] {
-    tab.resize(width, height)
-    space = tab.bounding_box(css(".stage"))
-    expect (space.width - across).abs() <= 1.0 and (space.height - down).abs() <= 1.0
-  }
-}

@@ -1,3 +1,4 @@
+/* layout.stet has these cards' heights, to work out the picture's room. Change them there too. */
 hgroup { display: grid; align-content: center; gap: 0; padding: 0.5rem 1rem; }
 
 h1 {
@@ -80,6 +81,7 @@ dd.over { color: var(--post-red); }
 /* It may use the gaps beside its piece, and takes two lines if that's not enough. */
 .slack { margin-inline: -1.5px; font: max(11px, 0.69rem)/0.8rem var(--font-sans); white-space: normal; }
 
+/* This is `Screen.is_compact` in layout.stet. */
 @media (max-width: 640px), (max-height: 520px) {
   hgroup { padding: 0.4rem 0.7rem; }
   h1, dt { font-size: 0.58rem; letter-spacing: 0.04em; }
@@ -91,11 +93,13 @@ dd.over { color: var(--post-red); }
   .total { margin-inline-end: 0.1rem; font-size: 0.75rem; }
 }
 
+/* This is `narrow` in layout.stet. */
 @container (width < 22.5rem) {
   .piece { min-width: 1.7rem; }
 }
 
-/* The pieces keep to one row, so that their widths can still be compared. */
+/* The pieces keep to one row, so that their widths can still be compared. This is `narrowest` in
+   layout.stet. */
 @container (width < 20rem) {
   .rope { column-gap: 1px; }
   .total { flex-basis: 100%; margin: 0; text-align: center; }

@@ -9,39 +9,6 @@ pub table Lens | across: F64 | down: F64 {
   bench        | 76.0        | 70.0
 }
 
-// The size of the window and of the browser's font, in pixels.
-pub data Screen { width: Int, height: Int, font: Int = 16 }
-
-pub fn Screen.lens(self) -> Lens {
-  if @width < @height { :tall } else { :wide }
-}
-
-// Whether it's as small as a phone's. The style sheets draw the same line.
-pub fn Screen.is_compact(self) -> Bool { @width <= 640 or @height <= 520 }
-
-// About how wide and high the picture's part of the window is, once style.css has set out the
-// cards. Measuring it would move every page test into Chromium.
-pub fn Screen.stage(self) -> (F64, F64) {
-  // The cards grow with the font, so these are all as they would be with the usual one.
-  across = @width * 16 / @font
-  is_on_its_side = @height <= 520 and @height < @width and (@width - 180) * 16 / @font >= 381
-  (beside, above_and_below) = if is_on_its_side {
-    (381, 16)
-  } else if across < 320 {
-    (16, 400)
-  } else if across < 360 {
-    (16, 310)
-  } else if across <= 860 {
-    (16, 273)
-  } else {
-    (23, 204)
-  }
-
-  // The page scrolls sooner than give it less than 180.
-  (width, height) = (@width - beside * @font / 16, @height - above_and_below * @font / 16)
-  (F64(max(180, width)), F64(max(180, height)))
-}
-
 // A position in the picture.
 pub data Point { x: F64, y: F64 }
 

@@ -1,6 +1,7 @@
 // Where everything in a round is drawn.
 import ./grid { Cell }
-import ./perspective { Lens, Point, Screen, mix }
+import ./layout { Screen }
+import ./perspective { Lens, Point, mix }
 import ./ropework { Ropework }
 import ./round { Round }
 import ./signage { Signage }

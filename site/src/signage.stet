@@ -1,7 +1,8 @@
 // Finds room in the picture for the things that have to be read: the letters, the islands' names
 // and the bridges' labels.
 import ./forecast
-import ./perspective { Lens, Point, Screen, mix }
+import ./layout { Screen }
+import ./perspective { Lens, Point, mix }
 import ./places { Place }
 import ./ropework { Perch, Ropework }
 import ./round { Round }
@@ -78,13 +79,23 @@ fn Name.toward(self, to: Name, share: F64) -> Name {
   Name { place: @place, size: mix(@size, to.size, share), shift: mix(@shift, to.shift, share) }
 }
 
-// The least and the greatest size of a name. On a phone the greatest comes to about 14 pixels, as
-// the other words do, if that stays below the building's door. The stage there is about as wide and
-// as high as the window's shorter side.
+const usual_name = 11.5
+const least_phone_name = 14.0
+
+// A larger one would cover the building's door.
+const greatest_phone_name = 32.0
+
+// It's the size of the other words on a phone.
+const phone_name_pixels = 14.0
+
+// The least and the greatest size of a name. On a phone the greatest goes by the window's shorter
+// side, and not by the stage as a badge's size does. So it falls short of `phone_name_pixels` where
+// the cards leave the picture less than that side.
 fn name_sizes(screen: Screen, frame: Frame) -> (F64, F64) {
-  if not screen.is_compact() { return (11.5, 11.5) }
+  if not screen.is_compact() { return (usual_name, usual_name) }
   extent = max(frame.right - frame.left, frame.bottom - frame.top)
-  (14.0, (14.0 * extent / F64(min(screen.width, screen.height))).round().clamp(14.0, 32.0))
+  wanted = phone_name_pixels * extent / screen.shorter_side()
+  (least_phone_name, wanted.round().clamp(least_phone_name, greatest_phone_name))
 }
 
 // The ways to set a name at one size that leave it over its island, from the best.

@@ -1,7 +1,7 @@
 // Fits the picture to the window, and keeps it moving.
 import ./board { Board }
+import ./layout { Screen }
 import ./motion
-import ./perspective { Screen }
 import ./play
 import ./scene { Scene }
 
