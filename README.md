@@ -58,7 +58,7 @@ The tickets left these open.
 
 - In any window of 240 by 240 or more, the picture and the workshop's grid each get at least 180 by 180 pixels. If the cards then don't fit, the page scrolls up and down. They only go beside the picture where that leaves it as much.
 - Nothing on the cards is cut off at the sides or covered by another card, from 240 pixels wide with the usual font, and from 360 with a font of up to 24. Where they're short of room, the title wraps or goes above the tally, and the rope bar and the tools take more rows.
-- A bridge's badge, which the code calls its label, sits in the middle of the bridge. If it would run into a waiting letter, an island's name or another badge there, it slides along the bridge or to the edge of the deck.
+- A bridge's badge sits in the middle of the bridge. If it would run into a waiting letter, an island's name or another badge there, it slides along the bridge or to the edge of the deck.
 - Letters and names are drawn over the bridges and their badges, so a click on one always chooses its island, even if a badge has found no room.
 - The red cross of a refused winch is drawn over everything. Where there's room, a badge also keeps off the buildings, and off any square where her next winch could put a cross.
 - The rope bar gives each bridge's length as a number, and any slack below that, in type of at least 11 pixels at every size. On a phone the badges have just their letters.

@@ -67,7 +67,7 @@ async function check_last_round(tab) {
     assert.deepEqual(await tab.run(faults), [], `round 20 at ${width}x${height}, in a font of ${font}`);
 
     const initials = await tab.run(() =>
-      [...document.querySelectorAll(".label .initial")].map(it => it.getBoundingClientRect().height));
+      [...document.querySelectorAll(".bridge-badge .initial")].map(it => it.getBoundingClientRect().height));
     assert(initials.length === 7 && initials.every(it => it >= 13), `badges' letters of ${initials}`);
 
     // What a finger would land on, at the middle of each length on the rope bar.

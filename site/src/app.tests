@@ -7,8 +7,8 @@ with test_tabs
 test "the first round is drawn as its chart has it" {
   tab = open_tab("/")
   expect tab.texts(css(".scenery .name")) == ["Grove", "Post Office", "Cottage"]
-  expect tab.texts(css(".label .length")) == ["2", "3"]
-  expect tab.texts(css(".label.rope-1 .slack")) == ["1 slack"]
+  expect tab.texts(css(".bridge-badge .length")) == ["2", "3"]
+  expect tab.texts(css(".bridge-badge.rope-1 .slack")) == ["1 slack"]
   expect tab.count(css(".deck.walkable")) == 1 and tab.count(css(".rope-0 .walkable")) == 1
   expect tab.count(css(".letter")) == 1
 }
@@ -134,7 +134,7 @@ test "in a small window, a finger can finish a round, and scroll to the tools" {
 
 // The rope that's drawn in the picture, in the bar, and in the total.
 fn rope_shown(tab: BrowserTab) -> (Int, Int, Int?) {
-  in_picture = tab.texts(css(".label .length")).sum(length => length.to_int() else 0)
+  in_picture = tab.texts(css(".bridge-badge .length")).sum(length => length.to_int() else 0)
   (in_picture, tab.count(css(".piece i")), tab.texts(css(".total b")).join("").to_int())
 }
 

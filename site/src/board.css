@@ -13,7 +13,7 @@ text { text-anchor: middle; font-weight: 700; }
   paint-order: stroke;
 }
 
-.island, .scenery, .bridge, .label { cursor: pointer; outline: none; -webkit-tap-highlight-color: transparent; }
+.island, .scenery, .bridge, .bridge-badge { cursor: pointer; outline: none; -webkit-tap-highlight-color: transparent; }
 .target { fill: transparent; }
 .ring { fill: none; stroke: transparent; stroke-width: 3; }
 .island:hover .ring, .scenery:hover .ring { stroke: #fff; }
@@ -22,17 +22,18 @@ text { text-anchor: middle; font-weight: 700; }
 .halo { fill: none; stroke: transparent; stroke-linejoin: round; stroke-width: 38; transition: stroke 0.15s; }
 .bridge:hover .halo { stroke: #ffffff55; }
 .bridge.held .halo { stroke: color-mix(in srgb, var(--hue) 45%, #fff); opacity: 0.75; }
-.label.held .card { fill: var(--glow); }
+.bridge-badge.held .card { fill: var(--glow); }
 
-.label .card { fill: var(--paper); stroke: var(--hue); stroke-width: 2; }
-.label circle { fill: var(--hue); }
-.label.barred { --hue: #77737f; }
+/* The class isn't just "badge", since Stet's look styles that. */
+.bridge-badge .card { fill: var(--paper); stroke: var(--hue); stroke-width: 2; }
+.bridge-badge circle { fill: var(--hue); }
+.bridge-badge.barred { --hue: #77737f; }
 .initial { fill: #fff; }
 .length { fill: var(--ink); font-size: 13px; }
 .slack { font-size: 10.5px; }
 
-/* The picture shrinks on a phone, but its words still have to be read. signage.stet has a label's
+/* The picture shrinks on a phone, but its words still have to be read. signage.stet has a badge's
    size, and the room that it takes up. */
-.compact .label .card, .compact .length, .compact .slack { display: none; }
-.compact .label circle, .compact .initial { transform: translateX(10px); }
-.compact .label circle { stroke: var(--paper); stroke-width: 1.5; }
+.compact .bridge-badge .card, .compact .length, .compact .slack { display: none; }
+.compact .bridge-badge circle, .compact .initial { transform: translateX(10px); }
+.compact .bridge-badge circle { stroke: var(--paper); stroke-width: 1.5; }

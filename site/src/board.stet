@@ -9,10 +9,10 @@ import ./perspective { Lens, Point, Spot, path_through }
 import ./play
 import ./round { Round }
 import ./scene { Scene }
-import ./signage { LabelSize, Name }
+import ./signage { BadgeSize, Name }
 import ./words
 
-// The layers go from back to front. No building hides a bridge's label, nothing of a bridge can
+// The layers go from back to front. No building hides a bridge's badge, nothing of a bridge can
 // hide a name or a letter or take its click, and nothing at all hides the red cross.
 pub view Board(round: Round, scene: Scene, faces_left: Bool) {
   <svg
@@ -40,10 +40,10 @@ pub view Board(round: Round, scene: Scene, faces_left: Bool) {
     }
     if motion.is_still { <Ghosts lens={scene.lens}/> }
     for i in 0..scene.bridges.size {
-      <Label
+      <Badge
         bridge={i}
-        at={scene.label_point(i)}
-        size={scene.signage.label_size}
+        at={scene.badge_point(i)}
+        size={scene.signage.badge_size}
         length={round.sky.bridges[i].length}
         slack={round.sky.slack(i)}
       />
@@ -63,7 +63,7 @@ view Pointer(target: hints.Target, scene: Scene) {
   at = match target {
     :island(island) => scene.islands[island].raised(58.0)
     :bridge(bridge) =>
-      scene.label_point(bridge).raised(max(20.0, 3.0 + 11.0 * scene.signage.label_size.zoom))
+      scene.badge_point(bridge).raised(max(20.0, 3.0 + 11.0 * scene.signage.badge_size.zoom))
   }
 
   <g class="pointer" transform={at.translation()}><figures.Signpost/></g>
@@ -184,10 +184,10 @@ view Ring() {
   <ellipse class="ring" cy="2" rx="52" ry="32"/>
 }
 
-view Label(bridge: Size, at: Point, size: LabelSize, length: Int, slack: Int) {
+view Badge(bridge: Size, at: Point, size: BadgeSize, length: Int, slack: Int) {
   <Handle
     bridge={bridge}
-    class="label"
+    class="bridge-badge"
     transform="{at.raised(3.0).translation()} scale({size.zoom})"
   >
     <rect class="card" x="-21" y="-11" width="42" height="22" rx="11"/>

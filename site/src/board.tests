@@ -39,7 +39,7 @@ test "a click on a letter chooses its island, though a bridge sags behind it" {
 
 fn is_clear_of_badges(tab: BrowserTab, target: Str) -> Bool {
   box = tab.bounding_box(target)
-  not tab.bounding_boxes(css(".label")).any(badge => badge.overlaps(box))
+  not tab.bounding_boxes(css(".bridge-badge")).any(badge => badge.overlaps(box))
 }
 
 test "a very slack bridge's badge leaves the letter beside it whole, and its click alone" {
@@ -54,7 +54,7 @@ test "a very slack bridge's badge leaves the letter beside it whole, and its cli
   wait(2s)
   expect tally(tab) == "1/4 3 7" and tab.count(css(".held")) == 0
   expect carrier_position(tab) == "translate(-116.0 345.0)"
-  expect was_clear and tab.texts(css(".label.rope-0 .length")) == ["6"]
+  expect was_clear and tab.texts(css(".bridge-badge.rope-0 .length")) == ["6"]
 }
 
 test "on a phone, no badge covers the names in the middle of the last round" {
@@ -128,7 +128,7 @@ fn are_apart(boxes: [BoundingBox]) -> Bool {
 
 // A letter's box is as high as a line of its type, and one of 14 pixels has a capital of about 9.
 fn expect_initials_to_be_readable(tab: BrowserTab, count: Size) {
-  initials = tab.bounding_boxes(css(".label .initial"))
+  initials = tab.bounding_boxes(css(".bridge-badge .initial"))
   expect initials.size == count and initials.all(initial => initial.height.round() >= 14.0)
 }
 
@@ -142,7 +142,7 @@ test "in a round that spans the whole grid, each badge can be read, and covers n
     tab.resize(width, height)
     wait(1s)
     expect_initials_to_be_readable(tab, 7)
-    badges = tab.bounding_boxes(css(".label"))
+    badges = tab.bounding_boxes(css(".bridge-badge"))
     expect are_apart(badges)
     for sign in tab.bounding_boxes(css(".letter, .scenery .name")) {
       expect not badges.any(badge => badge.overlaps(sign))
@@ -156,7 +156,7 @@ test "a badge's letter is still 9 pixels high when a long title and a notice squ
   follow_link(tab, "/?chart=p")
   tab.resize(360, 640)
   expect link_notice(tab) == "This link is damaged."
-  initials = tab.bounding_boxes(css(".label .initial"))
+  initials = tab.bounding_boxes(css(".bridge-badge .initial"))
   expect initials.size == 7 and initials.all(initial => initial.height >= 9.0)
 }
 
@@ -170,7 +170,7 @@ test "names can be read, and no badge, letter or name runs into another, on each
     for journal in positions {
       show(tab, level, journal)
       round = journal.round
-      boxes = tab.bounding_boxes(css(".label, .letter, .scenery .name"))
+      boxes = tab.bounding_boxes(css(".bridge-badge, .letter, .scenery .name"))
       expect boxes.size == round.sky.bridges.size + round.waiting.size + round.places.size
       expect are_apart(boxes)
       expect_initials_to_be_readable(tab, round.sky.bridges.size)
@@ -230,7 +230,8 @@ test "whatever is refused on the way to par, its cross is whole, and hides no ba
 
       // A crowded badge may touch it. signage.tests checks that such a one had no other room.
       cross = tab.bounding_box(css(".trouble"))
-      expect not tab.bounding_boxes(css(".label circle")).any(it => middle_of(it).overlaps(cross))
+      expect not tab.bounding_boxes(css(".bridge-badge circle"))
+        .any(it => middle_of(it).overlaps(cross))
       tab.press("escape")
     }
   }

@@ -189,8 +189,8 @@ pub fn status(tab: BrowserTab) -> Text { tab.texts(css(".advice p")).join("") }
 // The letters delivered, the winches and the par.
 pub fn tally(tab: BrowserTab) -> Text { tab.texts(css(".tally dd")).join(" ") }
 
-// The length on each bridge's label.
-pub fn lengths(tab: BrowserTab) -> Text { tab.texts(css(".label .length")).join(" ") }
+// The length on each bridge's badge.
+pub fn lengths(tab: BrowserTab) -> Text { tab.texts(css(".bridge-badge .length")).join(" ") }
 
 pub fn position_of(tab: BrowserTab, place: Str) -> Text? {
   tab.attribute("Walk to the {place}", "transform")

@@ -43,11 +43,11 @@ pub fn legible_slack(tab: BrowserTab) -> List<Text> {
 test "on a phone, each bridge's slack can be read, and the picture has no tiny notes" {
   set_time_limit(2m)
   tab = open_round(20)
-  expect tab.texts(css(".label .slack")) == ["1 slack", "1 slack"]
+  expect tab.texts(css(".bridge-badge .slack")) == ["1 slack", "1 slack"]
   for (width, height) in [(360, 640), (740, 360)] {
     tab.resize(width, height)
     expect legible_slack(tab) == ["", "", "", "1 slack", "", "1 slack", ""]
-    expect tab.texts(css(".label .slack")).is_empty()
+    expect tab.texts(css(".bridge-badge .slack")).is_empty()
   }
 }
 

@@ -25,8 +25,8 @@ test "a winch moves one length of rope, and opens the way" {
 
 test "a bridge can be chosen in the picture too" {
   tab = open_round(1)
-  tab.click(css(".label.rope-1"))
-  tab.click(css(".label.rope-0"))
+  tab.click(css(".bridge-badge.rope-1"))
+  tab.click(css(".bridge-badge.rope-0"))
   wait(2s)
   expect lengths(tab) == "3 2"
 }

@@ -121,14 +121,14 @@ pub fn Ropework.planks(self) -> Text {
 
 pub fn Ropework.corner(self) -> Point { @point(@across()) }
 
-// A place for a bridge's label. `side` is 0 on the middle of the deck, and 1 or -1 at an edge.
+// A place for a bridge's badge. `side` is 0 on the middle of the deck, and 1 or -1 at an edge.
 pub data Perch { at: F64, side: F64 }
 
 pub fn Perch.toward(self, to: Perch, share: F64) -> Perch {
   Perch { at: mix(@at, to.at, share), side: mix(@side, to.side, share) }
 }
 
-// Everywhere that the label may go, from the best place, which is the middle of the longer leg.
+// Everywhere that the badge may go, from the best place, which is the middle of the longer leg.
 pub fn Ropework.perches(self, sides: [F64] = [0.0, 0.7, -0.7, 1.4, -1.4]) -> List<Perch> {
   // A leg that ends at a corner has more room at that end.
   shift = 0.12 * @bend()
@@ -143,4 +143,4 @@ pub fn Ropework.perches(self, sides: [F64] = [0.0, 0.7, -0.7, 1.4, -1.4]) -> Lis
   sides.flat_map(side => stations.map(at => Perch { at, side }))
 }
 
-pub fn Ropework.label_point(self, perch: Perch) -> Point { @point(perch.at, side: perch.side) }
+pub fn Ropework.badge_point(self, perch: Perch) -> Point { @point(perch.at, side: perch.side) }

@@ -2,7 +2,7 @@ fn rope(x: F64, y: F64, length: F64) -> Ropework {
   Ropework { first: Spot { x: 0.0, y: 0.0 }, last: Spot { x, y }, length, lens: :wide }
 }
 
-fn middle_of(shape: Ropework) -> Text { shape.label_point(shape.perches()[0]).pair() }
+fn middle_of(shape: Ropework) -> Text { shape.badge_point(shape.perches()[0]).pair() }
 
 test "a taut, straight bridge runs from rim to rim" {
   line = rope(2.0, 0.0, 2.0).middle_line()

@@ -35,8 +35,8 @@ pub fn Scene.of(round: Round, start: Sky, screen: Screen) -> Scene {
   }
 }
 
-pub fn Scene.label_point(self, bridge: Size) -> Point {
-  @bridges[bridge].label_point(@signage.perches[bridge])
+pub fn Scene.badge_point(self, bridge: Size) -> Point {
+  @bridges[bridge].badge_point(@signage.perches[bridge])
 }
 
 fn landmarks(sky: Sky) -> List<Cell> {

@@ -1,5 +1,5 @@
 // Finds room in the picture for the things that have to be read: the letters, the islands' names
-// and the bridges' labels.
+// and the bridges' badges.
 import ./forecast
 import ./layout { Screen }
 import ./perspective { Lens, Point, mix }
@@ -125,9 +125,9 @@ fn grow(edit names: [Name], greatest: F64, islands: [Point], taken: [Patch], fra
   }
 }
 
-// How large the labels are drawn. `zoom` scales the whole of one, and `initial` is the size of the
+// How large the badges are drawn. `zoom` scales the whole of one, and `initial` is the size of the
 // type for its letter, before that.
-pub data LabelSize { zoom: F64, initial: F64 }
+pub data BadgeSize { zoom: F64, initial: F64 }
 
 // In type of this many pixels, a capital is 9 pixels high.
 const least_initial_pixels = 13.1
@@ -136,29 +136,29 @@ const usual_initial = 13.0
 const greatest_initial = 19.0
 
 // Where the picture is small, the letter first fills its circle, since that takes no more room.
-fn LabelSize.of(screen: Screen, frame: Frame) -> LabelSize {
+fn BadgeSize.of(screen: Screen, frame: Frame) -> BadgeSize {
   (width, height) = screen.stage()
   pixel = max((frame.right - frame.left) / width, (frame.bottom - frame.top) / height)
   needed = least_initial_pixels * pixel
   zoom = max(if screen.is_compact() { 1.45 } else { 1.0 }, needed / greatest_initial)
-  LabelSize { zoom, initial: max(usual_initial, needed / zoom) }
+  BadgeSize { zoom, initial: max(usual_initial, needed / zoom) }
 }
 
-fn LabelSize.toward(self, to: LabelSize, share: F64) -> LabelSize {
-  LabelSize { zoom: mix(@zoom, to.zoom, share), initial: mix(@initial, to.initial, share) }
+fn BadgeSize.toward(self, to: BadgeSize, share: F64) -> BadgeSize {
+  BadgeSize { zoom: mix(@zoom, to.zoom, share), initial: mix(@initial, to.initial, share) }
 }
 
-// A bridge's label, as board.stet and board.css draw it, with any note of slack below it.
-data Label { shape: Ropework, outline: Patch, zoom: F64 }
+// A bridge's badge, as board.stet and board.css draw it, with any note of slack below it.
+data Badge { shape: Ropework, outline: Patch, zoom: F64 }
 
-fn Label.of(sky: Sky, bridge: Size, screen: Screen, zoom: F64) -> Label {
+fn Badge.of(sky: Sky, bridge: Size, screen: Screen, zoom: F64) -> Badge {
   (half, above, below) = match (screen.is_compact(), sky.slack(bridge) > 0) {
     (false, false) => (23.0, 13.0, 13.0)
     (false, true) => (23.0, 13.0, 29.0)
     (true, _) => (11.72, 11.72, 11.72)
   }
 
-  Label {
+  Badge {
     shape: Ropework.of(sky.bridges[bridge], sky.islands, screen.lens()),
     outline: Patch {
       left: -half * zoom,
@@ -170,17 +170,17 @@ fn Label.of(sky: Sky, bridge: Size, screen: Screen, zoom: F64) -> Label {
   }
 }
 
-fn Label.patch(self, perch: Perch) -> Patch { @outline.at(@shape.label_point(perch)) }
+fn Badge.patch(self, perch: Perch) -> Patch { @outline.at(@shape.badge_point(perch)) }
 
-// What a label keeps off, the most important first. A cross is drawn over it, and only for a while.
+// What a badge keeps off, the most important first. A cross is drawn over it, and only for a while.
 data Obstacles { signs: List<Patch>, crosses: List<Patch>, scenery: List<Patch> }
 
 fn Obstacles.cost(self, patch: Patch) -> (F64, F64, F64) {
   (patch.overlap(@signs), patch.overlap(@crosses), patch.overlap(@scenery))
 }
 
-// A large label can sit beside its deck and still touch it, but only does so for want of room.
-fn Label.best_perch(self, obstacles: Obstacles) -> Perch {
+// A large badge can sit beside its deck and still touch it, but only does so for want of room.
+fn Badge.best_perch(self, obstacles: Obstacles) -> Perch {
   on_deck = @cheapest(@shape.perches(), obstacles)
   if @patch(on_deck).overlap(obstacles.signs) == 0.0 or @zoom <= 2.0 { return on_deck }
   beside = @shape.perches(sides: [0.7, -0.7, 1.0, -1.0].map(side => side * @zoom))
@@ -188,7 +188,7 @@ fn Label.best_perch(self, obstacles: Obstacles) -> Perch {
 }
 
 // The first of those that cost the least.
-fn Label.cheapest(self, perches: [Perch], obstacles: Obstacles) -> Perch {
+fn Badge.cheapest(self, perches: [Perch], obstacles: Obstacles) -> Perch {
   var best = perches[0], least = (F64.infinity(), 0.0, 0.0)
   for perch in perches {
     cost = obstacles.cost(@patch(perch))
@@ -199,16 +199,16 @@ fn Label.cheapest(self, perches: [Perch], obstacles: Obstacles) -> Perch {
   best
 }
 
-// The labels choose in turn. If one is left with no room, they choose again with that one first.
-fn perch_all(labels: [Label], fixed: Obstacles) -> List<Perch> {
-  var order = List.filled_by(labels.size, i => i)
+// The badges choose in turn. If one is left with no room, they choose again with that one first.
+fn perch_all(badges: [Badge], fixed: Obstacles) -> List<Perch> {
+  var order = List.filled_by(badges.size, i => i)
   var best = List<Perch>(), least = (F64.infinity(), 0.0)
-  for _ in labels {
-    var perches = List.filled(labels.size, Perch { at: 0.0, side: 0.0 })
+  for _ in badges {
+    var perches = List.filled(badges.size, Perch { at: 0.0, side: 0.0 })
     var obstacles = copy fixed, total = (0.0, 0.0), crowded: Size? = none
     for turn, i in order {
-      perches[i] = labels[i].best_perch(obstacles)
-      patch = labels[i].patch(perches[i])
+      perches[i] = badges[i].best_perch(obstacles)
+      patch = badges[i].patch(perches[i])
       (on_signs, on_crosses, _) = obstacles.cost(patch)
       if turn > 0 and on_signs + on_crosses > 0.0 { crowded = turn }
       total = (total.0 + on_signs, total.1 + on_crosses)
@@ -223,16 +223,16 @@ fn perch_all(labels: [Label], fixed: Obstacles) -> List<Perch> {
   best
 }
 
-pub data Signage { names: List<Name>, perches: List<Perch>, label_size: LabelSize }
+pub data Signage { names: List<Name>, perches: List<Perch>, badge_size: BadgeSize }
 
-// The labels find room beside the smallest names, and then the names grow into what's left.
+// The badges find room beside the smallest names, and then the names grow into what's left.
 pub fn Signage.of(round: Round, screen: Screen, frame: Frame) -> Signage {
   (sky, lens) = (round.sky, screen.lens())
   islands = sky.islands.map(cell => lens.middle_of(cell))
   letters = round.waiting.map(island => letter_patch(lens).at(islands[island]))
   (least, greatest) = name_sizes(screen, frame)
 
-  // A label keeps off wherever a cross might appear, so it never moves from under the pointer.
+  // A badge keeps off wherever a cross might appear, so it never moves from under the pointer.
   crosses = forecast.collisions(round).map(cell => cross.at(lens.middle_of(cell)))
   var obstacles = Obstacles { signs: letters, crosses, scenery: [] }
   for i, place in round.places {
@@ -245,19 +245,19 @@ pub fn Signage.of(round: Round, screen: Screen, frame: Frame) -> Signage {
     }
   }
 
-  label_size = LabelSize.of(screen, frame)
-  labels = List.filled_by(sky.bridges.size, i => Label.of(sky, i, screen, label_size.zoom))
-  perches = perch_all(labels, obstacles)
-  taken = letters + List.filled_by(labels.size, i => labels[i].patch(perches[i]))
+  badge_size = BadgeSize.of(screen, frame)
+  badges = List.filled_by(sky.bridges.size, i => Badge.of(sky, i, screen, badge_size.zoom))
+  perches = perch_all(badges, obstacles)
+  taken = letters + List.filled_by(badges.size, i => badges[i].patch(perches[i]))
   var names = round.places.map(place => Name { place, size: least })
   grow(edit names, greatest, islands, taken, frame)
-  Signage { names, perches, label_size }
+  Signage { names, perches, badge_size }
 }
 
 pub fn Signage.toward(self, next: Signage, share: F64) -> Signage {
   Signage {
     names: List.filled_by(@names.size, i => @names[i].toward(next.names[i], share)),
     perches: List.filled_by(@perches.size, i => @perches[i].toward(next.perches[i], share)),
-    label_size: @label_size.toward(next.label_size, share),
+    badge_size: @badge_size.toward(next.badge_size, share),
   }
 }

@@ -33,15 +33,15 @@ const screens = [
   Screen { width: 740, height: 360 },
 ]
 
-fn label_in(round: Round, scene: Scene, screen: Screen, bridge: Size) -> Label {
-  Label.of(round.sky, bridge, screen, scene.signage.label_size.zoom)
+fn badge_in(round: Round, scene: Scene, screen: Screen, bridge: Size) -> Badge {
+  Badge.of(round.sky, bridge, screen, scene.signage.badge_size.zoom)
 }
 
-// The names come first, then the labels, and then the letters.
+// The names come first, then the badges, and then the letters.
 fn patches(round: Round, scene: Scene, screen: Screen) -> List<Patch> {
   var all = List<Patch>()
   for i, name in scene.signage.names { all.push(name.patch().at(scene.islands[i])) }
-  for i, perch in scene.signage.perches { all.push(label_in(round, scene, screen, i).patch(perch)) }
+  for i, perch in scene.signage.perches { all.push(badge_in(round, scene, screen, i).patch(perch)) }
   all + round.waiting.map(island => letter_patch(scene.lens).at(scene.islands[island]))
 }
 
@@ -78,29 +78,29 @@ fn is_on(shape: Ropework, point: Point, within: F64 = 19.0) -> Bool {
   false
 }
 
-test "wherever the islands are winched to, each label finds room on its own bridge" {
+test "wherever the islands are winched to, each badge finds room on its own bridge" {
   set_time_limit(2m)
   start = start_of(each(0..27))
   for round in rounds_near(start, 1000) {
     for screen in screens {
       scene = Scene.of(round, start.sky, screen)
       expect are_apart(patches(round, scene, screen))
-      for i, shape in scene.bridges { expect is_on(shape, scene.label_point(i)) }
+      for i, shape in scene.bridges { expect is_on(shape, scene.badge_point(i)) }
     }
   }
 }
 
-test "a label only touches a cross if it has no room anywhere else" {
+test "a badge only touches a cross if it has no room anywhere else" {
   set_time_limit(2m)
   (start, screen) = (start_of(each(0..27)), screens[each(2, 3)])
   for round in rounds_near(start, 300) {
     scene = Scene.of(round, start.sky, screen)
     crosses = forecast.collisions(round).map(cell => cross.at(scene.lens.middle_of(cell)))
     for i, perch in scene.signage.perches {
-      label = label_in(round, scene, screen, i)
-      others = patches(round, scene, screen).filter(it => it != label.patch(perch)) + crosses
-      expect label.patch(perch).overlap(crosses) == 0.0
-        or label.shape.perches().all(other => label.patch(other).overlap(others) > 0.0)
+      badge = badge_in(round, scene, screen, i)
+      others = patches(round, scene, screen).filter(it => it != badge.patch(perch)) + crosses
+      expect badge.patch(perch).overlap(crosses) == 0.0
+        or badge.shape.perches().all(other => badge.patch(other).overlap(others) > 0.0)
     }
   }
 }
@@ -122,7 +122,7 @@ test "on a phone, a name is in the frame, and only stops growing when it's large
   }
 }
 
-test "a label that's in nobody's way stays in the middle of its bridge" {
+test "a badge that's in nobody's way stays in the middle of its bridge" {
   start = levels[0].start()
   expect Scene.of(start, start.sky, screens[each(0..screens.size)]).signage.perches
     == [Perch { at: 1.0, side: 0.0 }, Perch { at: 1.0, side: 0.0 }]
@@ -144,11 +144,11 @@ fn distance(point: Point, patch: Patch) -> F64 {
 }
 
 // A letter's or a name's patch is at least this much larger than what's drawn. The tightest gaps
-// in these rounds are narrower than a label by just under that.
+// in these rounds are narrower than a badge by just under that.
 const margin = 1.0
 
-// On a phone a label is round, so a corner of its patch may overlap something that it doesn't.
-test "in the widest frame, a phone's larger labels touch their bridges, and no letter or name" {
+// On a phone a badge is round, so a corner of its patch may overlap something that it doesn't.
+test "in the widest frame, a phone's larger badges touch their bridges, and no letter or name" {
   set_time_limit(2m)
   (start, screen) = (start_of(each(0..27)), screens[each(2, 3)])
   for round in rounds_near(start, 100) {
@@ -156,10 +156,10 @@ test "in the widest frame, a phone's larger labels touch their bridges, and no l
     scene.signage = Signage.of(round, screen, widest_frame(scene.lens))
     all = patches(round, scene, screen)
     signs = all[..round.places.size] + all[round.places.size + scene.bridges.size..]
-    radius = 11.0 * scene.signage.label_size.zoom
+    radius = 11.0 * scene.signage.badge_size.zoom
     for i, shape in scene.bridges {
-      expect signs.all(sign => distance(scene.label_point(i).raised(3.0), sign) >= radius - margin)
-      expect is_on(shape, scene.label_point(i), within: radius + 10.0)
+      expect signs.all(sign => distance(scene.badge_point(i).raised(3.0), sign) >= radius - margin)
+      expect is_on(shape, scene.badge_point(i), within: radius + 10.0)
     }
   }
 }

@@ -45,7 +45,7 @@ pub view Workbench() {
         <At cell={cell}><text class="name" y="19">{places[i].title}</text></At>
       }
       for i, shape in shapes key i {
-        <g class="rope-{i}" transform={shape.label_point(shape.perches()[0]).translation()}>
+        <g class="rope-{i}" transform={shape.badge_point(shape.perches()[0]).translation()}>
           <circle class="tag" r="0.75em"/>
           <text class="initial" y="0.35em">{words.letter_of(i)}</text>
         </g>
