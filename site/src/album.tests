@@ -4,12 +4,10 @@ import test_tabs { BrowserTab, css, open_blank_tab, open_tab, role, wait }
 import time { Date }
 import ./bookmark { Bookmark }
 import ./daily
-import ./helpers {
-  go_to_round, lengths, move_rope, open_round, play_move, random_move, status, tally, walk_to,
-  way_to_finish,
-}
+import ./helpers { go_to_round, lengths, move_rope, open_round, play_move, status, tally, walk_to }
 import ./journal { Journal }
 import ./levels { Level, levels }
+import ./playback { random_move, way_to_finish }
 import ./round { Round }
 import ./scores { Scores }
 import ./words

@@ -5,12 +5,12 @@ import ./forecast { Forecast }
 import ./grid { Cell }
 import ./helpers {
   carrier_position, follow_link, link_notice, move_rope, open_at, open_link, open_round,
-  position_of, sagging, status, tally, walk_to,
+  position_of, status, tally, walk_to,
 }
 import ./journal { Journal }
 import ./levels { Level, levels }
+import ./playback { on_the_way_to_par, sagging }
 import ./round { Round }
-import ./solver
 import ./words
 
 with test_tabs
@@ -94,22 +94,6 @@ test "a click on a letter or a name chooses its island, whichever bridge sags" {
       expect tab.count(css(".held")) == 0
     }
   }
-}
-
-// The start, and the position after each winch of a way to finish at par. She only walks to where
-// she winches, so that as many letters as possible are waiting.
-fn on_the_way_to_par(level: Level) -> List<Journal> {
-  some(:solved(winches)) = solver.solve(level.start()) else panic("{level.id} wasn't solved")
-  var journal = Journal(level.start())
-  var positions: List<Journal> = [journal]
-  for winch in winches {
-    route = journal.round.routes()[winch.island] else panic("she can't get there")
-    for bridge in route { expect journal.make(:cross(bridge)) }
-    expect journal.make(:winch(winch.shorten, winch.lengthen))
-    positions.push(journal)
-  }
-
-  positions
 }
 
 // The page cuts straight to it, as if another tab had played those moves.

@@ -1,7 +1,7 @@
 import codec
 import sha256
-import ./helpers { random_move, way_to_finish }
 import ./journal { Journal }
+import ./playback { played, random_move, solution, way_to_finish }
 
 fn day(offset: Int) -> Date {
   Date.parse("2027-01-01")?.plus_days(offset) else panic("no such day")
@@ -17,8 +17,7 @@ test "each day of a year has a round of its own, which can be finished at par" {
     // `is_finished_by` relies on this. A round that can be finished is then all tied together.
     start = level.start()
     expect start.places.size == 5 and start.waiting.size == 4 and start.sky.bridges.size == 4
-    some(:solved(winches)) = solver.solve(level.start()) else panic("{level.id} wasn't solved")
-    round = solver.played(level.start(), winches)
+    round = played(level.start(), solution(level.start())).round
     expect round.is_finished() and round.winches == level.par and 4 <= level.par <= 7
   }
 

@@ -1,13 +1,10 @@
 // Steps and questions that the page tests share.
 import json
-import random { Rng }
-import test_tabs { BrowserTab, css, becomes_true, open_blank_tab, open_tab, role, wait }
+import test_tabs { BrowserTab, becomes_true, css, open_blank_tab, open_tab, wait }
 import url
 import ./bookmark { Bookmark }
 import ./journal { Journal, Move }
 import ./levels { Level, levels }
-import ./round { Round }
-import ./solver
 import ./words
 
 // Opens the page at a round, counting from 1.
@@ -100,16 +97,6 @@ pub fn all_that_is_saved(tab: BrowserTab) -> List<(Text, Text?)> {
   tab.stored_keys(:local).map(key => (key, tab.stored(:local, key)))
 }
 
-// Gives a bridge as much rope as the Post Office can winch in, so that it hangs as low as it will.
-pub fn sagging(level: Level, bridge: Size) -> Journal {
-  var journal = Journal(level.start())
-  for _ in 0..3 {
-    for shorten in 0..journal.round.sky.bridges.size { _ = journal.make(:winch(shorten, bridge)) }
-  }
-
-  journal
-}
-
 pub fn go_to_round(tab: BrowserTab, number: Int) {
   tab.click("Rounds")
   tab.click(levels[number - 1].title)
@@ -146,41 +133,6 @@ pub fn play_move(tab: BrowserTab, edit journal: Journal, move: Move) {
     :winch(shorten, lengthen) => for bridge in [shorten, lengthen] {
       tab.press(words.letter_of(bridge).lower_ascii())
     }
-  }
-}
-
-// Any lawful move, if there is one.
-pub fn random_move(journal: Journal, edit rng: Rng) -> Move? {
-  var moves = List<Move>()
-  for bridge in 0..journal.round.sky.bridges.size {
-    moves.push(:cross(bridge))
-    for other in 0..journal.round.sky.bridges.size { moves.push(:winch(bridge, other)) }
-  }
-
-  rng.shuffle(edit moves)
-  moves.first_where(move => {
-    var trial = copy journal
-    trial.make(move)
-  })
-}
-
-// The moves that finish a round in the fewest winches, or none at all if it can't be finished.
-pub fn way_to_finish(round: Round) -> List<Move> {
-  some(:solved(winches)) = solver.solve(round) else return []
-  var journal = Journal(round)
-  for winch in winches {
-    roam_to(edit journal, winch.island)
-    expect journal.make(:winch(winch.shorten, winch.lengthen))
-  }
-
-  roam_to(edit journal, round.places.find(:post_office) else panic("there's no Post Office"))
-  journal.moves
-}
-
-// Delivers every letter that she can on the way.
-fn roam_to(edit journal: Journal, island: Size) {
-  for stop in journal.round.waiting + [island] {
-    for bridge in journal.round.routes()[stop] else [] { _ = journal.make(:cross(bridge)) }
   }
 }
 

@@ -1,19 +1,16 @@
-import ./solver
+import ./playback { can_finish_in, played, solution }
 
 test "every level can be finished at par, and the search finds no shorter way" {
   set_time_limit(120s)
   level = levels[each(0..levels.size)]
-  some(:solved(winches)) = solver.solve(level.start()) else panic("{level.id} wasn't solved")
-  round = solver.played(level.start(), winches)
+  round = played(level.start(), solution(level.start())).round
   expect round.is_finished() and round.winches == level.par
 }
 
 test "trying every sequence of winches doesn't beat the shorter pars" {
   set_time_limit(120s)
   level = levels[each(0..levels.size)]
-  if level.par <= 5 {
-    expect not solver.can_finish_in(level.start(), level.par - 1)
-  }
+  if level.par <= 5 { expect not can_finish_in(level.start(), level.par - 1) }
 }
 
 test "no two levels share an id or a title" {

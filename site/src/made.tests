@@ -1,11 +1,12 @@
 import random
-import test_tabs { BrowserTab, css, open_blank_tab, open_tab, role, wait }
+import test_tabs { BrowserTab, css, open_blank_tab, open_tab, wait }
 import ./helpers {
-  all_that_is_saved, answer, copied_link, finish_home_run, follow_link, go_to_round, heading,
-  home_run, lengths, move_rope, open_link, open_workshop, play_move, question, random_move, shelf,
-  shelf_now, tally, update_round, verdict_in, way_to_finish,
+  all_that_is_saved, answer, copied_link, finish_home_run, follow_link, heading, home_run, lengths,
+  move_rope, open_link, open_workshop, play_move, question, shelf, shelf_now, tally, update_round,
+  verdict_in,
 }
 import ./journal { Journal }
+import ./playback { random_move, way_to_finish }
 
 with test_tabs
 

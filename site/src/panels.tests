@@ -1,6 +1,7 @@
 import test_tabs { BrowserTab, css, wait }
-import ./helpers { open_at, open_round, sagging }
+import ./helpers { open_at, open_round }
 import ./levels { levels }
+import ./playback { sagging }
 
 with test_tabs
 

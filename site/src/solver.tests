@@ -1,54 +1,7 @@
 import random
 import ./chart
 import ./levels { levels }
-
-pub fn solve(round: Round) -> Outcome? {
-  var search = Search(round)
-  search.advance(20_000)
-  search.outcome
-}
-
-pub fn walk_to(edit round: Round, island: Size) {
-  for bridge in round.routes()[island] else [] { _ = round.cross(bridge) }
-}
-
-// Visits every island that the carrier can walk to, and stops at `island`.
-pub fn roam_to(edit round: Round, island: Size) {
-  for other in 0..round.places.size { walk_to(edit round, other) }
-  walk_to(edit round, island)
-}
-
-// Plays the winches by the round's own rules, which the search doesn't use.
-pub fn played(start: Round, winches: [Winch]) -> Round {
-  var round = copy start
-  for winch in winches {
-    roam_to(edit round, winch.island)
-    round.winch(winch.shorten, winch.lengthen) catch _ { panic("a winch was refused") }
-  }
-
-  roam_to(edit round, start.places.find(:post_office) else panic("there's no Post Office"))
-  round
-}
-
-// Whether any sequence of this many winches finishes the round. It remembers no positions.
-pub fn can_finish_in(start: Round, winches: Int) -> Bool {
-  if played(start, []).is_finished() { return true }
-  if winches == 0 { return false }
-  for island, route in start.routes() {
-    if route is none { continue }
-    var there = copy start
-    roam_to(edit there, island)
-    for shorten in 0..start.sky.bridges.size {
-      for lengthen in 0..start.sky.bridges.size {
-        var round = copy there
-        round.winch(shorten, lengthen) catch _ { continue }
-        if can_finish_in(round, winches - 1) { return true }
-      }
-    }
-  }
-
-  false
-}
+import ./playback { can_finish_in, played, solution, solve }
 
 fn start(drawing: Str, bridges: Str) -> Round {
   chart.read(drawing, bridges) else panic("a bad chart")
@@ -81,9 +34,13 @@ test "the winches that it finds finish the round, and no fewer would" {
     start(". . . . t\n. # . . .\no . p . .\n. . . . c\n. . . . W", "po2 tp4 cp3 wc2"),
     start("# . . . w\n. . . . .\n. l . p .\nC . . . .", "cp4 wp4 lc2 lp2"),
   )
-  some(:solved(winches)) = solve(round) else panic("it wasn't solved")
-  expect winches.size == 4 and played(round, winches).is_finished()
+  winches = solution(round)
+  expect winches.size == 4 and played(round, winches).round.is_finished()
   expect not can_finish_in(round, 3)
+}
+
+fn walk_to(edit round: Round, island: Size) {
+  for bridge in round.routes()[island] else [] { _ = round.cross(bridge) }
 }
 
 // Each winch that the round's own rules allow, from any island that she can walk to.
@@ -114,14 +71,14 @@ test "after any winches, what the search finds can be played" {
     var round = levels[index].start()
     for _ in 0..8 {
       choices = open_winches(round)
-      expect is_jammed(round) == (choices.is_empty() and not played(round, []).is_finished())
+      expect is_jammed(round) == (choices.is_empty() and not played(round, []).round.is_finished())
       winch = rng.choice(choices) else break
       walk_to(edit round, winch.island)
       round.winch(winch.shorten, winch.lengthen)
     }
 
     match solve(round) else panic("it gave up") {
-      :solved(winches) => expect played(round, winches).is_finished()
+      :solved(winches) => expect played(round, winches).round.is_finished()
       :impossible => expect not can_finish_in(round, 3)
     }
   }

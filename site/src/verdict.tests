@@ -2,8 +2,8 @@ import random { Rng }
 import ./draft { Draft, random_edit }
 import ./grid { Cell }
 import ./levels { levels }
+import ./playback { can_finish_in }
 import ./sketch { Sketch }
-import ./solver
 
 pub fn verdict_on(start: Round, patience: Size) -> Verdict {
   var search = Search(start)
@@ -64,12 +64,12 @@ test "drafts that are made at random get the par that trying every sequence of w
     start = Sketch.for_link(random_draft(edit rng), "").start() else continue
     match verdict_on(start, 300) {
       :par(par) => {
-        expect not solver.can_finish_in(start, min(par - 1, 2))
-        expect par > 3 or solver.can_finish_in(start, par)
+        expect not can_finish_in(start, min(par - 1, 2))
+        expect par > 3 or can_finish_in(start, par)
         pars += 1
       }
-      :no_winch => expect solver.can_finish_in(start, 0)
-      else => expect not solver.can_finish_in(start, 2)
+      :no_winch => expect can_finish_in(start, 0)
+      else => expect not can_finish_in(start, 2)
     }
   }
 

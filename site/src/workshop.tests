@@ -1,5 +1,5 @@
 import random
-import test_tabs { BrowserTab, css, open_blank_tab, open_tab, wait }
+import test_tabs { BrowserTab, css, open_blank_tab, open_tab }
 import ./handiwork { guidance }
 import ./helpers {
   all_that_is_saved, copied_link, follow_link, heading, home_run, lengths, move_rope, open_link,
