@@ -4,7 +4,10 @@ import test_tabs { BrowserTab, css, open_blank_tab, open_tab, role, wait }
 import time { Date }
 import ./bookmark { Bookmark }
 import ./daily
-import ./helpers { go_to_round, lengths, move_rope, open_round, play_move, status, tally, walk_to }
+import ./helpers {
+  go_to_round, is_playing, lengths, move_rope, open_round, open_with, play_move, status, tally,
+  walk_to,
+}
 import ./journal { Journal }
 import ./levels { Level, levels }
 import ./playback { random_move, way_to_finish }
@@ -38,7 +41,7 @@ test "finishing at par earns a gold stamp, and leads on to the next round" {
   finish_first(tab, 0)
   expect verdict(tab) == "Gold stamp: Every letter delivered in 1 winch. It can't be done in fewer."
   tab.press("enter")
-  expect tab.texts(css("h2")) == ["2. There and Back"] and tally(tab) == "0/2 0 2"
+  expect is_playing(tab, "2. There and Back") and tally(tab) == "0/2 0 2"
 }
 
 test "the album keeps the best result, through a worse one and a reload" {
@@ -213,28 +216,21 @@ test "other days are listed newest first, unless they were never begun or are st
   expect other_days(tab) == ["Go on with 2027-03-01"]
 }
 
-fn open_album_with(bookmark: Str, scores: Str) -> BrowserTab {
-  tab = open_blank_tab()
-  tab.store(:local, "winch-bookmark", bookmark)
-  tab.store(:local, "winch-scores", scores)
-  tab.visit("/")
-  tab.click("Rounds")
-  tab
-}
-
 test "a day's moves decide whether it's listed, and not whether it has a result" {
   finished = json.encode(way_to_finish(daily.level_for(march(5)).start()))
-  tab = open_album_with(
-    `{"level":"first-post","set_aside":{"daily-2027-01-09":[{"cross":2}],"daily-2027-03-05":`
+  tab = open_with(
+    bookmark: `{"level":"first-post","set_aside":{"daily-2027-01-09":[{"cross":2}],"daily-2027-03-05":`
       + finished
       + `,"daily-2027-03-02":[{"winch":[0,1]}],"in-tow":[{"winch":[0,1]}]}}`,
-    `{"best":{"daily-2027-01-09":6}}`,
+    scores: `{"best":{"daily-2027-01-09":6}}`,
   )
+  tab.click("Rounds")
   expect other_days(tab) == ["Go on with 2027-03-02", "Go on with 2027-01-09"]
 }
 
 test "a day that's in a bookmark from before rounds were set aside is listed too" {
-  tab = open_album_with(`{"level":"daily-2027-01-09","moves":[{"winch":[0,1]}]}`, "\{}")
+  tab = open_with(bookmark: `{"level":"daily-2027-01-09","moves":[{"winch":[0,1]}]}`)
+  tab.click("Rounds")
   expect other_days(tab) == ["Go on with 2027-01-09"]
 }
 
@@ -248,7 +244,8 @@ test "with sixty days under way, every round can be reached and opened on a phon
     dates.push(date)
   }
 
-  tab = open_album_with(json.encode(bookmark), "\{}")
+  tab = open_with(bookmark: json.encode(bookmark))
+  tab.click("Rounds")
   tab.resize(360, 640)
   expect other_days(tab) == dates.map(date => "Go on with {date}")
   expect not tab.overflows_horizontally(css(".album"))
@@ -260,7 +257,7 @@ test "with sixty days under way, every round can be reached and opened on a phon
 
   for i, level in levels {
     tab.click(level.title)
-    expect tab.texts(css("h2")) == ["{i + 1}. {level.title}"]
+    expect is_playing(tab, "{i + 1}. {level.title}")
     tab.click("Rounds")
   }
 

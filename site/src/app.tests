@@ -1,6 +1,6 @@
 import random
 import test_tabs { BrowserTab, css, open_blank_tab, open_tab, wait }
-import ./helpers { follow_link, open_link, open_round, open_workshop, tally, tap_slowly }
+import ./helpers { choose_each, follow_link, open_link, open_round, open_workshop, tally }
 
 with test_tabs
 
@@ -118,9 +118,8 @@ test "in a small window, a finger can finish a round, and scroll to the tools" {
     for _ in 0..3 { swipe_up(tab, width, height) }
     box = tab.bounding_box(css(tools))
     expect 0.0 <= box.y <= F64(height) - box.height
-    for target in if tools == ".tools" { ["Rounds", "Make a round"][..] } else { ["Leave"][..] } {
-      tap_slowly(tab, target)
-    }
+    targets: List<Text> = if tools == ".tools" { ["Rounds", "Make a round"] } else { ["Leave"] }
+    choose_each(tab, targets, by: :touch)
   }
 
   for target in ["Bridge B", "Bridge A", "Walk to the Cottage", "Walk to the Post Office"] {

@@ -1,11 +1,9 @@
-import json
 import test_tabs { BoundingBox, BrowserTab, css, wait }
-import ./bookmark { Bookmark }
 import ./forecast { Forecast }
 import ./grid { Cell }
 import ./helpers {
-  carrier_position, follow_link, link_notice, move_rope, open_at, open_link, open_round,
-  position_of, status, tally, walk_to,
+  bookmark_at, carrier_position, follow_link, link_notice, move_rope, open_link, open_round,
+  open_with, position_of, status, tally, walk_to,
 }
 import ./journal { Journal }
 import ./levels { Level, levels }
@@ -78,7 +76,7 @@ test "a click on a letter or a name chooses its island, whichever bridge sags" {
   bridge: Size = each(0..3)
   (width, height) = windows[each(0..windows.size)]
   journal = sagging(level, bridge)
-  tab = open_at(level.id, journal.moves)
+  tab = open_with(bookmark: bookmark_at(level.id, journal.moves))
   tab.set_frame_rate(2)
   tab.resize(width, height)
   for place in journal.round.places {
@@ -98,11 +96,7 @@ test "a click on a letter or a name chooses its island, whichever bridge sags" {
 
 // The page cuts straight to it, as if another tab had played those moves.
 fn show(tab: BrowserTab, level: Level, journal: Journal) {
-  tab.store(:local, "winch-bookmark", json.encode(Bookmark {
-    level: level.id,
-    moves: journal.moves,
-  }))
-
+  tab.store(:local, "winch-bookmark", bookmark_at(level.id, journal.moves))
   expect tally(tab).ends_with(" {journal.round.winches} {level.par}")
 }
 
@@ -148,7 +142,7 @@ test "names can be read, and no badge, letter or name runs into another, on each
   set_time_limit(3m)
   level = levels[each(0..levels.size)]
   positions = on_the_way_to_par(level)
-  tab = open_at(level.id, [])
+  tab = open_with(bookmark: bookmark_at(level.id, []))
   for (width, height) in windows {
     tab.resize(width, height)
     for journal in positions {
@@ -203,7 +197,7 @@ test "whatever is refused on the way to par, its cross is whole, and hides no ba
   set_time_limit(3m)
   number = each(6..=levels.size)
   level = levels[number - 1]
-  tab = open_at(level.id, [])
+  tab = open_with(bookmark: bookmark_at(level.id, []))
   (width, height) = windows[number % windows.size]
   tab.resize(width, height)
   for journal in on_the_way_to_par(level) {

@@ -1,8 +1,8 @@
 import random
 import test_tabs { BrowserTab, open_tab, role, wait }
 import ./helpers {
-  carrier_position, go_to_round, lengths, move_rope, open_round, position_of, status, tally,
-  walk_to,
+  carrier_position, choose_each, go_to_round, lengths, move_rope, open_round, position_of,
+  press_each, status, tally, walk_to,
 }
 
 with test_tabs
@@ -53,10 +53,10 @@ test "a round can be played by keys alone" {
   tab.press("right")
   tab.press("down")
   expect status(tab) == "Bridge B is slack. Only taut, straight bridges can be walked."
-  for key in ["a", "escape", "g", "b", "a", "down"] { tab.press(key) }
+  press_each(tab, "a escape g b a down")
   wait(2s)
   expect carrier_position(tab) == "translate(0.0 279.0)"
-  for key in ["up", "a", "b", "left"] { tab.press(key) }
+  press_each(tab, "up a b left")
   wait(2s)
   expect tally(tab) == "2/2 2 2" and carrier_position(tab) == "translate(0.0 15.0)"
 }
@@ -73,7 +73,7 @@ test "the game's keys do nothing while the help is open" {
   tab = open_round(1)
   tab.press("?")
   expect tab.is_visible(role(:dialog, "How to play"))
-  for key in ["b", "a", "escape"] { tab.press(key) }
+  press_each(tab, "b a escape")
   expect not tab.is_visible(role(:dialog)) and tally(tab) == "0/1 0 1"
 }
 
@@ -110,7 +110,7 @@ test "a letter stays delivered, through any winches and walks and Redo" {
   var rng = random.new(each(0..10))
   for _ in 0..25 {
     (step, before) = (steps[rng.below(steps.size)], letters_delivered(tab))
-    for key in step.words() { tab.press(key) }
+    press_each(tab, step)
     expect step == "z" or letters_delivered(tab) >= before
   }
 }
@@ -135,7 +135,7 @@ test "Ctrl+Z undoes a winch, and Ctrl+Shift+Z redoes it" {
   for (keys, rope, winches) in [
     ("b a", "3 2", 1), ("ctrl+z", "2 3", 0), ("ctrl+shift+z", "3 2", 1),
   ] {
-    for key in keys.words() { tab.press(key) }
+    press_each(tab, keys)
     wait(2s)
     expect lengths(tab) == rope and tally(tab) == "0/1 {winches} 1"
   }
@@ -143,7 +143,7 @@ test "Ctrl+Z undoes a winch, and Ctrl+Shift+Z redoes it" {
 
 test "a bridge stays on the winch while the help is read" {
   tab = open_round(1)
-  for target in ["Bridge B", "Help"] { tab.click(target) }
+  choose_each(tab, ["Bridge B", "Help"])
   expect tab.is_visible(role(:dialog, "How to play"))
   tab.click("Close")
   expect tab.attribute("Bridge B", "aria-pressed") == "true"

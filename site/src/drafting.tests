@@ -1,7 +1,7 @@
 import test_tabs { BrowserTab, css, open_tab, wait }
 import ./helpers {
-  all_that_is_saved, copied_link, finish_home_run, heading, home_run, move_rope, open_link,
-  open_round, open_workshop, saying, shelf, tally, verdict_in, walk_to,
+  all_that_is_saved, choose_each, copied_link, finish_home_run, heading, home_run, move_rope,
+  open_link, open_round, open_workshop, press_each, saying, shelf, tally, verdict_in, walk_to,
 }
 import ./levels { levels }
 
@@ -37,7 +37,7 @@ test "a copy is of the round's start, and the workshop leaves the round alone" {
   expect tab.count(css(".workbench .anchor")) == 1 and tab.count(css(".workbench .deck")) == 7
   expect copied_link(tab)
     == "/?chart=...w/x.b./.po./t.c./..L./..x.&bridges=po1,pt2,co1,ow4,lc1,bo2,tc2&title=Last%20Collection"
-  for key in ["z", "r", "left", "d", "a", "l"] { tab.press(key) }
+  press_each(tab, "z r left d a l")
   tab.click("Leave")
   expect heading(tab) == "20. Last Collection" and tally(tab) == before and before.ends_with(" 1 9")
 }
@@ -95,7 +95,7 @@ test "two tabs share the draft, and Undo in one can't wipe out the other's work"
 test "a reload keeps the draft, and ends Undo" {
   tab = open_link(home_run)
   open_workshop(tab)
-  for target in ["Copy this round", "Bridge B", "Longer"] { tab.click(target) }
+  choose_each(tab, ["Copy this round", "Bridge B", "Longer"])
   expect tab.is_enabled("Undo")
   tab.reload()
   open_workshop(tab)

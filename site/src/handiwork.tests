@@ -1,6 +1,7 @@
 import test_tabs { BrowserTab, css, open_blank_tab, open_tab, wait }
 import ./helpers {
-  all_that_is_saved, copied_link, home_run, open_round, open_workshop, saying, verdict_in,
+  all_that_is_saved, choose_each, copied_link, home_run, open_round, open_workshop, saying,
+  verdict_in,
 }
 
 with test_tabs
@@ -10,10 +11,6 @@ pub fn guidance(tab: BrowserTab) -> Text { tab.texts(css(".controls p")).join(""
 fn bridges(tab: BrowserTab) -> List<Text> { tab.texts(css(".ties button")) }
 
 fn square(column: Int, row: Int) -> Text { "Column {column}, row {row}" }
-
-fn click_each(tab: BrowserTab, targets: [Text]) {
-  for target in targets { tab.click(target) }
-}
 
 // Each step of making Home Run, and the verdict after it.
 const home_run_steps: List<(List<Text>, Text)> = [
@@ -27,7 +24,7 @@ fn made_home_run() -> BrowserTab {
   tab = open_tab("/")
   open_workshop(tab)
   for (targets, verdict) in home_run_steps {
-    click_each(tab, targets)
+    choose_each(tab, targets)
     expect verdict_in(tab) == verdict
   }
 
@@ -51,13 +48,11 @@ test "a round is made by touch on a phone either way up, with nothing out of vie
   tab.add_touch_screen()
   tab.resize(width, height)
   tab.visit("/")
-  for target in ["Rounds", "Make a round"] { tab.tap(target) }
+  choose_each(tab, ["Rounds", "Make a round"], by: :touch)
   first_square = tab.bounding_box(square(1, 1))
   for (targets, verdict) in home_run_steps {
     for target in targets {
-      // A tap just after one on another control in the same place is ignored, as a double press.
-      wait(500ms)
-      tab.tap(target)
+      choose_each(tab, [target], by: :touch)
       expect tab.bounding_box(square(1, 1)) == first_square
     }
 
@@ -88,7 +83,7 @@ test "an edit that's refused says why, and changes nothing" {
     ([square(1, 1), "Cottage"], "the Cottage is already on the grid"),
   ]
   for (targets, reason) in refusals {
-    click_each(tab, targets)
+    choose_each(tab, targets)
     expect guidance(tab) == "Refused: {reason}."
     expect all_that_is_saved(tab) == before and saying(tab) == "Par 2"
   }
@@ -110,21 +105,21 @@ test "no bridge is made longer than 9, by its own button or by a move" {
   for _ in 0..7 { tab.click("Longer") }
   refusal = "Refused: bridge B would be 10 long, and 9 is the most."
   expect guidance(tab) == refusal
-  click_each(tab, [square(4, 4), "Move", square(4, 5)])
+  choose_each(tab, [square(4, 4), "Move", square(4, 5)])
   expect guidance(tab) == refusal and bridges(tab) == ["A 2", "B 9"]
 }
 
 test "a bridge keeps its slack, bends the other way, and closes up when another goes" {
   tab = made_home_run()
-  click_each(tab, [square(4, 4), "Move", square(6, 4)])
+  choose_each(tab, [square(4, 4), "Move", square(6, 4)])
   expect bridges(tab) == ["A 2", "B 5"] and verdict_in(tab) == "Par 4"
-  click_each(tab, ["Bridge B", "Swap ends"])
+  choose_each(tab, ["Bridge B", "Swap ends"])
   expect guidance(tab) == "B, Windmill to Cottage: 5 long, 1 slack and bent."
   expect verdict_in(tab) == "Par 6"
   expect copied_link(tab).contains("chart=p.c../...../....w&bridges=pc2,wc5&")
-  click_each(tab, ["Undo", "Undo"])
+  choose_each(tab, ["Undo", "Undo"])
   expect verdict_in(tab) == "Par 2"
-  click_each(tab, [square(2, 2), "Remove"])
+  choose_each(tab, [square(2, 2), "Remove"])
   expect bridges(tab) == ["A 3"]
   expect tab.attribute("Bridge A", "aria-description")
     == "Cottage to Windmill: 3 long, 1 slack and straight"
@@ -132,18 +127,18 @@ test "a bridge keeps its slack, bends the other way, and closes up when another 
 
 test "rocks are placed, moved and removed, and an anchor is set and lifted" {
   tab = made_home_run()
-  click_each(tab, [square(1, 1), "Rock", "Move", square(2, 4), square(4, 4), "Anchor"])
+  choose_each(tab, [square(1, 1), "Rock", "Move", square(2, 4), square(4, 4), "Anchor"])
   expect verdict_in(tab) == "Par 2" and copied_link(tab).contains("chart=p.c/.../x.W&")
-  click_each(tab, ["Anchor", square(2, 4), "Remove"])
+  choose_each(tab, ["Anchor", square(2, 4), "Remove"])
   expect verdict_in(tab) == "Par 2" and copied_link(tab).contains("chart=p.c/.../..w&")
 }
 
 test "a copy of the last round takes no eighth bridge, and can't do without its seventh" {
   tab = open_round(20)
   open_workshop(tab)
-  click_each(tab, ["Copy this round", square(3, 2), "Tie", square(4, 1)])
+  choose_each(tab, ["Copy this round", square(3, 2), "Tie", square(4, 1)])
   expect guidance(tab) == "Refused: a round can't have more than 7 bridges."
-  click_each(tab, ["Bridge G", "Remove"])
+  choose_each(tab, ["Bridge G", "Remove"])
   expect verdict_in(tab) == "It can't be finished."
   expect not tab.is_visible("Play it") and not tab.is_visible("Copy link")
   tab.click("Undo")
@@ -154,9 +149,9 @@ test "a copy of the last round takes no eighth bridge, and can't do without its 
 
 test "what was chosen is let go when Undo, Clear or another tab takes it away" {
   tab = made_home_run()
-  if each(true, false) { click_each(tab, [square(4, 4), "Move"]) }
+  if each(true, false) { choose_each(tab, [square(4, 4), "Move"]) }
   match each("undo", "clear", "another tab") {
-    "undo" => click_each(tab, ["Undo", "Undo", "Undo"])
+    "undo" => choose_each(tab, ["Undo", "Undo", "Undo"])
     "clear" => tab.click("Clear")
     else => tab.store(:local, "winch-draft", `{"chart":"p","bridges":"","title":""}`)
   }

@@ -14,13 +14,17 @@ pub fn open_round(number: Int) -> BrowserTab {
   tab
 }
 
-// Opens the page as if these moves had been made on an earlier visit.
-pub fn open_at(level: Str, moves: [Move]) -> BrowserTab {
+// Opens the page as if an earlier visit had saved these.
+pub fn open_with(bookmark: Str? = none, scores: Str? = none, made: Str? = none) -> BrowserTab {
   tab = open_blank_tab()
-  tab.store(:local, "winch-bookmark", json.encode(Bookmark { level, moves }))
+  tab.store(:local, "winch-bookmark", bookmark)
+  tab.store(:local, "winch-scores", scores)
+  tab.store(:local, "winch-shelf", made)
   tab.visit("/")
   tab
 }
+
+pub fn bookmark_at(level: Str, moves: [Move]) -> Text { json.encode(Bookmark { level, moves }) }
 
 pub const home_run = "/?chart=p.c/.../..w&bridges=pc2,cw3&title=Home%20Run"
 pub const tea = "/?chart=.tl.W/p..x./g...x&bridges=pt3,lt2,lw3,gp1&title=Tea"
@@ -49,6 +53,11 @@ pub fn copied_link(tab: BrowserTab) -> Text {
 pub fn link_notice(tab: BrowserTab) -> Text { tab.texts(css("footer .link-notice p")).join("") }
 
 pub fn heading(tab: BrowserTab) -> Text { tab.texts(css(".game > hgroup h2")).join("") }
+
+// Whether this is the round's heading, and no dialog is open over it.
+pub fn is_playing(tab: BrowserTab, title: Str) -> Bool {
+  heading(tab) == title and tab.count(css("h2")) == 1
+}
 
 pub fn finish_home_run(tab: BrowserTab) {
   walk_to(tab, "Cottage")
@@ -97,6 +106,38 @@ pub fn all_that_is_saved(tab: BrowserTab) -> List<(Text, Text?)> {
   tab.stored_keys(:local).map(key => (key, tab.stored(:local, key)))
 }
 
+pub type Hand = pointer | keys | touch
+
+pub fn choose_each(tab: BrowserTab, targets: [Text], by: Hand = :pointer) {
+  for target in targets {
+    match by {
+      :pointer => tab.click(target)
+      :keys => {
+        tab_to(tab, target)
+        tab.press("enter")
+      }
+      :touch => {
+        // A tap just after one on another control in the same place is ignored, as a double press.
+        wait(500ms)
+        tab.tap(target)
+      }
+    }
+  }
+}
+
+pub fn tab_to(tab: BrowserTab, target: Str) {
+  for _ in 0..60 {
+    if tab.is_focused(target) { return }
+    tab.press("tab")
+  }
+
+  panic("Tab doesn't lead to {target}")
+}
+
+pub fn press_each(tab: BrowserTab, sequence: Str) {
+  for key in sequence.words() { tab.press(key) }
+}
+
 pub fn go_to_round(tab: BrowserTab, number: Int) {
   tab.click("Rounds")
   tab.click(levels[number - 1].title)
@@ -106,12 +147,6 @@ pub fn move_rope(tab: BrowserTab, shorten: Str, lengthen: Str) {
   tab.click("Bridge {shorten}")
   tab.click("Bridge {lengthen}")
   wait(2s)
-}
-
-// A tap just after one on another control in the same place is ignored, as a double press.
-pub fn tap_slowly(tab: BrowserTab, target: Str) {
-  wait(500ms)
-  tab.tap(target)
 }
 
 pub fn walk_to(tab: BrowserTab, place: Str) {

@@ -1,5 +1,7 @@
 import test_tabs { BrowserTab, becomes_true, css, open_tab, wait }
-import ./helpers { go_to_round, move_rope, open_at, open_round, status, tally, walk_to }
+import ./helpers {
+  bookmark_at, go_to_round, is_playing, move_rope, open_round, open_with, status, tally, walk_to,
+}
 import ./levels { levels }
 
 with test_tabs
@@ -59,7 +61,7 @@ test "today's round can be finished at par, and is still there after a reload" {
   obey(tab, ask_for_hint(tab))
   before = tally(tab)
   tab.reload()
-  expect tab.texts(css("h2")) == ["Daily Round"] and tally(tab) == before
+  expect is_playing(tab, "Daily Round") and tally(tab) == before
 
   follow_hints(tab)
   par = tab.texts(css(".tally dd"))[2]
@@ -148,10 +150,11 @@ test "a hint that gives up says so, and not that the round can't be finished"
 // Of all the positions in the twenty rounds, none takes a longer search than this, at about 29,100.
 test "the usual patience is enough for the hardest position that's known" {
   set_time_limit(3m)
-  tab = open_at("graveyard-shift", [
+  bookmark = bookmark_at("graveyard-shift", [
     :winch(1, 0), :winch(1, 3), :winch(0, 3), :cross(1), :winch(2, 1), :winch(1, 2), :cross(2),
     :winch(3, 1), :winch(3, 2), :winch(5, 2), :winch(5, 2),
   ])
+  tab = open_with(bookmark: bookmark)
   tab.set_frame_rate(5)
   expect tally(tab).ends_with(" 9 8")
   expect ask_for_hint(tab)

@@ -1,9 +1,9 @@
 import random { Rng }
 import test_tabs { BrowserTab, becomes_true, css, open_blank_tab, open_tab, wait }
 import ./helpers {
-  all_that_is_saved, answer, finish_home_run, follow_link, go_to_round, heading, home_run, lengths,
-  link_notice, move_rope, open_link, open_round, open_workshop, question, shelf, shelf_now, tally,
-  tea, verdict_in,
+  all_that_is_saved, answer, choose_each, finish_home_run, follow_link, go_to_round, heading,
+  home_run, lengths, link_notice, move_rope, open_link, open_round, open_with, open_workshop,
+  question, shelf, shelf_now, tally, tea, verdict_in,
 }
 import ./hints { LittlePatience, Patience, follow_hints }
 import ./levels { levels }
@@ -142,11 +142,11 @@ test "a round that's chosen while a link is being worked out stays open"
 }
 
 test "a round on the shelf that can't be read leaves the first round open" {
-  tab = open_blank_tab()
   sketch = `{"chart":"pxc","bridges":"pc2","title":"Bad"}`
-  tab.store(:local, "winch-shelf", `{"rounds":[{"sketch":` + sketch + `,"par":1}]}`)
-  tab.store(:local, "winch-bookmark", `{"level":"made-pxc&pc2"}`)
-  tab.visit("/")
+  tab = open_with(
+    bookmark: `{"level":"made-pxc&pc2"}`,
+    made: `{"rounds":[{"sketch":` + sketch + `,"par":1}]}`,
+  )
   tab.click("Rounds")
   expect heading(tab) == "1. First Post" and shelf(tab).is_empty()
 }
@@ -207,7 +207,7 @@ test "a round that's chosen meanwhile stays open, and only Cancel gives the link
   wait(1m)
   expect heading(tab) == "2. There and Back" and shelf_now(tab) == ["Gift Par 6"]
 
-  for target in ["Rounds", "Remove Gift"] { tab.click(target) }
+  choose_each(tab, ["Rounds", "Remove Gift"])
   answer(tab, "Remove")
   begin_gift(tab)
   tab.click("Cancel")
@@ -257,7 +257,7 @@ test "a link's round is shelved beside the one that's being updated, whenever it
   tab = open_link(home_run)
   begin_gift(tab)
   open_workshop(tab)
-  for target in ["Copy this round", "Bridge B", "Longer"] { tab.click(target) }
+  choose_each(tab, ["Copy this round", "Bridge B", "Longer"])
   expect verdict_in(tab) == "Par 4"
   if arrival is :before_the_question { wait(1m) }
   tab.click("Update this round")

@@ -1,9 +1,9 @@
 import random
-import test_tabs { BrowserTab, css, open_blank_tab, open_tab, wait }
+import test_tabs { BrowserTab, css, open_tab, wait }
 import ./helpers {
-  all_that_is_saved, answer, copied_link, finish_home_run, follow_link, heading, home_run, lengths,
-  move_rope, open_link, open_workshop, play_move, question, shelf, shelf_now, tally, update_round,
-  verdict_in,
+  all_that_is_saved, answer, choose_each, copied_link, finish_home_run, follow_link, heading,
+  home_run, lengths, move_rope, open_link, open_with, open_workshop, play_move, question, shelf,
+  shelf_now, tally, update_round, verdict_in,
 }
 import ./journal { Journal }
 import ./playback { random_move, way_to_finish }
@@ -76,7 +76,7 @@ test "a tab that slept while its round was removed leaves it, and forgets its re
   finish_home_run(tab)
   tab.press("escape")
   open_workshop(tab)
-  for target in ["Copy this round", "Leave"] { tab.click(target) }
+  choose_each(tab, ["Copy this round", "Leave"])
   tab.hide()
   for key in ["winch-shelf", "winch-bookmark", "winch-scores"] {
     tab.store(:local, key, "\{}", is_heard: false)
@@ -87,7 +87,7 @@ test "a tab that slept while its round was removed leaves it, and forgets its re
 
   open_workshop(tab)
   expect verdict_in(tab) == "Par 2"
-  for target in ["Play it", "Rounds"] { tab.click(target) }
+  choose_each(tab, ["Play it", "Rounds"])
   expect tally(tab) == "0/2 0 2" and shelf(tab) == ["Home Run Par 2"]
 }
 
@@ -95,7 +95,7 @@ test "a round can be made and finished when nothing can be saved" {
   tab = open_link(home_run)
   tab.set_storage_full(true)
   open_workshop(tab)
-  for target in ["Copy this round", "Column 3, row 3", "Anchor"] { tab.click(target) }
+  choose_each(tab, ["Copy this round", "Column 3, row 3", "Anchor"])
   expect verdict_in(tab) == "Par 2"
   tab.click("Play it")
   tab.hide()
@@ -119,9 +119,7 @@ test "a hundred rounds are listed without a search, and the oldest can be opened
     full.add(Made { sketch, par: 100 + i })
   }
 
-  tab = open_blank_tab()
-  tab.store(:local, "winch-shelf", json.encode(full))
-  tab.visit("/")
+  tab = open_with(made: json.encode(full))
   tab.resize(360, 640)
   tab.click("Rounds")
   expect tab.count(css(".made .slot")) == 100 and not tab.overflows_horizontally(css(".album"))
@@ -237,7 +235,7 @@ test "an update doesn't bring back a round that another tab has just removed" {
   tab.store(:local, "winch-shelf", "\{}", is_heard: false)
   update_round(tab)
   expect tab.texts(css(".verdict button")) == ["Play it", "Copy link"]
-  for target in ["Leave", "Rounds"] { tab.click(target) }
+  choose_each(tab, ["Leave", "Rounds"])
   expect heading(tab) == "1. First Post" and shelf(tab).is_empty()
 }
 
@@ -245,7 +243,7 @@ test "a round can be updated when nothing can be saved" {
   tab = open_link(home_run)
   tab.set_storage_full(true)
   open_workshop(tab)
-  for target in ["Copy this round", "Bridge B", "Longer"] { tab.click(target) }
+  choose_each(tab, ["Copy this round", "Bridge B", "Longer"])
   expect verdict_in(tab) == "Par 4"
   update_round(tab)
   tab.click("Rounds")
@@ -278,14 +276,9 @@ test "a tab that slept through two updates goes on to the second" {
 }
 
 test "a shelf that was saved before there were updates still opens, and can be updated" {
-  tab = open_blank_tab()
-  tab.store(
-    :local,
-    "winch-shelf",
-    `{"rounds":[{"sketch":{"chart":"p.c/.../..w","bridges":"pc2,cw3","title":"Old"},"par":2}]}`,
-  )
-  tab.visit("/")
-  for target in ["Rounds", "Old"] { tab.click(target) }
+  sketch = `{"chart":"p.c/.../..w","bridges":"pc2,cw3","title":"Old"}`
+  tab = open_with(made: `{"rounds":[{"sketch":` + sketch + `,"par":2}]}`)
+  choose_each(tab, ["Rounds", "Old"])
   update_to(tab, "p.c/.../..w", "pc2,cw4", "New")
   open_album(tab)
   expect shelf(tab) == ["New Par 4"]
@@ -360,14 +353,14 @@ test "whatever is updated in two tabs, each version has just its own moves and r
 const has_changed = "That round has changed, so nothing was done."
 
 fn lengthen_b(tab: BrowserTab, par: Int) {
-  for target in ["Bridge B", "Longer"] { tab.click(target) }
+  choose_each(tab, ["Bridge B", "Longer"])
   expect verdict_in(tab) == "Par {par}"
 }
 
 test "Remove says so, and forgets nothing, if another tab has updated the round" {
   (first, second) = (open_link(home_run), open_tab("/"))
   move_rope(second, "A", "B")
-  for target in ["Rounds", "Remove Home Run"] { second.click(target) }
+  choose_each(second, ["Rounds", "Remove Home Run"])
   open_workshop(first)
   first.click("Copy this round")
   lengthen_b(first, par: 4)
@@ -449,7 +442,7 @@ test "whatever another tab does meanwhile, a yes acts on the round that was name
   (tab, other) = (open_link(home_run), open_tab("/"))
   move_rope(tab, "A", "B")
   if reply == "Remove" {
-    for target in ["Rounds", "Remove Home Run"] { tab.click(target) }
+    choose_each(tab, ["Rounds", "Remove Home Run"])
   } else {
     open_workshop(tab)
     tab.click("Copy this round")
@@ -476,7 +469,7 @@ test "whatever another tab does meanwhile, a yes acts on the round that was name
 
 test "a tab that hasn't heard of a new title doesn't remove the round under its old one" {
   tab = open_link(home_run)
-  for target in ["Rounds", "Remove Home Run"] { tab.click(target) }
+  choose_each(tab, ["Rounds", "Remove Home Run"])
   retitled = (tab.stored(:local, "winch-shelf") else "").replace("Home Run", "Renamed")
   tab.store(:local, "winch-shelf", retitled, is_heard: false)
   before = all_that_is_saved(tab)
@@ -487,7 +480,7 @@ test "a tab that hasn't heard of a new title doesn't remove the round under its 
 
 test "Remove does nothing if a link has retitled the round, and says so for ten seconds" {
   (first, second) = (open_link(home_run), open_tab("/"))
-  for target in ["Rounds", "Remove Home Run"] { second.click(target) }
+  choose_each(second, ["Rounds", "Remove Home Run"])
   follow_link(first, "/?chart=p.c/.../..w&bridges=pc2,cw3&title=Away")
   answer(second, "Remove")
   expect shelf(second) == ["Away Par 2"]

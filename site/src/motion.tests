@@ -1,5 +1,5 @@
 import test_tabs { wait }
-import ./helpers { carrier_position, go_to_round, lengths, open_round, position_of }
+import ./helpers { carrier_position, choose_each, go_to_round, lengths, open_round, position_of }
 
 with test_tabs
 
@@ -16,7 +16,7 @@ test "a hauled island glides to its new square" {
 
 test "moves that are made without waiting are all shown in the end" {
   tab = open_round(2)
-  for target in ["Bridge B", "Bridge A", "Walk to the Windmill"] { tab.click(target) }
+  choose_each(tab, ["Bridge B", "Bridge A", "Walk to the Windmill"])
   wait(2s)
   expect lengths(tab) == "3 2" and carrier_position(tab) == "translate(0.0 279.0)"
 }

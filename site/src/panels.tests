@@ -1,5 +1,5 @@
 import test_tabs { BrowserTab, css, wait }
-import ./helpers { open_at, open_round }
+import ./helpers { bookmark_at, open_round, open_with }
 import ./levels { levels }
 import ./playback { sagging }
 
@@ -65,7 +65,7 @@ test "in any window, each length and its slack can be read, however much of the 
   set_time_limit(2m)
   level = levels[each(1, 17, 20) - 1]
   journal = sagging(level, each(0, 1))
-  tab = open_at(level.id, journal.moves)
+  tab = open_with(bookmark: bookmark_at(level.id, journal.moves))
   for (width, height) in [
     (320, 568), (360, 640), (740, 360), (660, 540), (768, 1024), (1280, 800),
   ] {

@@ -1,6 +1,9 @@
 import random
-import test_tabs { BrowserTab, css, open_blank_tab, open_tab, role, wait }
-import ./helpers { carrier_position, go_to_round, lengths, move_rope, open_round, tally, walk_to }
+import test_tabs { BrowserTab, css, open_tab, role, wait }
+import ./helpers {
+  carrier_position, choose_each, go_to_round, heading, is_playing, lengths, move_rope, open_round,
+  open_with, press_each, tally, walk_to,
+}
 
 with test_tabs
 
@@ -9,37 +12,30 @@ test "a reload keeps the round as it stands, and its winches can still be undone
   move_rope(tab, "B", "A")
   walk_to(tab, "Windmill")
   tab.reload()
-  expect tab.texts(css("h2")) == ["2. There and Back"] and tally(tab) == "2/2 1 2"
+  expect is_playing(tab, "2. There and Back") and tally(tab) == "2/2 1 2"
   expect lengths(tab) == "3 2" and carrier_position(tab) == "translate(0.0 279.0)"
   tab.click("Undo")
   tab.reload()
   expect tally(tab) == "1/2 0 2" and lengths(tab) == "2 3"
 }
 
-fn open_with(bookmark: Str) -> BrowserTab {
-  tab = open_blank_tab()
-  tab.store(:local, "winch-bookmark", bookmark)
-  tab.visit("/")
-  tab
-}
-
 test "saved moves stop at the first that the rules don't allow" {
   bad = each(`{"cross":9}`, `{"cross":0}`, `{"winch":[1,1]}`, `{"winch":[7,0]}`)
-  tab = open_with(`{"level":"first-post","moves":[{"winch":[1,0]},` + bad + `,{"cross":1}]}`)
+  tab = open_with(
+    bookmark: `{"level":"first-post","moves":[{"winch":[1,0]},` + bad + `,{"cross":1}]}`
+  )
   expect tally(tab) == "0/1 1 1" and lengths(tab) == "3 2"
 }
 
 test "a bookmark that makes no sense opens the first round" {
-  tab = open_with(each("nonsense", `{"level":"gone","moves":[{"winch":[1,0]}]}`))
-  expect tab.texts(css("h2")) == ["1. First Post"] and tally(tab) == "0/1 0 1"
+  tab = open_with(bookmark: each("nonsense", `{"level":"gone","moves":[{"winch":[1,0]}]}`))
+  expect is_playing(tab, "1. First Post") and tally(tab) == "0/1 0 1"
 }
 
 test "a round can be finished when nothing can be saved" {
   tab = open_round(1)
   tab.set_storage_full(true)
-  for target in ["Bridge B", "Bridge A", "Walk to the Cottage", "Walk to the Post Office"] {
-    tab.click(target)
-  }
+  choose_each(tab, ["Bridge B", "Bridge A", "Walk to the Cottage", "Walk to the Post Office"])
 
   wait(3s)
   expect tab.is_visible(role(:dialog, "Round finished"))
@@ -51,9 +47,7 @@ test "a round takes hundreds of moves, and a reload keeps them all" {
   tab.set_frame_rate(5)
 
   // Each lap is to the Grove and back, and then a length of rope from B to A and back.
-  for _ in 0..75 {
-    for key in ["left", "right", "b", "a", "a", "b"] { tab.press(key) }
-  }
+  for _ in 0..75 { press_each(tab, "left right b a a b") }
 
   expect tally(tab) == "0/1 150 1" and lengths(tab) == "2 3"
   tab.reload()
@@ -66,8 +60,8 @@ test "a round takes hundreds of moves, and a reload keeps them all" {
 
 // The page runs as JavaScript, and has to draw the same chart as daily.tests does natively.
 test "a daily round that was saved on another day comes back on its own chart" {
-  tab = open_with(`{"level":"daily-2027-01-09","moves":[{"winch":[0,1]}]}`)
-  expect tab.texts(css("h2")) == ["Daily Round"] and tally(tab) == "0/4 1 6"
+  tab = open_with(bookmark: `{"level":"daily-2027-01-09","moves":[{"winch":[0,1]}]}`)
+  expect is_playing(tab, "Daily Round") and tally(tab) == "0/4 1 6"
   expect lengths(tab) == "3 2 4 2"
   expect tab.attribute("Walk to the Windmill", "aria-description")
     == "Column 4, row 5, waiting for a letter"
@@ -99,9 +93,9 @@ test "after any keys, a reload shows the round just as it was" {
 test "a stamp that couldn't be saved at the finish is given when the finished round comes back" {
   tab = open_round(1)
   tab.set_storage_full(true)
-  for key in ["b", "a", "right", "left"] { tab.press(key) }
+  press_each(tab, "b a right left")
   tab.set_storage_full(false)
-  for key in ["z", "y"] { tab.press(key) }
+  press_each(tab, "z y")
   tab.reload()
   expect tab.texts(css(".finish h2")) == ["Gold stamp"]
   tab.press("escape")
@@ -138,7 +132,7 @@ test "a tab that was left on the same round doesn't wipe out another tab's moves
 fn title_and_state(tab: BrowserTab) -> (Text, Text) {
   wait(3s)
   carrier = carrier_position(tab) else panic("she's missing")
-  (tab.texts(css("h2")).join(""), "{tally(tab)}, {lengths(tab)}, {carrier}")
+  (heading(tab), "{tally(tab)}, {lengths(tab)}, {carrier}")
 }
 
 test "every round is as it was last left, whichever tab is used and whatever came between" {
@@ -195,7 +189,7 @@ test "another tab's round leaves this one's Undo, Redo and held bridge alone" {
 
 test "a round that was left finished starts afresh" {
   tab = open_round(1)
-  for key in ["b", "a", "right", "left"] { tab.press(key) }
+  press_each(tab, "b a right left")
   wait(3s)
   tab.press("enter")
   go_to_round(tab, 1)
@@ -204,7 +198,7 @@ test "a round that was left finished starts afresh" {
 
 test "so does one that was finished in another tab" {
   (tab, other) = (open_round(1), open_round(2))
-  for key in ["b", "a", "right", "left"] { tab.press(key) }
+  press_each(tab, "b a right left")
   tab.close()
   go_to_round(other, 1)
   expect tally(other) == "0/1 0 1"

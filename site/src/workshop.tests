@@ -2,37 +2,19 @@ import random
 import test_tabs { BrowserTab, css, open_blank_tab, open_tab }
 import ./handiwork { guidance }
 import ./helpers {
-  all_that_is_saved, copied_link, follow_link, heading, home_run, lengths, move_rope, open_link,
-  open_round, open_workshop, question, saying, shelf, shelf_now, tally, tap_slowly, tea,
-  update_round, verdict_in,
+  Hand, all_that_is_saved, choose_each, copied_link, follow_link, heading, home_run, lengths,
+  move_rope, open_link, open_round, open_workshop, press_each, question, saying, shelf, shelf_now,
+  tab_to, tally, tea, update_round, verdict_in,
 }
 import ./hints { follow_hints }
 
 with test_tabs
 
-fn press_each(tab: BrowserTab, sequence: Str) {
-  for key in sequence.words() { tab.press(key) }
-}
-
-fn tab_to(tab: BrowserTab, target: Str) {
-  for _ in 0..60 {
-    if tab.is_focused(target) { return }
-    tab.press("tab")
-  }
-
-  panic("Tab doesn't lead to {target}")
-}
-
-fn use(tab: BrowserTab, target: Str) {
-  tab_to(tab, target)
-  tab.press("enter")
-}
-
 test "a round is made, titled, copied and played by keys alone" {
   set_time_limit(2m)
   tab = open_tab("/")
   tab.press("l")
-  use(tab, "Make a round")
+  choose_each(tab, ["Make a round"], by: :keys)
   expect tab.is_focused("Column 4, row 4")
   press_each(tab, "left left up up enter")
   expect tab.is_focused("Post Office")
@@ -41,13 +23,13 @@ test "a round is made, titled, copied and played by keys alone" {
   press_each(tab, "left left enter enter right right enter")
   expect verdict_in(tab) == "It needs no winch."
   press_each(tab, "down down w up up space enter down down space")
-  use(tab, "Longer")
+  choose_each(tab, ["Longer"], by: :keys)
   expect verdict_in(tab) == "Par 2"
 
   // The title's letters aren't taken for places.
   tab_to(tab, "Title")
   tab.type("Title", "Home Run")
-  use(tab, "Copy link")
+  choose_each(tab, ["Copy link"], by: :keys)
   expect (tab.copied() else "").ends_with(home_run)
   press_each(tab, "shift+tab enter right b a")
   expect heading(tab) == "Home Run" and tally(tab) == "1/2 1 2"
@@ -57,18 +39,16 @@ test "the keys move, anchor, remove and undo, and stop at the grid's edge" {
   set_time_limit(2m)
   tab = open_round(2)
   open_workshop(tab)
-  use(tab, "Copy this round")
+  choose_each(tab, ["Copy this round"], by: :keys)
   press_each(tab, "left left left left left up x right right enter")
-  use(tab, "Move")
+  choose_each(tab, ["Move"], by: :keys)
   press_each(tab, "right right enter enter")
-  use(tab, "Anchor")
-  use(tab, "Bridge B")
-  use(tab, "Swap ends")
+  choose_each(tab, ["Anchor", "Bridge B", "Swap ends"], by: :keys)
   expect verdict_in(tab).starts_with("Par")
   expect copied_link(tab).contains("chart=p.c../...../x...W&bridges=pc2,wc5&")
 
   press_each(tab, "escape enter")
-  use(tab, "Remove")
+  choose_each(tab, ["Remove"], by: :keys)
   expect tab.is_focused("Column 5, row 3") and verdict_in(tab) == "It needs no winch."
   press_each(tab, "z z z ctrl+z z")
   expect verdict_in(tab) == "Par 2"
@@ -107,7 +87,7 @@ test "whatever is pressed in the workshop, the page keeps going and the round is
   expect tally(tab) == "1/2 1 2" and tab.stored(:local, "winch-bookmark") == before
 }
 
-const update = "Update this round"
+const update: Text = "Update this round"
 const longer_run = "/?chart=p.c/.../..w&bridges=pc2,cw4&title=Home%20Run"
 
 // Home Run is the middle one.
@@ -125,14 +105,14 @@ fn expect_longer_run(tab: BrowserTab) {
   expect copied_link(tab) == longer_run
 }
 
-const steps_to_lengthen = [
+const steps_to_lengthen: List<Text> = [
   "Rounds", "Home Run", "Rounds", "Make a round", "Copy this round", "Bridge B", "Longer",
 ]
 
 fn with_longer_run() -> BrowserTab {
   tab = open_blank_tab()
   shelve_three(tab)
-  for target in steps_to_lengthen { tab.click(target) }
+  choose_each(tab, steps_to_lengthen)
   expect verdict_in(tab) == "Par 4"
   update_round(tab)
   tab
@@ -149,9 +129,9 @@ test "a round is updated by keys alone" {
   set_time_limit(2m)
   tab = open_blank_tab()
   shelve_three(tab)
-  for target in steps_to_lengthen { use(tab, target) }
+  choose_each(tab, steps_to_lengthen, by: :keys)
   expect verdict_in(tab) == "Par 4"
-  for target in [update, "Replace"] { use(tab, target) }
+  choose_each(tab, [update, "Replace"], by: :keys)
   tab.press("right")
   expect tally(tab) == "1/2 0 4"
   tab.press("r")
@@ -165,16 +145,16 @@ test "a round is updated by touch, and the grid stays still as the buttons come 
   tab.add_touch_screen()
   tab.resize(width, height)
   shelve_three(tab)
-  for target in steps_to_lengthen[..4] { tap_slowly(tab, target) }
+  choose_each(tab, steps_to_lengthen[..4], by: :touch)
   grid = tab.bounding_box(css(".workbench"))
   for target in steps_to_lengthen[4..] {
-    tap_slowly(tab, target)
+    choose_each(tab, [target], by: :touch)
     expect tab.bounding_box(css(".workbench")) == grid
   }
 
   expect verdict_in(tab) == "Par 4" and tab.bounding_box(css(".workbench")) == grid
   expect_buttons_in_view(tab)
-  for target in [update, "Replace"] { tap_slowly(tab, target) }
+  choose_each(tab, [update, "Replace"], by: :touch)
   expect_longer_run(tab)
 }
 
@@ -203,7 +183,7 @@ test "the draft stays for the next update, and a new title alone keeps the resul
   tab = with_longer_run()
   open_workshop(tab)
   expect tab.texts(css(".ties button")) == ["A 2", "B 4"]
-  for target in ["Bridge B", "Longer"] { tab.click(target) }
+  choose_each(tab, ["Bridge B", "Longer"])
   tab.type("Title", "Long Run")
   expect verdict_in(tab) == "Par 6"
   update_round(tab)
@@ -226,7 +206,7 @@ test "an earlier link opens what it had in it, and Play it still adds a round" {
   four: List<Text> = ["Old Par 2", "Nook Par 5", "Home Run Par 4", "Tea Par 4"]
   expect shelf_now(tab) == four
   open_workshop(tab)
-  for target in ["Bridge B", "Longer"] { tab.click(target) }
+  choose_each(tab, ["Bridge B", "Longer"])
   expect verdict_in(tab) == "Par 6"
   tab.click("Play it")
   expect shelf_now(tab) == ["Home Run Par 6"] + four
@@ -235,7 +215,7 @@ test "an earlier link opens what it had in it, and Play it still adds a round" {
 test "an update is only offered for a draft with a par, and for a made round" {
   tab = with_longer_run()
   open_workshop(tab)
-  for target in ["Bridge B", "Remove"] { tab.click(target) }
+  choose_each(tab, ["Bridge B", "Remove"])
   expect verdict_in(tab) == "It can't be finished." and not tab.is_visible(update)
   always(
     () => tab.is_visible(update) == (saying(tab) == "Par 4"),
@@ -245,25 +225,11 @@ test "an update is only offered for a draft with a par, and for a made round" {
     },
   )
 
-  for target in ["Leave", "Rounds", each("There and Back", "Play today's round")] {
-    tab.click(target)
-  }
+  choose_each(tab, ["Leave", "Rounds", each("There and Back", "Play today's round")])
 
   open_workshop(tab)
   expect verdict_in(tab) == "Par 4"
   expect tab.texts(css(".verdict button")) == ["Play it", "Copy link"]
-}
-
-type Hand = pointer | keys | touch
-
-fn Hand.choose(self, tab: BrowserTab, targets: [Str]) {
-  for target in targets {
-    match self {
-      :pointer => tab.click(target)
-      :keys => use(tab, target)
-      :touch => tap_slowly(tab, target)
-    }
-  }
 }
 
 test "an update names the round that would go, and only Replace replaces it" {
@@ -276,26 +242,26 @@ test "an update names the round that would go, and only Replace replaces it" {
 
   tab.set_frame_rate(5)
   follow_link(tab, home_run)
-  hand.choose(tab, ["Rounds", "Make a round", "Copy this round", "Leave"])
+  choose_each(tab, ["Rounds", "Make a round", "Copy this round", "Leave"], by: hand)
   follow_link(tab, tea)
-  hand.choose(tab, ["Rounds", "Make a round"])
+  choose_each(tab, ["Rounds", "Make a round"], by: hand)
   expect verdict_in(tab) == "Par 2"
   before = all_that_is_saved(tab)
-  hand.choose(tab, [update])
+  choose_each(tab, [update], by: hand)
   expect question(tab) == "Replace “Tea”?"
   expect tab.texts(css(".confirm button")) == ["Cancel", "Replace"]
 
   // X would put a rock on the grid, if the workshop heard it.
-  if hand is :keys { press_each(tab, "x escape") } else { hand.choose(tab, ["Cancel"]) }
+  if hand is :keys { press_each(tab, "x escape") } else { choose_each(tab, ["Cancel"], by: hand) }
   expect question(tab) == "" and tab.count(css(".workshop")) == 1
   expect all_that_is_saved(tab) == before
-  hand.choose(tab, ["Leave", "Rounds"])
+  choose_each(tab, ["Leave", "Rounds"], by: hand)
   expect shelf(tab) == ["Tea Par 4", "Home Run Par 2"]
 
-  hand.choose(tab, ["Home Run", "Rounds", "Make a round", "Bridge B", "Longer"])
+  choose_each(tab, ["Home Run", "Rounds", "Make a round", "Bridge B", "Longer"], by: hand)
   expect verdict_in(tab) == "Par 4"
-  hand.choose(tab, [update])
+  choose_each(tab, [update], by: hand)
   expect question(tab) == "Replace “Home Run”?"
-  hand.choose(tab, ["Replace"])
+  choose_each(tab, ["Replace"], by: hand)
   expect heading(tab) == "Home Run" and shelf_now(tab) == ["Tea Par 4", "Home Run Par 4"]
 }
