@@ -1,12 +1,12 @@
 import random
 import test_tabs { BrowserTab, css, open_tab, wait }
+import ./cousins { expect_on_shelf, untouched_cousins }
 import ./helpers {
   all_that_is_saved, answer, choose_each, copied_link, finish_home_run, follow_link, heading,
-  home_run, lengths, move_rope, open_link, open_with, open_workshop, play_move, question, shelf,
-  shelf_now, tally, update_round, verdict_in,
+  home_run, lengths, move_rope, open_link, open_with, open_workshop, question, shelf, shelf_now,
+  tally, update_round, verdict_in,
 }
 import ./journal { Journal }
-import ./playback { random_move, way_to_finish }
 
 with test_tabs
 
@@ -130,57 +130,25 @@ test "a hundred rounds are listed without a search, and the oldest can be opened
   expect heading(tab) == "No. 0" and tally(tab) == "0/2 0 100"
 }
 
-// Rounds that differ in one thing each, with their pars. Round 2 has the first one's chart.
-const cousins = [
-  ("p.c/.../..w", "pc2,cw3", 2), ("p.c/.../..w", "cw3,pc2", 2), ("p.c/.../..w", "pc2,wc3", 2),
-  ("p.c/.../..W", "pc2,cw3", 2), ("p.c/.../x.w", "pc2,cw3", 2), ("p.c/.../..w", "pc2,cw4", 4),
-]
-
-data Kept { cousin: Size, title: Text, journal: Journal, best: Int? = none }
-
-fn Kept.caption(self) -> Text {
-  par = cousins[@cousin].2
-  if @best is some(best) { "{@title} Best {best}, par {par}" } else { "{@title} Par {par}" }
-}
-
 test "whatever is opened, played or removed in two tabs, each round has just its own moves and result" {
   set_time_limit(3m)
   tabs = [open_tab("/"), open_tab("/")]
   for tab in tabs { tab.set_frame_rate(2) }
-  var rng = random.new(each(0..3)), model = List<Kept>()
+  var rng = random.new(each(0..3)), model = untouched_cousins(), order = List<Size>()
   for turn in 0..25 {
-    (tab, cousin) = (tabs[rng.below(2)], rng.below(cousins.size))
-    (chart, bridges, par) = cousins[cousin]
-    start = Sketch { chart, bridges, title: "" }.start() else panic("it wasn't read")
-    follow_link(tab, "/?chart={chart}&bridges={bridges}&title=Turn+{turn}")
-    if not model.any(it => it.cousin == cousin) {
-      model.insert(0, Kept { cousin, title: "", journal: Journal(start) })
-    }
-
-    edit kept = model[model.find_where(it => it.cousin == cousin) else panic("it was just added")]
-    kept.title = "Turn {turn}"
-    round = copy kept.journal.round
-    expect tally(tab) == "{2 - round.waiting.size}/2 {round.winches} {par}"
-    expect lengths(tab) == round.sky.bridges.map(it => "{it.length}").join(" ")
-
-    for _ in 0..rng.below(5) {
-      play_move(tab, edit kept.journal, random_move(kept.journal, edit rng) else break)
-    }
-
-    if rng.below(2) == 0 {
-      for move in way_to_finish(kept.journal.round) { play_move(tab, edit kept.journal, move) }
-    }
-
-    if kept.journal.round.is_finished() {
-      kept.best = min(kept.journal.round.winches, kept.best else Int.max_value())
-      kept.journal = Journal(start)
-    }
-
-    wait(30s)
+    (tab, cousin) = (tabs[rng.below(2)], rng.below(model.size))
+    model[cousin].sketch.title = "Turn {turn}"
+    follow_link(tab, model[cousin].link(space: "+"))
+    if not order.has(cousin) { order.insert(0, cousin) }
+    model[cousin].play_on(tab, edit rng)
     open_album(tab)
-    if rng.below(4) == 0 { remove(tab, model.remove(rng.below(model.size)).title) }
-    expect shelf(tab) == model.map(it => it.caption())
-    expect tab.attribute("There and Back", "aria-description") == "Par 2"
+    if rng.below(4) == 0 {
+      gone = order.remove(rng.below(order.size))
+      remove(tab, model[gone].sketch.title)
+      model[gone].forget()
+    }
+
+    expect_on_shelf(tab, model, order)
   }
 }
 
@@ -284,68 +252,45 @@ test "a shelf that was saved before there were updates still opens, and can be u
   expect shelf(tab) == ["New Par 4"]
 }
 
-fn untouched(cousin: Size) -> Kept {
-  (chart, bridges, _) = cousins[cousin]
-  start = Sketch { chart, bridges, title: "" }.start() else panic("it wasn't read")
-  Kept { cousin, title: "", journal: Journal(start) }
-}
-
 test "whatever is updated in two tabs, each version has just its own moves and result" {
   set_time_limit(3m)
   tabs = [open_tab("/"), open_tab("/")]
   for tab in tabs { tab.set_frame_rate(2) }
-  var rng = random.new(each(0..3)), versions = List.filled_by(cousins.size, i => untouched(i))
+  var rng = random.new(each(0..3)), model = untouched_cousins()
 
   // The cousins that are on the shelf, and the one that each tab is playing.
   var order = List<Size>(), playing: List<Size?> = [none, none]
   for turn in 0..25 {
-    (side, cousin) = (rng.below(2), rng.below(cousins.size))
-    (tab, (chart, bridges, par)) = (tabs[side], cousins[cousin])
+    (side, cousin) = (rng.below(2), rng.below(model.size))
+    model[cousin].sketch.title = "Turn {turn}"
+    (tab, sketch) = (tabs[side], copy model[cousin].sketch)
     if playing[side] is some(was) and rng.below(3) > 0 {
-      update_to(tab, chart, bridges, "Turn {turn}")
+      update_to(tab, sketch.chart, sketch.bridges, sketch.title)
       order =
         order.filter(it => it == was or it != cousin).map(it => if it == was { cousin } else { it })
       if playing[1 - side] == was { playing[1 - side] = cousin }
     } else {
-      follow_link(tab, "/?chart={chart}&bridges={bridges}&title=Turn+{turn}")
+      follow_link(tab, model[cousin].link(space: "+"))
       if not order.has(cousin) { order.insert(0, cousin) }
     }
 
     playing[side] = cousin
-    versions[cousin].title = "Turn {turn}"
     for i, shown in playing {
       expect heading(tabs[i])
-        == if shown is some(it) { versions[it].title } else { "1. First Post" }
+        == if shown is some(it) { model[it].sketch.title } else { "1. First Post" }
     }
 
-    edit kept = versions[cousin]
-    round = copy kept.journal.round
-    expect tally(tab) == "{2 - round.waiting.size}/2 {round.winches} {par}"
-    expect copied_link(tab) == "/?chart={chart}&bridges={bridges}&title=Turn%20{turn}"
-    for _ in 0..rng.below(5) {
-      play_move(tab, edit kept.journal, random_move(kept.journal, edit rng) else break)
-    }
-
-    if rng.below(2) == 0 {
-      for move in way_to_finish(kept.journal.round) { play_move(tab, edit kept.journal, move) }
-    }
-
-    if kept.journal.round.is_finished() {
-      kept.best = min(kept.journal.round.winches, kept.best else Int.max_value())
-      kept.journal = untouched(cousin).journal
-    }
-
-    wait(30s)
+    expect copied_link(tab) == model[cousin].link(space: "%20")
+    model[cousin].play_on(tab, edit rng)
     open_album(tab)
     if rng.below(5) == 0 {
       gone = order.remove(rng.below(order.size))
-      remove(tab, versions[gone].title)
-      versions[gone] = untouched(gone)
+      remove(tab, model[gone].sketch.title)
+      model[gone].forget()
       playing = playing.map(it => if it == gone { none } else { it })
     }
 
-    expect shelf(tab) == order.map(it => versions[it].caption())
-    expect tab.attribute("There and Back", "aria-description") == "Par 2"
+    expect_on_shelf(tab, model, order)
     tab.click("Close")
   }
 }
