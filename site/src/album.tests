@@ -5,8 +5,8 @@ import time { Date }
 import ./bookmark { Bookmark }
 import ./daily
 import ./helpers {
-  go_to_round, is_playing, lengths, move_rope, open_round, open_with, play_move, status, tally,
-  walk_to,
+  go_to_round, is_playing, lengths, move_rope, open_album, open_round, open_today, open_with,
+  play_move, stamp_count, status, tally, walk_to,
 }
 import ./journal { Journal }
 import ./levels { Level, levels }
@@ -30,16 +30,15 @@ fn finish_first(tab: BrowserTab, wasted_pairs: Int) {
   walk_to(tab, "Post Office")
 }
 
-fn verdict(tab: BrowserTab) -> Text {
+fn finish_card(tab: BrowserTab) -> Text {
   (tab.texts(css(".finish h2")) + tab.texts(css(".finish p"))).join(": ")
 }
-
-fn summary(tab: BrowserTab) -> Text { tab.texts(css(".album hgroup p")).join("") }
 
 test "finishing at par earns a gold stamp, and leads on to the next round" {
   tab = open_tab("/")
   finish_first(tab, 0)
-  expect verdict(tab) == "Gold stamp: Every letter delivered in 1 winch. It can't be done in fewer."
+  expect finish_card(tab)
+    == "Gold stamp: Every letter delivered in 1 winch. It can't be done in fewer."
   tab.press("enter")
   expect is_playing(tab, "2. There and Back") and tally(tab) == "0/2 0 2"
 }
@@ -47,16 +46,17 @@ test "finishing at par earns a gold stamp, and leads on to the next round" {
 test "the album keeps the best result, through a worse one and a reload" {
   tab = open_tab("/")
   finish_first(tab, 1)
-  expect verdict(tab) == "Silver stamp: Every letter delivered in 3 winches. It can be done in 1."
+  expect finish_card(tab)
+    == "Silver stamp: Every letter delivered in 3 winches. It can be done in 1."
   tab.click("Play it again")
   finish_first(tab, 2)
-  expect verdict(tab)
+  expect finish_card(tab)
     == "Bronze stamp: Every letter delivered in 5 winches. It can be done in 1. Your best is 3."
 
   tab.click("Play it again")
   tab.reload()
   tab.click("Rounds")
-  expect summary(tab) == "1 of 20 stamps, 0 gold"
+  expect stamp_count(tab) == "1 of 20 stamps, 0 gold"
   expect tab.texts(css(".slot small"))[..2] == ["Best 3, par 1", "Par 2"]
   expect tab.count(css(".medal-silver")) == 1 and tab.count(css(".medal-none")) == 19
 }
@@ -64,10 +64,10 @@ test "the album keeps the best result, through a worse one and a reload" {
 test "a bronze result is kept as it was played, and for that round alone" {
   tab = open_tab("/")
   finish_first(tab, 2)
-  expect verdict(tab) == "Bronze stamp: Every letter delivered in 5 winches. It can be done in 1."
+  expect finish_card(tab)
+    == "Bronze stamp: Every letter delivered in 5 winches. It can be done in 1."
   for _ in 0..2 {
-    tab.press("escape")
-    tab.click("Rounds")
+    open_album(tab)
     expect tab.texts(css(".slot small")).filter(it => it.starts_with("Best")) == ["Best 5, par 1"]
     expect tab.count(css(".medal-bronze")) == 1 and tab.count(css(".medal-none")) == 19
     tab.reload()
@@ -100,17 +100,16 @@ test "choosing the round that's under way doesn't start it over" {
 test "a stamp that's earned in one tab shows in another" {
   (first, second) = (open_tab("/"), open_tab("/"))
   second.click("Rounds")
-  expect summary(second) == "0 of 20 stamps, 0 gold"
+  expect stamp_count(second) == "0 of 20 stamps, 0 gold"
   finish_first(first, 0)
-  expect summary(second) == "1 of 20 stamps, 1 gold"
+  expect stamp_count(second) == "1 of 20 stamps, 1 gold"
 }
 
 test "today's round goes by the player's own date" {
   tab = open_blank_tab()
   tab.set_time_zone("Pacific/Honolulu")
   tab.visit("/")
-  tab.click("Rounds")
-  tab.click("Play today's round")
+  open_today(tab)
   expect status(tab).starts_with("This is the round for 2027-02-28.")
 }
 
@@ -124,10 +123,9 @@ test "tabs that are played side by side keep each other's stamps, and the better
   walk_to(other, "Cottage")
   move_rope(other, "A", "B")
   walk_to(other, "Post Office")
-  expect verdict(slow).ends_with("in 3 winches. It can be done in 1. Your best is 1.")
+  expect finish_card(slow).ends_with("in 3 winches. It can be done in 1. Your best is 1.")
 
-  quick.press("escape")
-  quick.click("Rounds")
+  open_album(quick)
   expect quick.texts(css(".slot small"))[..3] == ["Best 1, par 1", "Best 2, par 2", "Par 1"]
 }
 
@@ -157,11 +155,6 @@ test "the album's day changes at the player's own midnight, while it's open" {
   expect status(tab).starts_with("This is the round for {date}.")
 }
 
-fn open_today(tab: BrowserTab) {
-  tab.click("Rounds")
-  tab.click("Play today's round")
-}
-
 // The buttons for other days' rounds, in an album that's open.
 fn other_days(tab: BrowserTab) -> List<Text> {
   tab.texts(css(".album button")).filter(label => label.starts_with("Go on with"))
@@ -187,7 +180,7 @@ test "a daily round that's left at midnight can be finished the next day, under 
   move_rope(tab, "C", "B")
   walk_to(tab, "Bakery")
   walk_to(tab, "Post Office")
-  expect verdict(tab).starts_with("Gold stamp: Every letter delivered in 4 winches.")
+  expect finish_card(tab).starts_with("Gold stamp: Every letter delivered in 4 winches.")
   expect tab.stored(:local, "winch-scores") == `{"best":{"daily-2027-03-01":4}}`
   tab.press("enter")
   expect other_days(tab) == [] and tab.texts(css(".daily p")) == ["There's a new one each day."]
@@ -291,8 +284,7 @@ test "as days pass, the album offers just the daily rounds that are under way, e
     tab = tabs[rng.below(2)]
     if rng.below(4) == 0 { tab.reload() }
     wait(10s)
-    tab.press("escape")
-    tab.click("Rounds")
+    open_album(tab)
     days = under_way.keys().filter(day => day != today).sorted().reversed()
     expect other_days(tab) == days.map(day => "Go on with {march(day)}")
 

@@ -1,8 +1,9 @@
-import random { Rng }
+import random
+import ./samples { random_edit }
 
 fn at(x: Int, y: Int) -> Cell { Cell { x, y } }
 
-pub fn drafted(changes: [Edit]) -> Draft {
+fn drafted(changes: [Edit]) -> Draft {
   var draft = Draft()
   for change in changes {
     draft = draft.after(change) catch _ { panic("an edit was refused") }
@@ -38,34 +39,7 @@ test "an edit that breaks a rule is refused, with the rule that it breaks" {
   expect draft.after(:tie(1, 1)) fails :loose_end
 }
 
-// Any edit that the workshop could ask for. Most fall in a corner of the grid, to crowd it.
-pub fn random_edit(draft: Draft, edit rng: Rng) -> Edit {
-  reach = if rng.below(3) == 0 { side } else { 4 }
-  cell = at(rng.below(reach), rng.below(reach))
-  sky = draft.sky
-  var choices: List<Edit> = [:add_rock(cell)]
-  for place in rng.sample(Place.all, 4) { choices.push(:add_island(place, cell)) }
-  if sky.islands.size > 0 {
-    island = rng.below(sky.islands.size)
-    choices.extend([:move_island(island, cell), :toggle_anchor(island), :remove(:island(island))])
-    for last in 0..sky.islands.size { choices.push(:tie(island, last)) }
-  }
-
-  if sky.rocks.size > 0 {
-    rock = rng.below(sky.rocks.size)
-    choices.extend([:move_rock(rock, cell), :remove(:rock(rock))])
-  }
-
-  if sky.bridges.size > 0 {
-    bridge = rng.below(sky.bridges.size)
-    choices.extend([:set_length(bridge, rng.below(11)), :swap_ends(bridge)])
-    if rng.below(4) == 0 { choices.push(:remove(:bridge(bridge))) }
-  }
-
-  choices[rng.below(choices.size)]
-}
-
-// A plain model, from the ticket's words. It knows islands by their places, and keeps slack.
+// A plain model, from the rules in README.md. It knows islands by their places, and keeps slack.
 data Tie { first: Place, last: Place, slack: Int }
 
 data Model {

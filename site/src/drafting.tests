@@ -1,7 +1,7 @@
 import test_tabs { BrowserTab, css, open_tab, wait }
 import ./helpers {
   all_that_is_saved, choose_each, copied_link, finish_home_run, heading, home_run, move_rope,
-  open_link, open_round, open_workshop, press_each, saying, shelf, tally, verdict_in, walk_to,
+  open_link, open_round, open_workshop, press_each, saying, shelf, tally, ties, verdict_in, walk_to,
 }
 import ./levels { levels }
 
@@ -100,7 +100,7 @@ test "a reload keeps the draft, and ends Undo" {
   tab.reload()
   open_workshop(tab)
   expect tab.is_disabled("Undo") and tab.value("Title") == "Home Run"
-  expect tab.texts(css(".ties button")) == ["A 2", "B 4"] and verdict_in(tab) == "Par 4"
+  expect ties(tab) == ["A 2", "B 4"] and verdict_in(tab) == "Par 4"
 }
 
 test "a tab that slept through another's edit has that draft when it's shown" {

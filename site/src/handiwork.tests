@@ -1,14 +1,10 @@
 import test_tabs { BrowserTab, css, open_blank_tab, open_tab, wait }
 import ./helpers {
-  all_that_is_saved, choose_each, copied_link, home_run, open_round, open_workshop, saying,
-  verdict_in,
+  all_that_is_saved, choose_each, copied_link, guidance, home_run, open_round, open_workshop,
+  saying, ties, verdict_in,
 }
 
 with test_tabs
-
-pub fn guidance(tab: BrowserTab) -> Text { tab.texts(css(".controls p")).join("") }
-
-fn bridges(tab: BrowserTab) -> List<Text> { tab.texts(css(".ties button")) }
 
 fn square(column: Int, row: Int) -> Text { "Column {column}, row {row}" }
 
@@ -36,7 +32,7 @@ test "a round is made by pointer, and is the same after a reload" {
   tab.type("Title", "Home Run")
   tab.reload()
   open_workshop(tab)
-  expect verdict_in(tab) == "Par 2" and bridges(tab) == ["A 2", "B 3"]
+  expect verdict_in(tab) == "Par 2" and ties(tab) == ["A 2", "B 3"]
   expect tab.attribute(square(4, 4), "aria-description") == "the Windmill"
   expect copied_link(tab) == home_run
 }
@@ -89,7 +85,7 @@ test "an edit that's refused says why, and changes nothing" {
   }
 
   tab.click("Undo")
-  expect bridges(tab) == ["A 2", "B 2"]
+  expect ties(tab) == ["A 2", "B 2"]
 }
 
 test "the card says what's on the chosen square" {
@@ -106,13 +102,13 @@ test "no bridge is made longer than 9, by its own button or by a move" {
   refusal = "Refused: bridge B would be 10 long, and 9 is the most."
   expect guidance(tab) == refusal
   choose_each(tab, [square(4, 4), "Move", square(4, 5)])
-  expect guidance(tab) == refusal and bridges(tab) == ["A 2", "B 9"]
+  expect guidance(tab) == refusal and ties(tab) == ["A 2", "B 9"]
 }
 
 test "a bridge keeps its slack, bends the other way, and closes up when another goes" {
   tab = made_home_run()
   choose_each(tab, [square(4, 4), "Move", square(6, 4)])
-  expect bridges(tab) == ["A 2", "B 5"] and verdict_in(tab) == "Par 4"
+  expect ties(tab) == ["A 2", "B 5"] and verdict_in(tab) == "Par 4"
   choose_each(tab, ["Bridge B", "Swap ends"])
   expect guidance(tab) == "B, Windmill to Cottage: 5 long, 1 slack and bent."
   expect verdict_in(tab) == "Par 6"
@@ -120,7 +116,7 @@ test "a bridge keeps its slack, bends the other way, and closes up when another 
   choose_each(tab, ["Undo", "Undo"])
   expect verdict_in(tab) == "Par 2"
   choose_each(tab, [square(2, 2), "Remove"])
-  expect bridges(tab) == ["A 3"]
+  expect ties(tab) == ["A 3"]
   expect tab.attribute("Bridge A", "aria-description")
     == "Cottage to Windmill: 3 long, 1 slack and straight"
 }

@@ -3,9 +3,15 @@ import json
 import test_tabs { BrowserTab, becomes_true, css, open_blank_tab, open_tab, wait }
 import url
 import ./bookmark { Bookmark }
+import ./hints { Patience }
 import ./journal { Journal, Move }
 import ./levels { Level, levels }
 import ./words
+
+// Opening the page.
+
+pub const home_run = "/?chart=p.c/.../..w&bridges=pc2,cw3&title=Home%20Run"
+pub const tea = "/?chart=.tl.W/p..x./g...x&bridges=pt3,lt2,lw3,gp1&title=Tea"
 
 // Opens the page at a round, counting from 1.
 pub fn open_round(number: Int) -> BrowserTab {
@@ -26,9 +32,6 @@ pub fn open_with(bookmark: Str? = none, scores: Str? = none, made: Str? = none) 
 
 pub fn bookmark_at(level: Str, moves: [Move]) -> Text { json.encode(Bookmark { level, moves }) }
 
-pub const home_run = "/?chart=p.c/.../..w&bridges=pc2,cw3&title=Home%20Run"
-pub const tea = "/?chart=.tl.W/p..x./g...x&bridges=pt3,lt2,lw3,gp1&title=Tea"
-
 // Goes to a link, and waits for its par to be worked out.
 pub fn follow_link(tab: BrowserTab, link: Str) {
   tab.visit(link)
@@ -42,69 +45,11 @@ pub fn open_link(link: Str) -> BrowserTab {
   tab
 }
 
-// The link that "Copy link" gives, from its path on.
-pub fn copied_link(tab: BrowserTab) -> Text {
-  tab.click("Copy link")
-  link = url.parse(tab.copied() else "") else panic("it isn't an address")
-  expect link.normalized_host() is not none
-  "{link.path}?{link.query else ""}"
-}
-
-pub fn link_notice(tab: BrowserTab) -> Text { tab.texts(css("footer .link-notice p")).join("") }
-
-pub fn heading(tab: BrowserTab) -> Text { tab.texts(css(".game > hgroup h2")).join("") }
-
-// Whether this is the round's heading, and no dialog is open over it.
-pub fn is_playing(tab: BrowserTab, title: Str) -> Bool {
-  heading(tab) == title and tab.count(css("h2")) == 1
-}
-
-pub fn finish_home_run(tab: BrowserTab) {
-  walk_to(tab, "Cottage")
-  move_rope(tab, "B", "A")
-  walk_to(tab, "Windmill")
-  walk_to(tab, "Cottage")
-  move_rope(tab, "A", "B")
-  walk_to(tab, "Post Office")
-}
-
-// What's on the shelf "Made by hand", in an album that's open.
-pub fn shelf(tab: BrowserTab) -> List<Text> { tab.texts(css(".made .caption")) }
-
-// The same, when it's closed.
-pub fn shelf_now(tab: BrowserTab) -> List<Text> {
-  tab.click("Rounds")
-  captions = shelf(tab)
-  tab.click("Close")
-  captions
-}
-
-pub fn question(tab: BrowserTab) -> Text { tab.texts(css(".confirm h2")).join("") }
-
-pub fn answer(tab: BrowserTab, reply: Str) { tab.click(css(".confirm button", text: reply)) }
-
-pub fn update_round(tab: BrowserTab) {
-  tab.click("Update this round")
-  answer(tab, "Replace")
-}
-
-pub fn open_workshop(tab: BrowserTab) {
-  tab.click("Rounds")
-  tab.click("Make a round")
-}
-
-// What the workshop says of its draft right now.
-pub fn saying(tab: BrowserTab) -> Text { tab.texts(css(".verdict p")).join("") }
-
-// The same, once it has been worked out.
-pub fn verdict_in(tab: BrowserTab) -> Text {
-  expect becomes_true(60s, () => saying(tab) != "Working out the par…")
-  saying(tab)
-}
-
 pub fn all_that_is_saved(tab: BrowserTab) -> List<(Text, Text?)> {
   tab.stored_keys(:local).map(key => (key, tab.stored(:local, key)))
 }
+
+// Choosing and pressing.
 
 pub type Hand = pointer | keys | touch
 
@@ -138,10 +83,7 @@ pub fn press_each(tab: BrowserTab, sequence: Str) {
   for key in sequence.words() { tab.press(key) }
 }
 
-pub fn go_to_round(tab: BrowserTab, number: Int) {
-  tab.click("Rounds")
-  tab.click(levels[number - 1].title)
-}
+// Playing a round.
 
 pub fn move_rope(tab: BrowserTab, shorten: Str, lengthen: Str) {
   tab.click("Bridge {shorten}")
@@ -171,6 +113,22 @@ pub fn play_move(tab: BrowserTab, edit journal: Journal, move: Move) {
   }
 }
 
+pub fn finish_home_run(tab: BrowserTab) {
+  walk_to(tab, "Cottage")
+  move_rope(tab, "B", "A")
+  walk_to(tab, "Windmill")
+  walk_to(tab, "Cottage")
+  move_rope(tab, "A", "B")
+  walk_to(tab, "Post Office")
+}
+
+pub fn heading(tab: BrowserTab) -> Text { tab.texts(css(".game > hgroup h2")).join("") }
+
+// Whether this is the round's heading, and no dialog is open over it.
+pub fn is_playing(tab: BrowserTab, title: Str) -> Bool {
+  heading(tab) == title and tab.count(css("h2")) == 1
+}
+
 pub fn status(tab: BrowserTab) -> Text { tab.texts(css(".advice p")).join("") }
 
 // The letters delivered, the winches and the par.
@@ -184,3 +142,118 @@ pub fn position_of(tab: BrowserTab, place: Str) -> Text? {
 }
 
 pub fn carrier_position(tab: BrowserTab) -> Text? { tab.attribute(css(".carrier"), "transform") }
+
+pub fn link_notice(tab: BrowserTab) -> Text { tab.texts(css("footer .link-notice p")).join("") }
+
+// The link that "Copy link" gives, from its path on.
+pub fn copied_link(tab: BrowserTab) -> Text {
+  tab.click("Copy link")
+  link = url.parse(tab.copied() else "") else panic("it isn't an address")
+  expect link.normalized_host() is not none
+  "{link.path}?{link.query else ""}"
+}
+
+// Hints.
+
+pub const thinking = "She's looking at her map…"
+
+pub fn ask_for_hint(tab: BrowserTab) -> Text {
+  tab.click("Hint")
+  expect becomes_true(60s, () => status(tab) != thinking)
+  status(tab)
+}
+
+// The text between two others.
+fn part(text: Str, before: Str, after: Str) -> Text? {
+  rest = try text.cut_text(before).1
+  (found, some(_)) = rest.cut_text(after) else return none
+  found
+}
+
+// Does just what the words of a hint say.
+pub fn obey(tab: BrowserTab, hint: Str) {
+  place = part(hint, "Walk to the ", ".")
+    else part(hint, "way to the ", " is")
+    else part(hint, "Choose the ", " to")
+  if place is some(name) { tab.click("Walk to the {name}") }
+  if part(hint, "winch in ", " ") is some(shorten) {
+    tab.click("Bridge {shorten}")
+    tab.click("Bridge {part(hint, "rope to ", ".") else "?"}")
+  }
+}
+
+pub fn follow_hints(tab: BrowserTab, most: Int = 30) {
+  for _ in 0..most {
+    if not tab.is_disabled("Hint") { obey(tab, ask_for_hint(tab)) }
+  }
+
+  expect becomes_true(10s, () => tab.is_visible("Gold stamp"))
+}
+
+pub data LittlePatience {}
+
+pub LittlePatience is Patience {
+  fn positions(self) -> Size { 300 }
+
+  fn positions_a_frame(self) -> Size { 150 }
+}
+
+// The album.
+
+// The page may have the card of a finished round on it.
+pub fn open_album(tab: BrowserTab) {
+  tab.press("escape")
+  tab.click("Rounds")
+}
+
+pub fn go_to_round(tab: BrowserTab, number: Int) {
+  tab.click("Rounds")
+  tab.click(levels[number - 1].title)
+}
+
+pub fn open_today(tab: BrowserTab) {
+  tab.click("Rounds")
+  tab.click("Play today's round")
+}
+
+pub fn stamp_count(tab: BrowserTab) -> Text { tab.texts(css(".album hgroup p")).join("") }
+
+// What's on the shelf "Made by hand", in an album that's open.
+pub fn shelf(tab: BrowserTab) -> List<Text> { tab.texts(css(".made .caption")) }
+
+// The same, when it's closed.
+pub fn shelf_now(tab: BrowserTab) -> List<Text> {
+  tab.click("Rounds")
+  captions = shelf(tab)
+  tab.click("Close")
+  captions
+}
+
+pub fn question(tab: BrowserTab) -> Text { tab.texts(css(".confirm h2")).join("") }
+
+pub fn answer(tab: BrowserTab, reply: Str) { tab.click(css(".confirm button", text: reply)) }
+
+// The workshop.
+
+pub fn open_workshop(tab: BrowserTab) {
+  tab.click("Rounds")
+  tab.click("Make a round")
+}
+
+// What the workshop says of its draft right now.
+pub fn saying(tab: BrowserTab) -> Text { tab.texts(css(".verdict p")).join("") }
+
+// The same, once it has been worked out.
+pub fn verdict_in(tab: BrowserTab) -> Text {
+  expect becomes_true(60s, () => saying(tab) != "Working out the par…")
+  saying(tab)
+}
+
+pub fn guidance(tab: BrowserTab) -> Text { tab.texts(css(".controls p")).join("") }
+
+pub fn ties(tab: BrowserTab) -> List<Text> { tab.texts(css(".ties button")) }
+
+pub fn update_round(tab: BrowserTab) {
+  tab.click("Update this round")
+  answer(tab, "Replace")
+}

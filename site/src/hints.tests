@@ -1,45 +1,11 @@
-import test_tabs { BrowserTab, becomes_true, css, open_tab, wait }
+import test_tabs { css, open_tab, wait }
 import ./helpers {
-  bookmark_at, go_to_round, is_playing, move_rope, open_round, open_with, status, tally, walk_to,
+  LittlePatience, ask_for_hint, bookmark_at, follow_hints, go_to_round, is_playing, move_rope, obey,
+  open_round, open_today, open_with, stamp_count, status, tally, thinking, walk_to,
 }
 import ./levels { levels }
 
 with test_tabs
-
-const thinking = "She's looking at her map…"
-
-fn ask_for_hint(tab: BrowserTab) -> Text {
-  tab.click("Hint")
-  expect becomes_true(60s, () => status(tab) != thinking)
-  status(tab)
-}
-
-// The text between two others.
-fn part(text: Str, before: Str, after: Str) -> Text? {
-  rest = try text.cut_text(before).1
-  (found, some(_)) = rest.cut_text(after) else return none
-  found
-}
-
-// Does just what the words of a hint say.
-fn obey(tab: BrowserTab, hint: Str) {
-  place = part(hint, "Walk to the ", ".")
-    else part(hint, "way to the ", " is")
-    else part(hint, "Choose the ", " to")
-  if place is some(name) { tab.click("Walk to the {name}") }
-  if part(hint, "winch in ", " ") is some(shorten) {
-    tab.click("Bridge {shorten}")
-    tab.click("Bridge {part(hint, "rope to ", ".") else "?"}")
-  }
-}
-
-pub fn follow_hints(tab: BrowserTab, most: Int = 30) {
-  for _ in 0..most {
-    if not tab.is_disabled("Hint") { obey(tab, ask_for_hint(tab)) }
-  }
-
-  expect becomes_true(10s, () => tab.is_visible("Gold stamp"))
-}
 
 test "following the hints finishes each round at par" {
   set_time_limit(5m)
@@ -55,8 +21,7 @@ test "today's round can be finished at par, and is still there after a reload" {
   set_time_limit(2m)
   tab = open_tab("/")
   tab.set_frame_rate(5)
-  tab.click("Rounds")
-  tab.click("Play today's round")
+  open_today(tab)
   expect status(tab).starts_with("This is the round for 2027-03-01.")
   obey(tab, ask_for_hint(tab))
   before = tally(tab)
@@ -67,7 +32,7 @@ test "today's round can be finished at par, and is still there after a reload" {
   par = tab.texts(css(".tally dd"))[2]
   tab.press("enter")
   expect tab.texts(css(".daily p")) == ["Your best today is {par} winches."]
-  expect tab.texts(css(".album hgroup p")) == ["0 of 20 stamps, 0 gold"]
+  expect stamp_count(tab) == "0 of 20 stamps, 0 gold"
 }
 
 test "a hint has the open letters delivered first, and then points at each bridge in turn" {
@@ -125,14 +90,6 @@ test "a hint that's still being worked out is dropped when the round changes" {
   go_to_round(tab, 1)
   wait(5s)
   expect status(tab) == levels[0].tip and tab.count(css(".pointer")) == 0
-}
-
-pub data LittlePatience {}
-
-pub LittlePatience is Patience {
-  fn positions(self) -> Size { 300 }
-
-  fn positions_a_frame(self) -> Size { 150 }
 }
 
 test "a hint that gives up says so, and not that the round can't be finished"

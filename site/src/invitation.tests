@@ -1,13 +1,15 @@
 import random { Rng }
 import test_tabs { BrowserTab, becomes_true, css, open_blank_tab, open_tab, wait }
 import ./helpers {
-  all_that_is_saved, answer, choose_each, finish_home_run, follow_link, go_to_round, heading,
-  home_run, lengths, link_notice, move_rope, open_link, open_round, open_with, open_workshop,
-  question, shelf, shelf_now, tally, tea, verdict_in,
+  LittlePatience, all_that_is_saved, answer, choose_each, finish_home_run, follow_hints,
+  follow_link, go_to_round, heading, home_run, lengths, link_notice, move_rope, open_link,
+  open_round, open_with, open_workshop, question, shelf, shelf_now, tally, tea, verdict_in,
 }
-import ./hints { LittlePatience, Patience, follow_hints }
+import ./hints { Patience }
 import ./levels { levels }
 import ./panels { legible_slack }
+import ./playback { verdict_on }
+import ./samples { random_draft }
 
 with test_tabs
 
@@ -46,9 +48,9 @@ test "a link's round keeps its moves, and the hints finish it at par" {
 // The next draft to be made at random that a short search finds a par for.
 fn random_round(edit rng: Rng) -> (Sketch, Int) {
   loop {
-    made = Sketch.for_link(verdict.random_draft(edit rng), "")
+    made = Sketch.for_link(random_draft(edit rng), "")
     start = made.start() else continue
-    if verdict.verdict_on(start, 300) is :par(par) and par > 1 { return (made, par) }
+    if verdict_on(start, 300) is :par(par) and par > 1 { return (made, par) }
   }
 }
 
@@ -124,7 +126,7 @@ test "a link is too hard where a hint would give up" {
 
 const last_collection = "/?chart=...w/x.b./.po./t.c./..L./..x.&bridges=po1,pt2,co1,ow4,lc1,bo2,tc2"
 
-test "it's the hint's own patience that says so" with Patience = LittlePatience {} {
+test "a link is too hard sooner if a hint would give up sooner" with Patience = LittlePatience {} {
   expect link_notice(open_link(last_collection)) == "It's too hard to work out."
 }
 

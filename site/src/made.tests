@@ -3,20 +3,13 @@ import test_tabs { BrowserTab, css, open_tab, wait }
 import ./cousins { expect_on_shelf, untouched_cousins }
 import ./helpers {
   all_that_is_saved, answer, choose_each, copied_link, finish_home_run, follow_link, heading,
-  home_run, lengths, move_rope, open_link, open_with, open_workshop, question, shelf, shelf_now,
-  tally, update_round, verdict_in,
+  home_run, lengths, move_rope, open_album, open_link, open_with, open_workshop, question, shelf,
+  shelf_now, stamp_count, tally, update_round, verdict_in,
 }
-import ./journal { Journal }
 
 with test_tabs
 
 const slacker = "/?chart=p.c/.../..w&bridges=pc2,cw4"
-
-// The page may have the card of a finished round on it.
-fn open_album(tab: BrowserTab) {
-  tab.press("escape")
-  tab.click("Rounds")
-}
 
 fn remove(tab: BrowserTab, title: Str) {
   tab.click("Remove {title}")
@@ -28,7 +21,7 @@ test "a made round's result is on its own shelf, and isn't one of the twenty" {
   finish_home_run(tab)
   open_album(tab)
   expect shelf(tab) == ["Home Run Best 2, par 2"] and tab.count(css(".made .medal-gold")) == 1
-  expect tab.texts(css(".album hgroup p")) == ["0 of 20 stamps, 0 gold"]
+  expect stamp_count(tab) == "0 of 20 stamps, 0 gold"
   expect tab.attribute("There and Back", "aria-description") == "Par 2"
 }
 

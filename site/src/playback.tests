@@ -6,6 +6,7 @@ import ./levels { Level }
 import ./round { Round }
 import ./sky { Winch }
 import ./solver { Outcome, Search }
+import ./verdict { Verdict }
 
 pub fn solve(round: Round) -> Outcome? {
   var search = Search(round)
@@ -102,4 +103,10 @@ pub fn sagging(level: Level, bridge: Size) -> Journal {
   }
 
   journal
+}
+
+pub fn verdict_on(start: Round, patience: Size) -> Verdict {
+  var search = Search(start)
+  search.advance(patience)
+  Verdict.of(search)
 }

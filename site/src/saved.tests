@@ -1,8 +1,8 @@
 import random
 import test_tabs { BrowserTab, css, open_tab, role, wait }
 import ./helpers {
-  carrier_position, choose_each, go_to_round, heading, is_playing, lengths, move_rope, open_round,
-  open_with, press_each, tally, walk_to,
+  carrier_position, choose_each, go_to_round, heading, is_playing, lengths, move_rope, open_album,
+  open_round, open_with, press_each, stamp_count, tally, walk_to,
 }
 
 with test_tabs
@@ -98,9 +98,8 @@ test "a stamp that couldn't be saved at the finish is given when the finished ro
   press_each(tab, "z y")
   tab.reload()
   expect tab.texts(css(".finish h2")) == ["Gold stamp"]
-  tab.press("escape")
-  tab.click("Rounds")
-  expect tab.texts(css(".album hgroup p")) == ["1 of 20 stamps, 1 gold"]
+  open_album(tab)
+  expect stamp_count(tab) == "1 of 20 stamps, 1 gold"
 }
 
 test "a look at another round doesn't lose the one that's under way" {
@@ -111,7 +110,7 @@ test "a look at another round doesn't lose the one that's under way" {
   expect tally(tab) == "1/2 1 2" and lengths(tab) == "3 2"
 }
 
-test "nor does playing another round in a second tab" {
+test "playing another round in a second tab doesn't lose the one that's under way" {
   (first, second) = (open_round(2), open_round(3))
   move_rope(first, "B", "A")
   move_rope(second, "B", "A")
@@ -196,7 +195,7 @@ test "a round that was left finished starts afresh" {
   expect tally(tab) == "0/1 0 1"
 }
 
-test "so does one that was finished in another tab" {
+test "a round that was finished in another tab starts afresh" {
   (tab, other) = (open_round(1), open_round(2))
   press_each(tab, "b a right left")
   tab.close()

@@ -1,8 +1,8 @@
 import random
 import time
 import ./daily
-import ./draft { random_edit }
 import ./levels { levels }
+import ./samples { random_edit }
 
 fn copied(query: Str) -> Text? { Sketch.in_link(query)?.query() }
 

@@ -1,17 +1,10 @@
-import random { Rng }
-import ./draft { Draft, random_edit }
-import ./grid { Cell }
+import random
 import ./levels { levels }
-import ./playback { can_finish_in }
+import ./playback { can_finish_in, verdict_on }
+import ./samples { random_draft }
 import ./sketch { Sketch }
 
-pub fn verdict_on(start: Round, patience: Size) -> Verdict {
-  var search = Search(start)
-  search.advance(patience)
-  Verdict.of(search)
-}
-
-test "the ticket's charts get their verdicts" {
+test "a chart can't be finished, needs no winch, or has a par" {
   (chart, bridges, sentence) = each(
     ("p.c", "", "It can't be finished."),
     ("p.c", "pc3", "It can't be finished."),
@@ -35,25 +28,6 @@ test "moves only count if they're lawful and finish the round" {
   expect winches_to_finish(start, [:winch(1, 0), :cross(1), :cross(1)]) == 1
   expect winches_to_finish(start, [:winch(1, 0), :cross(1)]) is none
   expect winches_to_finish(start, [:cross(1), :winch(1, 0), :cross(1), :cross(1)]) is none
-}
-
-// Most islands are tied to an earlier one, or few of these could be finished.
-pub fn random_draft(edit rng: Rng) -> Draft {
-  var draft = Draft().after(:add_island(:post_office, Cell { x: 2, y: 2 })) catch _ {
-    panic("refused")
-  }
-
-  for _ in 0..5 + rng.below(25) {
-    var next = draft.after(random_edit(draft, edit rng)) catch _ { continue }
-    count = draft.places.size
-    if next.places.size > count > 0 {
-      next = next.after(:tie(rng.below(count), count)) catch _ { continue }
-    }
-
-    draft = next
-  }
-
-  draft
 }
 
 // Verdict.of would panic if a par couldn't be played, and the proof says nothing about that.

@@ -1,12 +1,10 @@
 import random
 import test_tabs { BrowserTab, css, open_blank_tab, open_tab }
-import ./handiwork { guidance }
 import ./helpers {
-  Hand, all_that_is_saved, choose_each, copied_link, follow_link, heading, home_run, lengths,
-  move_rope, open_link, open_round, open_workshop, press_each, question, saying, shelf, shelf_now,
-  tab_to, tally, tea, update_round, verdict_in,
+  Hand, all_that_is_saved, choose_each, copied_link, follow_hints, follow_link, guidance, heading,
+  home_run, lengths, move_rope, open_link, open_round, open_workshop, press_each, question, saying,
+  shelf, shelf_now, tab_to, tally, tea, ties, update_round, verdict_in,
 }
-import ./hints { follow_hints }
 
 with test_tabs
 
@@ -182,7 +180,7 @@ test "the draft stays for the next update, and a new title alone keeps the resul
   set_time_limit(2m)
   tab = with_longer_run()
   open_workshop(tab)
-  expect tab.texts(css(".ties button")) == ["A 2", "B 4"]
+  expect ties(tab) == ["A 2", "B 4"]
   choose_each(tab, ["Bridge B", "Longer"])
   tab.type("Title", "Long Run")
   expect verdict_in(tab) == "Par 6"
