@@ -2,11 +2,10 @@ import json
 import random { Rng }
 import test_tabs { BrowserTab, css, open_blank_tab, open_tab, role, wait }
 import time { Date }
-import ./bookmark { Bookmark }
 import ./daily
 import ./helpers {
-  go_to_round, is_playing, lengths, move_rope, open_album, open_round, open_today, open_with,
-  play_move, stamp_count, status, tally, walk_to,
+  go_to_round, is_playing, lengths, march, move_rope, open_album, open_round, open_today, open_with,
+  other_days, play_move, stamp_count, status, tally, walk_to,
 }
 import ./journal { Journal }
 import ./levels { Level, levels }
@@ -155,11 +154,6 @@ test "the album's day changes at the player's own midnight, while it's open" {
   expect status(tab).starts_with("This is the round for {date}.")
 }
 
-// The buttons for other days' rounds, in an album that's open.
-fn other_days(tab: BrowserTab) -> List<Text> {
-  tab.texts(css(".album button")).filter(label => label.starts_with("Go on with"))
-}
-
 test "a daily round that's left at midnight can be finished the next day, under its own date" {
   tab = open_tab("/")
   open_today(tab)
@@ -226,39 +220,6 @@ test "a day that's in a bookmark from before rounds were set aside is listed too
   tab.click("Rounds")
   expect other_days(tab) == ["Go on with 2027-01-09"]
 }
-
-test "with sixty days under way, every round can be reached and opened on a phone" {
-  set_time_limit(5m)
-  var bookmark = Bookmark {}, rng = random.new(0), dates = List<Date>()
-  for back in 1..=60 {
-    date = march(1).plus_days(-back) else panic("no such day")
-    move = random_move(Journal(daily.level_for(date).start()), edit rng) else panic("it's stuck")
-    bookmark.keep(daily.id_for(date), [move])
-    dates.push(date)
-  }
-
-  tab = open_with(bookmark: json.encode(bookmark))
-  tab.click("Rounds")
-  tab.resize(360, 640)
-  expect other_days(tab) == dates.map(date => "Go on with {date}")
-  expect not tab.overflows_horizontally(css(".album"))
-  for date in dates {
-    tab.click("Go on with {date}")
-    expect tab.is_enabled("Start over") and tally(tab).ends_with(" {daily.level_for(date).par}")
-    tab.click("Rounds")
-  }
-
-  for i, level in levels {
-    tab.click(level.title)
-    expect is_playing(tab, "{i + 1}. {level.title}")
-    tab.click("Rounds")
-  }
-
-  tab.click("Play today's round")
-  expect status(tab).starts_with("This is the round for 2027-03-01.")
-}
-
-fn march(day: Int) -> Date { Date.of(2027, 3, day) else panic("no such day") }
 
 fn expect_to_show(tab: BrowserTab, date: Date, journal: Journal) {
   round = journal.round

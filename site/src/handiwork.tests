@@ -1,20 +1,10 @@
-import test_tabs { BrowserTab, css, open_blank_tab, open_tab, wait }
+import test_tabs { BrowserTab, open_tab, wait }
 import ./helpers {
-  all_that_is_saved, choose_each, copied_link, guidance, home_run, open_round, open_workshop,
-  saying, ties, verdict_in,
+  all_that_is_saved, choose_each, copied_link, guidance, home_run, home_run_steps, open_round,
+  open_workshop, saying, square, ties, verdict_in,
 }
 
 with test_tabs
-
-fn square(column: Int, row: Int) -> Text { "Column {column}, row {row}" }
-
-// Each step of making Home Run, and the verdict after it.
-const home_run_steps: List<(List<Text>, Text)> = [
-  ([square(2, 2), "Post Office"], "It needs a Post Office and a house."),
-  ([square(4, 2), "Cottage"], "It can't be finished."),
-  ([square(2, 2), "Tie", square(4, 2)], "It needs no winch."),
-  ([square(4, 4), "Windmill", square(4, 2), "Tie", square(4, 4), "Longer"], "Par 2"),
-]
 
 fn made_home_run() -> BrowserTab {
   tab = open_tab("/")
@@ -34,32 +24,6 @@ test "a round is made by pointer, and is the same after a reload" {
   open_workshop(tab)
   expect verdict_in(tab) == "Par 2" and ties(tab) == ["A 2", "B 3"]
   expect tab.attribute(square(4, 4), "aria-description") == "the Windmill"
-  expect copied_link(tab) == home_run
-}
-
-test "a round is made by touch on a phone either way up, with nothing out of view" {
-  set_time_limit(3m)
-  (width, height) = each((360, 640), (740, 360))
-  tab = open_blank_tab()
-  tab.add_touch_screen()
-  tab.resize(width, height)
-  tab.visit("/")
-  choose_each(tab, ["Rounds", "Make a round"], by: :touch)
-  first_square = tab.bounding_box(square(1, 1))
-  for (targets, verdict) in home_run_steps {
-    for target in targets {
-      choose_each(tab, [target], by: :touch)
-      expect tab.bounding_box(square(1, 1)) == first_square
-    }
-
-    expect verdict_in(tab) == verdict
-    for box in tab.bounding_boxes(css(".workshop :is(button, input, .square)")) {
-      expect box.width >= 32.0 and box.height >= 32.0
-      expect 0.0 <= box.x <= F64(width) - box.width and 0.0 <= box.y <= F64(height) - box.height
-    }
-  }
-
-  tab.type("Title", "Home Run")
   expect copied_link(tab) == home_run
 }
 

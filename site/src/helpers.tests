@@ -1,6 +1,7 @@
 // Steps and questions that the page tests share.
 import json
 import test_tabs { BrowserTab, becomes_true, css, open_blank_tab, open_tab, wait }
+import time { Date }
 import url
 import ./bookmark { Bookmark }
 import ./hints { Patience }
@@ -12,6 +13,9 @@ import ./words
 
 pub const home_run = "/?chart=p.c/.../..w&bridges=pc2,cw3&title=Home%20Run"
 pub const tea = "/?chart=.tl.W/p..x./g...x&bridges=pt3,lt2,lw3,gp1&title=Tea"
+
+pub const tea_and_cake =
+  "/?chart=.tl.W/p..x./g...x&bridges=pt3,lt2,lw3,gp1&title=%3Cb%3ETea%20%26%20Cake"
 
 // Opens the page at a round, counting from 1.
 pub fn open_round(number: Int) -> BrowserTab {
@@ -216,6 +220,14 @@ pub fn open_today(tab: BrowserTab) {
   tab.click("Play today's round")
 }
 
+// A test begins on March 1, 2027.
+pub fn march(day: Int) -> Date { Date.of(2027, 3, day) else panic("no such day") }
+
+// The buttons for other days' rounds, in an album that's open.
+pub fn other_days(tab: BrowserTab) -> List<Text> {
+  tab.texts(css(".album button")).filter(label => label.starts_with("Go on with"))
+}
+
 pub fn stamp_count(tab: BrowserTab) -> Text { tab.texts(css(".album hgroup p")).join("") }
 
 // What's on the shelf "Made by hand", in an album that's open.
@@ -239,6 +251,16 @@ pub fn open_workshop(tab: BrowserTab) {
   tab.click("Rounds")
   tab.click("Make a round")
 }
+
+pub fn square(column: Int, row: Int) -> Text { "Column {column}, row {row}" }
+
+// Each step of making Home Run, and the verdict after it.
+pub const home_run_steps: List<(List<Text>, Text)> = [
+  ([square(2, 2), "Post Office"], "It needs a Post Office and a house."),
+  ([square(4, 2), "Cottage"], "It can't be finished."),
+  ([square(2, 2), "Tie", square(4, 2)], "It needs no winch."),
+  ([square(4, 4), "Windmill", square(4, 2), "Tie", square(4, 4), "Longer"], "Par 2"),
+]
 
 // What the workshop says of its draft right now.
 pub fn saying(tab: BrowserTab) -> Text { tab.texts(css(".verdict p")).join("") }

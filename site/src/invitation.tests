@@ -3,18 +3,15 @@ import test_tabs { BrowserTab, becomes_true, css, open_blank_tab, open_tab, wait
 import ./helpers {
   LittlePatience, all_that_is_saved, answer, choose_each, finish_home_run, follow_hints,
   follow_link, go_to_round, heading, home_run, lengths, link_notice, move_rope, open_link,
-  open_round, open_with, open_workshop, question, shelf, shelf_now, tally, tea, verdict_in,
+  open_round, open_with, open_workshop, question, shelf, shelf_now, tally, tea, tea_and_cake,
+  verdict_in,
 }
 import ./hints { Patience }
 import ./levels { levels }
-import ./panels { legible_slack }
 import ./playback { verdict_on }
 import ./samples { random_draft }
 
 with test_tabs
-
-const tea_and_cake =
-  "/?chart=.tl.W/p..x./g...x&bridges=pt3,lt2,lw3,gp1&title=%3Cb%3ETea%20%26%20Cake"
 
 const too_hard =
   "/?chart=bp...../O....../.l...../......./x....cx/..t.ws.&bridges=pc8,pb1,bo1,ct4,tw2,ol2,ws1"
@@ -63,15 +60,6 @@ test "the hints finish any made round at its par" {
   // A hint for each winch, each letter and the way home.
   follow_hints(tab, most: par + 7)
   expect tally(tab).ends_with(" {par} {par}")
-}
-
-test "on a phone, a link's three slack bridges can each be read" {
-  set_time_limit(2m)
-  tab = open_link(tea_and_cake)
-  for (width, height) in [(360, 640), (740, 360)] {
-    tab.resize(width, height)
-    expect legible_slack(tab) == ["1 slack", "1 slack", "1 slack", ""]
-  }
 }
 
 test "a link that can't be played says why, and changes nothing that's saved" {
@@ -151,22 +139,6 @@ test "a round on the shelf that can't be read leaves the first round open" {
   )
   tab.click("Rounds")
   expect heading(tab) == "1. First Post" and shelf(tab).is_empty()
-}
-
-test "the widest title and the longest bridges fit a phone" {
-  set_time_limit(3m)
-  chart = "chart=p..c..g/......./......./m..s..w/......./......./...b..l&bridges=pc4,cg9,cs3,ms9,sw3,wl3,sb3"
-  tab = open_link("/?{chart}&title={"W".repeat(30)}")
-  expect heading(tab) == "W".repeat(24)
-  for (width, height) in [(320, 568), (360, 640), (740, 360), (900, 700)] {
-    tab.resize(width, height)
-    for part in ["html", ".game", "hgroup", ".coil", ".tools"] {
-      expect not tab.overflows_horizontally(css(part))
-    }
-
-    expect not tab.bounding_box(css("hgroup")).overlaps(tab.bounding_box(css(".tally")))
-    expect legible_slack(tab) == ["1 slack", "6 slack", "", "6 slack", "", "", ""]
-  }
 }
 
 const gift = "/?chart=s....w./......./..g.p../......./......./.x...bm/t...l..&bridges=lp4,pg2,pb4,lt4,ts6,bm1,sw5&title=Gift"

@@ -98,31 +98,6 @@ test "a round can be made and finished when nothing can be saved" {
   expect tab.texts(css(".finish h2")) == ["Gold stamp"]
 }
 
-test "a hundred rounds are listed without a search, and the oldest can be opened on a phone" {
-  set_time_limit(2m)
-  var full = Shelf()
-  for i in 0..100 {
-    rocks = List.filled_by(7, bit => if (i >> bit) % 2 == 1 { "x" } else { "." }).join("")
-    sketch = Sketch {
-      chart: "p.c..../......./..w..../{rocks}",
-      bridges: "pc2,cw3",
-      title: "No. {i}",
-    }
-
-    full.add(Made { sketch, par: 100 + i })
-  }
-
-  tab = open_with(made: json.encode(full))
-  tab.resize(360, 640)
-  tab.click("Rounds")
-  expect tab.count(css(".made .slot")) == 100 and not tab.overflows_horizontally(css(".album"))
-
-  // No search would give these pars.
-  expect tab.attribute("No. 99", "aria-description") == "Par 199"
-  tab.click("No. 0")
-  expect heading(tab) == "No. 0" and tally(tab) == "0/2 0 100"
-}
-
 test "whatever is opened, played or removed in two tabs, each round has just its own moves and result" {
   set_time_limit(3m)
   tabs = [open_tab("/"), open_tab("/")]

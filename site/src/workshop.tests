@@ -2,8 +2,8 @@ import random
 import test_tabs { BrowserTab, css, open_blank_tab, open_tab }
 import ./helpers {
   Hand, all_that_is_saved, choose_each, copied_link, follow_hints, follow_link, guidance, heading,
-  home_run, lengths, move_rope, open_link, open_round, open_workshop, press_each, question, saying,
-  shelf, shelf_now, tab_to, tally, tea, ties, update_round, verdict_in,
+  home_run, lengths, move_rope, open_round, open_workshop, press_each, question, saying, shelf,
+  shelf_now, tab_to, tally, tea, ties, update_round, verdict_in,
 }
 
 with test_tabs
@@ -136,44 +136,17 @@ test "a round is updated by keys alone" {
   expect_longer_run(tab)
 }
 
-test "a round is updated by touch, and the grid stays still as the buttons come and go" {
+test "a round is updated by touch on a phone either way up" {
   set_time_limit(3m)
   (width, height) = each((360, 640), (740, 360))
   tab = open_blank_tab()
   tab.add_touch_screen()
   tab.resize(width, height)
   shelve_three(tab)
-  choose_each(tab, steps_to_lengthen[..4], by: :touch)
-  grid = tab.bounding_box(css(".workbench"))
-  for target in steps_to_lengthen[4..] {
-    choose_each(tab, [target], by: :touch)
-    expect tab.bounding_box(css(".workbench")) == grid
-  }
-
-  expect verdict_in(tab) == "Par 4" and tab.bounding_box(css(".workbench")) == grid
-  expect_buttons_in_view(tab)
+  choose_each(tab, steps_to_lengthen, by: :touch)
+  expect verdict_in(tab) == "Par 4"
   choose_each(tab, [update, "Replace"], by: :touch)
   expect_longer_run(tab)
-}
-
-fn expect_buttons_in_view(tab: BrowserTab) {
-  expect tab.texts(css(".verdict button")) == ["Play it", "Copy link", update]
-  (card, window) = (tab.bounding_box(css(".workshop header")), tab.bounding_box(css(".game")))
-  for box in tab.bounding_boxes(css(".verdict > *")) {
-    expect card.x <= box.x <= card.x + card.width - box.width
-    expect 0.0 <= box.y <= window.height - box.height
-  }
-}
-
-test "the buttons fit beside a par of two digits, even on a narrow phone" {
-  set_time_limit(2m)
-  tab = open_link("/?chart=p.c/.../..w&bridges=pc2,cw9")
-  tab.resize(each(320, 360), 640)
-  open_workshop(tab)
-  card = tab.bounding_box(css(".workshop header"))
-  tab.click("Copy this round")
-  expect verdict_in(tab) == "Par 14" and tab.bounding_box(css(".workshop header")) == card
-  expect_buttons_in_view(tab)
 }
 
 test "the draft stays for the next update, and a new title alone keeps the result" {
