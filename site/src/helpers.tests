@@ -12,10 +12,14 @@ import ./words
 // Opening the page.
 
 pub const home_run = "/?chart=p.c/.../..w&bridges=pc2,cw3&title=Home%20Run"
+pub const slacker = "/?chart=p.c/.../..w&bridges=pc2,cw4"
 pub const tea = "/?chart=.tl.W/p..x./g...x&bridges=pt3,lt2,lw3,gp1&title=Tea"
 
 pub const tea_and_cake =
   "/?chart=.tl.W/p..x./g...x&bridges=pt3,lt2,lw3,gp1&title=%3Cb%3ETea%20%26%20Cake"
+
+// Its par takes some seconds to work out.
+pub const gift = "/?chart=s....w./......./..g.p../......./......./.x...bm/t...l..&bridges=lp4,pg2,pb4,lt4,ts6,bm1,sw5&title=Gift"
 
 // Opens the page at a round, counting from 1.
 pub fn open_round(number: Int) -> BrowserTab {
@@ -47,6 +51,12 @@ pub fn open_link(link: Str) -> BrowserTab {
   tab.set_frame_rate(5)
   follow_link(tab, link)
   tab
+}
+
+pub fn begin_gift(tab: BrowserTab) {
+  tab.set_frame_rate(5)
+  tab.visit(gift)
+  expect link_notice(tab) == "Working out the par…"
 }
 
 pub fn all_that_is_saved(tab: BrowserTab) -> List<(Text, Text?)> {
@@ -245,6 +255,13 @@ pub fn question(tab: BrowserTab) -> Text { tab.texts(css(".confirm h2")).join(""
 
 pub fn answer(tab: BrowserTab, reply: Str) { tab.click(css(".confirm button", text: reply)) }
 
+pub fn remove(tab: BrowserTab, title: Str) {
+  tab.click("Remove {title}")
+  answer(tab, "Remove")
+}
+
+pub const has_changed = "That round has changed, so nothing was done."
+
 // The workshop.
 
 pub fn open_workshop(tab: BrowserTab) {
@@ -274,8 +291,3 @@ pub fn verdict_in(tab: BrowserTab) -> Text {
 pub fn guidance(tab: BrowserTab) -> Text { tab.texts(css(".controls p")).join("") }
 
 pub fn ties(tab: BrowserTab) -> List<Text> { tab.texts(css(".ties button")) }
-
-pub fn update_round(tab: BrowserTab) {
-  tab.click("Update this round")
-  answer(tab, "Replace")
-}

@@ -1,10 +1,9 @@
 import random { Rng }
-import test_tabs { BrowserTab, becomes_true, css, open_blank_tab, open_tab, wait }
+import test_tabs { becomes_true, css, open_blank_tab, open_tab, wait }
 import ./helpers {
-  LittlePatience, all_that_is_saved, answer, choose_each, finish_home_run, follow_hints,
+  LittlePatience, all_that_is_saved, answer, begin_gift, choose_each, finish_home_run, follow_hints,
   follow_link, go_to_round, heading, home_run, lengths, link_notice, move_rope, open_link,
-  open_round, open_with, open_workshop, question, shelf, shelf_now, tally, tea, tea_and_cake,
-  verdict_in,
+  open_round, open_with, open_workshop, shelf, shelf_now, tally, tea, tea_and_cake, verdict_in,
 }
 import ./hints { Patience }
 import ./levels { levels }
@@ -141,14 +140,6 @@ test "a round on the shelf that can't be read leaves the first round open" {
   expect heading(tab) == "1. First Post" and shelf(tab).is_empty()
 }
 
-const gift = "/?chart=s....w./......./..g.p../......./......./.x...bm/t...l..&bridges=lp4,pg2,pb4,lt4,ts6,bm1,sw5&title=Gift"
-
-fn begin_gift(tab: BrowserTab) {
-  tab.set_frame_rate(5)
-  tab.visit(gift)
-  expect link_notice(tab) == "Working out the par…"
-}
-
 test "a link outlasts a reload until its round is on the shelf, and no longer" {
   set_time_limit(3m)
   tab = open_blank_tab()
@@ -221,26 +212,6 @@ test "a link is kept for as long as the shelf can't be saved" {
   tab.reload()
   wait(1s)
   expect shelf_now(tab) == ["Home Run Par 2"] and tab.address() == "/"
-}
-
-type Arrival = before_the_question | during_the_question | after_the_update
-
-test "a link's round is shelved beside the one that's being updated, whenever its par comes" {
-  set_time_limit(5m)
-  arrival = each(Arrival.before_the_question, Arrival.during_the_question, Arrival.after_the_update)
-  tab = open_link(home_run)
-  begin_gift(tab)
-  open_workshop(tab)
-  choose_each(tab, ["Copy this round", "Bridge B", "Longer"])
-  expect verdict_in(tab) == "Par 4"
-  if arrival is :before_the_question { wait(1m) }
-  tab.click("Update this round")
-  if arrival is :during_the_question { wait(1m) }
-  expect question(tab) == "Replace “Home Run”?"
-  answer(tab, "Replace")
-  expect (link_notice(tab) == "Working out the par…") == (arrival is :after_the_update)
-  wait(1m)
-  expect heading(tab) == "Home Run" and shelf_now(tab) == ["Gift Par 6", "Home Run Par 4"]
 }
 
 // Each step of a test takes a frame or more, so this keeps a small round waiting through many.

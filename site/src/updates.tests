@@ -1,124 +1,199 @@
+// "Update this round", which shelving.stet carries out.
+import json
 import random
-import test_tabs { BrowserTab, css, open_tab, wait }
+import test_tabs { BrowserTab, css, open_blank_tab, open_tab, wait }
 import ./cousins { expect_on_shelf, untouched_cousins }
 import ./helpers {
-  all_that_is_saved, answer, choose_each, copied_link, finish_home_run, follow_link, heading,
-  home_run, lengths, move_rope, open_album, open_link, open_with, open_workshop, question, shelf,
-  shelf_now, stamp_count, tally, update_round, verdict_in,
+  Hand, all_that_is_saved, answer, begin_gift, choose_each, copied_link, finish_home_run,
+  follow_hints, follow_link, has_changed, heading, home_run, lengths, link_notice, move_rope,
+  open_album, open_link, open_with, open_workshop, press_each, question, remove, saying, shelf,
+  shelf_now, slacker, tally, tea, ties, verdict_in,
 }
+import ./made { Made, Shelf }
+import ./sketch { Sketch }
 
 with test_tabs
 
-const slacker = "/?chart=p.c/.../..w&bridges=pc2,cw4"
+// Making an update.
 
-fn remove(tab: BrowserTab, title: Str) {
-  tab.click("Remove {title}")
-  answer(tab, "Remove")
+const update: Text = "Update this round"
+const longer_run = "/?chart=p.c/.../..w&bridges=pc2,cw4&title=Home%20Run"
+
+fn update_round(tab: BrowserTab) {
+  tab.click("Update this round")
+  answer(tab, "Replace")
 }
 
-test "a made round's result is on its own shelf, and isn't one of the twenty" {
-  tab = open_link(home_run)
-  finish_home_run(tab)
-  open_album(tab)
-  expect shelf(tab) == ["Home Run Best 2, par 2"] and tab.count(css(".made .medal-gold")) == 1
-  expect stamp_count(tab) == "0 of 20 stamps, 0 gold"
-  expect tab.attribute("There and Back", "aria-description") == "Par 2"
+// Home Run is the middle one.
+fn shelve_three(tab: BrowserTab) {
+  tab.set_frame_rate(5)
+  follow_link(tab, tea)
+  follow_link(tab, home_run)
+  follow_link(tab, "/?chart=pc/.w&bridges=pc2,cw2&title=Nook")
 }
 
-test "the same chart is the same round, and one that's removed takes only its own moves along" {
-  tab = open_link(home_run)
-  finish_home_run(tab)
-  follow_link(tab, "/?chart=...../.p.c./...../...w.&bridges=pc2,cw3&title=Again&par=1")
-  open_album(tab)
-  expect tally(tab) == "0/2 0 2" and shelf(tab) == ["Again Best 2, par 2"]
-
-  follow_link(tab, slacker)
-  expect heading(tab) == "Home-made Round" and tally(tab) == "0/2 0 4"
-  move_rope(tab, "B", "A")
-  open_album(tab)
-  expect shelf(tab) == ["Home-made Round Par 4", "Again Best 2, par 2"]
-  remove(tab, "Home-made Round")
-  expect heading(tab) == "1. First Post" and shelf(tab) == ["Again Best 2, par 2"]
-  tab.reload()
-  expect heading(tab) == "1. First Post"
-  follow_link(tab, slacker)
-  expect tally(tab) == "0/2 0 4"
+fn expect_longer_run(tab: BrowserTab) {
+  expect tab.count(css(".workshop")) == 0 and heading(tab) == "Home Run"
+  expect tally(tab) == "0/2 0 4" and tab.texts(css(".rope .length")) == ["2", "4"]
+  expect shelf_now(tab) == ["Nook Par 5", "Home Run Par 4", "Tea Par 4"]
+  expect copied_link(tab) == longer_run
 }
 
-test "a round stays unless the question is answered with Remove" {
-  tab = open_link(home_run)
+const steps_to_lengthen: List<Text> = [
+  "Rounds", "Home Run", "Rounds", "Make a round", "Copy this round", "Bridge B", "Longer",
+]
+
+fn with_longer_run() -> BrowserTab {
+  tab = open_blank_tab()
+  shelve_three(tab)
+  choose_each(tab, steps_to_lengthen)
+  expect verdict_in(tab) == "Par 4"
+  update_round(tab)
+  tab
+}
+
+test "an update is only offered for a draft with a par, and for a made round" {
+  tab = with_longer_run()
+  open_workshop(tab)
+  choose_each(tab, ["Bridge B", "Remove"])
+  expect verdict_in(tab) == "It can't be finished." and not tab.is_visible(update)
+  always(
+    () => tab.is_visible(update) == (saying(tab) == "Par 4"),
+    () => {
+      tab.click("Undo")
+      expect verdict_in(tab) == "Par 4"
+    },
+  )
+
+  choose_each(tab, ["Leave", "Rounds", each("There and Back", "Play today's round")])
+
+  open_workshop(tab)
+  expect verdict_in(tab) == "Par 4"
+  expect tab.texts(css(".verdict button")) == ["Play it", "Copy link"]
+}
+
+test "an update names the round that would go, and only Replace replaces it" {
+  set_time_limit(3m)
+  (hand, tab) = (each(Hand.pointer, Hand.keys, Hand.touch), open_blank_tab())
+  if hand is :touch {
+    tab.add_touch_screen()
+    tab.resize(360, 640)
+  }
+
+  tab.set_frame_rate(5)
+  follow_link(tab, home_run)
+  choose_each(tab, ["Rounds", "Make a round", "Copy this round", "Leave"], by: hand)
+  follow_link(tab, tea)
+  choose_each(tab, ["Rounds", "Make a round"], by: hand)
+  expect verdict_in(tab) == "Par 2"
   before = all_that_is_saved(tab)
-  open_album(tab)
-  tab.click("Remove Home Run")
-  if each(true, false) { tab.click("Cancel") } else { tab.press("escape") }
-  expect shelf(tab) == ["Home Run Par 2"] and all_that_is_saved(tab) == before
+  choose_each(tab, [update], by: hand)
+  expect question(tab) == "Replace “Tea”?"
+  expect tab.texts(css(".confirm button")) == ["Cancel", "Replace"]
+
+  // X would put a rock on the grid, if the workshop heard it.
+  if hand is :keys { press_each(tab, "x escape") } else { choose_each(tab, ["Cancel"], by: hand) }
+  expect question(tab) == "" and tab.count(css(".workshop")) == 1
+  expect all_that_is_saved(tab) == before
+  choose_each(tab, ["Leave", "Rounds"], by: hand)
+  expect shelf(tab) == ["Tea Par 4", "Home Run Par 2"]
+
+  choose_each(tab, ["Home Run", "Rounds", "Make a round", "Bridge B", "Longer"], by: hand)
+  expect verdict_in(tab) == "Par 4"
+  choose_each(tab, [update], by: hand)
+  expect question(tab) == "Replace “Home Run”?"
+  choose_each(tab, ["Replace"], by: hand)
+  expect heading(tab) == "Home Run" and shelf_now(tab) == ["Tea Par 4", "Home Run Par 4"]
 }
 
-test "a finished round that's removed leaves nothing of itself, in any tab" {
-  tab = open_link(home_run)
-  other = open_tab("/")
-  finish_home_run(tab)
-  open_album(tab)
-  remove(tab, "Home Run")
-  expect heading(tab) == "1. First Post" and heading(other) == "1. First Post"
-  expect not all_that_is_saved(tab).any(((_, text)) => (text else "").contains("p.c"))
+test "an updated round keeps its place on the shelf, and is the same after a reload" {
+  tab = with_longer_run()
+  expect_longer_run(tab)
+  tab.reload()
+  expect_longer_run(tab)
 }
 
-test "a tab that slept while its round was removed leaves it, and forgets its result" {
-  tab = open_link(home_run)
-  finish_home_run(tab)
+test "a round is updated by keys alone" {
+  set_time_limit(2m)
+  tab = open_blank_tab()
+  shelve_three(tab)
+  choose_each(tab, steps_to_lengthen, by: :keys)
+  expect verdict_in(tab) == "Par 4"
+  choose_each(tab, [update, "Replace"], by: :keys)
+  tab.press("right")
+  expect tally(tab) == "1/2 0 4"
+  tab.press("r")
+  expect_longer_run(tab)
+}
+
+test "a round is updated by touch on a phone either way up" {
+  set_time_limit(3m)
+  (width, height) = each((360, 640), (740, 360))
+  tab = open_blank_tab()
+  tab.add_touch_screen()
+  tab.resize(width, height)
+  shelve_three(tab)
+  choose_each(tab, steps_to_lengthen, by: :touch)
+  expect verdict_in(tab) == "Par 4"
+  choose_each(tab, [update, "Replace"], by: :touch)
+  expect_longer_run(tab)
+}
+
+test "the draft stays for the next update, and a new title alone keeps the result" {
+  set_time_limit(2m)
+  tab = with_longer_run()
+  open_workshop(tab)
+  expect ties(tab) == ["A 2", "B 4"]
+  choose_each(tab, ["Bridge B", "Longer"])
+  tab.type("Title", "Long Run")
+  expect verdict_in(tab) == "Par 6"
+  update_round(tab)
+  expect shelf_now(tab) == ["Nook Par 5", "Long Run Par 6", "Tea Par 4"]
+  follow_hints(tab)
+  expect tally(tab) == "2/2 6 6"
+
   tab.press("escape")
   open_workshop(tab)
-  choose_each(tab, ["Copy this round", "Leave"])
-  tab.hide()
-  for key in ["winch-shelf", "winch-bookmark", "winch-scores"] {
-    tab.store(:local, key, "\{}", is_heard: false)
-  }
-
-  tab.show()
-  expect heading(tab) == "1. First Post"
-
-  open_workshop(tab)
-  expect verdict_in(tab) == "Par 2"
-  choose_each(tab, ["Play it", "Rounds"])
-  expect tally(tab) == "0/2 0 2" and shelf(tab) == ["Home Run Par 2"]
+  tab.type("Title", "Last Run")
+  update_round(tab)
+  expect heading(tab) == "Last Run" and tally(tab) == "0/2 0 6"
+  expect shelf_now(tab) == ["Nook Par 5", "Last Run Best 6, par 6", "Tea Par 4"]
 }
 
-test "a round can be made and finished when nothing can be saved" {
-  tab = open_link(home_run)
-  tab.set_storage_full(true)
+test "an earlier link opens what it had in it, and Play it still adds a round" {
+  tab = with_longer_run()
+  follow_link(tab, "/?chart=p.c/.../..w&bridges=pc2,cw3&title=Old")
+  expect tally(tab) == "0/2 0 2" and lengths(tab) == "2 3"
+  four: List<Text> = ["Old Par 2", "Nook Par 5", "Home Run Par 4", "Tea Par 4"]
+  expect shelf_now(tab) == four
   open_workshop(tab)
-  choose_each(tab, ["Copy this round", "Column 3, row 3", "Anchor"])
-  expect verdict_in(tab) == "Par 2"
+  choose_each(tab, ["Bridge B", "Longer"])
+  expect verdict_in(tab) == "Par 6"
   tab.click("Play it")
-  tab.hide()
-  tab.show()
-  expect copied_link(tab).contains("chart=p.c/.../..W&")
-  finish_home_run(tab)
-  expect tab.texts(css(".finish h2")) == ["Gold stamp"]
+  expect shelf_now(tab) == ["Home Run Par 6"] + four
 }
 
-test "whatever is opened, played or removed in two tabs, each round has just its own moves and result" {
-  set_time_limit(3m)
-  tabs = [open_tab("/"), open_tab("/")]
-  for tab in tabs { tab.set_frame_rate(2) }
-  var rng = random.new(each(0..3)), model = untouched_cousins(), order = List<Size>()
-  for turn in 0..25 {
-    (tab, cousin) = (tabs[rng.below(2)], rng.below(model.size))
-    model[cousin].sketch.title = "Turn {turn}"
-    follow_link(tab, model[cousin].link(space: "+"))
-    if not order.has(cousin) { order.insert(0, cousin) }
-    model[cousin].play_on(tab, edit rng)
-    open_album(tab)
-    if rng.below(4) == 0 {
-      gone = order.remove(rng.below(order.size))
-      remove(tab, model[gone].sketch.title)
-      model[gone].forget()
-    }
+type Arrival = before_the_question | during_the_question | after_the_update
 
-    expect_on_shelf(tab, model, order)
-  }
+test "a link's round is shelved beside the one that's being updated, whenever its par comes" {
+  set_time_limit(5m)
+  arrival = each(Arrival.before_the_question, Arrival.during_the_question, Arrival.after_the_update)
+  tab = open_link(home_run)
+  begin_gift(tab)
+  open_workshop(tab)
+  choose_each(tab, ["Copy this round", "Bridge B", "Longer"])
+  expect verdict_in(tab) == "Par 4"
+  if arrival is :before_the_question { wait(1m) }
+  tab.click("Update this round")
+  if arrival is :during_the_question { wait(1m) }
+  expect question(tab) == "Replace “Home Run”?"
+  answer(tab, "Replace")
+  expect (link_notice(tab) == "Working out the par…") == (arrival is :after_the_update)
+  wait(1m)
+  expect heading(tab) == "Home Run" and shelf_now(tab) == ["Gift Par 6", "Home Run Par 4"]
 }
+
+// What it keeps.
 
 // Updates the round that's being played, from a draft that's put straight into storage.
 fn update_to(tab: BrowserTab, chart: Str, bridges: Str, title: Str) {
@@ -163,18 +238,6 @@ test "a round that's updated to match another becomes one with it, in its own pl
   expect shelf(tab) == if is_newer { newest_first } else { newest_first.reversed() }
 }
 
-test "an update doesn't bring back a round that another tab has just removed" {
-  tab = open_link(home_run)
-  open_workshop(tab)
-  tab.click("Copy this round")
-  expect verdict_in(tab) == "Par 2"
-  tab.store(:local, "winch-shelf", "\{}", is_heard: false)
-  update_round(tab)
-  expect tab.texts(css(".verdict button")) == ["Play it", "Copy link"]
-  choose_each(tab, ["Leave", "Rounds"])
-  expect heading(tab) == "1. First Post" and shelf(tab).is_empty()
-}
-
 test "a round can be updated when nothing can be saved" {
   tab = open_link(home_run)
   tab.set_storage_full(true)
@@ -185,6 +248,17 @@ test "a round can be updated when nothing can be saved" {
   tab.click("Rounds")
   expect lengths(tab) == "2 4" and shelf(tab) == ["Home Run Par 4"]
 }
+
+test "a shelf that was saved before there were updates still opens, and can be updated" {
+  sketch = `{"chart":"p.c/.../..w","bridges":"pc2,cw3","title":"Old"}`
+  tab = open_with(made: `{"rounds":[{"sketch":` + sketch + `,"par":2}]}`)
+  choose_each(tab, ["Rounds", "Old"])
+  update_to(tab, "p.c/.../..w", "pc2,cw4", "New")
+  open_album(tab)
+  expect shelf(tab) == ["New Par 4"]
+}
+
+// Other tabs.
 
 test "another tab that's playing a round goes on to its new version, and shares its moves" {
   tab = open_link(home_run)
@@ -211,13 +285,16 @@ test "a tab that slept through two updates goes on to the second" {
   expect heading(tab) == "Later" and tally(tab) == "0/2 0 6"
 }
 
-test "a shelf that was saved before there were updates still opens, and can be updated" {
-  sketch = `{"chart":"p.c/.../..w","bridges":"pc2,cw3","title":"Old"}`
-  tab = open_with(made: `{"rounds":[{"sketch":` + sketch + `,"par":2}]}`)
-  choose_each(tab, ["Rounds", "Old"])
-  update_to(tab, "p.c/.../..w", "pc2,cw4", "New")
-  open_album(tab)
-  expect shelf(tab) == ["New Par 4"]
+test "an update doesn't bring back a round that another tab has just removed" {
+  tab = open_link(home_run)
+  open_workshop(tab)
+  tab.click("Copy this round")
+  expect verdict_in(tab) == "Par 2"
+  tab.store(:local, "winch-shelf", "\{}", is_heard: false)
+  update_round(tab)
+  expect tab.texts(css(".verdict button")) == ["Play it", "Copy link"]
+  choose_each(tab, ["Leave", "Rounds"])
+  expect heading(tab) == "1. First Post" and shelf(tab).is_empty()
 }
 
 test "whatever is updated in two tabs, each version has just its own moves and result" {
@@ -263,7 +340,7 @@ test "whatever is updated in two tabs, each version has just its own moves and r
   }
 }
 
-const has_changed = "That round has changed, so nothing was done."
+// A question that's open while another tab acts.
 
 fn lengthen_b(tab: BrowserTab, par: Int) {
   choose_each(tab, ["Bridge B", "Longer"])
@@ -378,27 +455,4 @@ test "whatever another tab does meanwhile, a yes acts on the round that was name
   if meddling is :update_another { expected.push("Cranny Par 5") }
   if reply == "Replace" { expected.push("Home Run Par 4") }
   expect shelf_now(tab) == expected
-}
-
-test "a tab that hasn't heard of a new title doesn't remove the round under its old one" {
-  tab = open_link(home_run)
-  choose_each(tab, ["Rounds", "Remove Home Run"])
-  retitled = (tab.stored(:local, "winch-shelf") else "").replace("Home Run", "Renamed")
-  tab.store(:local, "winch-shelf", retitled, is_heard: false)
-  before = all_that_is_saved(tab)
-  answer(tab, "Remove")
-  expect tab.is_visible(has_changed) and all_that_is_saved(tab) == before
-  expect shelf(tab) == ["Renamed Par 2"]
-}
-
-test "Remove does nothing if a link has retitled the round, and says so for ten seconds" {
-  (first, second) = (open_link(home_run), open_tab("/"))
-  choose_each(second, ["Rounds", "Remove Home Run"])
-  follow_link(first, "/?chart=p.c/.../..w&bridges=pc2,cw3&title=Away")
-  answer(second, "Remove")
-  expect shelf(second) == ["Away Par 2"]
-  wait(9s)
-  expect second.is_visible(has_changed)
-  wait(3s)
-  expect not second.is_visible(has_changed)
 }
