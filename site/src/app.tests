@@ -1,6 +1,8 @@
 import random
 import test_tabs { BrowserTab, css, open_tab, wait }
-import ./helpers { open_round }
+import ./helpers {
+  follow_link, heading, is_playing, lengths, open_round, shelf_now, status, tally, walk_to,
+}
 
 with test_tabs
 
@@ -22,6 +24,21 @@ test "anchors, rocks and corners are drawn on their own squares" {
   expect tab.attribute(css(".rope-2 .corner"), "transform") == "translate(116.0 330.0)"
   expect tab.attribute("Walk to the Observatory", "aria-description")
     == "Column 7, row 1, anchored, waiting for a letter"
+}
+
+test "the example in README.md runs as it's shown" {
+  tab = open_tab("/")
+  expect heading(tab) == "1. First Post" and lengths(tab) == "2 3"
+  tab.click("Bridge B")
+  expect status(tab).starts_with("Winching in B from the Post Office.")
+  tab.click("Bridge A")
+  walk_to(tab, "Cottage")
+  expect lengths(tab) == "3 2" and tally(tab) == "1/1 1 1"
+  walk_to(tab, "Post Office")
+  expect tab.is_visible("Gold stamp")
+
+  follow_link(tab, "/?chart=p.c/.../..w&bridges=pc2,cw3&title=Home%20Run")
+  expect is_playing(tab, "Home Run") and shelf_now(tab) == ["Home Run Par 2"]
 }
 
 // The rope that's drawn in the picture, in the bar, and in the total.
